@@ -1,0 +1,63 @@
+// The arithmetic of one stretch. Its bytes are cut into stripes, which are dealt in turn to `width`
+// columns, and each column packs its stripes together. With a width of 3:
+//
+//     stripes   0 1 2 3 4 5 6      column 0   0 3 6
+//                                  column 1   1 4
+//                                  column 2   2 5
+//
+// Here a position counts bytes from the start of the stretch, and an offset counts them from the
+// start of a column.
+
+pub type Offset = Int where it >= 0
+pub type Positive = Int where it >= 1
+
+pub data Striping { width: Positive, stripe_size: Positive }
+
+// A position, taken apart. A row is one stripe from each column.
+pub data Cell { row: Offset, column: Offset, within: Offset }
+
+pub fn Striping.cell(self, position: Offset) -> Cell {
+  claim result.column < @width and result.within < @stripe_size
+  claim position == (result.row * @width + result.column) * @stripe_size + result.within
+
+  stripe = position / @stripe_size
+  Cell { row: stripe / @width, column: stripe % @width, within: position % @stripe_size }
+}
+
+// Returns the offset of a cell's byte in its own column.
+pub fn Striping.offset(self, cell: Cell) -> Offset { cell.row * @stripe_size + cell.within }
+
+// Returns the position of the byte that a column keeps at an offset.
+pub fn Striping.position(self, column: Offset, offset: Offset) -> Offset {
+  (offset / @stripe_size * @width + column) * @stripe_size + offset % @stripe_size
+}
+
+// Counts a column's bytes that come before a cell. So a range of positions, however long, is one
+// range of offsets in each column.
+pub fn Striping.bytes_before(self, cell: Cell, column: Offset) -> Offset {
+  in_last_row = if column < cell.column {
+    @stripe_size
+  } else if column == cell.column {
+    cell.within
+  } else {
+    0
+  }
+
+  cell.row * @stripe_size + in_last_row
+}
+
+// No two positions share an offset in a column, since the position can be worked out again.
+pub proof fn position_is_recovered(striping: Striping, position: Offset) {
+  spec cell = striping.cell(position)
+
+  claim striping.position(cell.column, striping.offset(cell)) == position
+}
+
+// A column's range of offsets has a byte exactly when the range of positions does.
+pub proof fn ranges_agree(striping: Striping, start: Offset, end: Offset, position: Offset) {
+  spec cell = striping.cell(position)
+  spec first = striping.bytes_before(striping.cell(start), cell.column)
+  spec limit = striping.bytes_before(striping.cell(end), cell.column)
+
+  claim (first <= striping.offset(cell) < limit) == (start <= position < end)
+}
