@@ -1,0 +1,70 @@
+// A progressive layout: how wide each range of a file should be striped.
+import ./striping { Offset, Positive }
+
+pub const kib = 1 << 10
+pub const mib = 1 << 20
+pub const gib = 1 << 30
+
+// A width that takes as many nodes as are eligible.
+pub const every_node = Int.max_value()
+
+// A stretch runs up to the next one's start, and the last runs on for good, so that a layout can't
+// have a gap or an overlap.
+pub data Stretch { start: Offset, width: Positive, stripe_size: Positive }
+
+// The list is frozen so that files share it.
+pub type Layout { pub readonly stretches: Frozen<List<Stretch>> }
+  claim @stretches.size > 0 and @stretches[0].start == 0 and is_rising(@stretches.value)
+
+spec fn is_rising(stretches: [Stretch]) -> Bool {
+  every i in 1..stretches.size { stretches[i - 1].start < stretches[i].start }
+}
+
+pub type LayoutError = no_stretch_at_zero | out_of_order(Int)
+
+pub LayoutError is Shown {
+  fn text(self) -> Text {
+    match self {
+      :no_stretch_at_zero => "a layout has to begin with a stretch that starts at 0"
+      :out_of_order(index) => "stretch {index} has to start after the one before it"
+    }
+  }
+}
+
+pub fn Layout.new(take stretches: List<Stretch>) -> Layout fails LayoutError {
+  spec given = old stretches
+
+  claim succeeds == (given.size > 0 and given[0].start == 0 and is_rising(given))
+  claim if succeeds { result.stretches.value == given }
+
+  if stretches.is_empty() or stretches[0].start != 0 { fail :no_stretch_at_zero }
+  for index in 1..stretches.size {
+    if stretches[index].start <= stretches[index - 1].start { fail :out_of_order(index) }
+  }
+
+  Layout { stretches: Frozen.of(stretches) }
+}
+
+// Keeps a file's first MiB on one node, goes on to 16 MiB on two, and puts the rest on every node.
+pub fn Layout.standard() -> Layout {
+  Layout {
+    stretches: Frozen.of([
+      Stretch { start: 0, width: 1, stripe_size: mib },
+      Stretch { start: mib, width: 2, stripe_size: 256 * kib },
+      Stretch { start: 16 * mib, width: every_node, stripe_size: mib },
+    ]),
+  }
+}
+
+// Returns the index of the stretch that an offset is in.
+pub fn Layout.stretch_at(self, offset: Offset) -> Size {
+  claim result < @stretches.size
+  claim every index, stretch in @stretches.value { (stretch.start <= offset) == (index <= result) }
+
+  @stretches.partition_point(stretch => stretch.start <= offset) - 1
+}
+
+// Returns the offset just past a stretch. The last one ends where offsets do.
+pub fn Layout.end_of(self, index: Size) -> Offset {
+  @stretches.get(index + 1)?.start else Int.max_value()
+}
