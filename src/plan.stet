@@ -1,0 +1,65 @@
+// A range of a file, translated into what each node has to be asked for.
+import ./placement { NodeId }
+import ./sparse { Span }
+import ./striping { Offset, Striping }
+
+// Names what a node keeps for one stretch of one file.
+pub data ObjectId { stretch: Size, serial: Int }
+
+// One unbroken range of a node's object, however many of the file's stripes it has.
+pub data Extent {
+  node: NodeId,
+  object: ObjectId,
+  span: Span,  // Offsets in the object.
+  stretch_start: Offset,
+  striping: Striping,
+  column: Offset,
+}
+
+// The part of an extent that's in one stripe, and so is unbroken in the file too.
+pub data Piece { file_offset: Offset, object_offset: Offset, size: Offset }
+
+// Visits the extent's pieces in order. It divides only to find the first.
+pub fn Extent.each_piece(self, visit: fn(Piece)) {
+  stripe_size = @striping.stripe_size
+  var piece = Piece {
+    file_offset: @stretch_start + @striping.position(@column, @span.start),
+    object_offset: @span.start,
+    size: min(stripe_size - @span.start % stripe_size, @span.size()),
+  }
+
+  loop {
+    visit(piece)
+    next = piece.object_offset + piece.size
+    if next == @span.end { return }
+    piece = Piece {
+      file_offset: piece.file_offset + piece.size + (@striping.width - 1) * stripe_size,
+      object_offset: next,
+      size: min(stripe_size, @span.end - next),
+    }
+  }
+}
+
+// All that one node is asked for: an extent for each stretch that it has a part in.
+pub type Request { pub readonly node: NodeId, pub readonly extents: [Extent] }
+
+pub fn Request.size(self) -> Int { @extents.sum(extent => extent.span.size()) }
+
+// Each byte of the span is in one extent or one hole.
+pub type Plan {
+  pub readonly span: Span,
+  pub readonly holes: List<Span>,  // The parts that are in stretches with no nodes yet.
+  internal extents: List<Extent>,  // In order of node, and then of stretch.
+}
+
+internal fn Plan.new(span: Span, take holes: List<Span>, take extents: List<Extent>) -> Plan {
+  extents.sort_by(extent => extent.node)
+  Plan { span, holes, extents }
+}
+
+// Returns one request for each node that's needed, in order of id.
+pub fn Plan.requests(self) -> List<Request> {
+  @extents
+    .chunks_by(extent => extent.node)
+    .map(extents => Request { node: extents[0].node, extents })
+}
