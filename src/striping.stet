@@ -14,9 +14,9 @@ pub type Positive = Int where it >= 1
 pub data Striping { width: Positive, stripe_size: Positive }
 
 // A position, taken apart. A row is one stripe from each column.
-pub data Cell { row: Offset, column: Offset, within: Offset }
+internal data Cell { row: Offset, column: Offset, within: Offset }
 
-pub fn Striping.cell(self, position: Offset) -> Cell {
+internal fn Striping.cell(self, position: Offset) -> Cell {
   claim result.column < @width and result.within < @stripe_size
   claim position == (result.row * @width + result.column) * @stripe_size + result.within
 
@@ -25,16 +25,16 @@ pub fn Striping.cell(self, position: Offset) -> Cell {
 }
 
 // Returns the offset of a cell's byte in its own column.
-pub fn Striping.offset(self, cell: Cell) -> Offset { cell.row * @stripe_size + cell.within }
+internal fn Striping.offset(self, cell: Cell) -> Offset { cell.row * @stripe_size + cell.within }
 
 // Returns the position of the byte that a column keeps at an offset.
-pub fn Striping.position(self, column: Offset, offset: Offset) -> Offset {
+internal fn Striping.position(self, column: Offset, offset: Offset) -> Offset {
   (offset / @stripe_size * @width + column) * @stripe_size + offset % @stripe_size
 }
 
 // Counts a column's bytes that come before a cell. So a range of positions, however long, is one
 // range of offsets in each column.
-pub fn Striping.bytes_before(self, cell: Cell, column: Offset) -> Offset {
+internal fn Striping.bytes_before(self, cell: Cell, column: Offset) -> Offset {
   in_last_row = if column < cell.column {
     @stripe_size
   } else if column == cell.column {

@@ -1,0 +1,169 @@
+// Files, and the nodes that keep them. A call makes all of its checks before it changes anything.
+import ./file { File, Place }
+import ./layout { Layout }
+import ./node { Node }
+import ./placement { NodeId, Placement, place }
+import ./plan { ObjectId, Plan }
+import ./sparse { Span }
+import ./striping { Offset }
+
+pub type Cluster {
+  pub readonly nodes: List<Node>,
+  pub readonly files: Map<Text, File> = Map(),
+  placements_made: Int = 0,
+}
+
+pub type Problem = no_such_file | file_exists | too_large | no_room | node_full(NodeId)
+
+pub Problem is Shown {
+  fn text(self) -> Text {
+    match self {
+      :no_such_file => "there's no file of that name"
+      :file_exists => "there's already a file of that name"
+      :too_large => "a file's size has to fit in an Int"
+      :no_room => "the eligible nodes have no room for a new stretch"
+      :node_full(node) => "node {node} has no room for its share"
+    }
+  }
+}
+
+// Makes a node of each capacity, in bytes. Their ids count from 0.
+pub fn Cluster.new(capacities: [Offset]) -> Cluster {
+  Cluster { nodes: capacities.map(capacity => Node(capacity)) }
+}
+
+pub fn Cluster.add_node(edit self, capacity: Offset) -> NodeId {
+  @nodes.push(Node(capacity))
+  @nodes.size - 1
+}
+
+// Makes an empty file, which has no nodes until it's written.
+pub fn Cluster.create(edit self, name: Str, take layout: Layout) fails Problem {
+  if @files.has(name) { fail :file_exists }
+  @files[name] = File(layout)
+}
+
+pub fn Cluster.size(self, name: Str) -> Offset fails Problem { @file(name).size }
+
+// Returns where the byte at an offset is kept, or would be, or none if its stretch has no nodes
+// yet.
+pub fn Cluster.locate(self, name: Str, offset: Offset) -> Place? fails Problem {
+  @file(name).locate(offset)
+}
+
+// Translates a read into a request for each node. The plan stops at the end of the file.
+pub fn Cluster.plan_read(self, name: Str, offset: Offset, size: Offset) -> Plan fails Problem {
+  file = @file(name)
+  file.plan(Span { start: offset, end: offset + min(size, max(file.size - offset, 0)) })
+}
+
+// Returns size bytes from an offset on, or fewer if the file ends first.
+pub fn Cluster.read(self, name: Str, offset: Offset, size: Offset) -> List<u8> fails Problem {
+  plan = @plan_read(name, offset, size)
+  var out = List.filled(plan.span.size(), u8(0))
+  @gather(plan, edit out)
+  out
+}
+
+// Fills out from an offset on, and returns how many bytes it read, which is fewer than out's size
+// only if the file ends first.
+pub fn Cluster.read_into(self, name: Str, offset: Offset, edit out: [u8]) -> Offset fails Problem {
+  plan = @plan_read(name, offset, out.size)
+  @gather(plan, edit out)
+  plan.span.size()
+}
+
+// Writes all of the bytes, or fails and writes none. A stretch gets its nodes on its first write.
+pub fn Cluster.write(edit self, name: Str, offset: Offset, bytes: [u8]) fails Problem {
+  claim if fails { identical(self, old self) }
+
+  file = @file(name)
+  if bytes.is_empty() { return }
+  span = Span { start: offset, end: offset.checked_add(bytes.size) else fail :too_large }
+  var plan = file.plan(span)
+  growth = @check_growth(plan)
+  placed = @place_holes(file.layout, plan.holes, growth)
+
+  edit target = @files[name]
+  if not placed.is_empty() {
+    @placements_made += placed.size
+    for (index, placement) in take placed {
+      add_objects(edit @nodes, index, placement)
+      target.set_placement(index, placement)
+    }
+
+    plan = target.plan(span)
+  }
+
+  scatter(edit @nodes, plan, bytes)
+  target.grow_to(span.end)
+}
+
+fn Cluster.file(self, name: Str) -> read File fails Problem {
+  @files.get(name) else fail :no_such_file
+}
+
+// Returns how much room a write would take on each node that already has a part of it.
+fn Cluster.check_growth(self, plan: Plan) -> List<(NodeId, Int)> fails Problem {
+  plan.requests().map(request => {
+    node = @nodes[request.node]
+    growth = request.extents.sum(extent => node.object(extent.object).missing(extent.span))
+    if growth > node.room() { fail Problem.node_full(request.node) }
+    (request.node, growth)
+  })
+}
+
+// Chooses nodes for the stretches that a write is the first to reach. The room that the rest of the
+// write is going to take isn't on offer.
+fn Cluster.place_holes(
+  self,
+  layout: Layout,
+  holes: [Span],
+  growth: [(NodeId, Int)],
+) -> List<(Size, Placement)> fails Problem {
+  var placed = List<(Size, Placement)>()
+  if holes.is_empty() { return placed }
+
+  var offers = @nodes.map(node => node.room())
+  for (node, size) in growth { offers[node] -= size }
+  for hole in holes {
+    index = layout.stretch_at(hole.start)
+    serial = @placements_made + placed.size
+    placed.push(
+      (index, place(layout.stretches[index], [hole], edit offers, serial) else fail :no_room)
+    )
+  }
+
+  placed
+}
+
+fn add_objects(edit nodes: [Node], stretch: Size, placement: Placement) {
+  for node in placement.nodes {
+    nodes[node].add_object(ObjectId { stretch, serial: placement.serial })
+  }
+}
+
+// Has each node copy its extents straight to their places in out, and zeroes the holes.
+fn Cluster.gather(self, plan: Plan, edit out: [u8]) {
+  for hole in plan.holes { out[hole.start - plan.span.start..][..hole.size()].fill(0) }
+  for extent in plan.extents {
+    object = @nodes[extent.node].object(extent.object)
+    extent.each_piece(piece => {
+      object.read_into(
+        piece.object_offset,
+        edit out[piece.file_offset - plan.span.start..][..piece.size],
+      )
+    })
+  }
+}
+
+fn scatter(edit nodes: [Node], plan: Plan, bytes: [u8]) {
+  require plan.holes.is_empty()
+
+  for extent in plan.extents {
+    extent.each_piece(piece => {
+      part = bytes[piece.file_offset - plan.span.start..][..piece.size]
+      nodes[extent.node].write(extent.object, piece.object_offset, part)
+    })
+  }
+}

@@ -1,0 +1,101 @@
+import ./layout { Stretch, every_node }
+
+// Makes a cluster with a file "a", whose first 4 bytes go on one node, the next 8 on two, and the
+// rest on all of them.
+fn cluster_of(capacities: [Offset]) -> Cluster {
+  var made = Cluster(capacities)
+  made.create("a", widening())
+  made
+}
+
+fn widening() -> Layout {
+  Layout([
+    Stretch { start: 0, width: 1, stripe_size: 4 },
+    Stretch { start: 4, width: 2, stripe_size: 2 },
+    Stretch { start: 12, width: every_node, stripe_size: 3 },
+  ])
+}
+
+const alphabet = "abcdefghijklmnopqrstuvwxyz"
+
+fn Cluster.used(self) -> List<Int> { @nodes.map(each => Int(each.used)) }
+
+fn Cluster.text_of(self, name: Str) -> Text { @read(name, 0, 1000).utf8_lossy() }
+
+// Lists the nodes of each of a file's stretches.
+fn Cluster.spread(self, name: Str) -> List<List<NodeId>> {
+  @files[name].placements.map(each => each?.nodes else [])
+}
+
+test "a file starts on one node, and spreads as it grows" {
+  var disks = cluster_of([100, 103, 102])
+  expect disks.spread("a") == [[], [], []]
+  disks.write("a", 0, alphabet[..4])
+  expect disks.spread("a") == [[1], [], []]
+  disks.write("a", 4, alphabet[4..12])
+  expect disks.spread("a") == [[1], [2, 0], []]
+  disks.write("a", 12, alphabet[12..])
+  expect disks.spread("a") == [[1], [2, 0], [1, 2, 0]]
+  expect disks.text_of("a") == alphabet and disks.used() == [7, 10, 9]
+}
+
+test "a write over several new stretches counts the room that the earlier ones take" {
+  var disks = cluster_of([100, 103, 102])
+  disks.write("a", 0, alphabet)
+  expect disks.spread("a") == [[1], [2, 0], [1, 2, 0]]
+}
+
+test "a new stretch isn't offered the room that the same write needs elsewhere" {
+  var disks = cluster_of([6, 4])
+  disks.write("a", 0, "a")
+  disks.write("a", 1, "bcde")
+  expect disks.spread("a") == [[0], [1, 0], []]
+}
+
+test "holes read as zeros, and take no room" {
+  var disks = cluster_of([10, 10, 10]), out = [u8(9); 20]
+  disks.write("a", 16, "x")
+  expect disks.read_into("a", 0, edit out) == 17
+  expect out[..16].all(byte => byte == 0) and out[16..] == ['x', 9, 9, 9]
+  expect disks.locate("a", 3) is none and disks.used().sum() == 1
+}
+
+test "a read stops at the end of the file, which an empty write doesn't move" {
+  var disks = cluster_of([10])
+  disks.write("a", 0, "abc")
+  disks.write("a", 50, "")
+  expect disks.size("a") == 3 and disks.read("a", 1, Int.max_value()) == "bc".bytes
+  expect disks.read("a", each(3, 4, Int.max_value()), Int.max_value()).is_empty()
+}
+
+test "a file can be as large as an Int, and no larger" {
+  var disks = cluster_of([10, 10, 10])
+  disks.write("a", Int.max_value() - 8, alphabet[..8])
+  expect disks.read("a", Int.max_value() - 8, 100) == alphabet[..8].bytes
+  expect disks.write("a", Int.max_value() - 8, alphabet[..9]) fails :too_large
+}
+
+test "a write that doesn't fit changes nothing, and an overwrite needs no room" {
+  var disks = cluster_of([3])
+  expect disks.write("a", 2, "cdef") fails :no_room
+  expect disks.spread("a") == [[], [], []]
+  disks.write("a", 0, "abc")
+  expect disks.write("a", 0, "wxyz") fails :node_full(0)
+  disks.write("a", 1, "BC")
+  expect disks.text_of("a") == "aBC"
+}
+
+test "a node that's added gets the next stretch" {
+  var disks = cluster_of([])
+  expect disks.write("a", 0, "a") fails :no_room
+  expect disks.add_node(5) == 0
+  disks.write("a", 0, "a")
+  expect disks.locate("a", 0)?.node == 0
+}
+
+test "names are checked" {
+  var disks = cluster_of([10])
+  expect disks.create("a", widening()) fails :file_exists
+  expect disks.write("b", 0, "") fails :no_such_file
+  expect disks.read("b", 0, 0) fails :no_such_file
+}
