@@ -14,6 +14,7 @@ import ./src/striping
 pub type Cluster = cluster.Cluster
 pub type Problem = cluster.Problem
 pub type Node = node.Node
+pub type NodeState = node.NodeState
 pub type NodeId = placement.NodeId
 
 // How a file should be striped.

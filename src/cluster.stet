@@ -1,7 +1,7 @@
 // Files, and the nodes that keep them. A call makes all of its checks before it changes anything.
 import ./file { File, Place }
 import ./layout { Layout }
-import ./node { Node }
+import ./node { Node, NodeState }
 import ./placement { NodeId, Placement, place }
 import ./plan { ObjectId, Plan }
 import ./sparse { Span }
@@ -13,16 +13,25 @@ pub type Cluster {
   placements_made: Int = 0,
 }
 
-pub type Problem = no_such_file | file_exists | too_large | no_room | node_full(NodeId)
+pub type Problem =
+  | no_such_file
+  | file_exists
+  | no_such_node(NodeId)
+  | too_large
+  | no_room
+  | node_full(NodeId)
+  | unavailable(NodeId)
 
 pub Problem is Shown {
   fn text(self) -> Text {
     match self {
       :no_such_file => "there's no file of that name"
       :file_exists => "there's already a file of that name"
+      :no_such_node(node) => "there's no node {node}"
       :too_large => "a file's size has to fit in an Int"
       :no_room => "the eligible nodes have no room for a new stretch"
       :node_full(node) => "node {node} has no room for its share"
+      :unavailable(node) => "node {node} is unavailable"
     }
   }
 }
@@ -35,6 +44,11 @@ pub fn Cluster.new(capacities: [Offset]) -> Cluster {
 pub fn Cluster.add_node(edit self, capacity: Offset) -> NodeId {
   @nodes.push(Node(capacity))
   @nodes.size - 1
+}
+
+pub fn Cluster.set_state(edit self, node: NodeId, state: NodeState) fails Problem {
+  @check_exists(node)
+  @nodes[node].set_state(state)
 }
 
 // Makes an empty file, which has no nodes until it's written.
@@ -57,18 +71,21 @@ pub fn Cluster.plan_read(self, name: Str, offset: Offset, size: Offset) -> Plan 
   file.plan(Span { start: offset, end: offset + min(size, max(file.size - offset, 0)) })
 }
 
-// Returns size bytes from an offset on, or fewer if the file ends first.
+// Returns size bytes from an offset on, or fewer if the file ends first. It fails if any of them
+// is on a node that's down, even one that was never written, since only that node would know.
 pub fn Cluster.read(self, name: Str, offset: Offset, size: Offset) -> List<u8> fails Problem {
   plan = @plan_read(name, offset, size)
+  @check_available(plan)
   var out = List.filled(plan.span.size(), u8(0))
   @gather(plan, edit out)
   out
 }
 
 // Fills out from an offset on, and returns how many bytes it read, which is fewer than out's size
-// only if the file ends first.
+// only if the file ends first. It fails as read does, and then leaves out as it was.
 pub fn Cluster.read_into(self, name: Str, offset: Offset, edit out: [u8]) -> Offset fails Problem {
   plan = @plan_read(name, offset, out.size)
+  @check_available(plan)
   @gather(plan, edit out)
   plan.span.size()
 }
@@ -81,6 +98,7 @@ pub fn Cluster.write(edit self, name: Str, offset: Offset, bytes: [u8]) fails Pr
   if bytes.is_empty() { return }
   span = Span { start: offset, end: offset.checked_add(bytes.size) else fail :too_large }
   var plan = file.plan(span)
+  @check_available(plan)
   growth = @check_growth(plan)
   placed = @place_holes(file.layout, plan.holes, growth)
 
@@ -101,6 +119,16 @@ pub fn Cluster.write(edit self, name: Str, offset: Offset, bytes: [u8]) fails Pr
 
 fn Cluster.file(self, name: Str) -> read File fails Problem {
   @files.get(name) else fail :no_such_file
+}
+
+fn Cluster.check_exists(self, node: NodeId) fails Problem {
+  if node >= @nodes.size { fail :no_such_node(node) }
+}
+
+fn Cluster.check_available(self, plan: Plan) fails Problem {
+  for extent in plan.extents {
+    if @nodes[extent.node].state is :down { fail :unavailable(extent.node) }
+  }
 }
 
 // Returns how much room a write would take on each node that already has a part of it.
@@ -124,8 +152,11 @@ fn Cluster.place_holes(
   var placed = List<(Size, Placement)>()
   if holes.is_empty() { return placed }
 
-  var offers = @nodes.map(node => node.room())
-  for (node, size) in growth { offers[node] -= size }
+  var offers = @nodes.map(node => node.offer())
+  for (node, size) in growth {
+    if @nodes[node].state is :up { offers[node] -= size }
+  }
+
   for hole in holes {
     index = layout.stretch_at(hole.start)
     serial = @placements_made + placed.size

@@ -99,3 +99,50 @@ test "names are checked" {
   expect disks.write("b", 0, "") fails :no_such_file
   expect disks.read("b", 0, 0) fails :no_such_file
 }
+
+test "bytes on a node that's down give an error, and the rest can still be read" {
+  var disks = cluster_of([100, 103, 102]), out = [u8(9); 8]
+  disks.write("a", 0, alphabet)
+  disks.set_state(0, :down)
+  expect disks.read("a", 0, 6) == "abcdef".bytes
+  expect disks.read("a", 0, 7) fails :unavailable(0)
+  expect disks.read_into("a", 0, edit out) fails :unavailable(0)
+  expect out == [u8(9); 8]
+
+  disks.set_state(0, :up)
+  expect disks.text_of("a") == alphabet
+}
+
+test "a hole on a node that's down isn't taken for zeros" {
+  var disks = cluster_of([100, 100])
+  disks.write("a", 15, "x")
+  disks.set_state(0, :down)
+  expect disks.nodes[0].used == 0
+  expect disks.read("a", 12, 1) fails :unavailable(0)
+  expect disks.read("a", 0, 12) == List.filled(12, u8(0))
+}
+
+test "a write that needs a node that's down changes nothing" {
+  var disks = cluster_of([100, 103, 102])
+  disks.write("a", 0, alphabet[..12])
+  disks.set_state(0, :down)
+  expect disks.write("a", 0, "ABCDEFGHIJKLMNOP") fails :unavailable(0)
+  disks.set_state(0, :up)
+  expect disks.text_of("a") == alphabet[..12] and disks.spread("a")[2].is_empty()
+}
+
+test "a node that's draining or down gets no new stretch, however much room it has" {
+  var disks = cluster_of([900, 100, 102])
+  disks.set_state(0, each(NodeState.draining, :down))
+  disks.write("a", 0, alphabet)
+  expect disks.spread("a") == [[2], [1, 2], [1, 2]]
+}
+
+test "a node that's draining still serves the stretches that it has" {
+  var disks = cluster_of([900, 100])
+  disks.write("a", 0, "a")
+  disks.set_state(0, :draining)
+  disks.write("a", 1, alphabet[1..])
+  expect disks.text_of("a") == alphabet and disks.spread("a") == [[0], [1], [1]]
+  expect disks.set_state(2, :up) fails :no_such_node(2)
+}

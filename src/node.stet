@@ -3,15 +3,30 @@ import ./plan { ObjectId }
 import ./sparse { Sparse }
 import ./striping { Offset }
 
+// A node that's draining is still read and written, but gets no new stretches. One that's down
+// keeps its data, and answers nothing until it's back.
+pub type NodeState = up | draining | down
+
 pub type Node {
   pub readonly capacity: Offset,
   pub readonly used: Offset = 0,
+  pub readonly state: NodeState = :up,
   objects: Map<ObjectId, Sparse> = Map(),
 } where used <= capacity
 
 internal fn Node.new(capacity: Offset) -> Node { Node { capacity } }
 
 pub fn Node.room(self) -> Offset { @capacity - @used }
+
+// Returns the room that it has for new stretches.
+internal fn Node.offer(self) -> Offset {
+  match @state {
+    :up => @room()
+    :draining | :down => 0
+  }
+}
+
+internal fn Node.set_state(edit self, state: NodeState) { @state = state }
 
 internal fn Node.add_object(edit self, id: ObjectId) { @objects[id] = Sparse() }
 
