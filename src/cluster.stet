@@ -57,6 +57,15 @@ pub fn Cluster.create(edit self, name: Str, take layout: Layout) fails Problem {
   @files[name] = File(layout)
 }
 
+// Removes a file, and frees its room. That works even if some of it is on a node that's down, so
+// that a file which can't be read can still be replaced.
+pub fn Cluster.remove(edit self, name: Str) fails Problem {
+  file = @files.swap_remove(name) else fail :no_such_file
+  for index, placed in file.placements {
+    if placed is some(placement) { remove_objects(edit @nodes, index, placement) }
+  }
+}
+
 pub fn Cluster.size(self, name: Str) -> Offset fails Problem { @file(name).size }
 
 // Returns where the byte at an offset is kept, or would be, or none if its stretch has no nodes
@@ -171,6 +180,12 @@ fn Cluster.place_holes(
 fn add_objects(edit nodes: [Node], stretch: Size, placement: Placement) {
   for node in placement.nodes {
     nodes[node].add_object(ObjectId { stretch, serial: placement.serial })
+  }
+}
+
+fn remove_objects(edit nodes: [Node], stretch: Size, placement: Placement) {
+  for node in placement.nodes {
+    nodes[node].remove_object(ObjectId { stretch, serial: placement.serial })
   }
 }
 

@@ -146,3 +146,18 @@ test "a node that's draining still serves the stretches that it has" {
   expect disks.text_of("a") == alphabet and disks.spread("a") == [[0], [1], [1]]
   expect disks.set_state(2, :up) fails :no_such_node(2)
 }
+
+test "removing a file frees its room, and none of it shows in the next of that name" {
+  var disks = cluster_of([100, 100, 100])
+  disks.create("b", widening())
+  disks.write("a", 0, alphabet)
+  disks.write("b", 0, "kept")
+  disks.set_state(0, each(NodeState.all))
+  disks.remove("a")
+  expect disks.used().sum() == 4 and disks.text_of("b") == "kept"
+  expect disks.remove("a") fails :no_such_file
+
+  disks.create("a", widening())
+  disks.write("a", 2, "x")
+  expect disks.read("a", 0, 9) == [0, 0, 'x']
+}

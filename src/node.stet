@@ -30,6 +30,11 @@ internal fn Node.set_state(edit self, state: NodeState) { @state = state }
 
 internal fn Node.add_object(edit self, id: ObjectId) { @objects[id] = Sparse() }
 
+internal fn Node.remove_object(edit self, id: ObjectId) {
+  object = @objects.swap_remove(id) else panic("a placement has an object on each of its nodes")
+  @used -= object.size
+}
+
 internal fn Node.object(self, id: ObjectId) -> read Sparse { @objects[id] }
 
 // The caller has to have checked that there's room.
