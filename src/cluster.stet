@@ -1,6 +1,8 @@
 // Files, and the nodes that keep them. A call makes all of its checks before it changes anything.
+part restripe
+
 import ./file { File, Place }
-import ./layout { Layout }
+import ./layout { Layout, kib }
 import ./node { Node, NodeState }
 import ./placement { NodeId, Placement, place }
 import ./plan { ObjectId, Plan }
@@ -140,6 +142,8 @@ fn Cluster.check_available(self, plan: Plan) fails Problem {
   }
 }
 
+fn Cluster.offers(self) -> List<Offset> { @nodes.map(node => node.offer()) }
+
 // Returns how much room a write would take on each node that already has a part of it.
 fn Cluster.check_growth(self, plan: Plan) -> List<(NodeId, Int)> fails Problem {
   plan.requests().map(request => {
@@ -161,7 +165,7 @@ fn Cluster.place_holes(
   var placed = List<(Size, Placement)>()
   if holes.is_empty() { return placed }
 
-  var offers = @nodes.map(node => node.offer())
+  var offers = @offers()
   for (node, size) in growth {
     if @nodes[node].state is :up { offers[node] -= size }
   }

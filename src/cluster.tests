@@ -161,3 +161,70 @@ test "removing a file frees its room, and none of it shows in the next of that n
   disks.write("a", 2, "x")
   expect disks.read("a", 0, 9) == [0, 0, 'x']
 }
+
+test "a file that's restriped away from a node no longer needs it" {
+  var disks = cluster_of([100, 103, 102])
+  disks.write("a", 0, alphabet)
+  disks.restripe("a", away_from: 0)
+  expect disks.spread("a") == [[1], [1, 2], [1, 2]] and disks.used() == [0, 16, 10]
+  disks.set_state(0, :down)
+  expect disks.text_of("a") == alphabet
+}
+
+test "restriping widens a stretch that was narrowed" {
+  var disks = cluster_of([100])
+  disks.write("a", 0, alphabet)
+  _ = disks.add_node(100)
+  _ = disks.add_node(100)
+  disks.restripe("a")
+  expect disks.spread("a").map(nodes => nodes.size) == [1, 2, 3]
+  expect disks.text_of("a") == alphabet
+}
+
+test "a restripe that can't move every stretch moves none" {
+  var disks = cluster_of([100, 20])
+  disks.write("a", 0, alphabet)
+  spread = disks.spread("a")
+  expect disks.restripe("a", away_from: 0) fails :no_room
+  expect disks.restripe("a", away_from: 2) fails :no_such_node(2)
+  expect disks.restripe("b") fails :no_such_file
+  expect disks.spread("a") == spread and disks.text_of("a") == alphabet
+}
+
+test "a restripe doesn't turn what's on a node that's down into a hole" {
+  var disks = cluster_of([100, 103, 102])
+  disks.write("a", 0, alphabet)
+  disks.set_state(0, :down)
+  expect disks.restripe("a", away_from: each(0, 2)) fails :unavailable(0)
+  disks.set_state(0, :up)
+  expect disks.text_of("a") == alphabet
+}
+
+test "a file can leave a node that's down if it ends before that node's first stripe" {
+  var disks = cluster_of([100, 90, 80])
+  disks.write("a", 12, "abc")
+  disks.set_state(2, :down)
+  disks.restripe("a", away_from: 2)
+  disks.write("a", 15, "defghi")
+  expect disks.read("a", 12, 9) == "abcdefghi".bytes
+}
+
+test "a restripe skips holes, however large" {
+  var disks = cluster_of([100, 100, 100])
+  offsets = [20, 1 << 40, Int.max_value() - 8]
+  for offset in offsets { disks.write("a", offset, "abcdefgh") }
+  disks.restripe("a", away_from: each(0..3))
+  expect disks.used().sum() == 24
+  for offset in offsets {
+    expect disks.read("a", offset - 1, 9) == concat([[0], "abcdefgh"])
+  }
+}
+
+test "a restripe copies a stretch that's larger than its buffer" {
+  var disks = Cluster([1 << 30, 1 << 30, 1 << 30])
+  disks.create("a", Layout([Stretch { start: 0, width: 3, stripe_size: 5000 }]))
+  bytes = List.filled_by(2 * copy_size + 77, i => u8(i % 251))
+  disks.write("a", 3, bytes)
+  disks.restripe("a", away_from: 1)
+  expect disks.read("a", 3, bytes.size) == bytes and disks.used().sum() == bytes.size
+}

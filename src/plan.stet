@@ -16,6 +16,11 @@ pub data Extent {
   column: Offset,
 }
 
+// Returns the offset in the file of a byte of the extent's object.
+internal fn Extent.file_offset(self, object_offset: Offset) -> Offset {
+  @stretch_start + @striping.position(@column, object_offset)
+}
+
 // The part of an extent that's in one stripe, and so is unbroken in the file too.
 pub data Piece { file_offset: Offset, object_offset: Offset, size: Offset }
 
@@ -23,7 +28,7 @@ pub data Piece { file_offset: Offset, object_offset: Offset, size: Offset }
 pub fn Extent.each_piece(self, visit: fn(Piece)) {
   stripe_size = @striping.stripe_size
   var piece = Piece {
-    file_offset: @stretch_start + @striping.position(@column, @span.start),
+    file_offset: @file_offset(@span.start),
     object_offset: @span.start,
     size: min(stripe_size - @span.start % stripe_size, @span.size()),
   }

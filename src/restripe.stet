@@ -1,0 +1,99 @@
+// Moves a file's stretches to other nodes.
+part of cluster
+
+// How much of a file is in memory at once while it's copied.
+const copy_size = 256 * kib
+
+// A stretch's new nodes, and the parts of it that have to be copied there.
+data Move { stretch: Size, placement: Placement, spans: List<Span> }
+
+// Places a file's stretches again, each as if it were new. Given a node, it moves just the
+// stretches that use that node, and keeps them off it. Holes stay holes.
+//
+// As on real machines, the new copy needs room before the old one is freed. If any stretch can't be
+// read or has nowhere to go, nothing moves.
+pub fn Cluster.restripe(edit self, name: Str, away_from: NodeId? = none) fails Problem {
+  claim if fails { identical(self, old self) }
+
+  before = copy @file(name)
+  moves = @plan_moves(before, away_from)
+  @placements_made += moves.size
+
+  var after = copy before
+  for move in moves {
+    add_objects(edit @nodes, move.stretch, move.placement)
+    after.set_placement(move.stretch, move.placement)
+    @copy_spans(move.spans, before, after)
+    if before.placements[move.stretch] is some(former) {
+      remove_objects(edit @nodes, move.stretch, former)
+    }
+  }
+
+  @files[name] = after
+}
+
+fn Cluster.plan_moves(self, file: File, away_from: NodeId?) -> List<Move> fails Problem {
+  var offers = @offers(), moves = List<Move>()
+  if away_from is some(node) {
+    @check_exists(node)
+    offers[node] = 0
+  }
+
+  for index, stretch in file.layout.stretches.value {
+    current = file.placements[index] else continue
+    if away_from is some(node) and not current.nodes.has(node) { continue }
+
+    plan = file.plan(Span { start: stretch.start, end: min(file.layout.end_of(index), file.size) })
+    @check_available(plan)
+    spans = @stored_spans(plan)
+    serial = @placements_made + moves.size
+    placement = place(stretch, spans, edit offers, serial) else fail :no_room
+    moves.push(Move { stretch: index, placement, spans })
+  }
+
+  moves
+}
+
+// Lists the parts of a plan's span that have been written. The span has to be in one placed
+// stretch.
+fn Cluster.stored_spans(self, plan: Plan) -> List<Span> {
+  var spans = List<Span>(), at = plan.span.start
+  while at < plan.span.end {
+    (stored, gap) = @next_edges(plan, at)
+    if stored == at { spans.push(Span { start: at, end: gap }) }
+    at = max(stored, gap)
+  }
+
+  spans
+}
+
+// From an offset on, finds the first byte that's stored, and the first that may not be. One of them
+// is the offset itself. It asks each column once, so the size of a hole or a run doesn't matter.
+fn Cluster.next_edges(self, plan: Plan, offset: Offset) -> (Offset, Offset) {
+  var stored = plan.span.end, gap = plan.span.end
+  for extent in plan.extents {
+    cell = extent.striping.cell(offset - extent.stretch_start)
+    start = extent.striping.bytes_before(cell, extent.column)
+    run = @nodes[extent.node].object(extent.object).next_stored(start)
+    if run is some(found) { stored = min(stored, extent.file_offset(found.start)) }
+
+    run_end = if run is some(found) and found.start == start { found.end } else { start }
+    if run_end < extent.span.end { gap = min(gap, extent.file_offset(run_end)) }
+  }
+
+  (stored, gap)
+}
+
+fn Cluster.copy_spans(edit self, spans: [Span], source: File, target: File) {
+  var buffer = List<u8>()
+  for span in spans {
+    var start = span.start
+    while start < span.end {
+      chunk = Span { start, end: start + min(copy_size, span.end - start) }
+      buffer.grow_to(chunk.size(), 0)
+      @gather(source.plan(chunk), edit buffer)
+      scatter(edit @nodes, target.plan(chunk), buffer)
+      start = chunk.end
+    }
+  }
+}
