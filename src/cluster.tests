@@ -228,3 +228,36 @@ test "a restripe copies a stretch that's larger than its buffer" {
   disks.restripe("a", away_from: 1)
   expect disks.read("a", 3, bytes.size) == bytes and disks.used().sum() == bytes.size
 }
+
+// Node 0 has all of four files, and node 1 is empty.
+fn crowded(spare_room: Offset) -> Cluster {
+  var disks = Cluster([40])
+  for name, size in Map.of_pairs([("small", 3), ("tie", 8), ("large", 20), ("middle", 8)]) {
+    disks.create(name, widening())
+    disks.write(name, 0, alphabet[..size])
+  }
+
+  _ = disks.add_node(spare_room)
+  disks
+}
+
+test "a crowded node loses its largest files, and no more than it has to" {
+  var disks = crowded(100)
+  expect disks.files_on(0) == ["large", "middle", "tie", "small"]
+  expect disks.relieve(0, 39).is_empty()
+  expect disks.relieve(0, 11) == ["large", "middle"]
+  expect disks.used() == [11, 28] and disks.files_on(1) == ["large", "middle"]
+  expect disks.relieve(0, 0) == ["tie", "small"]
+  expect disks.relieve(2, 0) fails :no_such_node(2)
+}
+
+test "a file that can't move is passed over" {
+  var disks = crowded(12)
+  expect disks.relieve(0, 30) == ["middle", "small"]
+}
+
+test "a node that can't be relieved enough says why, and keeps the room that it gained" {
+  var disks = crowded(12)
+  expect disks.relieve(0, 5) fails :no_room
+  expect disks.used() == [28, 11] and disks.text_of("middle") == alphabet[..8]
+}

@@ -32,6 +32,51 @@ pub fn Cluster.restripe(edit self, name: Str, away_from: NodeId? = none) fails P
   @files[name] = after
 }
 
+// Restripes files away from a crowded node until it holds at most limit bytes, and returns their
+// names. The files with the most on it go first, and one that can't move is passed over. If the
+// limit is out of reach, it fails as the first such file did, and those that moved stay moved.
+pub fn Cluster.relieve(edit self, node: NodeId, limit: Offset) -> List<Text> fails Problem {
+  claim if succeeds { @nodes[node].used <= limit }
+
+  var moved = List<Text>(), first_problem: Problem? = none
+  for name in take @files_on(node) {
+    if @nodes[node].used <= limit { break }
+    @restripe(name, away_from: node) catch problem {
+      first_problem = first_problem else problem
+      continue
+    }
+
+    moved.push(name)
+  }
+
+  if @nodes[node].used > limit {
+    fail first_problem else panic("a node is empty once all of its files have moved")
+  }
+
+  moved
+}
+
+// Lists the files that have a stretch on a node, by most bytes there and then by name.
+pub fn Cluster.files_on(self, node: NodeId) -> List<Text> fails Problem {
+  @check_exists(node)
+  var found = @files.filter_map((name, file) => (try @bytes_on(node, file), copy name))
+  found.sort_by(((bytes, name)) => (-bytes, name[..]))
+  found.map(((_, name)) => name)
+}
+
+// Returns none if the file has no stretch on the node.
+fn Cluster.bytes_on(self, node: NodeId, file: File) -> Int? {
+  var bytes: Int? = none
+  for stretch, placed in file.placements {
+    if placed is some(placement) and placement.nodes.has(node) {
+      bytes =
+        (bytes else 0) + @nodes[node].object(ObjectId { stretch, serial: placement.serial }).size
+    }
+  }
+
+  bytes
+}
+
 fn Cluster.plan_moves(self, file: File, away_from: NodeId?) -> List<Move> fails Problem {
   var offers = @offers(), moves = List<Move>()
   if away_from is some(node) {
