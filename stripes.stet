@@ -31,6 +31,8 @@ pub type ObjectId = plan.ObjectId
 // What a read asks of the nodes.
 pub type Plan = plan.Plan
 pub type Request = plan.Request
+pub type Reply = plan.Reply
+pub type WrongReplies = plan.WrongReplies
 pub type Extent = plan.Extent
 pub type Piece = plan.Piece
 pub type Striping = striping.Striping

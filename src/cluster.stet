@@ -5,7 +5,7 @@ import ./file { File, Place }
 import ./layout { Layout, kib }
 import ./node { Node, NodeState }
 import ./placement { NodeId, Placement, place }
-import ./plan { ObjectId, Plan }
+import ./plan { ObjectId, Plan, Reply, Request }
 import ./sparse { Span }
 import ./striping { Offset }
 
@@ -23,6 +23,7 @@ pub type Problem =
   | no_room
   | node_full(NodeId)
   | unavailable(NodeId)
+  | stale_request
 
 pub Problem is Shown {
   fn text(self) -> Text {
@@ -34,6 +35,7 @@ pub Problem is Shown {
       :no_room => "the eligible nodes have no room for a new stretch"
       :node_full(node) => "node {node} has no room for its share"
       :unavailable(node) => "node {node} is unavailable"
+      :stale_request => "the file has moved or gone since the read was planned"
     }
   }
 }
@@ -99,6 +101,25 @@ pub fn Cluster.read_into(self, name: Str, offset: Offset, edit out: [u8]) -> Off
   @check_available(plan)
   @gather(plan, edit out)
   plan.span.size()
+}
+
+// Has a node answer one request of a plan. It only reads
+// the cluster, so a plan's requests can be fetched at the same time. A request is stale once its
+// stretch has been restriped or removed, and is only for the cluster that planned it.
+pub fn Cluster.fetch(self, request: Request) -> Reply fails Problem {
+  @check_exists(request.node)
+  node = @nodes[request.node]
+  if node.state is :down { fail :unavailable(request.node) }
+  if not request.extents.all(extent => node.has_object(extent.object)) { fail :stale_request }
+
+  var bytes = List.filled(request.size(), u8(0)), done = 0
+  for extent in request.extents {
+    size = extent.span.size()
+    node.object(extent.object).read_into(extent.span.start, edit bytes[done..][..size])
+    done += size
+  }
+
+  Reply(request, bytes)
 }
 
 // Writes all of the bytes, or fails and writes none. A stretch gets its nodes on its first write.

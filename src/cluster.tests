@@ -1,4 +1,6 @@
+import parallel
 import ./layout { Stretch, every_node }
+import ./plan { WrongReplies }
 
 // Makes a cluster with a file "a", whose first 4 bytes go on one node, the next 8 on two, and the
 // rest on all of them.
@@ -260,4 +262,44 @@ test "a node that can't be relieved enough says why, and keeps the room that it 
   var disks = crowded(12)
   expect disks.relieve(0, 5) fails :no_room
   expect disks.used() == [28, 11] and disks.text_of("middle") == alphabet[..8]
+}
+
+test "all three nodes can be read at once" {
+  var disks = cluster_of([100, 103, 102])
+  disks.write("a", 0, alphabet)
+  plan = disks.plan_read("a", 1, 100)
+  replies = parallel.map(plan.requests(), request => disks.fetch(request))
+  expect replies.map(reply => reply.bytes.utf8_lossy()) == ["ghklstu", "bcdmnovwx", "efijpqryz"]
+  expect plan.assemble(replies) == alphabet[1..].bytes
+  expect plan.assemble(replies.reversed()) == alphabet[1..].bytes
+}
+
+test "a reply that's missing, repeated or for another read isn't assembled" {
+  var disks = cluster_of([100, 103, 102])
+  disks.write("a", 0, alphabet)
+  plan = disks.plan_read("a", 0, 100)
+  replies = plan.requests().map(request => disks.fetch(request))
+  expect plan.assemble(replies[1..]) fails WrongReplies {}
+  expect plan.assemble([replies[0], replies[1], replies[1]]) fails WrongReplies {}
+  expect disks.plan_read("a", 1, 100).assemble(replies) fails WrongReplies {}
+}
+
+test "a request fails if its node has gone down, or its file has moved or been replaced" {
+  var disks = cluster_of([100])
+  disks.write("a", 0, "abc")
+  plan = disks.plan_read("a", 0, 3)
+  request = plan.requests()[0]
+  disks.set_state(0, :down)
+  expect disks.fetch(request) fails :unavailable(0)
+
+  disks.set_state(0, :up)
+  if each(true, false) {
+    disks.restripe("a")
+  } else {
+    disks.remove("a")
+    disks.create("a", widening())
+    disks.write("a", 0, "xyz")
+  }
+
+  expect disks.fetch(request) fails :stale_request
 }

@@ -35,6 +35,8 @@ internal fn Node.remove_object(edit self, id: ObjectId) {
   @used -= object.size
 }
 
+internal fn Node.has_object(self, id: ObjectId) -> Bool { @objects.has(id) }
+
 internal fn Node.object(self, id: ObjectId) -> read Sparse { @objects[id] }
 
 // The caller has to have checked that there's room.

@@ -68,3 +68,38 @@ pub fn Plan.requests(self) -> List<Request> {
     .chunks_by(extent => extent.node)
     .map(extents => Request { node: extents[0].node, extents })
 }
+
+// A node's answer to a request: the bytes of its extents, one after another.
+pub type Reply { extents: List<Extent>, pub readonly bytes: List<u8> }
+
+internal fn Reply.new(request: Request, take bytes: List<u8>) -> Reply {
+  Reply { extents: copy request.extents, bytes }
+}
+
+pub data WrongReplies {}
+
+pub WrongReplies is Shown {
+  fn text(self) -> Text { "a plan needs one reply for each of its requests" }
+}
+
+// Puts the replies to a plan's requests, in any order, together as the file's bytes. It fails if
+// one is missing, since that would look like a hole.
+pub fn Plan.assemble(self, replies: [Reply]) -> List<u8> fails WrongReplies {
+  answered = replies.flat_map(reply => reply.extents).sorted_by(extent => extent.node)
+  if answered != @extents { fail WrongReplies {} }
+
+  var out = List.filled(@span.size(), u8(0))
+  for reply in replies {
+    var done = 0
+    for extent in reply.extents {
+      extent.each_piece(piece => {
+        out[piece.file_offset - @span.start..][..piece.size].copy_from(
+          reply.bytes[done..][..piece.size]
+        )
+        done += piece.size
+      })
+    }
+  }
+
+  out
+}
