@@ -1,0 +1,207 @@
+// Runs the package beside a plain version, which keeps each file as one array, and finds a byte's
+// node by dealing the bytes out one at a time. It calls none of the package's code.
+import random
+import stripes { Cluster, Layout, NodeState, Place, Problem, Stretch }
+
+const longest_file = 48
+const names: List<Text> = ["a", "b", "c"]
+
+data ModelFile {
+  stretches: List<Stretch>,
+  nodes: List<List<Int>>,  // For each stretch. It's empty until the stretch is written.
+  bytes: List<u8?> = [],   // An unwritten byte is none.
+}
+
+data Model { capacities: List<Int>, states: List<NodeState>, files: Map<Text, ModelFile> = Map() }
+
+fn ModelFile.stretch_of(self, offset: Int) -> Int {
+  @stretches.count(stretch => stretch.start <= offset) - 1
+}
+
+// Returns the node of each byte, written or not.
+fn ModelFile.homes(self) -> List<Int?> {
+  var homes = List<Int?>(), column = 0, in_stripe = 0
+  for offset in 0..@bytes.size {
+    index = @stretch_of(offset)
+    if offset == @stretches[index].start { (column, in_stripe) = (0, 0) }
+    homes.push(@nodes[index].get(column))
+    in_stripe += 1
+    if in_stripe == @stretches[index].stripe_size {
+      (column, in_stripe) = (if column + 1 < @nodes[index].size { column + 1 } else { 0 }, 0)
+    }
+  }
+
+  homes
+}
+
+// Takes the room that the file's bytes need, in just these stretches, from each node's.
+fn ModelFile.take_room(self, stretches: [Int], edit rooms: [Int]) {
+  for offset, home in @homes() {
+    if home is some(node) and @bytes[offset] is not none and stretches.has(@stretch_of(offset)) {
+      rooms[node] -= 1
+    }
+  }
+}
+
+// Gives a stretch the most of the roomiest allowed nodes that it fits on.
+fn ModelFile.place(edit self, index: Int, allowed: [Int], edit rooms: List<Int>) {
+  var chosen = List<Int>()
+  while chosen.size < @stretches[index].width {
+    left = allowed.filter(node => rooms[node] > 0 and not chosen.has(node))
+    chosen.push(left.min_by(node => (-rooms[node], node)) else break)
+  }
+
+  while not chosen.is_empty() {
+    @nodes[index] = chosen
+    var after = copy rooms
+    @take_room([index], edit after)
+    if after.all(room => room >= 0) {
+      rooms = after
+      return
+    }
+
+    chosen.pop()
+  }
+
+  fail Problem.no_room
+}
+
+fn Model.rooms(self) -> List<Int> {
+  var rooms = copy @capacities
+  for _, file in @files { file.take_room([0, 1, 2], edit rooms) }
+  rooms
+}
+
+fn Model.nodes_up(self) -> List<Int> {
+  List.filled_by(@states.size, node => node).filter(node => @states[node] is :up)
+}
+
+fn Model.check_up(self, homes: [Int?]) {
+  for node, state in @states {
+    if state is :down and homes.has(node) { fail Problem.unavailable(node) }
+  }
+}
+
+fn Model.read(self, name: Str, offset: Int, size: Int) -> List<u8> {
+  file = @files[name]
+  (start, end) = (min(offset, file.bytes.size), min(offset + size, file.bytes.size))
+  @check_up(file.homes()[start..end])
+  file.bytes[start..end].map(byte => byte else 0)
+}
+
+fn Model.write(edit self, name: Str, offset: Int, bytes: [u8]) {
+  if bytes.is_empty() { return }
+  var after = copy self
+  edit file = after.files[name]
+  file.bytes.grow_to(offset + bytes.size, none)
+  for i, byte in bytes { file.bytes[offset + i] = byte }
+  @check_up(file.homes()[offset..offset + bytes.size])
+
+  var rooms = after.rooms()
+  if rooms.find_where(room => room < 0) is some(node) { fail Problem.node_full(node) }
+  edit written = after.files[name]
+  for index in written.stretch_of(offset)..=written.stretch_of(offset + bytes.size - 1) {
+    if written.nodes[index].is_empty() { written.place(index, @nodes_up(), edit rooms) }
+  }
+
+  self = after
+}
+
+fn Model.restripe(edit self, name: Str, away_from: Int?) {
+  var file = copy @files[name], rooms = @rooms()
+  homes = file.homes()
+  for index, nodes in @files[name].nodes {
+    if nodes.is_empty() or (away_from is some(node) and not nodes.has(node)) { continue }
+    offsets = List.filled_by(homes.size, i => i).filter(i => file.stretch_of(i) == index)
+    @check_up(offsets.map(i => homes[i]))
+    file.place(index, @nodes_up().filter(node => node != away_from), edit rooms)
+  }
+
+  @files[name] = file
+}
+
+fn problem_of(step: fn() fails Problem) -> Problem? {
+  step() catch problem { return problem }
+  none
+}
+
+fn create(edit cluster: Cluster, edit model: Model, name: Str, edit rng: random.Rng) {
+  var stretches = List<Stretch>(), start = 0
+  for _ in 0..=rng.below(3) {
+    stretches.push(Stretch { start, width: 1 + rng.below(4), stripe_size: 1 + rng.below(5) })
+    start += 1 + rng.below(15)
+  }
+
+  cluster.create(name, Layout(stretches))
+  model.files[name] = ModelFile { nodes: List.filled(stretches.size, List<Int>()), stretches }
+}
+
+fn expect_same_state(cluster: Cluster, model: Model) {
+  expect cluster.nodes.map(node => Int(node.room())) == model.rooms()
+  var taken = Set<Place>()
+  for name, file in model.files {
+    expect cluster.size(name) == file.bytes.size
+    for offset, home in file.homes() {
+      place = cluster.locate(name, offset)
+      expect place.map(found => Int(found.node)) == home
+      if place is some(found) { expect taken.add(found) }
+    }
+  }
+}
+
+fn expect_same_read(cluster: Cluster, model: Model, name: Str, offset: Int, size: Int) {
+  var out = List.filled(size, u8(0xee))
+  plan = cluster.plan_read(name, offset, size)
+  expected = model.read(name, offset, size) catch problem {
+    expect problem_of(() => _ = cluster.read(name, offset, size)) == problem
+    expect problem_of(() => _ = cluster.read_into(name, offset, edit out)) == problem
+    expect problem_of(() => _ = plan.requests().map(request => cluster.fetch(request))) == problem
+    return
+  }
+
+  expect cluster.read(name, offset, size) == expected
+  expect cluster.read_into(name, offset, edit out) == expected.size and out.starts_with(expected)
+  expect plan.assemble(plan.requests().map(request => cluster.fetch(request))) == expected
+}
+
+test "the cluster agrees with a plain version, whatever is done to it" (seed: u32) {
+  var rng = random.new(seed)
+  capacities = List.filled_by(1 + rng.below(5), _ => Int(rng.below(70)))
+  var cluster = Cluster(capacities.map(capacity => stripes.Offset(capacity)))
+  var model = Model { capacities, states: capacities.map(_ => NodeState.up) }
+  for name in names { create(edit cluster, edit model, name, edit rng) }
+
+  for _ in 0..60 {
+    name = names[rng.below(names.size)]
+    node = rng.below(capacities.size)
+    offset = rng.below(longest_file)
+    size = rng.below(min(longest_file - offset, 20) + 1)
+    match rng.below(12) {
+      0 => {
+        cluster.remove(name)
+        create(edit cluster, edit model, name, edit rng)
+      }
+      1 | 2 => {
+        state = [NodeState.up, :up, :draining, :down][rng.below(4)]
+        cluster.set_state(node, state)
+        model.states[node] = state
+      }
+      3 => expect problem_of(() => cluster.restripe(name))
+        == problem_of(() => model.restripe(name, none))
+      4 | 5 => {
+        problem = problem_of(() => cluster.restripe(name, away_from: node))
+        expect problem == problem_of(() => model.restripe(name, node))
+        if problem is none { expect not cluster.files_on(node).has(name) }
+      }
+      else => {
+        bytes = List.filled_by(size, _ => u8(1 + rng.below(255)))
+        expect problem_of(() => cluster.write(name, offset, bytes))
+          == problem_of(() => model.write(name, offset, bytes))
+      }
+    }
+
+    expect_same_state(cluster, model)
+    expect_same_read(cluster, model, name, 0, longest_file)
+    expect_same_read(cluster, model, name, rng.below(longest_file), rng.below(12))
+  }
+}
