@@ -87,6 +87,8 @@ pub fn Cluster.plan_read(self, name: Str, offset: Offset, size: Offset) -> Plan 
 // Returns size bytes from an offset on, or fewer if the file ends first. It fails if any of them
 // is on a node that's down, even one that was never written, since only that node would know.
 pub fn Cluster.read(self, name: Str, offset: Offset, size: Offset) -> List<u8> fails Problem {
+  claim if succeeds { @are_available(@files[name], offset, size) }
+
   plan = @plan_read(name, offset, size)
   @check_available(plan)
   var out = List.filled(plan.span.size(), u8(0))
@@ -97,6 +99,8 @@ pub fn Cluster.read(self, name: Str, offset: Offset, size: Offset) -> List<u8> f
 // Fills out from an offset on, and returns how many bytes it read, which is fewer than out's size
 // only if the file ends first. It fails as read does, and then leaves out as it was.
 pub fn Cluster.read_into(self, name: Str, offset: Offset, edit out: [u8]) -> Offset fails Problem {
+  claim if succeeds { @are_available(@files[name], offset, out.size) } else { out == old out }
+
   plan = @plan_read(name, offset, out.size)
   @check_available(plan)
   @gather(plan, edit out)
@@ -147,6 +151,15 @@ pub fn Cluster.write(edit self, name: Str, offset: Offset, bytes: [u8]) fails Pr
 
   scatter(edit @nodes, plan, bytes)
   target.grow_to(span.end)
+}
+
+// Whether none of the file's bytes in a range is on a node that's down.
+spec fn Cluster.are_available(self, file: File, start: Offset, size: Int) -> Bool {
+  every offset in start..min(start + size, file.size) {
+    if file.locate(offset) is some(place) {
+      place.node < @nodes.size and @nodes[place.node].state is not :down
+    }
+  }
 }
 
 fn Cluster.file(self, name: Str) -> read File fails Problem {

@@ -43,8 +43,15 @@ internal fn File.striping(self, index: Size, placement: Placement) -> Striping {
 
 // Its time depends on the stretches and nodes that the span touches, and not on the span's size.
 internal fn File.plan(self, span: Span) -> Plan {
+  claim result.span == span
+  claim every offset in span.start..span.end { @is_asked_for(offset, result.extents) }
+
   var holes = List<Span>(), extents = List<Extent>()
   for index in @layout.stretch_at(span.start)..@placements.size {
+    invariant every offset in span.start..span.end {
+      @layout.stretch_at(offset) >= index or @is_asked_for(offset, extents)
+    }
+
     start = max(span.start, @layout.stretches[index].start)
     if start >= span.end { break }
     part = Span { start, end: min(span.end, @layout.end_of(index)) }
@@ -66,6 +73,12 @@ internal fn File.add_extents(
   part: Span,
   edit extents: List<Extent>,
 ) {
+  proved require index < @placements.size and @placements[index] == some(placement)
+  proved require @layout.stretches[index].start <= part.start and part.end <= @layout.end_of(index)
+
+  claim every extent in old extents { extents.has(extent) }
+  claim every offset in part.start..part.end { @is_asked_for(offset, extents) }
+
   stretch_start = @layout.stretches[index].start
   striping = @striping(index, placement)
   object = ObjectId { stretch: index, serial: placement.serial }
@@ -80,6 +93,11 @@ internal fn File.add_extents(
   }
 
   for column in low..high {
+    invariant every extent in old extents { extents.has(extent) }
+    invariant every offset in part.start..part.end {
+      striping.cell(offset - stretch_start).column >= column or @is_asked_for(offset, extents)
+    }
+
     start = striping.bytes_before(first, column)
     end = striping.bytes_before(limit, column)
     if start < end {
@@ -93,6 +111,16 @@ internal fn File.add_extents(
         column,
       })
     }
+  }
+}
+
+// Whether one of the extents has the place of the byte at an offset, if that has a place.
+spec fn File.is_asked_for(self, offset: Offset, extents: [Extent]) -> Bool {
+  place = @locate(offset) else return true
+  any extent in extents {
+    extent.node == place.node
+      and extent.object == place.object
+      and extent.span.start <= place.offset < extent.span.end
   }
 }
 
