@@ -31,9 +31,13 @@ spec fn are_roomiest(nodes: [NodeId], offers: [Offset]) -> Bool {
 // It's as wide as it asks to be if that many nodes can hold their shares, and otherwise as wide as
 // can be. Returns none if it doesn't fit at any width.
 pub fn place(stretch: Stretch, spans: [Span], edit offers: [Offset], serial: Int) -> Placement? {
+  require every span in spans { span.start >= stretch.start }
+
   claim if result is some(placement) {
     placement.nodes.size <= stretch.width and are_roomiest(placement.nodes, old offers)
   }
+
+  claim every node, offer in old offers { offer > 0 or offers.get(node) == 0 }
 
   ranked = rank(offers)
   for width in reverse 1..=min(stretch.width, ranked.size) {

@@ -14,13 +14,22 @@ data Move { stretch: Size, placement: Placement, spans: List<Span> }
 // read or has nowhere to go, nothing moves.
 pub fn Cluster.restripe(edit self, name: Str, away_from: NodeId? = none) fails Problem {
   claim if fails { identical(self, old self) }
+  claim if succeeds and away_from is some(node) {
+    every placed in @files[name].placements { not uses_node(placed, node) }
+  }
 
   before = copy @file(name)
   moves = @plan_moves(before, away_from)
   @placements_made += moves.size
 
   var after = copy before
-  for move in moves {
+  for done, move in moves {
+    invariant if away_from is some(node) {
+      every index, placed in after.placements {
+        not uses_node(placed, node) or any later in moves[done..] { later.stretch == index }
+      }
+    }
+
     add_objects(edit @nodes, move.stretch, move.placement)
     after.set_placement(move.stretch, move.placement)
     @copy_spans(move.spans, before, after)
@@ -77,7 +86,18 @@ fn Cluster.bytes_on(self, node: NodeId, file: File) -> Int? {
   bytes
 }
 
+spec fn uses_node(placed: Placement?, node: NodeId) -> Bool {
+  placed is some(placement) and placement.nodes.has(node)
+}
+
 fn Cluster.plan_moves(self, file: File, away_from: NodeId?) -> List<Move> fails Problem {
+  claim if succeeds and away_from is some(node) {
+    (every move in result { not move.placement.nodes.has(node) })
+      and every index, placed in file.placements {
+        not uses_node(placed, node) or any move in result { move.stretch == index }
+      }
+  }
+
   var offers = @offers(), moves = List<Move>()
   if away_from is some(node) {
     @check_exists(node)
@@ -85,6 +105,10 @@ fn Cluster.plan_moves(self, file: File, away_from: NodeId?) -> List<Move> fails 
   }
 
   for index, stretch in file.layout.stretches.value {
+    invariant if away_from is some(node) {
+      offers.get(node) == 0 and every move in moves { not move.placement.nodes.has(node) }
+    }
+
     current = file.placements[index] else continue
     if away_from is some(node) and not current.nodes.has(node) { continue }
 
