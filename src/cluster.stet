@@ -87,7 +87,7 @@ pub fn Cluster.plan_read(self, name: Str, offset: Offset, size: Offset) -> Plan 
 // Returns size bytes from an offset on, or fewer if the file ends first. It fails if any of them
 // is on a node that's down, even one that was never written, since only that node would know.
 pub fn Cluster.read(self, name: Str, offset: Offset, size: Offset) -> List<u8> fails Problem {
-  claim if succeeds { @are_available(@files[name], offset, size) }
+  claim succeeds == (@files.has(name) and @are_available(@files[name], offset, size))
 
   plan = @plan_read(name, offset, size)
   @check_available(plan)
@@ -99,7 +99,8 @@ pub fn Cluster.read(self, name: Str, offset: Offset, size: Offset) -> List<u8> f
 // Fills out from an offset on, and returns how many bytes it read, which is fewer than out's size
 // only if the file ends first. It fails as read does, and then leaves out as it was.
 pub fn Cluster.read_into(self, name: Str, offset: Offset, edit out: [u8]) -> Offset fails Problem {
-  claim if succeeds { @are_available(@files[name], offset, out.size) } else { out == old out }
+  claim succeeds == (@files.has(name) and @are_available(@files[name], offset, out.size))
+  claim if fails { out == old out }
 
   plan = @plan_read(name, offset, out.size)
   @check_available(plan)

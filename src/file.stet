@@ -3,7 +3,7 @@ import ./layout { Layout }
 import ./placement { NodeId, Placement }
 import ./plan { Extent, ObjectId, Plan }
 import ./sparse { Span }
-import ./striping { Offset, Striping }
+import ./striping { Offset, Striping, first_byte_is_in_range }
 
 pub type File {
   pub readonly layout: Layout,
@@ -45,9 +45,11 @@ internal fn File.striping(self, index: Size, placement: Placement) -> Striping {
 internal fn File.plan(self, span: Span) -> Plan {
   claim result.span == span
   claim every offset in span.start..span.end { @is_asked_for(offset, result.extents) }
+  claim every extent in result.extents { @is_needed(extent, span) }
 
   var holes = List<Span>(), extents = List<Extent>()
   for index in @layout.stretch_at(span.start)..@placements.size {
+    invariant every extent in extents { @is_needed(extent, span) }
     invariant every offset in span.start..span.end {
       @layout.stretch_at(offset) >= index or @is_asked_for(offset, extents)
     }
@@ -77,6 +79,7 @@ internal fn File.add_extents(
   proved require @layout.stretches[index].start <= part.start and part.end <= @layout.end_of(index)
 
   claim every extent in old extents { extents.has(extent) }
+  claim every extent in extents { (old extents).has(extent) or @is_needed(extent, part) }
   claim every offset in part.start..part.end { @is_asked_for(offset, extents) }
 
   stretch_start = @layout.stretches[index].start
@@ -94,6 +97,7 @@ internal fn File.add_extents(
 
   for column in low..high {
     invariant every extent in old extents { extents.has(extent) }
+    invariant every extent in extents { (old extents).has(extent) or @is_needed(extent, part) }
     invariant every offset in part.start..part.end {
       striping.cell(offset - stretch_start).column >= column or @is_asked_for(offset, extents)
     }
@@ -101,6 +105,12 @@ internal fn File.add_extents(
     start = striping.bytes_before(first, column)
     end = striping.bytes_before(limit, column)
     if start < end {
+      proof first_byte_is_in_range(
+        striping,
+        part.start - stretch_start,
+        part.end - stretch_start,
+        column,
+      )
       node = placement.nodes[column]
       extents.push(Extent {
         node,
@@ -122,6 +132,12 @@ spec fn File.is_asked_for(self, offset: Offset, extents: [Extent]) -> Bool {
       and extent.object == place.object
       and extent.span.start <= place.offset < extent.span.end
   }
+}
+
+// Whether an extent's node has a byte of the span. The extent's first byte is the one to try.
+spec fn File.is_needed(self, extent: Extent, span: Span) -> Bool {
+  offset = extent.stretch_start + extent.striping.exact_position(extent.column, extent.span.start)
+  span.start <= offset < span.end and @locate(offset)?.node == extent.node
 }
 
 // No two bytes of a file are kept in the same place.

@@ -61,3 +61,23 @@ pub proof fn ranges_agree(striping: Striping, start: Offset, end: Offset, positi
 
   claim (first <= striping.offset(cell) < limit) == (start <= position < end)
 }
+
+// The position of a column's byte, as `Striping.position` gives it, but with no limit on its size.
+internal spec fn Striping.exact_position(self, column: Int, offset: Int) -> Int {
+  (offset / @stripe_size * @width + column) * @stripe_size + offset % @stripe_size
+}
+
+// If a column's range of offsets isn't empty, its first byte is in the range of positions.
+internal proof fn first_byte_is_in_range(
+  striping: Striping,
+  start: Offset,
+  end: Offset,
+  column: Offset,
+) {
+  spec first = striping.bytes_before(striping.cell(start), column)
+  spec position = striping.exact_position(column, first)
+
+  require column < striping.width and first < striping.bytes_before(striping.cell(end), column)
+
+  claim start <= position < end and striping.cell(position).column == column
+}
