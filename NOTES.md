@@ -13,3 +13,15 @@
 5. A read asks each node at most once, for exactly the bytes that it needs.
 6. A write or a restripe that's refused changes nothing, and no node holds more than its capacity.
 7. A file that's been restriped away from a node no longer needs that node.
+
+## Other rules
+- Nodes with the same room are chosen by lowest id, and the roomiest gets the stretch's first stripe.
+- A new stretch is also narrowed if a node couldn't hold its share of the write, and the write fails only if it fits at no width.
+- A stretch keeps its nodes until it's restriped. No room is reserved for it, so a later write can fail with `:node_full` while other nodes have room.
+- A write that reaches several new stretches places them in file order, after setting aside the room that the rest of the write needs.
+- A restripe places a stretch as if it were new, so it may come out wider or narrower than it was.
+- A restripe has to read the stretches that it moves, so it can't rescue data from a node that's down.
+- A file can be removed while one of its nodes is down, and its room is freed at once.
+- `relieve` passes over files that can't move. If it then misses its limit it fails, and the files that moved stay moved.
+- A plan has the size and the holes that its file had when it was made. Its requests fail with `:stale_request` once their stretch is restriped or removed.
+- An empty write doesn't make a file longer. Files never shrink, and can grow to the largest Int.

@@ -303,3 +303,9 @@ test "a request fails if its node has gone down, or its file has moved or been r
 
   expect disks.fetch(request) fails :stale_request
 }
+
+test "a problem's message names its node" {
+  expect "{Problem.unavailable(2)}" == "node 2 is unavailable"
+  expect "{Problem.node_full(1)}" == "node 1 has no room for its share"
+  expect "{Problem.no_such_node(7)}" == "there's no node 7"
+}
