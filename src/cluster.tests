@@ -253,6 +253,16 @@ test "a crowded node loses its largest files, and no more than it has to" {
   expect disks.relieve(2, 0) fails :no_such_node(2)
 }
 
+test "files are ranked by the bytes of all their stretches on a node" {
+  var disks = cluster_of([100])
+  disks.create("b", widening())
+  disks.write("a", 0, alphabet[..13])  // It has 4, 8 and 1 bytes in its stretches.
+  disks.write("b", 12, alphabet[..9])
+  _ = disks.add_node(100)
+  expect disks.files_on(0) == ["a", "b"]
+  expect disks.relieve(0, 20) == ["a"]
+}
+
 test "a file that can't move is passed over" {
   var disks = crowded(12)
   expect disks.relieve(0, 30) == ["middle", "small"]
@@ -262,6 +272,17 @@ test "a node that can't be relieved enough says why, and keeps the room that it 
   var disks = crowded(12)
   expect disks.relieve(0, 5) fails :no_room
   expect disks.used() == [28, 11] and disks.text_of("middle") == alphabet[..8]
+}
+
+test "a node that can't be relieved gives the problem of the first file that stayed" {
+  var disks = cluster_of([100, 90])
+  disks.create("b", widening())
+  disks.write("a", 4, alphabet[..8])  // This is on both nodes, and has 4 bytes on node 0.
+  disks.write("b", 0, "abc")
+  disks.set_state(1, :down)
+  expect disks.files_on(0) == ["a", "b"]
+  expect disks.restripe("b", away_from: 0) fails :no_room
+  expect disks.relieve(0, 0) fails :unavailable(1)
 }
 
 test "all three nodes can be read at once" {
@@ -282,6 +303,34 @@ test "a reply that's missing, repeated or for another read isn't assembled" {
   expect plan.assemble(replies[1..]) fails WrongReplies {}
   expect plan.assemble([replies[0], replies[1], replies[1]]) fails WrongReplies {}
   expect disks.plan_read("a", 1, 100).assemble(replies) fails WrongReplies {}
+}
+
+test "the replies for another file of the same shape aren't assembled" {
+  var disks = cluster_of([100])
+  disks.create("b", widening())
+  disks.write("a", 0, "abc")
+  disks.write("b", 0, "xyz")
+  other = disks.plan_read("b", 0, 3)
+  replies = other.requests().map(request => disks.fetch(request))
+  expect disks.plan_read("a", 0, 3).assemble(replies) fails WrongReplies {}
+}
+
+test "a request is stale once any one of its extents has moved" {
+  var disks = cluster_of([100, 103, 102])
+  disks.write("a", 0, alphabet)
+  plan = disks.plan_read("a", 0, 100)
+  request = plan.requests()[1]
+  expect request.extents.map(extent => extent.object.stretch) == [0, 2]
+  disks.restripe("a", away_from: 0)
+  expect disks.nodes[1].has_object(request.extents[0].object)
+  expect disks.fetch(request) fails :stale_request
+}
+
+test "a request for a node that the cluster doesn't have is refused" {
+  var disks = cluster_of([10, 100])
+  disks.write("a", 0, "abc")
+  plan = disks.plan_read("a", 0, 3)
+  expect cluster_of([10]).fetch(plan.requests()[0]) fails :no_such_node(1)
 }
 
 test "a request fails if its node has gone down, or its file has moved or been replaced" {
