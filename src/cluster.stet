@@ -35,7 +35,7 @@ pub Problem is Shown {
       :no_room => "the eligible nodes have no room for a new stretch"
       :node_full(node) => "node {node} has no room for its share"
       :unavailable(node) => "node {node} is unavailable"
-      :stale_request => "the file has moved or gone since the read was planned"
+      :stale_request => "the file has spread, moved or gone since the read was planned"
     }
   }
 }
@@ -80,8 +80,9 @@ pub fn Cluster.locate(self, name: Str, offset: Offset) -> Place? fails Problem {
 
 // Translates a read into a request for each node. The plan stops at the end of the file.
 pub fn Cluster.plan_read(self, name: Str, offset: Offset, size: Offset) -> Plan fails Problem {
-  file = @file(name)
-  file.plan(Span { start: offset, end: offset + min(size, max(file.size - offset, 0)) })
+  var plan = @file(name).plan_read(offset, size)
+  plan.file_name = name
+  plan
 }
 
 // Returns size bytes from an offset on, or fewer if the file ends first. It fails if any of them
@@ -89,7 +90,7 @@ pub fn Cluster.plan_read(self, name: Str, offset: Offset, size: Offset) -> Plan 
 pub fn Cluster.read(self, name: Str, offset: Offset, size: Offset) -> List<u8> fails Problem {
   claim succeeds == (@files.has(name) and @are_available(@files[name], offset, size))
 
-  plan = @plan_read(name, offset, size)
+  plan = @file(name).plan_read(offset, size)
   @check_available(plan)
   var out = List.filled(plan.span.size(), u8(0))
   @gather(plan, edit out)
@@ -102,20 +103,21 @@ pub fn Cluster.read_into(self, name: Str, offset: Offset, edit out: [u8]) -> Off
   claim succeeds == (@files.has(name) and @are_available(@files[name], offset, out.size))
   claim if fails { out == old out }
 
-  plan = @plan_read(name, offset, out.size)
+  plan = @file(name).plan_read(offset, out.size)
   @check_available(plan)
   @gather(plan, edit out)
   plan.span.size()
 }
 
-// Has a node answer one request of a plan. It only reads
-// the cluster, so a plan's requests can be fetched at the same time. A request is stale once its
-// stretch has been restriped or removed, and is only for the cluster that planned it.
+// Has a node answer one request of a plan. It only reads the cluster, so a plan's requests can be
+// fetched at the same time. A request is stale once its stretch has been restriped or removed, or
+// one of its plan's holes has been given nodes. It's only for the cluster that planned it.
 pub fn Cluster.fetch(self, request: Request) -> Reply fails Problem {
   @check_exists(request.node)
   node = @nodes[request.node]
   if node.state is :down { fail :unavailable(request.node) }
   if not request.extents.all(extent => node.has_object(extent.object)) { fail :stale_request }
+  if not request.holes.all(hole => @is_hole(request.file_name, hole)) { fail :stale_request }
 
   var bytes = List.filled(request.size(), u8(0)), done = 0
   for extent in request.extents {
@@ -165,6 +167,11 @@ spec fn Cluster.are_available(self, file: File, start: Offset, size: Int) -> Boo
 
 fn Cluster.file(self, name: Str) -> read File fails Problem {
   @files.get(name) else fail :no_such_file
+}
+
+// Whether a file's stretch has no nodes, given a span that's all in that stretch.
+fn Cluster.is_hole(self, name: Str, span: Span) -> Bool {
+  @files.get(name) is some(file) and file.locate(span.start) is none
 }
 
 fn Cluster.check_exists(self, node: NodeId) fails Problem {

@@ -326,6 +326,37 @@ test "a request is stale once any one of its extents has moved" {
   expect disks.fetch(request) fails :stale_request
 }
 
+// Makes a file "a" with a hole for its first 4 bytes, and 2 more bytes on node 0.
+fn with_a_hole() -> Cluster {
+  var disks = Cluster([100, 100])
+  disks.create("a", Layout([0, 4].map(start => Stretch { start, width: 1, stripe_size: 4 })))
+  disks.write("a", 4, "ef")
+  disks
+}
+
+test "a kept plan doesn't give zeros for a hole that has since been written" {
+  var disks = with_a_hole()
+  plan = disks.plan_read("a", 0, 6)
+  disks.write("a", 4, "EF")
+  expect plan.assemble([disks.fetch(plan.requests()[0])]) == [0, 0, 0, 0, 'E', 'F']
+
+  disks.write("a", 0, "abcd")
+  disks.write("a", 4, "xy")
+  expect disks.spread("a") == [[1], [0]]
+  disks.set_state(1, each(NodeState.all))
+  expect disks.fetch(plan.requests()[0]) fails :stale_request
+}
+
+test "a newer plan's replies don't bring back a kept plan's hole" {
+  var disks = with_a_hole()
+  kept = disks.plan_read("a", 0, 6)
+  disks.write("a", 0, "abcd")
+  disks.set_state(1, :down)
+  newer = disks.plan_read("a", each(0, 4), 6)
+  expect newer.requests()[0].extents == kept.requests()[0].extents
+  expect kept.assemble([disks.fetch(newer.requests()[0])]) fails WrongReplies {}
+}
+
 test "a request for a node that the cluster doesn't have is refused" {
   var disks = cluster_of([10, 100])
   disks.write("a", 0, "abc")

@@ -41,6 +41,11 @@ internal fn File.striping(self, index: Size, placement: Placement) -> Striping {
   Striping { width: placement.nodes.size, stripe_size: @layout.stretches[index].stripe_size }
 }
 
+// Plans a read, which stops at the end of the file.
+internal fn File.plan_read(self, offset: Offset, size: Offset) -> Plan {
+  @plan(Span { start: offset, end: offset + min(size, max(@size - offset, 0)) })
+}
+
 // Its time depends on the stretches and nodes that the span touches, and not on the span's size.
 internal fn File.plan(self, span: Span) -> Plan {
   claim result.span == span

@@ -46,7 +46,13 @@ pub fn Extent.each_piece(self, visit: fn(Piece)) {
 }
 
 // All that one node is asked for: an extent for each stretch that it has a part in.
-pub type Request { pub readonly node: NodeId, pub readonly extents: [Extent] }
+pub type Request {
+  pub readonly node: NodeId,
+  pub readonly extents: [Extent],
+  // The plan's holes, which have to be holes still when the request is answered.
+  internal file_name: Str,
+  internal holes: [Span],
+}
 
 pub fn Request.size(self) -> Int { @extents.sum(extent => extent.span.size()) }
 
@@ -55,6 +61,7 @@ pub type Plan {
   pub readonly span: Span,
   pub readonly holes: List<Span>,  // The parts that are in stretches with no nodes yet.
   internal extents: List<Extent>,  // In order of node, and then of stretch.
+  internal file_name: Text = "",   // Only a plan that's given to a caller needs this.
 }
 
 internal fn Plan.new(span: Span, take holes: List<Span>, take extents: List<Extent>) -> Plan {
@@ -64,16 +71,20 @@ internal fn Plan.new(span: Span, take holes: List<Span>, take extents: List<Exte
 
 // Returns one request for each node that's needed, in order of id.
 pub fn Plan.requests(self) -> List<Request> {
-  @extents
-    .chunks_by(extent => extent.node)
-    .map(extents => Request { node: extents[0].node, extents })
+  @extents.chunks_by(extent => extent.node).map(extents => Request {
+    node: extents[0].node,
+    extents,
+    file_name: @file_name,
+    holes: @holes,
+  })
 }
 
-// A node's answer to a request: the bytes of its extents, one after another.
-pub type Reply { extents: List<Extent>, pub readonly bytes: List<u8> }
+// A node's answer to a request: the bytes of its extents, one after another. It also vouches that
+// the holes were holes when it was given.
+pub type Reply { extents: List<Extent>, holes: List<Span>, pub readonly bytes: List<u8> }
 
 internal fn Reply.new(request: Request, take bytes: List<u8>) -> Reply {
-  Reply { extents: copy request.extents, bytes }
+  Reply { extents: copy request.extents, holes: copy request.holes, bytes }
 }
 
 pub data WrongReplies {}
@@ -86,7 +97,7 @@ pub WrongReplies is Shown {
 // one is missing, since that would look like a hole.
 pub fn Plan.assemble(self, replies: [Reply]) -> List<u8> fails WrongReplies {
   answered = replies.flat_map(reply => reply.extents).sorted_by(extent => extent.node)
-  if answered != @extents { fail WrongReplies {} }
+  if answered != @extents or replies.any(reply => reply.holes != @holes) { fail WrongReplies {} }
 
   var out = List.filled(@span.size(), u8(0))
   for reply in replies {
