@@ -1,7 +1,7 @@
 // Runs the package beside a plain version, which keeps each file as one array, and finds a byte's
 // node by dealing the bytes out one at a time. It calls none of the package's code.
 import random
-import stripes { Cluster, Layout, NodeState, Place, Problem, Stretch }
+import stripes { Cluster, Layout, NodeState, Place, Plan, Problem, Stretch }
 
 const longest_file = 48
 const names: List<Text> = ["a", "b", "c"]
@@ -10,6 +10,8 @@ data ModelFile {
   stretches: List<Stretch>,
   nodes: List<List<Int>>,  // For each stretch. It's empty until the stretch is written.
   bytes: List<u8?> = [],   // An unwritten byte is none.
+  moves: List<Int>,        // How often each stretch has been given nodes.
+  id: Int,                 // This tells it from an earlier file of the same name.
 }
 
 data Model { capacities: List<Int>, states: List<NodeState>, files: Map<Text, ModelFile> = Map() }
@@ -57,6 +59,7 @@ fn ModelFile.place(edit self, index: Int, allowed: [Int], edit rooms: List<Int>)
     @take_room([index], edit after)
     if after.all(room => room >= 0) {
       rooms = after
+      @moves[index] += 1
       return
     }
 
@@ -120,6 +123,52 @@ fn Model.restripe(edit self, name: Str, away_from: Int?) {
   @files[name] = file
 }
 
+fn Model.files_on(self, node: Int) -> List<Text> {
+  var found = List<(Int, Text)>()
+  for name, file in @files {
+    var rooms = List.filled(@states.size, 0)
+    file.take_room([0, 1, 2], edit rooms)
+    if file.nodes.any(nodes => nodes.has(node)) { found.push((rooms[node], name)) }
+  }
+
+  found.sorted().map(pair => pair.1)
+}
+
+fn Model.used(self, node: Int) -> Int { @capacities[node] - @rooms()[node] }
+
+fn Model.relieve(edit self, node: Int, limit: Int) -> List<Text> {
+  var moved = List<Text>(), problems = List<Problem>()
+  for name in take @files_on(node) {
+    if @used(node) <= limit { break }
+    if problem_of(() => @restripe(name, node)) is some(problem) {
+      problems.push(problem)
+    } else {
+      moved.push(name)
+    }
+  }
+
+  if @used(node) > limit { fail problems[0] }
+  moved
+}
+
+// A plan, and its file as that was when the plan was made.
+data KeptPlan { plan: Plan, name: Text, file: ModelFile }
+
+// Returns why a node can't answer its part of a kept plan, if it can't.
+fn Model.refusal(self, kept: KeptPlan, node: Int) -> Problem? {
+  if @states[node] is :down { return :unavailable(node) }
+  file = @files[kept.name]
+  if file.id != kept.file.id { return :stale_request }
+  homes = kept.file.homes()
+  for offset in kept.plan.span.start..kept.plan.span.end {
+    index = file.stretch_of(offset)
+    has_moved = file.moves[index] != kept.file.moves[index]
+    if has_moved and (homes[offset] is none or homes[offset] == node) { return :stale_request }
+  }
+
+  none
+}
+
 fn problem_of(step: fn() fails Problem) -> Problem? {
   step() catch problem { return problem }
   none
@@ -133,11 +182,18 @@ fn create(edit cluster: Cluster, edit model: Model, name: Str, edit rng: random.
   }
 
   cluster.create(name, Layout(stretches))
-  model.files[name] = ModelFile { nodes: List.filled(stretches.size, List<Int>()), stretches }
+  model.files[name] = ModelFile {
+    nodes: List.filled(stretches.size, List<Int>()),
+    moves: List.filled(stretches.size, 0),
+    id: model.files.values().sum(file => file.id) + 1,
+    stretches,
+  }
 }
 
 fn expect_same_state(cluster: Cluster, model: Model) {
   expect cluster.nodes.map(node => Int(node.room())) == model.rooms()
+  for node in 0..model.states.size { expect cluster.files_on(node) == model.files_on(node) }
+
   var taken = Set<Place>()
   for name, file in model.files {
     expect cluster.size(name) == file.bytes.size
@@ -164,6 +220,26 @@ fn expect_same_read(cluster: Cluster, model: Model, name: Str, offset: Int, size
   expect plan.assemble(plan.requests().map(request => cluster.fetch(request))) == expected
 }
 
+fn expect_same_relief(edit cluster: Cluster, edit model: Model, node: Int, limit: Int) {
+  var moved = List<Text>(), expected = List<Text>()
+  expect problem_of(() => { moved = cluster.relieve(node, limit) })
+    == problem_of(() => { expected = model.relieve(node, limit) })
+  expect moved == expected
+}
+
+// A kept plan either fails, or gives just what a read would now.
+fn expect_same_fetches(cluster: Cluster, model: Model, kept: KeptPlan) {
+  requests = kept.plan.requests()
+  for request in requests {
+    expect problem_of(() => _ = cluster.fetch(request)) == model.refusal(kept, request.node)
+  }
+
+  replies = requests.map(request => cluster.fetch(request)) catch _ { return }
+  if replies.is_empty() { return }  // It's all holes, so its read was over once it was planned.
+  span = kept.plan.span
+  expect kept.plan.assemble(replies) == model.read(kept.name, span.start, span.size())
+}
+
 test "the cluster agrees with a plain version, whatever is done to it" (seed: u32) {
   var rng = random.new(seed)
   capacities = List.filled_by(1 + rng.below(5), _ => Int(rng.below(70)))
@@ -171,12 +247,13 @@ test "the cluster agrees with a plain version, whatever is done to it" (seed: u3
   var model = Model { capacities, states: capacities.map(_ => NodeState.up) }
   for name in names { create(edit cluster, edit model, name, edit rng) }
 
-  for _ in 0..60 {
+  var kept_plans = List<KeptPlan>()
+  for _ in 0..75 {
     name = names[rng.below(names.size)]
-    node = rng.below(capacities.size)
+    node = rng.below(model.states.size)
     offset = rng.below(longest_file)
     size = rng.below(min(longest_file - offset, 20) + 1)
-    match rng.below(12) {
+    match rng.below(15) {
       0 => {
         cluster.remove(name)
         create(edit cluster, edit model, name, edit rng)
@@ -193,6 +270,13 @@ test "the cluster agrees with a plain version, whatever is done to it" (seed: u3
         expect problem == problem_of(() => model.restripe(name, node))
         if problem is none { expect not cluster.files_on(node).has(name) }
       }
+      6 | 7 => expect_same_relief(edit cluster, edit model, node, rng.below(model.used(node) + 1))
+      8 => if model.states.size < 6 {
+        capacity = rng.below(70)
+        expect cluster.add_node(capacity) == model.states.size
+        model.capacities.push(capacity)
+        model.states.push(:up)
+      }
       else => {
         bytes = List.filled_by(size, _ => u8(1 + rng.below(255)))
         expect problem_of(() => cluster.write(name, offset, bytes))
@@ -203,5 +287,10 @@ test "the cluster agrees with a plain version, whatever is done to it" (seed: u3
     expect_same_state(cluster, model)
     expect_same_read(cluster, model, name, 0, longest_file)
     expect_same_read(cluster, model, name, rng.below(longest_file), rng.below(12))
+
+    for kept in kept_plans { expect_same_fetches(cluster, model, kept) }
+    plan = cluster.plan_read(name, rng.below(12), rng.below(longest_file))
+    kept_plans.push(KeptPlan { plan, name, file: model.files[name] })
+    if kept_plans.size > 6 { kept_plans.remove(rng.below(kept_plans.size)) }
   }
 }
