@@ -14,6 +14,16 @@ pub type Cluster {
   pub readonly files: Map<Text, File> = Map(),
   placements_made: Int = 0,
 }
+  // A byte that has a place keeps one until its file is removed, and only a restripe changes it.
+  claim every pub method except [remove] {
+    every name, file in old @files { @files.get(name) is some(now) and now.has_grown_from(file) }
+  }
+
+  claim every pub method except [remove, restripe, relieve] {
+    every name, file in old @files {
+      @files.get(name) is some(now) and now.has_not_moved_from(file)
+    }
+  }
 
 pub type Problem =
   | no_such_file
@@ -64,6 +74,9 @@ pub fn Cluster.create(edit self, name: Str, take layout: Layout) fails Problem {
 // Removes a file, and frees its room. That works even if some of it is on a node that's down, so
 // that a file which can't be read can still be replaced.
 pub fn Cluster.remove(edit self, name: Str) fails Problem {
+  claim succeeds == (old @files).has(name) and not @files.has(name)
+  claim @has_same_files_as(old self, but: name)
+
   file = @files.swap_remove(name) else fail :no_such_file
   for index, placed in file.placements {
     if placed is some(placement) { remove_objects(edit @nodes, index, placement) }
@@ -132,6 +145,13 @@ pub fn Cluster.fetch(self, request: Request) -> Reply fails Problem {
 // Writes all of the bytes, or fails and writes none. A stretch gets its nodes on its first write.
 pub fn Cluster.write(edit self, name: Str, offset: Offset, bytes: [u8]) fails Problem {
   claim if fails { identical(self, old self) }
+  claim @has_same_files_as(old self, but: name)
+
+  // Each byte that's written has a place, and is inside the file.
+  claim if succeeds and not bytes.is_empty() {
+    @files[name].size == max((old @files)[name].size, offset + bytes.size)
+      and every at in offset..offset + bytes.size { @files[name].locate(at) is not none }
+  }
 
   file = @file(name)
   if bytes.is_empty() { return }
@@ -163,6 +183,11 @@ spec fn Cluster.are_available(self, file: File, start: Offset, size: Int) -> Boo
       place.node < @nodes.size and @nodes[place.node].state is not :down
     }
   }
+}
+
+// Whether no file has come, gone, moved or grown, but for one.
+spec fn Cluster.has_same_files_as(self, before: Cluster, but: Str) -> Bool {
+  every name: Text { name == but or @files.get(name) == before.files.get(name) }
 }
 
 fn Cluster.file(self, name: Str) -> read File fails Problem {
@@ -204,6 +229,11 @@ fn Cluster.place_holes(
   holes: [Span],
   growth: [(NodeId, Int)],
 ) -> List<(Size, Placement)> fails Problem {
+  claim if succeeds {
+    result.size == holes.size
+      and every turn, hole in holes { result[turn].0 == layout.stretch_at(hole.start) }
+  }
+
   var placed = List<(Size, Placement)>()
   if holes.is_empty() { return placed }
 

@@ -51,12 +51,24 @@ internal fn File.plan(self, span: Span) -> Plan {
   claim result.span == span
   claim every offset in span.start..span.end { @is_asked_for(offset, result.extents) }
   claim every extent in result.extents { @is_needed(extent, span) }
+  claim every offset in span.start..span.end {
+    @locate(offset) is not none or any hole in result.holes { hole.start <= offset < hole.end }
+  }
+
+  claim every hole in result.holes { @is_hole(hole, span) }
 
   var holes = List<Span>(), extents = List<Extent>()
   for index in @layout.stretch_at(span.start)..@placements.size {
     invariant every extent in extents { @is_needed(extent, span) }
     invariant every offset in span.start..span.end {
       @layout.stretch_at(offset) >= index or @is_asked_for(offset, extents)
+    }
+
+    invariant every hole in holes { @is_hole(hole, span) }
+    invariant every offset in span.start..span.end {
+      @layout.stretch_at(offset) >= index
+        or @locate(offset) is not none
+        or any hole in holes { hole.start <= offset < hole.end }
     }
 
     start = max(span.start, @layout.stretches[index].start)
@@ -143,6 +155,36 @@ spec fn File.is_asked_for(self, offset: Offset, extents: [Extent]) -> Bool {
 spec fn File.is_needed(self, extent: Extent, span: Span) -> Bool {
   offset = extent.stretch_start + extent.striping.exact_position(extent.column, extent.span.start)
   span.start <= offset < span.end and @locate(offset)?.node == extent.node
+}
+
+// Whether a hole is all that a span has of one stretch, which has no nodes.
+internal spec fn File.is_hole(self, hole: Span, span: Span) -> Bool {
+  index = @layout.stretch_at(hole.start)
+  @placements[index] is none
+    and hole.start == max(span.start, @layout.stretches[index].start)
+    and hole.end == min(span.end, @layout.end_of(index))
+    and hole.start < hole.end
+}
+
+// Whether the file has only grown: it's no shorter, and each stretch that had nodes has some still.
+internal spec fn File.has_grown_from(self, before: File) -> Bool {
+  @layout == before.layout and @size >= before.size and every index, placed in before.placements {
+    placed is none or @placements[index] is not none
+  }
+}
+
+// Whether each stretch that had nodes has the same ones still.
+internal spec fn File.has_not_moved_from(self, before: File) -> Bool {
+  @layout == before.layout
+    and every index, placed in before.placements { placed is none or @placements[index] == placed }
+}
+
+// A byte that has a place keeps one as its file grows, and keeps the same one unless that moves.
+pub proof fn places_are_kept(before: File, after: File, offset: Offset) {
+  require before.locate(offset) is not none
+
+  claim if after.has_grown_from(before) { after.locate(offset) is not none }
+  claim if after.has_not_moved_from(before) { after.locate(offset) == before.locate(offset) }
 }
 
 // No two bytes of a file are kept in the same place.

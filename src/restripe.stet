@@ -14,6 +14,8 @@ data Move { stretch: Size, placement: Placement, spans: List<Span> }
 // read or has nowhere to go, nothing moves.
 pub fn Cluster.restripe(edit self, name: Str, away_from: NodeId? = none) fails Problem {
   claim if fails { identical(self, old self) }
+  claim @has_same_files_as(old self, but: name)
+  claim if succeeds { @files[name].size == (old @files)[name].size }
   claim if succeeds and away_from is some(node) {
     every placed in @files[name].placements { not uses_node(placed, node) }
   }
@@ -24,6 +26,7 @@ pub fn Cluster.restripe(edit self, name: Str, away_from: NodeId? = none) fails P
 
   var after = copy before
   for done, move in moves {
+    invariant after.has_grown_from(before)
     invariant if away_from is some(node) {
       every index, placed in after.placements {
         not uses_node(placed, node) or any later in moves[done..] { later.stretch == index }
