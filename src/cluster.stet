@@ -1,7 +1,7 @@
 // Files, and the nodes that keep them. A call makes all of its checks before it changes anything.
 part restripe
 
-import ./file { File, Place }
+import ./file { File, Place, places_differ }
 import ./layout { Layout, kib }
 import ./node { Node, NodeState }
 import ./placement { NodeId, Placement, place }
@@ -14,6 +14,12 @@ pub type Cluster {
   pub readonly files: Map<Text, File> = Map(),
   placements_made: Int = 0,
 }
+  // Every placement is on nodes that exist, and has a serial number that no other file's has.
+  claim every _, file in @files { file.is_within(@nodes.size, @placements_made) }
+  claim every name, file in @files {
+    every other_name, other in @files { name == other_name or file.is_apart_from(other) }
+  }
+
   // A byte that has a place keeps one until its file is removed, and only a restripe changes it.
   claim every pub method except [remove] {
     every name, file in old @files { @files.get(name) is some(now) and now.has_grown_from(file) }
@@ -176,6 +182,24 @@ pub fn Cluster.write(edit self, name: Str, offset: Offset, bytes: [u8]) fails Pr
   target.grow_to(span.end)
 }
 
+// No two bytes in a cluster are kept in the same place, and each place is on one of its nodes.
+pub proof fn no_place_is_shared(
+  cluster: Cluster,
+  name: Text,
+  at: Offset,
+  other: Text,
+  other_at: Offset,
+) {
+  require cluster.files.has(name) and cluster.files.has(other)
+
+  claim if cluster.files[name].locate(at) is some(found) {
+    found.node < cluster.nodes.size
+      and (cluster.files[other].locate(other_at) != found or (name == other and at == other_at))
+  }
+
+  if name == other and at != other_at { places_differ(cluster.files[name], at, other_at) }
+}
+
 // Whether none of the file's bytes in a range is on a node that's down.
 spec fn Cluster.are_available(self, file: File, start: Offset, size: Int) -> Bool {
   every offset in start..min(start + size, file.size) {
@@ -230,8 +254,11 @@ fn Cluster.place_holes(
   growth: [(NodeId, Int)],
 ) -> List<(Size, Placement)> fails Problem {
   claim if succeeds {
-    result.size == holes.size
-      and every turn, hole in holes { result[turn].0 == layout.stretch_at(hole.start) }
+    result.size == holes.size and every turn, hole in holes {
+      result[turn].0 == layout.stretch_at(hole.start)
+        and result[turn].1.serial == @placements_made + turn
+        and every node in result[turn].1.nodes { node < @nodes.size }
+    }
   }
 
   var placed = List<(Size, Placement)>()

@@ -179,6 +179,22 @@ internal spec fn File.has_not_moved_from(self, before: File) -> Bool {
     and every index, placed in before.placements { placed is none or @placements[index] == placed }
 }
 
+// Whether its placements use only the first so many nodes and serial numbers.
+internal spec fn File.is_within(self, node_count: Int, serial_count: Int) -> Bool {
+  every placed in @placements {
+    if placed is some(placement) {
+      placement.serial < serial_count and every node in placement.nodes { node < node_count }
+    }
+  }
+}
+
+// Whether two files have no object in common.
+internal spec fn File.is_apart_from(self, other: File) -> Bool {
+  every index in 0..min(@placements.size, other.placements.size) {
+    @placements[index] is none or @placements[index]?.serial != other.placements[index]?.serial
+  }
+}
+
 // A byte that has a place keeps one as its file grows, and keeps the same one unless that moves.
 pub proof fn places_are_kept(before: File, after: File, offset: Offset) {
   require before.locate(offset) is not none

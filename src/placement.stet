@@ -33,6 +33,7 @@ spec fn are_roomiest(nodes: [NodeId], offers: [Offset]) -> Bool {
 pub fn place(stretch: Stretch, spans: [Span], edit offers: [Offset], serial: Int) -> Placement? {
   require every span in spans { span.start >= stretch.start }
 
+  claim if result is some(placement) { placement.serial == serial }
   claim if result is some(placement) {
     placement.nodes.size <= stretch.width and are_roomiest(placement.nodes, old offers)
   }

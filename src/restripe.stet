@@ -27,6 +27,8 @@ pub fn Cluster.restripe(edit self, name: Str, away_from: NodeId? = none) fails P
   var after = copy before
   for done, move in moves {
     invariant after.has_grown_from(before)
+    invariant @nodes.size == (old @nodes).size and after.is_within(@nodes.size, @placements_made)
+    invariant every other_name, other in @files { other_name == name or after.is_apart_from(other) }
     invariant if away_from is some(node) {
       every index, placed in after.placements {
         not uses_node(placed, node) or any later in moves[done..] { later.stretch == index }
@@ -94,6 +96,13 @@ spec fn uses_node(placed: Placement?, node: NodeId) -> Bool {
 }
 
 fn Cluster.plan_moves(self, file: File, away_from: NodeId?) -> List<Move> fails Problem {
+  claim if succeeds {
+    every turn, move in result {
+      move.placement.serial == @placements_made + turn
+        and every node in move.placement.nodes { node < @nodes.size }
+    }
+  }
+
   claim if succeeds and away_from is some(node) {
     (every move in result { not move.placement.nodes.has(node) })
       and every index, placed in file.placements {
