@@ -107,7 +107,7 @@ pub fn Cluster.plan_read(self, name: Str, offset: Offset, size: Offset) -> Plan 
 // Returns size bytes from an offset on, or fewer if the file ends first. It fails if any of them
 // is on a node that's down, even one that was never written, since only that node would know.
 pub fn Cluster.read(self, name: Str, offset: Offset, size: Offset) -> List<u8> fails Problem {
-  claim succeeds == (@files.has(name) and @are_available(@files[name], offset, size))
+  claim succeeds == (@files.has(name) and @is_readable(@files[name], offset, size))
 
   plan = @file(name).plan_read(offset, size)
   @check_available(plan)
@@ -119,7 +119,7 @@ pub fn Cluster.read(self, name: Str, offset: Offset, size: Offset) -> List<u8> f
 // Fills out from an offset on, and returns how many bytes it read, which is fewer than out's size
 // only if the file ends first. It fails as read does, and then leaves out as it was.
 pub fn Cluster.read_into(self, name: Str, offset: Offset, edit out: [u8]) -> Offset fails Problem {
-  claim succeeds == (@files.has(name) and @are_available(@files[name], offset, out.size))
+  claim succeeds == (@files.has(name) and @is_readable(@files[name], offset, out.size))
   claim if fails { out == old out }
 
   plan = @file(name).plan_read(offset, out.size)
@@ -132,6 +132,15 @@ pub fn Cluster.read_into(self, name: Str, offset: Offset, edit out: [u8]) -> Off
 // fetched at the same time. A request is stale once its stretch has been restriped or removed, or
 // one of its plan's holes has been given nodes. It's only for the cluster that planned it.
 pub fn Cluster.fetch(self, request: Request) -> Reply fails Problem {
+  claim if @is_down(request.node) { fails :unavailable(request.node) }
+  claim succeeds
+    == (request.node < @nodes.size
+      and not @is_down(request.node)
+      and (every extent in request.extents { @nodes[request.node].has_object(extent.object) })
+      and every hole in request.holes {
+        @files.get(request.file_name) is some(file) and file.locate(hole.start) is none
+      })
+
   @check_exists(request.node)
   node = @nodes[request.node]
   if node.state is :down { fail :unavailable(request.node) }
@@ -152,6 +161,11 @@ pub fn Cluster.fetch(self, request: Request) -> Reply fails Problem {
 pub fn Cluster.write(edit self, name: Str, offset: Offset, bytes: [u8]) fails Problem {
   claim if fails { identical(self, old self) }
   claim @has_same_files_as(old self, but: name)
+
+  // It's refused as unavailable exactly when one of the bytes has its place on a node that's down.
+  claim if (old @files).get(name) is some(file) and offset + bytes.size <= Int.max_value() {
+    (fails :unavailable(_)) == not (old self).are_available(file, offset, offset + bytes.size)
+  }
 
   // Each byte that's written has a place, and is inside the file.
   claim if succeeds and not bytes.is_empty() {
@@ -200,13 +214,19 @@ pub proof fn no_place_is_shared(
   if name == other and at != other_at { places_differ(cluster.files[name], at, other_at) }
 }
 
-// Whether none of the file's bytes in a range is on a node that's down.
-spec fn Cluster.are_available(self, file: File, start: Offset, size: Int) -> Bool {
-  every offset in start..min(start + size, file.size) {
-    if file.locate(offset) is some(place) {
-      place.node < @nodes.size and @nodes[place.node].state is not :down
-    }
+spec fn Cluster.is_readable(self, file: File, start: Offset, size: Int) -> Bool {
+  @are_available(file, start, min(start + size, file.size))
+}
+
+// Whether none of the file's bytes in a range has its place on a node that's down.
+spec fn Cluster.are_available(self, file: File, start: Offset, end: Int) -> Bool {
+  every offset in start..min(end, Int.max_value()) {
+    if file.locate(offset) is some(place) { not @is_down(place.node) }
   }
+}
+
+spec fn Cluster.is_down(self, node: NodeId) -> Bool {
+  node < @nodes.size and @nodes[node].state is :down
 }
 
 // Whether no file has come, gone, moved or grown, but for one.
@@ -228,6 +248,9 @@ fn Cluster.check_exists(self, node: NodeId) fails Problem {
 }
 
 fn Cluster.check_available(self, plan: Plan) fails Problem {
+  claim succeeds or fails :unavailable(_)
+  claim succeeds == every extent in plan.extents { not @is_down(extent.node) }
+
   for extent in plan.extents {
     if @nodes[extent.node].state is :down { fail :unavailable(extent.node) }
   }

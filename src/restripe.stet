@@ -20,6 +20,14 @@ pub fn Cluster.restripe(edit self, name: Str, away_from: NodeId? = none) fails P
     every placed in @files[name].placements { not uses_node(placed, node) }
   }
 
+  // It never moves a byte whose place is on a node that's down.
+  claim if succeeds {
+    every index, placed in (old @files)[name].placements {
+      @files[name].placements[index] == placed
+        or (old self).is_stretch_readable((old @files)[name], index)
+    }
+  }
+
   before = copy @file(name)
   moves = @plan_moves(before, away_from)
   @placements_made += moves.size
@@ -27,6 +35,10 @@ pub fn Cluster.restripe(edit self, name: Str, away_from: NodeId? = none) fails P
   var after = copy before
   for done, move in moves {
     invariant after.has_grown_from(before)
+    invariant every index, placed in before.placements {
+      after.placements[index] == placed or any earlier in moves[..done] { earlier.stretch == index }
+    }
+
     invariant @nodes.size == (old @nodes).size and after.is_within(@nodes.size, @placements_made)
     invariant every other_name, other in @files { other_name == name or after.is_apart_from(other) }
     invariant if away_from is some(node) {
@@ -95,7 +107,21 @@ spec fn uses_node(placed: Placement?, node: NodeId) -> Bool {
   placed is some(placement) and placement.nodes.has(node)
 }
 
+spec fn Cluster.is_stretch_readable(self, file: File, index: Size) -> Bool {
+  @are_available(
+    file,
+    file.layout.stretches[index].start,
+    min(file.layout.end_of(index), file.size),
+  )
+}
+
 fn Cluster.plan_moves(self, file: File, away_from: NodeId?) -> List<Move> fails Problem {
+  claim if succeeds {
+    every move in result {
+      move.stretch < file.placements.size and @is_stretch_readable(file, move.stretch)
+    }
+  }
+
   claim if succeeds {
     every turn, move in result {
       move.placement.serial == @placements_made + turn
@@ -117,6 +143,10 @@ fn Cluster.plan_moves(self, file: File, away_from: NodeId?) -> List<Move> fails 
   }
 
   for index, stretch in file.layout.stretches.value {
+    invariant every move in moves {
+      move.stretch < index and @is_stretch_readable(file, move.stretch)
+    }
+
     invariant if away_from is some(node) {
       offers.get(node) == 0 and every move in moves { not move.placement.nodes.has(node) }
     }
@@ -126,6 +156,7 @@ fn Cluster.plan_moves(self, file: File, away_from: NodeId?) -> List<Move> fails 
 
     plan = file.plan(Span { start: stretch.start, end: min(file.layout.end_of(index), file.size) })
     @check_available(plan)
+    prove @is_stretch_readable(file, index)
     spans = @stored_spans(plan)
     serial = @placements_made + moves.size
     placement = place(stretch, spans, edit offers, serial) else fail :no_room
