@@ -2,7 +2,7 @@
 // stretches, or 0 if it isn't eligible.
 import ./layout { Stretch }
 import ./sparse { Span }
-import ./striping { Offset, Striping }
+import ./striping { Offset, Positive, Striping, sizes_agree }
 
 // A node's index in its cluster.
 pub type NodeId = Size
@@ -19,7 +19,7 @@ spec fn has_no_repeats(nodes: [NodeId]) -> Bool {
 }
 
 // Whether these nodes are all eligible, and no other node has more room than one of them.
-spec fn are_roomiest(nodes: [NodeId], offers: [Offset]) -> Bool {
+spec fn are_roomiest(nodes: [NodeId], offers: [Int]) -> Bool {
   every node in nodes {
     node < offers.size
       and offers[node] > 0
@@ -27,11 +27,72 @@ spec fn are_roomiest(nodes: [NodeId], offers: [Offset]) -> Bool {
   }
 }
 
+// Whether these are all of the eligible nodes, roomiest first, and then by lowest id.
+spec fn is_ranking(ranked: [NodeId], offers: [Int]) -> Bool {
+  (every node in ranked { node < offers.size and offers[node] > 0 })
+    and (every node, offer in offers { offer <= 0 or ranked.has(node) })
+    and every i in 0..ranked.size {
+      every j in 0..i {
+        offers[ranked[j]] > offers[ranked[i]]
+          or (offers[ranked[j]] == offers[ranked[i]] and ranked[j] < ranked[i])
+      }
+    }
+}
+
+// How many bytes of the spans a column gets, if their stretch has this width.
+spec fn share_of(spans: [Span], stretch: Stretch, width: Positive, column: Int) -> Int {
+  striping = Striping { width, stripe_size: stretch.stripe_size }
+  spans.sum(span => striping.count(column, span.start - stretch.start, span.end - stretch.start))
+}
+
+// How many bytes of the spans a node gets, if their stretch is on these nodes.
+internal spec fn share_on(node: Int, nodes: [NodeId], stretch: Stretch, spans: [Span]) -> Int {
+  column = nodes.find_where(each => each == node) else return 0
+  share_of(spans, stretch, nodes.size, column)
+}
+
+// Whether a stretch can be on the first so many of the ranked nodes.
+spec fn fits(width: Int, ranked: [NodeId], stretch: Stretch, spans: [Span], offers: [Int]) -> Bool {
+  1 <= width <= min(stretch.width, ranked.size) and every column in 0..width {
+    ranked[column] < offers.size
+      and share_of(spans, stretch, width, column) <= offers[ranked[column]]
+  }
+}
+
+// Whether these are the nodes for a stretch: as many of the roomiest as it fits on, or none if it
+// fits at no width.
+internal spec fn is_best(nodes: [NodeId], stretch: Stretch, spans: [Span], offers: [Int]) -> Bool {
+  opaque
+  any ranked: List<NodeId> { is_best_of(ranked, nodes, stretch, spans, offers) }
+}
+
+spec fn is_best_of(
+  ranked: [NodeId],
+  nodes: [NodeId],
+  stretch: Stretch,
+  spans: [Span],
+  offers: [Int],
+) -> Bool {
+  is_ranking(ranked, offers)
+    and nodes.is_prefix_of(ranked)
+    and (nodes.is_empty() or fits(nodes.size, ranked, stretch, spans, offers))
+    and every width in nodes.size + 1..=ranked.size {
+      not fits(width, ranked, stretch, spans, offers)
+    }
+}
+
 // Places a stretch that has to hold these spans of its file, and takes their room from the offers.
 // It's as wide as it asks to be if that many nodes can hold their shares, and otherwise as wide as
 // can be. Returns none if it doesn't fit at any width.
 pub fn place(stretch: Stretch, spans: [Span], edit offers: [Offset], serial: Int) -> Placement? {
   require every span in spans { span.start >= stretch.start }
+
+  spec chosen = result?.nodes else []
+
+  claim is_best(chosen, stretch, spans, old offers)
+  claim every node, offer in old offers {
+    offers[node] == offer - share_on(node, chosen, stretch, spans)
+  }
 
   claim if result is some(placement) { placement.serial == serial }
   claim if result is some(placement) {
@@ -42,26 +103,44 @@ pub fn place(stretch: Stretch, spans: [Span], edit offers: [Offset], serial: Int
 
   ranked = rank(offers)
   for width in reverse 1..=min(stretch.width, ranked.size) {
+    invariant offers == old offers
+    invariant every wider in width + 1..=ranked.size {
+      not fits(wider, ranked, stretch, spans, offers)
+    }
+
     shares = shares_of(spans, stretch, width)
     if any column in 0..width { shares[column] > offers[ranked[column]] } { continue }
-    for column, share in shares { offers[ranked[column]] -= share }
+    prove is_best_of(ranked, ranked[..width], stretch, spans, offers)
+    for column, share in shares {
+      invariant every done in 0..column {
+        offers[ranked[done]] == (old offers)[ranked[done]] - shares[done]
+      }
+
+      invariant every node, offer in old offers {
+        ranked[..column].has(node) or offers[node] == offer
+      }
+
+      offers[ranked[column]] -= share
+    }
+
     return Placement { serial, nodes: copy ranked[..width] }
   }
 
+  prove is_best_of(ranked, [], stretch, spans, offers)
   none
 }
 
 // Lists the eligible nodes, roomiest first. A tie goes to the lowest id.
 fn rank(offers: [Offset]) -> List<NodeId> {
   claim has_no_repeats(result)
-  claim every node in result { node < offers.size and offers[node] > 0 }
-  claim every node, offer in offers { offer == 0 or result.has(node) }
-  claim every i in 0..result.size {
-    every j in 0..i { offers[result[j]] >= offers[result[i]] }
-  }
+  claim is_ranking(result, offers)
 
   var ranked = List<NodeId>()
   for node, offer in offers {
+    invariant every i in 0..ranked.size {
+      ranked[i] < node and every j in 0..i { ranked[j] < ranked[i] }
+    }
+
     if offer > 0 { ranked.push(node) }
   }
 
@@ -71,12 +150,27 @@ fn rank(offers: [Offset]) -> List<NodeId> {
 
 // Counts the bytes of the spans that each column would get.
 fn shares_of(spans: [Span], stretch: Stretch, width: Size) -> List<Int> {
+  proved require width > 0
+
+  claim result.size == width
+  claim every column in 0..width { result[column] == share_of(spans, stretch, width, column) }
+
   striping = Striping { width, stripe_size: stretch.stripe_size }
   var shares = List.filled(width, 0)
-  for span in spans {
+  for done, span in spans {
+    invariant every column in 0..width {
+      shares[column] == share_of(spans[..done], stretch, width, column)
+    }
+
     first = striping.cell(span.start - stretch.start)
     limit = striping.cell(span.end - stretch.start)
     for column in 0..width {
+      invariant every other in 0..width {
+        shares[other]
+          == share_of(spans[..if other < column { done + 1 } else { done }], stretch, width, other)
+      }
+
+      proof sizes_agree(striping, column, span.start - stretch.start, span.end - stretch.start)
       shares[column] += striping.bytes_before(limit, column) - striping.bytes_before(first, column)
     }
   }

@@ -81,3 +81,34 @@ internal proof fn first_byte_is_in_range(
 
   claim start <= position < end and striping.cell(position).column == column
 }
+
+// Counts the positions in a range that are dealt to a column.
+internal spec fn Striping.count(self, column: Int, start: Int, end: Int) -> Int {
+  opaque
+  range_list(start, end).count(position => position / @stripe_size % @width == column)
+}
+
+// A column's range of offsets has one for each position that's dealt to it.
+internal proof fn sizes_agree(striping: Striping, column: Offset, start: Offset, end: Offset) {
+  require column < striping.width and start <= end
+  decreases end - start
+
+  claim striping.count(column, start, end)
+    == striping.bytes_before(striping.cell(end), column)
+      - striping.bytes_before(striping.cell(start), column)
+
+  unfold striping.count(column, start, end)
+  if start < end {
+    sizes_agree(striping, column, start, end - 1)
+    unfold striping.count(column, start, end - 1)
+    one_more_position(striping, column, end - 1)
+  }
+}
+
+proof fn one_more_position(striping: Striping, column: Offset, position: Offset) {
+  require column < striping.width and position < Int.max_value()
+
+  claim striping.bytes_before(striping.cell(position + 1), column)
+    == striping.bytes_before(striping.cell(position), column)
+      + if position / striping.stripe_size % striping.width == column { 1 } else { 0 }
+}
