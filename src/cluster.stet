@@ -1,11 +1,13 @@
 // Files, and the nodes that keep them. A call makes all of its checks before it changes anything.
-part restripe
+part restripe, terms
 
 import ./file { File, Place, places_differ }
 import ./layout { Layout, kib }
 import ./node { Node, NodeState }
-import ./placement { NodeId, Placement, place }
-import ./plan { ObjectId, Plan, Reply, Request }
+import ./placement {
+  Move, NodeId, Placement, are_best, are_in_order, is_best, offers_after, one_more_move, place,
+}
+import ./plan { Extent, ObjectId, Plan, Reply, Request }
 import ./sparse { Span }
 import ./striping { Offset }
 
@@ -167,6 +169,27 @@ pub fn Cluster.write(edit self, name: Str, offset: Offset, bytes: [u8]) fails Pr
     (fails :unavailable(_)) == not (old self).are_available(file, offset, offset + bytes.size)
   }
 
+  // Its new stretches get the nodes that `place_holes` chooses, and only eligible ones.
+  claim if succeeds and not bytes.is_empty() {
+    file = (old @files)[name]
+    plan = file.plan(Span { start: offset, end: offset + bytes.size })
+    @files[name].has_made((old self).place_holes(file.layout, plan), file)
+  }
+
+  // If it's all in one new stretch, it's refused only if that fits on no nodes.
+  claim if (old @files).get(name) is some(file) and offset + bytes.size <= Int.max_value() {
+    span = Span { start: offset, end: offset + bytes.size }
+    index = file.layout.stretch_at(offset)
+    if file.is_hole(span, span) {
+      is_best(
+        @files[name].placements[index]?.nodes else [],
+        file.layout.stretches[index],
+        [span],
+        (old self).eligible_rooms([], none),
+      ) and succeeds == (@files[name].placements[index] is not none)
+    }
+  }
+
   // Each byte that's written has a place, and is inside the file.
   claim if succeeds and not bytes.is_empty() {
     @files[name].size == max((old @files)[name].size, offset + bytes.size)
@@ -177,61 +200,20 @@ pub fn Cluster.write(edit self, name: Str, offset: Offset, bytes: [u8]) fails Pr
   if bytes.is_empty() { return }
   span = Span { start: offset, end: offset.checked_add(bytes.size) else fail :too_large }
   var plan = file.plan(span)
+  prove if file.is_hole(span, span) { plan.extents == [] and plan.holes == [span] }
   @check_available(plan)
-  growth = @check_growth(plan)
-  placed = @place_holes(file.layout, plan.holes, growth)
+  @check_room(plan)
+  moves = @place_holes(file.layout, plan)
 
   edit target = @files[name]
-  if not placed.is_empty() {
-    @placements_made += placed.size
-    for (index, placement) in take placed {
-      add_objects(edit @nodes, index, placement)
-      target.set_placement(index, placement)
-    }
-
+  if not moves.is_empty() {
+    @placements_made += moves.size
+    fill_holes(edit @nodes, edit target, moves)
     plan = target.plan(span)
   }
 
   scatter(edit @nodes, plan, bytes)
   target.grow_to(span.end)
-}
-
-// No two bytes in a cluster are kept in the same place, and each place is on one of its nodes.
-pub proof fn no_place_is_shared(
-  cluster: Cluster,
-  name: Text,
-  at: Offset,
-  other: Text,
-  other_at: Offset,
-) {
-  require cluster.files.has(name) and cluster.files.has(other)
-
-  claim if cluster.files[name].locate(at) is some(found) {
-    found.node < cluster.nodes.size
-      and (cluster.files[other].locate(other_at) != found or (name == other and at == other_at))
-  }
-
-  if name == other and at != other_at { places_differ(cluster.files[name], at, other_at) }
-}
-
-spec fn Cluster.is_readable(self, file: File, start: Offset, size: Int) -> Bool {
-  @are_available(file, start, min(start + size, file.size))
-}
-
-// Whether none of the file's bytes in a range has its place on a node that's down.
-spec fn Cluster.are_available(self, file: File, start: Offset, end: Int) -> Bool {
-  every offset in start..min(end, Int.max_value()) {
-    if file.locate(offset) is some(place) { not @is_down(place.node) }
-  }
-}
-
-spec fn Cluster.is_down(self, node: NodeId) -> Bool {
-  node < @nodes.size and @nodes[node].state is :down
-}
-
-// Whether no file has come, gone, moved or grown, but for one.
-spec fn Cluster.has_same_files_as(self, before: Cluster, but: Str) -> Bool {
-  every name: Text { name == but or @files.get(name) == before.files.get(name) }
 }
 
 fn Cluster.file(self, name: Str) -> read File fails Problem {
@@ -256,51 +238,91 @@ fn Cluster.check_available(self, plan: Plan) fails Problem {
   }
 }
 
-fn Cluster.offers(self) -> List<Offset> { @nodes.map(node => node.offer()) }
+// Returns each node's room for new stretches, less what writing these extents is going to take.
+fn Cluster.offers(self, extents: [Extent]) -> List<Offset> {
+  claim result == @eligible_rooms(extents, none)
+  claim every node, offer in result { offer == 0 or @is_eligible(node, none) }
 
-// Returns how much room a write would take on each node that already has a part of it.
-fn Cluster.check_growth(self, plan: Plan) -> List<(NodeId, Int)> fails Problem {
-  plan.requests().map(request => {
-    node = @nodes[request.node]
-    growth = request.extents.sum(extent => node.object(extent.object).missing(extent.span))
-    if growth > node.room() { fail Problem.node_full(request.node) }
-    (request.node, growth)
-  })
+  var offers = @nodes.map(node => node.offer())
+  for done, extent in extents {
+    invariant offers == @eligible_rooms(extents[..done], none)
+    invariant every node, offer in offers { offer == 0 or @is_eligible(node, none) }
+
+    if @nodes[extent.node].state is :up { offers[extent.node] -= @growth(extent) }
+  }
+
+  offers
+}
+
+// Returns how much more room it would take to write all of an extent.
+fn Cluster.growth(self, extent: Extent) -> Offset {
+  @nodes[extent.node].object(extent.object).missing(extent.span)
+}
+
+// Checks that there's room for a write on each node that already has a part of it.
+fn Cluster.check_room(self, plan: Plan) fails Problem {
+  claim succeeds or (fails :node_full(_) and not plan.extents.is_empty())
+
+  for request in plan.requests() {
+    growth = request.extents.sum(extent => @growth(extent))
+    if growth > @nodes[request.node].room() { fail :node_full(request.node) }
+  }
 }
 
 // Chooses nodes for the stretches that a write is the first to reach. The room that the rest of the
 // write is going to take isn't on offer.
-fn Cluster.place_holes(
-  self,
-  layout: Layout,
-  holes: [Span],
-  growth: [(NodeId, Int)],
-) -> List<(Size, Placement)> fails Problem {
+fn Cluster.place_holes(self, layout: Layout, plan: Plan) -> List<Move> fails Problem {
+  spec rooms = @eligible_rooms(plan.extents, none)
+
+  claim succeeds or fails :no_room
   claim if succeeds {
-    result.size == holes.size and every turn, hole in holes {
-      result[turn].0 == layout.stretch_at(hole.start)
-        and result[turn].1.serial == @placements_made + turn
-        and every node in result[turn].1.nodes { node < @nodes.size }
+    @are_new(result, none) and (result.is_empty() or are_best(result, layout, rooms))
+  }
+
+  claim if succeeds {
+    result.size == plan.holes.size and every turn, hole in plan.holes {
+      result[turn].stretch == layout.stretch_at(hole.start) and result[turn].spans == [hole]
     }
   }
 
-  var placed = List<(Size, Placement)>()
-  if holes.is_empty() { return placed }
-
-  var offers = @offers()
-  for (node, size) in growth {
-    if @nodes[node].state is :up { offers[node] -= size }
+  claim if plan.holes is [hole] and fails {
+    is_best([], layout.stretches[layout.stretch_at(hole.start)], [hole], rooms)
   }
 
-  for hole in holes {
+  var moves = List<Move>()
+  if plan.holes.is_empty() { return moves }
+
+  var offers = @offers(plan.extents)
+  for hole in plan.holes {
+    invariant are_best(moves, layout, rooms) and offers == offers_after(moves, layout, rooms)
+    invariant @are_new(moves, none)
+    invariant every node, offer in offers { offer == 0 or @is_eligible(node, none) }
+
     index = layout.stretch_at(hole.start)
-    serial = @placements_made + placed.size
-    placed.push(
-      (index, place(layout.stretches[index], [hole], edit offers, serial) else fail :no_room)
-    )
+    serial = @placements_made + moves.size
+    placement = place(layout.stretches[index], [hole], edit offers, serial) else fail :no_room
+    move = Move { stretch: index, placement, spans: [hole] }
+    proof one_more_move(moves, move, layout, rooms, offers)
+    moves.push(move)
   }
 
-  placed
+  moves
+}
+
+// Gives a file's new stretches their nodes.
+fn fill_holes(edit nodes: [Node], edit file: File, take moves: List<Move>) {
+  spec given = old moves
+
+  proved require are_in_order(given)
+
+  claim file.has_made(given, old file) and file.size == (old file).size
+
+  for done, move in take moves {
+    invariant file.has_made(given[..done], old file)
+
+    add_objects(edit nodes, move.stretch, move.placement)
+    file.set_placement(move.stretch, take move.placement)
+  }
 }
 
 fn add_objects(edit nodes: [Node], stretch: Size, placement: Placement) {

@@ -1,6 +1,6 @@
 // Where a file's bytes are. That takes one list of nodes for each stretch, however large it grows.
 import ./layout { Layout }
-import ./placement { NodeId, Placement }
+import ./placement { Move, NodeId, Placement }
 import ./plan { Extent, ObjectId, Plan }
 import ./sparse { Span }
 import ./striping { Offset, Striping, first_byte_is_in_range }
@@ -56,6 +56,11 @@ internal fn File.plan(self, span: Span) -> Plan {
   }
 
   claim every hole in result.holes { @is_hole(hole, span) }
+  claim every i in 0..result.holes.size {
+    every j in 0..i {
+      @layout.stretch_at(result.holes[j].start) < @layout.stretch_at(result.holes[i].start)
+    }
+  }
 
   var holes = List<Span>(), extents = List<Extent>()
   for index in @layout.stretch_at(span.start)..@placements.size {
@@ -64,7 +69,16 @@ internal fn File.plan(self, span: Span) -> Plan {
       @layout.stretch_at(offset) >= index or @is_asked_for(offset, extents)
     }
 
-    invariant every hole in holes { @is_hole(hole, span) }
+    invariant every hole in holes {
+      @is_hole(hole, span) and @layout.stretch_at(hole.start) < index
+    }
+
+    invariant every i in 0..holes.size {
+      every j in 0..i {
+        @layout.stretch_at(holes[j].start) < @layout.stretch_at(holes[i].start)
+      }
+    }
+
     invariant every offset in span.start..span.end {
       @layout.stretch_at(offset) >= index
         or @locate(offset) is not none
@@ -177,6 +191,17 @@ internal spec fn File.has_grown_from(self, before: File) -> Bool {
 internal spec fn File.has_not_moved_from(self, before: File) -> Bool {
   @layout == before.layout
     and every index, placed in before.placements { placed is none or @placements[index] == placed }
+}
+
+// Whether the stretches of these moves have their new nodes, and the others are as they were.
+internal spec fn File.has_made(self, moves: [Move], before: File) -> Bool {
+  @layout == before.layout
+    and (every move in moves {
+      move.stretch < @placements.size and @placements[move.stretch] == move.placement
+    })
+    and every index, placed in before.placements {
+      @placements[index] == placed or any move in moves { move.stretch == index }
+    }
 }
 
 // Whether its placements use only the first so many nodes and serial numbers.

@@ -1,6 +1,6 @@
 // Chooses the nodes for a stretch. Each node makes an offer, which is the room that it has for new
 // stretches, or 0 if it isn't eligible.
-import ./layout { Stretch }
+import ./layout { Layout, Stretch }
 import ./sparse { Span }
 import ./striping { Offset, Positive, Striping, sizes_agree }
 
@@ -11,6 +11,9 @@ pub type NodeId = Size
 // serial number, even after one is gone.
 pub type Placement { pub readonly serial: Int, pub readonly nodes: List<NodeId> }
   claim @nodes.size > 0 and has_no_repeats(@nodes)
+
+// A stretch's new nodes, and the parts of it that have to be written there.
+internal data Move { stretch: Size, placement: Placement, spans: List<Span> }
 
 spec fn has_no_repeats(nodes: [NodeId]) -> Bool {
   every i in 0..nodes.size {
@@ -30,7 +33,9 @@ spec fn are_roomiest(nodes: [NodeId], offers: [Int]) -> Bool {
 // Whether these are all of the eligible nodes, roomiest first, and then by lowest id.
 spec fn is_ranking(ranked: [NodeId], offers: [Int]) -> Bool {
   (every node in ranked { node < offers.size and offers[node] > 0 })
-    and (every node, offer in offers { offer <= 0 or ranked.has(node) })
+    and (every node, offer in offers {
+      offer <= 0 or any each in ranked { each == node }
+    })
     and every i in 0..ranked.size {
       every j in 0..i {
         offers[ranked[j]] > offers[ranked[i]]
@@ -79,6 +84,61 @@ spec fn is_best_of(
     and every width in nodes.size + 1..=ranked.size {
       not fits(width, ranked, stretch, spans, offers)
     }
+}
+
+// Whether the moves are in order of stretch, with no stretch twice.
+internal spec fn are_in_order(moves: [Move]) -> Bool {
+  every i in 0..moves.size {
+    every j in 0..i { moves[j].stretch < moves[i].stretch }
+  }
+}
+
+// What's left of each offer once these moves have taken their room.
+internal spec fn offers_after(moves: [Move], layout: Layout, offers: [Int]) -> [Int] {
+  opaque
+
+  claim result.size == offers.size
+
+  move = moves.last() else return offers
+  before = offers_after(moves[..moves.size - 1], layout, offers)
+  stretch = layout.stretches.get(move.stretch) else return before
+  range_list(0, before.size)
+    .map(node => before[node] - share_on(node, move.placement.nodes, stretch, move.spans))
+}
+
+// Whether each move has the best nodes, given the room that the earlier ones take.
+internal spec fn are_best(moves: [Move], layout: Layout, offers: [Int]) -> Bool {
+  opaque
+  move = moves.last() else return true
+  earlier = moves[..moves.size - 1]
+  are_best(earlier, layout, offers)
+    and layout.stretches.get(move.stretch) is some(stretch)
+    and is_best(move.placement.nodes, stretch, move.spans, offers_after(earlier, layout, offers))
+}
+
+// The offers that `place` leaves are those for the next move.
+internal proof fn one_more_move(
+  moves: [Move],
+  move: Move,
+  layout: Layout,
+  offers: [Int],
+  left: [Int],
+) {
+  spec before = offers_after(moves, layout, offers)
+
+  require are_best(moves, layout, offers) and move.stretch < layout.stretches.size
+  require is_best(move.placement.nodes, layout.stretches[move.stretch], move.spans, before)
+  require left.size == before.size
+  require every node, offer in before {
+    left[node]
+      == offer - share_on(node, move.placement.nodes, layout.stretches[move.stretch], move.spans)
+  }
+
+  claim are_best(moves + [move], layout, offers)
+    and left == offers_after(moves + [move], layout, offers)
+
+  unfold are_best(moves + [move], layout, offers)
+  unfold offers_after(moves + [move], layout, offers)
 }
 
 // Places a stretch that has to hold these spans of its file, and takes their room from the offers.

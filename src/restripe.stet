@@ -4,9 +4,6 @@ part of cluster
 // How much of a file is in memory at once while it's copied.
 const copy_size = 256 * kib
 
-// A stretch's new nodes, and the parts of it that have to be copied there.
-data Move { stretch: Size, placement: Placement, spans: List<Span> }
-
 // Places a file's stretches again, each as if it were new. Given a node, it moves just the
 // stretches that use that node, and keeps them off it. Holes stay holes.
 //
@@ -18,6 +15,11 @@ pub fn Cluster.restripe(edit self, name: Str, away_from: NodeId? = none) fails P
   claim if succeeds { @files[name].size == (old @files)[name].size }
   claim if succeeds and away_from is some(node) {
     every placed in @files[name].placements { not uses_node(placed, node) }
+  }
+
+  // The stretches that move get the nodes that `plan_moves` chooses.
+  claim if succeeds {
+    @files[name].has_made((old self).plan_moves((old @files)[name], away_from), (old @files)[name])
   }
 
   // It never moves a byte whose place is on a node that's down.
@@ -35,9 +37,7 @@ pub fn Cluster.restripe(edit self, name: Str, away_from: NodeId? = none) fails P
   var after = copy before
   for done, move in moves {
     invariant after.has_grown_from(before)
-    invariant every index, placed in before.placements {
-      after.placements[index] == placed or any earlier in moves[..done] { earlier.stretch == index }
-    }
+    invariant after.has_made(moves[..done], before)
 
     invariant @nodes.size == (old @nodes).size and after.is_within(@nodes.size, @placements_made)
     invariant every other_name, other in @files { other_name == name or after.is_apart_from(other) }
@@ -116,6 +116,8 @@ spec fn Cluster.is_stretch_readable(self, file: File, index: Size) -> Bool {
 }
 
 fn Cluster.plan_moves(self, file: File, away_from: NodeId?) -> List<Move> fails Problem {
+  spec rooms = @eligible_rooms([], away_from)
+
   claim if succeeds {
     every move in result {
       move.stretch < file.placements.size and @is_stretch_readable(file, move.stretch)
@@ -123,11 +125,10 @@ fn Cluster.plan_moves(self, file: File, away_from: NodeId?) -> List<Move> fails 
   }
 
   claim if succeeds {
-    every turn, move in result {
-      move.placement.serial == @placements_made + turn
-        and every node in move.placement.nodes { node < @nodes.size }
-    }
+    are_best(result, file.layout, rooms) and @are_new(result, away_from)
   }
+
+  claim if succeeds { are_in_order(result) }
 
   claim if succeeds and away_from is some(node) {
     (every move in result { not move.placement.nodes.has(node) })
@@ -136,7 +137,7 @@ fn Cluster.plan_moves(self, file: File, away_from: NodeId?) -> List<Move> fails 
       }
   }
 
-  var offers = @offers(), moves = List<Move>()
+  var offers = @offers([]), moves = List<Move>()
   if away_from is some(node) {
     @check_exists(node)
     offers[node] = 0
@@ -147,9 +148,12 @@ fn Cluster.plan_moves(self, file: File, away_from: NodeId?) -> List<Move> fails 
       move.stretch < index and @is_stretch_readable(file, move.stretch)
     }
 
-    invariant if away_from is some(node) {
-      offers.get(node) == 0 and every move in moves { not move.placement.nodes.has(node) }
-    }
+    invariant are_in_order(moves)
+
+    invariant are_best(moves, file.layout, rooms)
+      and offers == offers_after(moves, file.layout, rooms)
+    invariant @are_new(moves, away_from)
+    invariant every node, offer in offers { offer == 0 or @is_eligible(node, away_from) }
 
     current = file.placements[index] else continue
     if away_from is some(node) and not current.nodes.has(node) { continue }
@@ -160,7 +164,9 @@ fn Cluster.plan_moves(self, file: File, away_from: NodeId?) -> List<Move> fails 
     spans = @stored_spans(plan)
     serial = @placements_made + moves.size
     placement = place(stretch, spans, edit offers, serial) else fail :no_room
-    moves.push(Move { stretch: index, placement, spans })
+    move = Move { stretch: index, placement, spans }
+    proof one_more_move(moves, move, file.layout, rooms, offers)
+    moves.push(move)
   }
 
   moves

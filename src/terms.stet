@@ -1,0 +1,70 @@
+// The terms in which a cluster's claims are stated, and what follows from those claims.
+part of cluster
+
+// No two bytes in a cluster are kept in the same place, and each place is on one of its nodes.
+pub proof fn no_place_is_shared(
+  cluster: Cluster,
+  name: Text,
+  at: Offset,
+  other: Text,
+  other_at: Offset,
+) {
+  require cluster.files.has(name) and cluster.files.has(other)
+
+  claim if cluster.files[name].locate(at) is some(found) {
+    found.node < cluster.nodes.size
+      and (cluster.files[other].locate(other_at) != found or (name == other and at == other_at))
+  }
+
+  if name == other and at != other_at { places_differ(cluster.files[name], at, other_at) }
+}
+
+spec fn Cluster.is_readable(self, file: File, start: Offset, size: Int) -> Bool {
+  @are_available(file, start, min(start + size, file.size))
+}
+
+// Whether none of the file's bytes in a range has its place on a node that's down.
+spec fn Cluster.are_available(self, file: File, start: Offset, end: Int) -> Bool {
+  every offset in start..min(end, Int.max_value()) {
+    if file.locate(offset) is some(place) { not @is_down(place.node) }
+  }
+}
+
+spec fn Cluster.is_down(self, node: NodeId) -> Bool {
+  node < @nodes.size and @nodes[node].state is :down
+}
+
+spec fn Cluster.is_eligible(self, node: Int, away_from: NodeId?) -> Bool {
+  0 <= node < @nodes.size
+    and @nodes[node].state is :up
+    and @nodes[node].used < @nodes[node].capacity
+    and not (away_from is some(avoided) and node == avoided)
+}
+
+// Each node's room once these extents have been written, or 0 if it's not up or is to be avoided.
+spec fn Cluster.eligible_rooms(self, extents: [Extent], away_from: NodeId?) -> [Int] {
+  range_list(0, @nodes.size).map(node => @eligible_room(node, extents, away_from))
+}
+
+spec fn Cluster.eligible_room(self, id: Int, extents: [Extent], away_from: NodeId?) -> Int {
+  node = @nodes.get(id) else return 0
+  if node.state is not :up or (away_from is some(avoided) and id == avoided) { return 0 }
+  growth = extents.sum(extent => if extent.node == id { @known_growth(extent) else 0 } else { 0 })
+  node.capacity - node.used - growth
+}
+
+// A claim's sum can only use code that might panic through an optional.
+fn Cluster.known_growth(self, extent: Extent) -> Offset? { @growth(extent) }
+
+// Whether these moves have the next serial numbers, and only eligible nodes.
+spec fn Cluster.are_new(self, moves: [Move], away_from: NodeId?) -> Bool {
+  every turn, move in moves {
+    move.placement.serial == @placements_made + turn
+      and every node in move.placement.nodes { @is_eligible(node, away_from) }
+  }
+}
+
+// Whether no file has come, gone, moved or grown, but for one.
+spec fn Cluster.has_same_files_as(self, before: Cluster, but: Str) -> Bool {
+  every name: Text { name == but or @files.get(name) == before.files.get(name) }
+}
