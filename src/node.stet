@@ -13,6 +13,7 @@ pub type Node {
   pub readonly state: NodeState = :up,
   objects: Map<ObjectId, Sparse> = Map(),
 } where used <= capacity
+  claim @used == @objects.values().sum(object => object.size)
 
 internal fn Node.new(capacity: Offset) -> Node { Node { capacity } }
 
@@ -28,7 +29,9 @@ internal fn Node.offer(self) -> Offset {
 
 internal fn Node.set_state(edit self, state: NodeState) { @state = state }
 
-internal fn Node.add_object(edit self, id: ObjectId) { @objects[id] = Sparse() }
+internal fn Node.add_object(edit self, id: ObjectId) {
+  if @objects.put(id, Sparse()) is not none { panic("a new placement has a new serial number") }
+}
 
 internal fn Node.remove_object(edit self, id: ObjectId) {
   object = @objects.swap_remove(id) else panic("a placement has an object on each of its nodes")

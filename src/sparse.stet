@@ -1,6 +1,6 @@
 // The bytes that a node keeps for one column of a stretch. Only what was written takes room, and
 // the rest reads as zeros.
-import sorted { SortedMap }
+import sorted { Entry, SortedMap }
 import ./striping { Offset }
 
 // The offsets from start up to, but not including, end.
@@ -14,14 +14,55 @@ pub type Sparse {
   runs: SortedMap<Int, List<u8>> = SortedMap.new(),
   pub readonly size: Size = 0,  // How many bytes it stores.
 }
+  claim @runs.is_valid()
+  claim @size == @runs.entries().sum(run => run.value.size)
+  claim every run in @runs.entries() { run.key >= 0 and run.value.size > 0 }
+  claim every run in @runs.entries() {
+    every later in @runs.entries() {
+      later.key <= run.key or run.key + run.value.size <= later.key
+    }
+  }
 
-pub fn Sparse.new() -> Sparse { Sparse {} }
+// The byte that was last written at an offset, if any was.
+pub spec fn Sparse.byte_at(self, offset: Int) -> u8? {
+  opaque
+
+  claim result is none or any run in @runs.entries() { covers(run, offset) }
+  claim every run in @runs.entries() {
+    if covers(run, offset) { result == run.value[offset - run.key] }
+  }
+
+  proof @runs.is_ascending_when_valid()
+
+  run = try @runs.entries().first_where(each => covers(each, offset))
+  run.value[offset - run.key]
+}
+
+spec fn covers(run: Entry<Int, List<u8>>, offset: Int) -> Bool {
+  run.key <= offset < run.key + run.value.size
+}
+
+pub fn Sparse.new() -> Sparse {
+  claim every offset: Int { result.byte_at(offset) is none }
+
+  Sparse {}
+}
 
 // Overwrites all of out with the bytes from start on.
 pub fn Sparse.read_into(self, start: Offset, edit out: [u8]) {
+  claim every i in 0..out.size { out[i] == (@byte_at(start + i) else 0) }
+
   // Going backward takes one search, since runs are found by their starts.
   var left = out.size
-  for run in @runs.iter().less_than(start + out.size).descending() {
+  end = start + out.size
+  spec below = @runs.iter().less_than(end).entries()
+  proof @runs.iter().less_than(end).is_ascending_when_valid()
+  for run in @runs.iter().less_than(end).descending() {
+    invariant _rest.is_valid() and _rest.is_reversed() and _rest.entries().is_prefix_of(below)
+    invariant every i in left..out.size { out[i] == (@byte_at(start + i) else 0) }
+    invariant every other in _rest.entries() { other.key < start + left }
+    invariant every other in below[_rest.entries().size..] { other.key >= start + left }
+
     run_end = min(run.key + run.value.size - start, left)
     if run_end <= 0 { break }
     run_start = max(run.key - start, 0)
@@ -37,12 +78,34 @@ pub fn Sparse.read_into(self, start: Offset, edit out: [u8]) {
 }
 
 pub fn Sparse.write(edit self, start: Offset, bytes: [u8]) {
+  claim @has_written(start, bytes, old self)
+
   var done = 0
-  while done < bytes.size { done += @write_some(start + done, bytes[done..]) }
+  while done < bytes.size {
+    invariant done <= bytes.size and @has_written(start, bytes[..done], old self)
+
+    done += @write_some(start + done, bytes[done..])
+  }
+}
+
+// Whether it has these bytes from start on, and is otherwise as it was.
+pub spec fn Sparse.has_written(self, start: Int, bytes: [u8], before: Sparse) -> Bool {
+  every offset: Int {
+    @byte_at(offset)
+      == if start <= offset < start + bytes.size {
+        some(bytes[offset - start])
+      } else {
+        before.byte_at(offset)
+      }
+  }
 }
 
 // Writes up to the next edge of a run, and returns how many bytes that was.
 fn Sparse.write_some(edit self, start: Offset, bytes: [u8]) -> Size {
+  proved require not bytes.is_empty()
+
+  claim 0 < result <= bytes.size and @has_written(start, bytes[..result], old self)
+
   before = @run_at_or_before(start)
   if before is some(span) and start < span.end {
     count = min(bytes.size, span.end - start)
@@ -68,18 +131,61 @@ fn Sparse.write_some(edit self, start: Offset, bytes: [u8]) -> Size {
 
 // Returns how much more room it would take to write all of a span.
 pub fn Sparse.missing(self, span: Span) -> Offset {
+  claim result == @count_unwritten(span.start, span.end)
+
   var missing = span.size()
+  spec var left: Int = span.end
+  spec below = @runs.iter().less_than(span.end).entries()
+  proof @runs.iter().less_than(span.end).is_ascending_when_valid()
   for run in @runs.iter().less_than(span.end).descending() {
+    invariant _rest.is_valid() and _rest.is_reversed() and _rest.entries().is_prefix_of(below)
+    invariant span.start <= left <= span.end
+    invariant missing == left - span.start + @count_unwritten(left, span.end)
+    invariant every other in _rest.entries() { min(other.key + other.value.size, span.end) <= left }
+    invariant every other in below[_rest.entries().size..] { max(other.key, span.start) >= left }
+
     run_end = run.key + run.value.size
     if run_end <= span.start { break }
     missing -= min(run_end, span.end) - max(run.key, span.start)
+    proof count_in_parts(self, max(run.key, span.start), min(run_end, span.end), left, span.end)
+    spec left = max(run.key, span.start)
   }
 
+  proof count_in_parts(self, span.start, span.start, left, span.end)
   missing
+}
+
+spec fn Sparse.count_unwritten(self, start: Int, end: Int) -> Int {
+  range_list(start, end).count(offset => @byte_at(offset) is none)
+}
+
+// A run adds nothing to the count, and the gap after it adds its size.
+proof fn count_in_parts(sparse: Sparse, run: Int, gap: Int, rest: Int, end: Int) {
+  require run <= gap <= rest <= end
+  require every offset in run..gap { sparse.byte_at(offset) is not none }
+  require every offset in gap..rest { sparse.byte_at(offset) is none }
+
+  claim sparse.count_unwritten(run, end) == rest - gap + sparse.count_unwritten(rest, end)
+
+  prove sparse.count_unwritten(gap, rest) == rest - gap
+  prove sparse.count_unwritten(run, gap) == 0
+  prove sparse.count_unwritten(gap, end)
+    == sparse.count_unwritten(gap, rest) + sparse.count_unwritten(rest, end)
+  prove sparse.count_unwritten(run, end)
+    == sparse.count_unwritten(run, gap) + sparse.count_unwritten(gap, end)
 }
 
 // Returns the first run of stored bytes from an offset on.
 pub fn Sparse.next_stored(self, offset: Offset) -> Span? {
+  claim every at: Int {
+    if at >= offset and @byte_at(at) is not none { result is some(span) and span.start <= at }
+  }
+
+  claim if result is some(span) {
+    offset <= span.start < span.end
+      and every at in span.start..span.end { @byte_at(at) is not none }
+  }
+
   if @run_at_or_before(offset) is some(span) and offset < span.end {
     return Span { start: offset, end: span.end }
   }
@@ -92,11 +198,29 @@ fn Sparse.run(self, start: Offset) -> edit List<u8> {
 }
 
 fn Sparse.run_at_or_before(self, offset: Offset) -> Span? {
+  claim if result is some(span) { span.start <= offset and @has_run(span) }
+  claim every run in @runs.entries() {
+    run.key > offset or (result is some(span) and run.key <= span.start)
+  }
+
+  proof @runs.iter().at_most(offset).is_ascending_when_valid()
   run = try @runs.iter().at_most(offset).descending().first()
   Span { start: run.key, end: run.key + run.value.size }
 }
 
 fn Sparse.run_after(self, offset: Offset) -> Span? {
+  claim if result is some(span) { span.start > offset and @has_run(span) }
+  claim every run in @runs.entries() {
+    run.key <= offset or (result is some(span) and run.key >= span.start)
+  }
+
+  proof @runs.iter().greater_than(offset).is_ascending_when_valid()
   run = try @runs.iter().greater_than(offset).first()
   Span { start: run.key, end: run.key + run.value.size }
+}
+
+spec fn Sparse.has_run(self, span: Span) -> Bool {
+  any run in @runs.entries() {
+    run.key == span.start and run.key + run.value.size == span.end
+  }
 }
