@@ -3,7 +3,7 @@ import ./layout { Layout }
 import ./placement { Move, NodeId, Placement }
 import ./plan { Extent, ObjectId, Plan }
 import ./sparse { Span }
-import ./striping { Offset, Striping, first_byte_is_in_range }
+import ./striping { Offset, Striping, first_byte_is_in_range, ranges_agree }
 
 pub type File {
   pub readonly layout: Layout,
@@ -50,6 +50,7 @@ internal fn File.plan_read(self, offset: Offset, size: Offset) -> Plan {
 internal fn File.plan(self, span: Span) -> Plan {
   claim result.span == span
   claim every offset in span.start..span.end { @is_asked_for(offset, result.extents) }
+  claim every extent in result.extents { @is_exact(extent, span) }
   claim every extent in result.extents { @is_needed(extent, span) }
   claim every offset in span.start..span.end {
     @locate(offset) is not none or any hole in result.holes { hole.start <= offset < hole.end }
@@ -64,7 +65,7 @@ internal fn File.plan(self, span: Span) -> Plan {
 
   var holes = List<Span>(), extents = List<Extent>()
   for index in @layout.stretch_at(span.start)..@placements.size {
-    invariant every extent in extents { @is_needed(extent, span) }
+    invariant every extent in extents { @is_needed(extent, span) and @is_exact(extent, span) }
     invariant every offset in span.start..span.end {
       @layout.stretch_at(offset) >= index or @is_asked_for(offset, extents)
     }
@@ -111,6 +112,7 @@ internal fn File.add_extents(
 
   claim every extent in old extents { extents.has(extent) }
   claim every extent in extents { (old extents).has(extent) or @is_needed(extent, part) }
+  claim every extent in extents { (old extents).has(extent) or @is_exact(extent, part) }
   claim every offset in part.start..part.end { @is_asked_for(offset, extents) }
 
   stretch_start = @layout.stretches[index].start
@@ -129,6 +131,7 @@ internal fn File.add_extents(
   for column in low..high {
     invariant every extent in old extents { extents.has(extent) }
     invariant every extent in extents { (old extents).has(extent) or @is_needed(extent, part) }
+    invariant every extent in extents { (old extents).has(extent) or @is_exact(extent, part) }
     invariant every offset in part.start..part.end {
       striping.cell(offset - stretch_start).column >= column or @is_asked_for(offset, extents)
     }
@@ -143,14 +146,14 @@ internal fn File.add_extents(
         column,
       )
       node = placement.nodes[column]
-      extents.push(Extent {
-        node,
-        object,
-        span: Span { start, end },
-        stretch_start,
-        striping,
-        column,
-      })
+      extent = Extent { node, object, span: Span { start, end }, stretch_start, striping, column }
+      prove @is_exact(extent, part) by {
+        prove every offset: Offset { @agrees_at(offset, extent, part) } by {
+          column_is_exact(self, placement, part, extent, offset)
+        }
+      }
+
+      extents.push(extent)
     }
   }
 }
@@ -158,17 +161,63 @@ internal fn File.add_extents(
 // Whether one of the extents has the place of the byte at an offset, if that has a place.
 spec fn File.is_asked_for(self, offset: Offset, extents: [Extent]) -> Bool {
   place = @locate(offset) else return true
-  any extent in extents {
-    extent.node == place.node
-      and extent.object == place.object
-      and extent.span.start <= place.offset < extent.span.end
-  }
+  any extent in extents { place.is_in(extent) }
 }
 
 // Whether an extent's node has a byte of the span. The extent's first byte is the one to try.
 spec fn File.is_needed(self, extent: Extent, span: Span) -> Bool {
   offset = extent.stretch_start + extent.striping.exact_position(extent.column, extent.span.start)
   span.start <= offset < span.end and @locate(offset)?.node == extent.node
+}
+
+// Whether an extent has only bytes of the span, and has each where `locate` says that it is.
+internal spec fn File.is_exact(self, extent: Extent, span: Span) -> Bool {
+  extent.column < extent.striping.width
+    and every offset: Offset { @agrees_at(offset, extent, span) }
+}
+
+internal spec fn File.agrees_at(self, offset: Offset, extent: Extent, span: Span) -> Bool {
+  if @locate(offset) is some(place) and place.is_in(extent) {
+    span.start <= offset < span.end and extent.find(offset) is some(found) and found == place.offset
+  } else {
+    extent.find(offset) is none
+  }
+}
+
+internal spec fn Place.is_in(self, extent: Extent) -> Bool {
+  @node == extent.node
+    and @object == extent.object
+    and extent.span.start <= @offset < extent.span.end
+}
+
+// The extent that `add_extents` makes for a column is exact.
+proof fn column_is_exact(
+  file: File,
+  placement: Placement,
+  part: Span,
+  extent: Extent,
+  offset: Offset,
+) {
+  spec index = extent.object.stretch
+  spec striping = extent.striping
+  spec start = extent.stretch_start
+
+  require file.placements.get(index) == some(some(placement))
+    and extent.object.serial == placement.serial
+  require start == file.layout.stretches[index].start
+    and striping == file.striping(index, placement)
+  require start <= part.start and part.end <= file.layout.end_of(index)
+  require placement.nodes.get(extent.column) == extent.node
+  require extent.span.start
+    == striping.bytes_before(striping.cell(part.start - start), extent.column)
+  require extent.span.end == striping.bytes_before(striping.cell(part.end - start), extent.column)
+
+  claim file.agrees_at(offset, extent, part)
+
+  unfold extent.find(offset)
+  if offset >= start {
+    ranges_agree(striping, part.start - start, part.end - start, offset - start)
+  }
 }
 
 // Whether a hole is all that a span has of one stretch, which has no nodes.

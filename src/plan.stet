@@ -21,6 +21,20 @@ internal fn Extent.file_offset(self, object_offset: Offset) -> Offset {
   @stretch_start + @striping.position(@column, object_offset)
 }
 
+// The offset in its object at which the extent has a byte of the file, if it has that byte.
+internal spec fn Extent.find(self, file_offset: Int) -> Int? {
+  opaque
+  position = file_offset - @stretch_start
+  if position < 0 { return none }
+  stripe = position / @striping.stripe_size
+  found = stripe / @striping.width * @striping.stripe_size + position % @striping.stripe_size
+  if stripe % @striping.width == @column and @span.start <= found < @span.end {
+    found
+  } else {
+    none
+  }
+}
+
 // The part of an extent that's in one stripe, and so is unbroken in the file too.
 pub data Piece { file_offset: Offset, object_offset: Offset, size: Offset }
 
@@ -59,9 +73,16 @@ pub fn Request.size(self) -> Int { @extents.sum(extent => extent.span.size()) }
 // Each byte of the span is in one extent or one hole.
 pub type Plan {
   pub readonly span: Span,
-  pub readonly holes: List<Span>,  // The parts that are in stretches with no nodes yet.
-  internal extents: List<Extent>,  // In order of node, and then of stretch.
-  internal file_name: Text = "",   // Only a plan that's given to a caller needs this.
+  pub readonly holes: List<Span>,           // The parts that are in stretches with no nodes yet.
+  internal readonly extents: List<Extent>,  // In order of node, and then of stretch.
+  internal file_name: Text = "",            // Only a plan that's given to a caller needs this.
+}
+  claim are_by_node(@extents)
+
+spec fn are_by_node(extents: [Extent]) -> Bool {
+  every i in 0..extents.size {
+    every j in 0..i { extents[j].node <= extents[i].node }
+  }
 }
 
 internal fn Plan.new(span: Span, take holes: List<Span>, take extents: List<Extent>) -> Plan {
@@ -71,12 +92,46 @@ internal fn Plan.new(span: Span, take holes: List<Span>, take extents: List<Exte
 
 // Returns one request for each node that's needed, in order of id.
 pub fn Plan.requests(self) -> List<Request> {
+  claim every extent in @extents {
+    any request in result { request.extents.has(extent) }
+  }
+
+  claim every i in 1..result.size { result[i - 1].node < result[i].node }
+  claim every request in result {
+    request.file_name == @file_name
+      and request.holes == @holes
+      and not request.extents.is_empty()
+      and every extent in request.extents { extent.node == request.node and @extents.has(extent) }
+  }
+
+  proof groups_rise(@extents)
   @extents.chunks_by(extent => extent.node).map(extents => Request {
     node: extents[0].node,
     extents,
     file_name: @file_name,
     holes: @holes,
   })
+}
+
+// Grouping a plan's extents gives no node two groups, and loses no extent.
+proof fn groups_rise(extents: [Extent]) {
+  spec groups = extents.chunks_by(extent => extent.node)
+
+  require are_by_node(extents)
+  decreases extents.size
+
+  claim groups.is_empty() or groups[0][0] == extents[0]
+  claim every i in 1..groups.size { groups[i - 1][0].node < groups[i][0].node }
+  claim every extent in extents {
+    any group in groups { group.has(extent) }
+  }
+
+  if extents.size > 0 {
+    groups_rise(extents[groups[0].size..])
+    prove groups
+      == [extents[..groups[0].size]] + extents[groups[0].size..].chunks_by(extent => extent.node)
+    prove groups[0].size == extents.size or extents[0].node < extents[groups[0].size].node
+  }
 }
 
 // A node's answer to a request: the bytes of its extents, one after another. It also vouches that
