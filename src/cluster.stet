@@ -110,11 +110,16 @@ pub fn Cluster.plan_read(self, name: Str, offset: Offset, size: Offset) -> Plan 
 // is on a node that's down, even one that was never written, since only that node would know.
 pub fn Cluster.read(self, name: Str, offset: Offset, size: Offset) -> List<u8> fails Problem {
   claim succeeds == (@files.has(name) and @is_readable(@files[name], offset, size))
+  claim if succeeds {
+    result.size == min(size, max(@files[name].size - offset, 0))
+      and every i, byte in result { byte == (@byte_at(name, offset + i) else 0) }
+  }
 
-  plan = @file(name).plan_read(offset, size)
+  file = @file(name)
+  plan = file.plan_read(offset, size)
   @check_available(plan)
   var out = List.filled(plan.span.size(), u8(0))
-  @gather(plan, edit out)
+  gather(@nodes, plan, edit out, proof_only(file))
   out
 }
 
@@ -123,10 +128,16 @@ pub fn Cluster.read(self, name: Str, offset: Offset, size: Offset) -> List<u8> f
 pub fn Cluster.read_into(self, name: Str, offset: Offset, edit out: [u8]) -> Offset fails Problem {
   claim succeeds == (@files.has(name) and @is_readable(@files[name], offset, out.size))
   claim if fails { out == old out }
+  claim if succeeds {
+    result == min(out.size, max(@files[name].size - offset, 0)) and every i, byte in out {
+      byte == if i < result { @byte_at(name, offset + i) else 0 } else { (old out)[i] }
+    }
+  }
 
-  plan = @file(name).plan_read(offset, out.size)
+  file = @file(name)
+  plan = file.plan_read(offset, out.size)
   @check_available(plan)
-  @gather(plan, edit out)
+  gather(@nodes, plan, edit out[..plan.span.size()], proof_only(file))
   plan.span.size()
 }
 
@@ -338,16 +349,29 @@ fn remove_objects(edit nodes: [Node], stretch: Size, placement: Placement) {
 }
 
 // Has each node copy its extents straight to their places in out, and zeroes the holes.
-fn Cluster.gather(self, plan: Plan, edit out: [u8]) {
-  for hole in plan.holes { out[hole.start - plan.span.start..][..hole.size()].fill(0) }
-  for extent in plan.extents {
-    object = @nodes[extent.node].object(extent.object)
-    extent.each_piece(piece => {
-      object.read_into(
-        piece.object_offset,
-        edit out[piece.file_offset - plan.span.start..][..piece.size],
-      )
-    })
+fn gather(nodes: [Node], plan: Plan, edit out: [u8], file: ProofOnly<File>) {
+  spec start = plan.span.start
+
+  proved require file.is_planned_by(plan) and out.size == plan.span.size()
+
+  claim every i in 0..out.size { out[i] == (byte_of(file, start + i, nodes) else 0) }
+
+  for done, hole in plan.holes {
+    invariant every earlier in plan.holes[..done] {
+      every i in earlier.start - start..earlier.end - start { out[i] == 0 }
+    }
+
+    out[hole.start - plan.span.start..][..hole.size()].fill(0)
+  }
+
+  for done, extent in plan.extents {
+    invariant every i in 0..out.size {
+      if file.is_asked_for(start + i, plan.extents[..done]) {
+        out[i] == (byte_of(file, start + i, nodes) else 0)
+      }
+    }
+
+    extent.read_into(nodes[extent.node].object(extent.object), plan.span.start, edit out)
   }
 }
 

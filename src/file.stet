@@ -48,15 +48,8 @@ internal fn File.plan_read(self, offset: Offset, size: Offset) -> Plan {
 
 // Its time depends on the stretches and nodes that the span touches, and not on the span's size.
 internal fn File.plan(self, span: Span) -> Plan {
-  claim result.span == span
-  claim every offset in span.start..span.end { @is_asked_for(offset, result.extents) }
-  claim every extent in result.extents { @is_exact(extent, span) }
+  claim result.span == span and @is_planned_by(result)
   claim every extent in result.extents { @is_needed(extent, span) }
-  claim every offset in span.start..span.end {
-    @locate(offset) is not none or any hole in result.holes { hole.start <= offset < hole.end }
-  }
-
-  claim every hole in result.holes { @is_hole(hole, span) }
   claim every i in 0..result.holes.size {
     every j in 0..i {
       @layout.stretch_at(result.holes[j].start) < @layout.stretch_at(result.holes[i].start)
@@ -158,8 +151,20 @@ internal fn File.add_extents(
   }
 }
 
+// Whether a plan asks for each byte of its span that has a place and no others, and has the rest as
+// holes.
+internal spec fn File.is_planned_by(self, plan: Plan) -> Bool {
+  span = plan.span
+  (every offset in span.start..span.end { @is_asked_for(offset, plan.extents) })
+    and (every extent in plan.extents { @is_exact(extent, span) })
+    and (every hole in plan.holes { @is_hole(hole, span) })
+    and every offset in span.start..span.end {
+      @locate(offset) is not none or any hole in plan.holes { hole.start <= offset < hole.end }
+    }
+}
+
 // Whether one of the extents has the place of the byte at an offset, if that has a place.
-spec fn File.is_asked_for(self, offset: Offset, extents: [Extent]) -> Bool {
+internal spec fn File.is_asked_for(self, offset: Offset, extents: [Extent]) -> Bool {
   place = @locate(offset) else return true
   any extent in extents { place.is_in(extent) }
 }

@@ -42,6 +42,12 @@ internal fn Node.has_object(self, id: ObjectId) -> Bool { @objects.has(id) }
 
 internal fn Node.object(self, id: ObjectId) -> read Sparse { @objects[id] }
 
+// The byte that was last written at an offset of an object, if any was.
+internal spec fn Node.byte_at(self, id: ObjectId, offset: Int) -> u8? {
+  object = try @objects.get(id)
+  object.byte_at(offset)
+}
+
 // The caller has to have checked that there's room.
 internal fn Node.write(edit self, id: ObjectId, offset: Offset, bytes: [u8]) {
   edit object = @objects[id]

@@ -1,6 +1,6 @@
 // A range of a file, translated into what each node has to be asked for.
 import ./placement { NodeId }
-import ./sparse { Span }
+import ./sparse { Span, Sparse }
 import ./striping { Offset, Striping }
 
 // Names what a node keeps for one stretch of one file.
@@ -48,6 +48,10 @@ pub fn Extent.each_piece(self, visit: fn(Piece)) {
   }
 
   loop {
+    invariant @has_piece(piece)
+    invariant piece.object_offset + piece.size == @span.end
+      or piece.object_offset % stripe_size + piece.size == stripe_size
+
     visit(piece)
     next = piece.object_offset + piece.size
     if next == @span.end { return }
@@ -55,6 +59,56 @@ pub fn Extent.each_piece(self, visit: fn(Piece)) {
       file_offset: piece.file_offset + piece.size + (@striping.width - 1) * stripe_size,
       object_offset: next,
       size: min(stripe_size, @span.end - next),
+    }
+  }
+}
+
+// Copies the extent's bytes to their places in out, which holds the file from start on.
+internal fn Extent.read_into(self, object: Sparse, start: Offset, edit out: [u8]) {
+  proved require @column < @striping.width
+
+  claim every i in 0..out.size {
+    out[i] == if @find(start + i) is some(at) { object.byte_at(at) else 0 } else { (old out)[i] }
+  }
+
+  spec var done: Int = @span.start
+  @each_piece(piece => {
+    invariant every i in 0..out.size {
+      out[i]
+        == if @find(start + i) is some(at) and at < done {
+          object.byte_at(at) else 0
+        } else {
+          (old out)[i]
+        }
+    }
+
+    prove piece.object_offset == done
+    proof piece_is_unbroken(self, piece)
+    object.read_into(piece.object_offset, edit out[piece.file_offset - start..][..piece.size])
+    spec done += piece.size
+  })
+}
+
+// Whether a piece is in the extent and in one stripe, and has the right offset in the file.
+spec fn Extent.has_piece(self, piece: Piece) -> Bool {
+  @span.start <= piece.object_offset
+    and piece.object_offset + piece.size <= @span.end
+    and piece.object_offset % @striping.stripe_size + piece.size <= @striping.stripe_size
+    and piece.file_offset == @stretch_start + @striping.exact_position(@column, piece.object_offset)
+}
+
+// The bytes of the file that a piece has are just those that follow its file offset, in order.
+proof fn piece_is_unbroken(extent: Extent, piece: Piece) {
+  require extent.column < extent.striping.width and extent.has_piece(piece)
+
+  claim every offset in piece.file_offset..piece.file_offset + piece.size {
+    extent.find(offset) == piece.object_offset + offset - piece.file_offset
+  }
+
+  claim every offset in 0..1 << 64 {
+    if extent.find(offset) is some(at)
+        and piece.object_offset <= at < piece.object_offset + piece.size {
+      offset == piece.file_offset + at - piece.object_offset
     }
   }
 }

@@ -209,7 +209,7 @@ fn Cluster.copy_spans(edit self, spans: [Span], source: File, target: File) {
     while start < span.end {
       chunk = Span { start, end: start + min(copy_size, span.end - start) }
       buffer.grow_to(chunk.size(), 0)
-      @gather(source.plan(chunk), edit buffer)
+      gather(@nodes, source.plan(chunk), edit buffer[..chunk.size()], proof_only(source))
       scatter(edit @nodes, target.plan(chunk), buffer)
       start = chunk.end
     }

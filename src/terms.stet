@@ -1,6 +1,20 @@
 // The terms in which a cluster's claims are stated, and what follows from those claims.
 part of cluster
 
+// The byte that a file has at an offset, or none if that's a hole or there's no such file.
+pub spec fn Cluster.byte_at(self, name: Str, offset: Offset) -> u8? {
+  byte_of(try @files.get(name), offset, @nodes)
+}
+
+spec fn byte_of(file: File, offset: Offset, nodes: [Node]) -> u8? {
+  byte_in(try file.locate(offset), nodes)
+}
+
+spec fn byte_in(place: Place, nodes: [Node]) -> u8? {
+  node = try nodes.get(place.node)
+  node.byte_at(place.object, place.offset)
+}
+
 // No two bytes in a cluster are kept in the same place, and each place is on one of its nodes.
 pub proof fn no_place_is_shared(
   cluster: Cluster,
