@@ -175,6 +175,20 @@ pub fn Cluster.write(edit self, name: Str, offset: Offset, bytes: [u8]) fails Pr
   claim if fails { identical(self, old self) }
   claim @has_same_files_as(old self, but: name)
 
+  // The file then has these bytes, and no other byte of any file has changed.
+  claim if succeeds {
+    every other: Text {
+      every at: Offset {
+        @byte_at(other, at)
+          == if other == name and offset <= at < offset + bytes.size {
+            some(bytes[at - offset])
+          } else {
+            (old self).byte_at(other, at)
+          }
+      }
+    }
+  }
+
   // It's refused as unavailable exactly when one of the bytes has its place on a node that's down.
   claim if (old @files).get(name) is some(file) and offset + bytes.size <= Int.max_value() {
     (fails :unavailable(_)) == not (old self).are_available(file, offset, offset + bytes.size)
@@ -223,7 +237,7 @@ pub fn Cluster.write(edit self, name: Str, offset: Offset, bytes: [u8]) fails Pr
     plan = target.plan(span)
   }
 
-  scatter(edit @nodes, plan, bytes)
+  scatter(edit @nodes, plan, bytes, proof_only(target))
   target.grow_to(span.end)
 }
 
@@ -325,11 +339,16 @@ fn fill_holes(edit nodes: [Node], edit file: File, take moves: List<Move>) {
   spec given = old moves
 
   proved require are_in_order(given)
+  proved require every move in given { file.placements.get(move.stretch) is some(none) }
 
+  claim are_same_bytes(nodes, old nodes)
+  claim every at: Offset { byte_of(file, at, nodes) == byte_of(old file, at, old nodes) }
   claim file.has_made(given, old file) and file.size == (old file).size
 
   for done, move in take moves {
     invariant file.has_made(given[..done], old file)
+    invariant are_same_bytes(nodes, old nodes)
+    invariant every at: Offset { byte_of(file, at, nodes) == byte_of(old file, at, old nodes) }
 
     add_objects(edit nodes, move.stretch, move.placement)
     file.set_placement(move.stretch, take move.placement)
@@ -337,7 +356,21 @@ fn fill_holes(edit nodes: [Node], edit file: File, take moves: List<Move>) {
 }
 
 fn add_objects(edit nodes: [Node], stretch: Size, placement: Placement) {
-  for node in placement.nodes {
+  spec id = ObjectId { stretch, serial: placement.serial }
+
+  claim are_same_bytes(nodes, old nodes)
+  claim every place: Place {
+    if place.object == id and placement.nodes.has(place.node) { byte_in(place, nodes) is none }
+  }
+
+  for done, node in placement.nodes {
+    invariant are_same_bytes(nodes, old nodes)
+    invariant every place: Place {
+      if place.object == id and placement.nodes[..done].has(place.node) {
+        byte_in(place, nodes) is none
+      }
+    }
+
     nodes[node].add_object(ObjectId { stretch, serial: placement.serial })
   }
 }
@@ -375,13 +408,36 @@ fn gather(nodes: [Node], plan: Plan, edit out: [u8], file: ProofOnly<File>) {
   }
 }
 
-fn scatter(edit nodes: [Node], plan: Plan, bytes: [u8]) {
-  require plan.holes.is_empty()
+// Writes each of a plan's bytes to its place.
+fn scatter(edit nodes: [Node], plan: Plan, bytes: [u8], file: ProofOnly<File>) {
+  spec span = plan.span
 
-  for extent in plan.extents {
-    extent.each_piece(piece => {
-      part = bytes[piece.file_offset - plan.span.start..][..piece.size]
-      nodes[extent.node].write(extent.object, piece.object_offset, part)
-    })
+  require plan.holes.is_empty()
+  proved require file.is_planned_by(plan) and bytes.size == span.size()
+
+  claim every at: Offset {
+    byte_of(file, at, nodes)
+      == if span.start <= at < span.end {
+        some(bytes[at - span.start])
+      } else {
+        byte_of(file, at, old nodes)
+      }
+  }
+
+  claim only_own_bytes_differ(file, nodes, old nodes)
+
+  for done, extent in plan.extents {
+    invariant only_own_bytes_differ(file, nodes, old nodes)
+    invariant every at: Offset {
+      span.start <= at < span.end or byte_of(file, at, nodes) == byte_of(file, at, old nodes)
+    }
+
+    invariant every at in span.start..span.end {
+      if file.is_asked_for(at, plan.extents[..done]) {
+        byte_of(file, at, nodes) == bytes[at - span.start]
+      }
+    }
+
+    nodes[extent.node].write(extent, plan.span.start, bytes)
   }
 }

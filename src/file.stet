@@ -177,7 +177,8 @@ spec fn File.is_needed(self, extent: Extent, span: Span) -> Bool {
 
 // Whether an extent has only bytes of the span, and has each where `locate` says that it is.
 internal spec fn File.is_exact(self, extent: Extent, span: Span) -> Bool {
-  extent.column < extent.striping.width
+  @owns(extent.object)
+    and extent.column < extent.striping.width
     and every offset: Offset { @agrees_at(offset, extent, span) }
 }
 
@@ -265,6 +266,10 @@ internal spec fn File.is_within(self, node_count: Int, serial_count: Int) -> Boo
       placement.serial < serial_count and every node in placement.nodes { node < node_count }
     }
   }
+}
+
+internal spec fn File.owns(self, object: ObjectId) -> Bool {
+  object.stretch < @placements.size and @placements[object.stretch]?.serial == object.serial
 }
 
 // Whether two files have no object in common.

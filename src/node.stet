@@ -1,5 +1,5 @@
 // A simulated machine. It keeps objects in memory, and knows nothing of files.
-import ./plan { ObjectId }
+import ./plan { Extent, ObjectId }
 import ./sparse { Sparse }
 import ./striping { Offset }
 
@@ -30,10 +30,21 @@ internal fn Node.offer(self) -> Offset {
 internal fn Node.set_state(edit self, state: NodeState) { @state = state }
 
 internal fn Node.add_object(edit self, id: ObjectId) {
+  claim every at: Offset { @byte_at(id, at) is none }
+  claim every other: ObjectId {
+    every at: Offset { @byte_at(other, at) == (old self).byte_at(other, at) }
+  }
+
   if @objects.put(id, Sparse()) is not none { panic("a new placement has a new serial number") }
 }
 
 internal fn Node.remove_object(edit self, id: ObjectId) {
+  claim every other: ObjectId {
+    every at: Offset {
+      other == id or @byte_at(other, at) == (old self).byte_at(other, at)
+    }
+  }
+
   object = @objects.swap_remove(id) else panic("a placement has an object on each of its nodes")
   @used -= object.size
 }
@@ -48,10 +59,24 @@ internal spec fn Node.byte_at(self, id: ObjectId, offset: Int) -> u8? {
   object.byte_at(offset)
 }
 
-// The caller has to have checked that there's room.
-internal fn Node.write(edit self, id: ObjectId, offset: Offset, bytes: [u8]) {
-  edit object = @objects[id]
+// Writes an extent's part of some bytes, which hold the file from start on. The caller has to have
+// checked that there's room.
+internal fn Node.write(edit self, extent: Extent, start: Offset, bytes: [u8]) {
+  proved require extent.column < extent.striping.width
+
+  claim every offset: Offset {
+    if extent.find(offset) is some(at) { @byte_at(extent.object, at) == bytes.get(offset - start) }
+  }
+
+  claim every id: ObjectId {
+    every at: Offset {
+      (id == extent.object and extent.span.start <= at < extent.span.end)
+        or @byte_at(id, at) == (old self).byte_at(id, at)
+    }
+  }
+
+  edit object = @objects[extent.object]
   size_before = object.size
-  object.write(offset, bytes)
+  extent.write_to(edit object, start, bytes)
   @used += object.size - size_before
 }

@@ -24,6 +24,9 @@ internal fn Extent.file_offset(self, object_offset: Offset) -> Offset {
 // The offset in its object at which the extent has a byte of the file, if it has that byte.
 internal spec fn Extent.find(self, file_offset: Int) -> Int? {
   opaque
+
+  claim if result is some(found) { @span.start <= found < @span.end }
+
   position = file_offset - @stretch_start
   if position < 0 { return none }
   stripe = position / @striping.stripe_size
@@ -85,6 +88,35 @@ internal fn Extent.read_into(self, object: Sparse, start: Offset, edit out: [u8]
     prove piece.object_offset == done
     proof piece_is_unbroken(self, piece)
     object.read_into(piece.object_offset, edit out[piece.file_offset - start..][..piece.size])
+    spec done += piece.size
+  })
+}
+
+// Writes the extent's part of some bytes, which hold the file from start on.
+internal fn Extent.write_to(self, edit object: Sparse, start: Offset, bytes: [u8]) {
+  proved require @column < @striping.width
+
+  claim every offset: Offset {
+    if @find(offset) is some(at) { object.byte_at(at) == bytes.get(offset - start) }
+  }
+
+  claim every at: Offset {
+    @span.start <= at < @span.end or object.byte_at(at) == (old object).byte_at(at)
+  }
+
+  spec var done: Int = @span.start
+  @each_piece(piece => {
+    invariant every offset: Offset {
+      if @find(offset) is some(at) and at < done { object.byte_at(at) == bytes.get(offset - start) }
+    }
+
+    invariant every at: Offset {
+      @span.start <= at < done or object.byte_at(at) == (old object).byte_at(at)
+    }
+
+    prove piece.object_offset == done
+    proof piece_is_unbroken(self, piece)
+    object.write(piece.object_offset, bytes[piece.file_offset - start..][..piece.size])
     spec done += piece.size
   })
 }

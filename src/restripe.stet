@@ -210,7 +210,7 @@ fn Cluster.copy_spans(edit self, spans: [Span], source: File, target: File) {
       chunk = Span { start, end: start + min(copy_size, span.end - start) }
       buffer.grow_to(chunk.size(), 0)
       gather(@nodes, source.plan(chunk), edit buffer[..chunk.size()], proof_only(source))
-      scatter(edit @nodes, target.plan(chunk), buffer)
+      scatter(edit @nodes, target.plan(chunk), buffer[..chunk.size()], proof_only(target))
       start = chunk.end
     }
   }

@@ -15,6 +15,17 @@ spec fn byte_in(place: Place, nodes: [Node]) -> u8? {
   node.byte_at(place.object, place.offset)
 }
 
+spec fn are_same_bytes(nodes: [Node], before: [Node]) -> Bool {
+  every place: Place { byte_in(place, nodes) == byte_in(place, before) }
+}
+
+// Whether nothing has changed outside a file's objects.
+spec fn only_own_bytes_differ(file: File, nodes: [Node], before: [Node]) -> Bool {
+  every place: Place {
+    file.owns(place.object) or byte_in(place, nodes) == byte_in(place, before)
+  }
+}
+
 // No two bytes in a cluster are kept in the same place, and each place is on one of its nodes.
 pub proof fn no_place_is_shared(
   cluster: Cluster,
