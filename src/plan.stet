@@ -1,7 +1,7 @@
 // A range of a file, translated into what each node has to be asked for.
 import ./placement { NodeId }
 import ./sparse { Span, Sparse }
-import ./striping { Offset, Striping }
+import ./striping { Offset, Striping, order_is_kept }
 
 // Names what a node keeps for one stretch of one file.
 pub data ObjectId { stretch: Size, serial: Int }
@@ -119,6 +119,63 @@ internal fn Extent.write_to(self, edit object: Sparse, start: Offset, bytes: [u8
     object.write(piece.object_offset, bytes[piece.file_offset - start..][..piece.size])
     spec done += piece.size
   })
+}
+
+// From an offset of the file on, finds the extent's first byte that's stored, and its first that
+// may not be.
+internal fn Extent.next_edges(self, object: Sparse, offset: Offset) -> (Offset?, Offset?) {
+  proved require @column < @striping.width
+
+  claim (result.0 else offset) >= offset and (result.1 else offset) >= offset
+  claim every later: Offset {
+    if later >= offset and @find(later) is some(at) {
+      edge = if object.byte_at(at) is none { result.1 } else { result.0 }
+      edge is some(first) and first <= later
+    }
+  }
+
+  start = @striping.bytes_before(@striping.cell(offset - @stretch_start), @column)
+  run = object.next_stored(start)
+  run_end = if run is some(found) and found.start == start { found.end } else { start }
+  stored: Offset? = if run is some(found) { @file_offset(found.start) } else { none }
+  gap: Offset? = if run_end < @span.end { @file_offset(run_end) } else { none }
+  proof {
+    order_is_kept(@striping, @column, run_end, offset - @stretch_start)
+    order_is_kept(@striping, @column, run?.start else 0, offset - @stretch_start)
+    prove every later: Offset {
+      if later >= offset and @find(later) is some(at) {
+        at >= start
+          and (at < run_end or (gap is some(first) and first <= later))
+          and (at < (run?.start else 0) or (stored else 0) <= later)
+      }
+    } by {
+      found_in_order(self, later, offset, run_end)
+      found_in_order(self, later, offset, run?.start else 0)
+    }
+  }
+
+  (stored, gap)
+}
+
+// A byte of the extent is in the same order among offsets of the file as among those of its object.
+proof fn found_in_order(extent: Extent, offset: Offset, in_file: Offset, in_object: Offset) {
+  spec striping = extent.striping
+
+  require extent.column < striping.width and in_file >= extent.stretch_start
+
+  claim if extent.find(offset) is some(at) {
+    (offset < in_file)
+        == (at
+          < striping.bytes_before(striping.cell(in_file - extent.stretch_start), extent.column))
+      and (at < in_object)
+        == (offset < extent.stretch_start + striping.exact_position(extent.column, in_object))
+  }
+
+  unfold extent.find(offset)
+  if extent.find(offset) is some(at) {
+    prove offset == extent.stretch_start + striping.exact_position(extent.column, at)
+    order_is_kept(striping, extent.column, at, in_file - extent.stretch_start)
+  }
 }
 
 // Whether a piece is in the extent and in one stripe, and has the right offset in the file.

@@ -115,8 +115,25 @@ spec fn Cluster.is_stretch_readable(self, file: File, index: Size) -> Bool {
   )
 }
 
+// Whether a move is of a stretch that has nodes, and lists just the parts of it that were written.
+spec fn has_all_bytes(move: Move, file: File, nodes: [Node]) -> Bool {
+  move.stretch < file.placements.size
+    and file.placements[move.stretch] is not none
+    and are_stored_parts(
+      move.spans,
+      file.layout.stretches[move.stretch].start,
+      min(file.layout.end_of(move.stretch), file.size),
+      file,
+      nodes,
+    )
+}
+
 fn Cluster.plan_moves(self, file: File, away_from: NodeId?) -> List<Move> fails Problem {
   spec rooms = @eligible_rooms([], away_from)
+
+  claim if succeeds {
+    every move in result { has_all_bytes(move, file, @nodes) }
+  }
 
   claim if succeeds {
     every move in result {
@@ -148,6 +165,7 @@ fn Cluster.plan_moves(self, file: File, away_from: NodeId?) -> List<Move> fails 
       move.stretch < index and @is_stretch_readable(file, move.stretch)
     }
 
+    invariant every move in moves { has_all_bytes(move, file, @nodes) }
     invariant are_in_order(moves)
 
     invariant are_best(moves, file.layout, rooms)
@@ -161,7 +179,7 @@ fn Cluster.plan_moves(self, file: File, away_from: NodeId?) -> List<Move> fails 
     plan = file.plan(Span { start: stretch.start, end: min(file.layout.end_of(index), file.size) })
     @check_available(plan)
     prove @is_stretch_readable(file, index)
-    spans = @stored_spans(plan)
+    spans = @stored_spans(plan, proof_only(file))
     serial = @placements_made + moves.size
     placement = place(stretch, spans, edit offers, serial) else fail :no_room
     move = Move { stretch: index, placement, spans }
@@ -174,10 +192,17 @@ fn Cluster.plan_moves(self, file: File, away_from: NodeId?) -> List<Move> fails 
 
 // Lists the parts of a plan's span that have been written. The span has to be in one placed
 // stretch.
-fn Cluster.stored_spans(self, plan: Plan) -> List<Span> {
+fn Cluster.stored_spans(self, plan: Plan, file: ProofOnly<File>) -> List<Span> {
+  proved require file.is_planned_by(plan) and plan.holes.is_empty()
+
+  claim are_stored_parts(result, plan.span.start, plan.span.end, file, @nodes)
+
   var spans = List<Span>(), at = plan.span.start
   while at < plan.span.end {
-    (stored, gap) = @next_edges(plan, at)
+    invariant plan.span.start <= at <= plan.span.end
+    invariant are_stored_parts(spans, plan.span.start, at, file, @nodes)
+
+    (stored, gap) = @next_edges(plan, at, file)
     if stored == at { spans.push(Span { start: at, end: gap }) }
     at = max(stored, gap)
   }
@@ -185,18 +210,40 @@ fn Cluster.stored_spans(self, plan: Plan) -> List<Span> {
   spans
 }
 
+// Whether the spans have each byte in a range that has been written, and no others.
+spec fn are_stored_parts(spans: [Span], start: Int, end: Int, file: File, nodes: [Node]) -> Bool {
+  every at: Offset {
+    has_offset(spans, at) == (start <= at < end and byte_of(file, at, nodes) is not none)
+  }
+}
+
+spec fn has_offset(spans: [Span], at: Int) -> Bool {
+  any span in spans { span.start <= at < span.end }
+}
+
 // From an offset on, finds the first byte that's stored, and the first that may not be. One of them
 // is the offset itself. It asks each column once, so the size of a hole or a run doesn't matter.
-fn Cluster.next_edges(self, plan: Plan, offset: Offset) -> (Offset, Offset) {
-  var stored = plan.span.end, gap = plan.span.end
-  for extent in plan.extents {
-    cell = extent.striping.cell(offset - extent.stretch_start)
-    start = extent.striping.bytes_before(cell, extent.column)
-    run = @nodes[extent.node].object(extent.object).next_stored(start)
-    if run is some(found) { stored = min(stored, extent.file_offset(found.start)) }
+fn Cluster.next_edges(self, plan: Plan, offset: Offset, file: ProofOnly<File>) -> (Offset, Offset) {
+  proved require file.is_planned_by(plan) and plan.holes.is_empty()
+  proved require plan.span.start <= offset <= plan.span.end
 
-    run_end = if run is some(found) and found.start == start { found.end } else { start }
-    if run_end < extent.span.end { gap = min(gap, extent.file_offset(run_end)) }
+  claim offset <= result.0 <= plan.span.end and offset <= result.1 <= plan.span.end
+  claim every at in offset..plan.span.end {
+    at >= if byte_of(file, at, @nodes) is none { result.1 } else { result.0 }
+  }
+
+  var stored = plan.span.end, gap = plan.span.end
+  for done, extent in plan.extents {
+    invariant offset <= stored <= plan.span.end and offset <= gap <= plan.span.end
+    invariant every at in offset..plan.span.end {
+      if file.is_asked_for(at, plan.extents[..done]) {
+        at >= if byte_of(file, at, @nodes) is none { gap } else { stored }
+      }
+    }
+
+    (next_stored, next_gap) = extent.next_edges(@nodes[extent.node].object(extent.object), offset)
+    stored = min(stored, next_stored else stored)
+    gap = min(gap, next_gap else gap)
   }
 
   (stored, gap)

@@ -112,3 +112,16 @@ proof fn one_more_position(striping: Striping, column: Offset, position: Offset)
     == striping.bytes_before(striping.cell(position), column)
       + if position / striping.stripe_size % striping.width == column { 1 } else { 0 }
 }
+
+// A column keeps its bytes in order of position.
+internal proof fn order_is_kept(
+  striping: Striping,
+  column: Offset,
+  offset: Offset,
+  position: Offset,
+) {
+  require column < striping.width
+
+  claim (offset < striping.bytes_before(striping.cell(position), column))
+    == (striping.exact_position(column, offset) < position)
+}
