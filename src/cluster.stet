@@ -22,6 +22,16 @@ pub type Cluster {
     every other_name, other in @files { name == other_name or file.is_apart_from(other) }
   }
 
+  // Nothing is kept past a file's end, so a write beyond it leaves a hole.
+  claim every _, file in @files { ends_at_size(file, @nodes) }
+
+  // Only a write or a removal changes what any file holds, or where its holes are.
+  claim every pub method except [write, remove] {
+    every name: Text {
+      every at: Offset { @byte_at(name, at) == (old self).byte_at(name, at) }
+    }
+  }
+
   // A byte that has a place keeps one until its file is removed, and only a restripe changes it.
   claim every pub method except [remove] {
     every name, file in old @files { @files.get(name) is some(now) and now.has_grown_from(file) }
@@ -85,8 +95,16 @@ pub fn Cluster.remove(edit self, name: Str) fails Problem {
   claim succeeds == (old @files).has(name) and not @files.has(name)
   claim @has_same_files_as(old self, but: name)
 
+  claim every other: Text {
+    every at: Offset {
+      other == name or @byte_at(other, at) == (old self).byte_at(other, at)
+    }
+  }
+
   file = @files.swap_remove(name) else fail :no_such_file
   for index, placed in file.placements {
+    invariant only_own_bytes_differ(file, @nodes, old @nodes)
+
     if placed is some(placement) { remove_objects(edit @nodes, index, placement) }
   }
 }
@@ -224,21 +242,15 @@ pub fn Cluster.write(edit self, name: Str, offset: Offset, bytes: [u8]) fails Pr
   file = @file(name)
   if bytes.is_empty() { return }
   span = Span { start: offset, end: offset.checked_add(bytes.size) else fail :too_large }
-  var plan = file.plan(span)
+  plan = file.plan(span)
   prove if file.is_hole(span, span) { plan.extents == [] and plan.holes == [span] }
   @check_available(plan)
   @check_room(plan)
   moves = @place_holes(file.layout, plan)
 
-  edit target = @files[name]
-  if not moves.is_empty() {
-    @placements_made += moves.size
-    fill_holes(edit @nodes, edit target, moves)
-    plan = target.plan(span)
-  }
-
-  scatter(edit @nodes, plan, bytes, proof_only(target))
-  target.grow_to(span.end)
+  @placements_made += moves.size
+  store(edit @nodes, edit @files[name], plan, moves, bytes)
+  proof others_keep_their_bytes(old self, @files, @nodes, name)
 }
 
 fn Cluster.file(self, name: Str) -> read File fails Problem {
@@ -334,6 +346,42 @@ fn Cluster.place_holes(self, layout: Layout, plan: Plan) -> List<Move> fails Pro
   moves
 }
 
+// Carries out a write that has passed its checks, and has a move for each of its plan's holes.
+fn store(
+  edit nodes: [Node],
+  edit file: File,
+  take plan: Plan,
+  take moves: List<Move>,
+  bytes: [u8],
+) {
+  spec span = (old plan).span
+
+  proved require file.is_planned_by(plan)
+    and bytes.size == plan.span.size()
+    and ends_at_size(file, nodes)
+  proved require are_in_order(moves)
+  proved require every move in moves { file.placements.get(move.stretch) is some(none) }
+
+  claim file.has_made(old moves, old file) and file.size == max((old file).size, span.end)
+  claim only_own_bytes_differ(file, nodes, old nodes) and ends_at_size(file, nodes)
+  claim every at: Offset {
+    byte_of(file, at, nodes)
+      == if span.start <= at < span.end {
+        some(bytes[at - span.start])
+      } else {
+        byte_of(old file, at, old nodes)
+      }
+  }
+
+  if not moves.is_empty() {
+    fill_holes(edit nodes, edit file, moves)
+    plan = file.plan(plan.span)
+  }
+
+  scatter(edit nodes, plan, bytes, proof_only(file))
+  file.grow_to(plan.span.end)
+}
+
 // Gives a file's new stretches their nodes.
 fn fill_holes(edit nodes: [Node], edit file: File, take moves: List<Move>) {
   spec given = old moves
@@ -376,7 +424,17 @@ fn add_objects(edit nodes: [Node], stretch: Size, placement: Placement) {
 }
 
 fn remove_objects(edit nodes: [Node], stretch: Size, placement: Placement) {
+  spec id = ObjectId { stretch, serial: placement.serial }
+
+  claim every place: Place {
+    place.object == id or byte_in(place, nodes) == byte_in(place, old nodes)
+  }
+
   for node in placement.nodes {
+    invariant every place: Place {
+      place.object == id or byte_in(place, nodes) == byte_in(place, old nodes)
+    }
+
     nodes[node].remove_object(ObjectId { stretch, serial: placement.serial })
   }
 }

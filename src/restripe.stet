@@ -47,15 +47,21 @@ pub fn Cluster.restripe(edit self, name: Str, away_from: NodeId? = none) fails P
       }
     }
 
-    add_objects(edit @nodes, move.stretch, move.placement)
-    after.set_placement(move.stretch, move.placement)
-    @copy_spans(move.spans, before, after)
-    if before.placements[move.stretch] is some(former) {
-      remove_objects(edit @nodes, move.stretch, former)
+    invariant every at: Offset {
+      byte_of(after, at, @nodes) == byte_of(before, at, old @nodes)
     }
+
+    invariant every place: Place {
+      before.owns(place.object)
+        or after.owns(place.object)
+        or byte_in(place, @nodes) == byte_in(place, old @nodes)
+    }
+
+    move_stretch(edit @nodes, edit after, move, before)
   }
 
   @files[name] = after
+  proof others_keep_their_bytes(old self, @files, @nodes, name)
 }
 
 // Restripes files away from a crowded node until it holds at most limit bytes, and returns their
@@ -249,15 +255,87 @@ fn Cluster.next_edges(self, plan: Plan, offset: Offset, file: ProofOnly<File>) -
   (stored, gap)
 }
 
-fn Cluster.copy_spans(edit self, spans: [Span], source: File, target: File) {
+// Gives a stretch its new nodes, copies its bytes there from where the source has them, and frees
+// the old ones.
+fn move_stretch(edit nodes: [Node], edit file: File, move: Move, source: File) {
+  spec object = ObjectId { stretch: move.stretch, serial: move.placement.serial }
+
+  proved require file.layout == source.layout
+    and file.placements.get(move.stretch) == source.placements.get(move.stretch)
+  proved require not source.owns(object)
+  proved require has_all_bytes(move, file, nodes) and ends_at_size(file, nodes)
+
+  claim file.layout == (old file).layout and file.size == (old file).size
+  claim file.placements == (old file).placements.with_item_at(move.stretch, move.placement)
+  claim every at: Offset { byte_of(file, at, nodes) == byte_of(old file, at, old nodes) }
+  claim every place: Place {
+    source.owns(place.object)
+      or file.owns(place.object)
+      or byte_in(place, nodes) == byte_in(place, old nodes)
+  }
+
+  add_objects(edit nodes, move.stretch, move.placement)
+  file.set_placement(move.stretch, move.placement)
+  prove every at: Offset {
+    if file.layout.stretch_at(at) == move.stretch {
+      byte_of(file, at, nodes) is none
+        and byte_of(source, at, nodes) == byte_of(old file, at, old nodes)
+        and has_offset(move.spans, at) == (byte_of(source, at, nodes) is not none)
+    } else {
+      byte_of(file, at, nodes) == byte_of(old file, at, old nodes)
+        and not has_offset(move.spans, at)
+    }
+  }
+
+  copy_spans(edit nodes, move.spans, source, file)
+  prove every at: Offset { byte_of(file, at, nodes) == byte_of(old file, at, old nodes) }
+  if source.placements[move.stretch] is some(former) {
+    remove_objects(edit nodes, move.stretch, former)
+  }
+}
+
+fn copy_spans(edit nodes: [Node], spans: [Span], source: File, target: File) {
+  proved require every at: Offset {
+    if has_offset(spans, at) {
+      source.locate(at) is some(place)
+        and not target.owns(place.object)
+        and byte_in(place, nodes) is not none
+    }
+  }
+
+  claim only_own_bytes_differ(target, nodes, old nodes)
+  claim every at: Offset {
+    byte_of(target, at, nodes)
+      == byte_of(if has_offset(spans, at) { source } else { target }, at, old nodes)
+  }
+
   var buffer = List<u8>()
-  for span in spans {
+  for done, span in spans {
+    invariant only_own_bytes_differ(target, nodes, old nodes)
+    invariant every at: Offset {
+      byte_of(target, at, nodes)
+        == byte_of(if has_offset(spans[..done], at) { source } else { target }, at, old nodes)
+    }
+
     var start = span.start
     while start < span.end {
+      invariant span.start <= start <= span.end and only_own_bytes_differ(target, nodes, old nodes)
+      invariant every at: Offset {
+        is_copied = has_offset(spans[..done], at) or span.start <= at < start
+        byte_of(target, at, nodes)
+          == byte_of(if is_copied { source } else { target }, at, old nodes)
+      }
+
       chunk = Span { start, end: start + min(copy_size, span.end - start) }
+      prove every at in chunk.start..chunk.end {
+        has_offset(spans, at)
+          and byte_of(source, at, nodes) is not none
+          and byte_of(source, at, nodes) == byte_of(source, at, old nodes)
+      }
+
       buffer.grow_to(chunk.size(), 0)
-      gather(@nodes, source.plan(chunk), edit buffer[..chunk.size()], proof_only(source))
-      scatter(edit @nodes, target.plan(chunk), buffer[..chunk.size()], proof_only(target))
+      gather(nodes, source.plan(chunk), edit buffer[..chunk.size()], proof_only(source))
+      scatter(edit nodes, target.plan(chunk), buffer[..chunk.size()], proof_only(target))
       start = chunk.end
     }
   }

@@ -15,6 +15,10 @@ spec fn byte_in(place: Place, nodes: [Node]) -> u8? {
   node.byte_at(place.object, place.offset)
 }
 
+spec fn ends_at_size(file: File, nodes: [Node]) -> Bool {
+  every at: Offset { at < file.size or byte_of(file, at, nodes) is none }
+}
+
 spec fn are_same_bytes(nodes: [Node], before: [Node]) -> Bool {
   every place: Place { byte_in(place, nodes) == byte_in(place, before) }
 }
@@ -23,6 +27,32 @@ spec fn are_same_bytes(nodes: [Node], before: [Node]) -> Bool {
 spec fn only_own_bytes_differ(file: File, nodes: [Node], before: [Node]) -> Bool {
   every place: Place {
     file.owns(place.object) or byte_in(place, nodes) == byte_in(place, before)
+  }
+}
+
+// A change to one file's objects leaves every other file's bytes as they were.
+proof fn others_keep_their_bytes(
+  before: Cluster,
+  files: Map<Text, File>,
+  nodes: [Node],
+  name: Str,
+) {
+  require before.files.has(name) and files.has(name)
+  require every other_name, other in before.files {
+    other_name == name or files[name].is_apart_from(other)
+  }
+
+  require every place: Place {
+    before.files[name].owns(place.object)
+      or files[name].owns(place.object)
+      or byte_in(place, nodes) == byte_in(place, before.nodes)
+  }
+
+  claim every other_name, other in before.files {
+    other_name == name
+      or (ends_at_size(other, nodes) and every at: Offset {
+        byte_of(other, at, nodes) == byte_of(other, at, before.nodes)
+      })
   }
 }
 
