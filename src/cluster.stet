@@ -7,7 +7,7 @@ import ./node { Node, NodeState }
 import ./placement {
   Move, NodeId, Placement, are_best, are_in_order, is_best, offers_after, one_more_move, place,
 }
-import ./plan { Extent, ObjectId, Plan, Reply, Request }
+import ./plan { Extent, ObjectId, Plan, Reply, Request, size_before }
 import ./sparse { Span }
 import ./striping { Offset }
 
@@ -119,6 +119,14 @@ pub fn Cluster.locate(self, name: Str, offset: Offset) -> Place? fails Problem {
 
 // Translates a read into a request for each node. The plan stops at the end of the file.
 pub fn Cluster.plan_read(self, name: Str, offset: Offset, size: Offset) -> Plan fails Problem {
+  claim succeeds == @files.has(name)
+  claim if succeeds {
+    @files[name].is_planned_by(result)
+      and result.file_name == name
+      and result.span.start == offset
+      and result.span.size() == min(size, max(@files[name].size - offset, 0))
+  }
+
   var plan = @file(name).plan_read(offset, size)
   plan.file_name = name
   plan
@@ -172,6 +180,10 @@ pub fn Cluster.fetch(self, request: Request) -> Reply fails Problem {
         @files.get(request.file_name) is some(file) and file.locate(hole.start) is none
       })
 
+  claim if succeeds {
+    result.extents == request.extents and result.holes == request.holes and @is_current(result)
+  }
+
   @check_exists(request.node)
   node = @nodes[request.node]
   if node.state is :down { fail :unavailable(request.node) }
@@ -179,7 +191,13 @@ pub fn Cluster.fetch(self, request: Request) -> Reply fails Problem {
   if not request.holes.all(hole => @is_hole(request.file_name, hole)) { fail :stale_request }
 
   var bytes = List.filled(request.size(), u8(0)), done = 0
-  for extent in request.extents {
+  for turn, extent in request.extents {
+    invariant done == size_before(turn, request.extents)
+    invariant every earlier in 0..turn {
+      size_before(earlier, request.extents) + request.extents[earlier].span.size() <= done
+        and @has_packed(request.extents[earlier], size_before(earlier, request.extents), bytes)
+    }
+
     size = extent.span.size()
     node.object(extent.object).read_into(extent.span.start, edit bytes[done..][..size])
     done += size

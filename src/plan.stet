@@ -210,6 +210,7 @@ pub type Request {
   internal file_name: Str,
   internal holes: [Span],
 }
+  claim every extent in @extents { extent.node == @node }
 
 pub fn Request.size(self) -> Int { @extents.sum(extent => extent.span.size()) }
 
@@ -221,6 +222,7 @@ pub type Plan {
   internal file_name: Text = "",            // Only a plan that's given to a caller needs this.
 }
   claim are_by_node(@extents)
+  claim every extent in @extents { extent.column < extent.striping.width }
 
 spec fn are_by_node(extents: [Extent]) -> Bool {
   every i in 0..extents.size {
@@ -229,6 +231,8 @@ spec fn are_by_node(extents: [Extent]) -> Bool {
 }
 
 internal fn Plan.new(span: Span, take holes: List<Span>, take extents: List<Extent>) -> Plan {
+  proved require every extent in extents { extent.column < extent.striping.width }
+
   extents.sort_by(extent => extent.node)
   Plan { span, holes, extents }
 }
@@ -279,7 +283,28 @@ proof fn groups_rise(extents: [Extent]) {
 
 // A node's answer to a request: the bytes of its extents, one after another. It also vouches that
 // the holes were holes when it was given.
-pub type Reply { extents: List<Extent>, holes: List<Span>, pub readonly bytes: List<u8> }
+pub type Reply {
+  internal readonly extents: List<Extent>,
+  internal readonly holes: List<Span>,
+  pub readonly bytes: List<u8>,
+}
+
+// Where an extent's bytes start in a reply.
+internal spec fn size_before(turn: Int, extents: [Extent]) -> Int {
+  extents[..min(max(turn, 0), extents.size)].sum(extent => extent.span.end - extent.span.start)
+}
+
+// Whether one of the reply's extents has this byte for an offset of the file.
+internal spec fn Reply.gives(self, byte: u8, offset: Int) -> Bool {
+  any turn, extent in @extents {
+    extent.find(offset) is some(at)
+      and @bytes.get(size_before(turn, @extents) + at - extent.span.start) == byte
+  }
+}
+
+spec fn has_byte(extents: [Extent], offset: Int) -> Bool {
+  any extent in extents { extent.find(offset) is not none }
+}
 
 internal fn Reply.new(request: Request, take bytes: List<u8>) -> Reply {
   Reply { extents: copy request.extents, holes: copy request.holes, bytes }
@@ -294,21 +319,101 @@ pub WrongReplies is Shown {
 // Puts the replies to a plan's requests, in any order, together as the file's bytes. It fails if
 // one is missing, since that would look like a hole.
 pub fn Plan.assemble(self, replies: [Reply]) -> List<u8> fails WrongReplies {
-  answered = replies.flat_map(reply => reply.extents).sorted_by(extent => extent.node)
-  if answered != @extents or replies.any(reply => reply.holes != @holes) { fail WrongReplies {} }
-
-  var out = List.filled(@span.size(), u8(0))
-  for reply in replies {
-    var done = 0
-    for extent in reply.extents {
-      extent.each_piece(piece => {
-        out[piece.file_offset - @span.start..][..piece.size].copy_from(
-          reply.bytes[done..][..piece.size]
-        )
-        done += piece.size
-      })
+  // The replies are for this plan, and each byte is from one of them, or is 0 if it's in a hole.
+  claim if succeeds {
+    every reply in replies {
+      reply.holes == @holes and every extent in reply.extents { @extents.has(extent) }
     }
   }
 
+  claim if succeeds {
+    result.size == @span.size() and every i, byte in result {
+      if has_byte(@extents, @span.start + i) {
+        any reply in replies { reply.gives(byte, @span.start + i) }
+      } else {
+        byte == 0
+      }
+    }
+  }
+
+  answered = replies.flat_map(reply => reply.extents).sorted_by(extent => extent.node)
+  if answered != @extents or replies.any(reply => reply.holes != @holes) { fail WrongReplies {} }
+
+  prove every reply in replies {
+    every extent in reply.extents { @extents.has(extent) }
+  }
+
+  prove every extent in @extents {
+    any reply in replies { reply.extents.has(extent) }
+  }
+
+  var out = List.filled(@span.size(), u8(0))
+  for done, reply in replies {
+    invariant out.size == @span.size()
+    invariant every i, byte in out {
+      if any earlier in replies[..done] { has_byte(earlier.extents, @span.start + i) } {
+        any earlier in replies { earlier.gives(byte, @span.start + i) }
+      } else {
+        byte == 0
+      }
+    }
+
+    reply.copy_to(@span.start, edit out)
+  }
+
   out
+}
+
+// Copies a reply's bytes to their places in out, which holds the file from start on.
+fn Reply.copy_to(self, start: Offset, edit out: [u8]) {
+  proved require every extent in @extents { extent.column < extent.striping.width }
+
+  claim every i, byte in out {
+    if has_byte(@extents, start + i) { @gives(byte, start + i) } else { byte == (old out)[i] }
+  }
+
+  var done = 0
+  for turn, extent in @extents {
+    invariant done == size_before(turn, @extents)
+    invariant every i, byte in out {
+      if has_byte(@extents[..turn], start + i) {
+        @gives(byte, start + i)
+      } else {
+        byte == (old out)[i]
+      }
+    }
+
+    size = extent.span.size()
+    extent.unpack(@bytes[done..][..size], start, edit out)
+    done += size
+  }
+}
+
+// Copies the extent's bytes, which are packed together, to their places in out.
+fn Extent.unpack(self, bytes: [u8], start: Offset, edit out: [u8]) {
+  proved require @column < @striping.width
+
+  claim every i, byte in out {
+    if @find(start + i) is some(at) {
+      bytes.get(at - @span.start) == byte
+    } else {
+      byte == (old out)[i]
+    }
+  }
+
+  var done = 0
+  @each_piece(piece => {
+    invariant every i, byte in out {
+      if @find(start + i) is some(at) and at < @span.start + done {
+        bytes.get(at - @span.start) == byte
+      } else {
+        byte == (old out)[i]
+      }
+    }
+
+    prove piece.object_offset == @span.start + done
+    proof piece_is_unbroken(self, piece)
+    out[piece.file_offset - start..][..piece.size].copy_from(bytes[done..][..piece.size])
+    done += piece.size
+  })
 }

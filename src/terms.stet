@@ -74,6 +74,38 @@ pub proof fn no_place_is_shared(
   if name == other and at != other_at { places_differ(cluster.files[name], at, other_at) }
 }
 
+// If a plan has just been made, its replies assemble as the bytes that `read` would return.
+pub proof fn replies_assemble_as_the_file(
+  cluster: Cluster,
+  name: Text,
+  offset: Offset,
+  size: Offset,
+  replies: [Reply],
+) {
+  require every reply in replies { cluster.is_current(reply) }
+
+  claim if cluster.plan_read(name, offset, size) returns plan
+      and plan.assemble(replies) returns bytes {
+    bytes.size == min(size, max(cluster.files[name].size - offset, 0))
+      and every i, byte in bytes { byte == (cluster.byte_at(name, offset + i) else 0) }
+  }
+}
+
+// Whether a reply has what its extents hold now.
+pub spec fn Cluster.is_current(self, reply: Reply) -> Bool {
+  every turn, extent in reply.extents {
+    @has_packed(extent, size_before(turn, reply.extents), reply.bytes)
+  }
+}
+
+// Whether the bytes from start on are those that an extent holds.
+spec fn Cluster.has_packed(self, extent: Extent, start: Int, bytes: [u8]) -> Bool {
+  every offset in extent.span.start..extent.span.end {
+    place = Place { node: extent.node, object: extent.object, offset }
+    bytes.get(start + offset - extent.span.start) == some(byte_in(place, @nodes) else 0)
+  }
+}
+
 spec fn Cluster.is_readable(self, file: File, start: Offset, size: Int) -> Bool {
   @are_available(file, start, min(start + size, file.size))
 }
