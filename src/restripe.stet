@@ -17,6 +17,13 @@ pub fn Cluster.restripe(edit self, name: Str, away_from: NodeId? = none) fails P
     every placed in @files[name].placements { not uses_node(placed, node) }
   }
 
+  // It moves every stretch that it was asked to, and no other.
+  claim if succeeds {
+    every index, placed in (old @files)[name].placements {
+      (@files[name].placements[index] != placed) == has_to_move(placed, away_from)
+    }
+  }
+
   // The stretches that move get the nodes that `plan_moves` chooses.
   claim if succeeds {
     @files[name].has_made((old self).plan_moves((old @files)[name], away_from), (old @files)[name])
@@ -113,6 +120,10 @@ spec fn uses_node(placed: Placement?, node: NodeId) -> Bool {
   placed is some(placement) and placement.nodes.has(node)
 }
 
+spec fn has_to_move(placed: Placement?, away_from: NodeId?) -> Bool {
+  if away_from is some(node) { uses_node(placed, node) } else { placed is not none }
+}
+
 spec fn Cluster.is_stretch_readable(self, file: File, index: Size) -> Bool {
   @are_available(
     file,
@@ -138,26 +149,19 @@ fn Cluster.plan_moves(self, file: File, away_from: NodeId?) -> List<Move> fails 
   spec rooms = @eligible_rooms([], away_from)
 
   claim if succeeds {
-    every move in result { has_all_bytes(move, file, @nodes) }
+    are_in_order(result) and @are_new(result, away_from) and are_best(result, file.layout, rooms)
   }
 
   claim if succeeds {
     every move in result {
-      move.stretch < file.placements.size and @is_stretch_readable(file, move.stretch)
+      has_all_bytes(move, file, @nodes) and @is_stretch_readable(file, move.stretch)
     }
   }
 
   claim if succeeds {
-    are_best(result, file.layout, rooms) and @are_new(result, away_from)
-  }
-
-  claim if succeeds { are_in_order(result) }
-
-  claim if succeeds and away_from is some(node) {
-    (every move in result { not move.placement.nodes.has(node) })
-      and every index, placed in file.placements {
-        not uses_node(placed, node) or any move in result { move.stretch == index }
-      }
+    every index, placed in file.placements {
+      has_to_move(placed, away_from) == any move in result { move.stretch == index }
+    }
   }
 
   var offers = @offers([]), moves = List<Move>()
@@ -172,6 +176,11 @@ fn Cluster.plan_moves(self, file: File, away_from: NodeId?) -> List<Move> fails 
     }
 
     invariant every move in moves { has_all_bytes(move, file, @nodes) }
+    invariant every earlier in 0..index {
+      has_to_move(file.placements[earlier], away_from)
+        == any move in moves { move.stretch == earlier }
+    }
+
     invariant are_in_order(moves)
 
     invariant are_best(moves, file.layout, rooms)
