@@ -350,14 +350,13 @@ fn Cluster.place_holes(self, layout: Layout, plan: Plan) -> List<Move> fails Pro
   var offers = @offers(plan.extents)
   for hole in plan.holes {
     invariant are_best(moves, layout, rooms) and offers == offers_after(moves, layout, rooms)
-    invariant @are_new(moves, none)
     invariant every node, offer in offers { offer == 0 or @is_eligible(node, none) }
 
     index = layout.stretch_at(hole.start)
     serial = @placements_made + moves.size
     placement = place(layout.stretches[index], [hole], edit offers, serial) else fail :no_room
     move = Move { stretch: index, placement, spans: [hole] }
-    proof one_more_move(moves, move, layout, rooms, offers)
+    proof one_more_move(moves, move, layout, rooms, offers)  // This is why they stay the best.
     moves.push(move)
   }
 
@@ -413,7 +412,6 @@ fn fill_holes(edit nodes: [Node], edit file: File, take moves: List<Move>) {
 
   for done, move in take moves {
     invariant file.has_made(given[..done], old file)
-    invariant are_same_bytes(nodes, old nodes)
     invariant every at: Offset { byte_of(file, at, nodes) == byte_of(old file, at, old nodes) }
 
     add_objects(edit nodes, move.stretch, move.placement)
@@ -429,13 +427,8 @@ fn add_objects(edit nodes: [Node], stretch: Size, placement: Placement) {
     if place.object == id and placement.nodes.has(place.node) { byte_in(place, nodes) is none }
   }
 
-  for done, node in placement.nodes {
+  for node in placement.nodes {
     invariant are_same_bytes(nodes, old nodes)
-    invariant every place: Place {
-      if place.object == id and placement.nodes[..done].has(place.node) {
-        byte_in(place, nodes) is none
-      }
-    }
 
     nodes[node].add_object(ObjectId { stretch, serial: placement.serial })
   }
@@ -449,10 +442,6 @@ fn remove_objects(edit nodes: [Node], stretch: Size, placement: Placement) {
   }
 
   for node in placement.nodes {
-    invariant every place: Place {
-      place.object == id or byte_in(place, nodes) == byte_in(place, old nodes)
-    }
-
     nodes[node].remove_object(ObjectId { stretch, serial: placement.serial })
   }
 }

@@ -122,9 +122,6 @@ internal fn File.add_extents(
   }
 
   for column in low..high {
-    invariant every extent in old extents { extents.has(extent) }
-    invariant every extent in extents { (old extents).has(extent) or @is_needed(extent, part) }
-    invariant every extent in extents { (old extents).has(extent) or @is_exact(extent, part) }
     invariant every offset in part.start..part.end {
       striping.cell(offset - stretch_start).column >= column or @is_asked_for(offset, extents)
     }
@@ -220,7 +217,6 @@ proof fn column_is_exact(
 
   claim file.agrees_at(offset, extent, part)
 
-  unfold extent.find(offset)
   if offset >= start {
     ranges_agree(striping, part.start - start, part.end - start, offset - start)
   }

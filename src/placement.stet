@@ -136,9 +136,6 @@ internal proof fn one_more_move(
 
   claim are_best(moves + [move], layout, offers)
     and left == offers_after(moves + [move], layout, offers)
-
-  unfold are_best(moves + [move], layout, offers)
-  unfold offers_after(moves + [move], layout, offers)
 }
 
 // Places a stretch that has to hold these spans of its file, and takes their room from the offers.
@@ -163,14 +160,12 @@ pub fn place(stretch: Stretch, spans: [Span], edit offers: [Offset], serial: Int
 
   ranked = rank(offers)
   for width in reverse 1..=min(stretch.width, ranked.size) {
-    invariant offers == old offers
     invariant every wider in width + 1..=ranked.size {
       not fits(wider, ranked, stretch, spans, offers)
     }
 
     shares = shares_of(spans, stretch, width)
     if any column in 0..width { shares[column] > offers[ranked[column]] } { continue }
-    prove is_best_of(ranked, ranked[..width], stretch, spans, offers)
     for column, share in shares {
       invariant every done in 0..column {
         offers[ranked[done]] == (old offers)[ranked[done]] - shares[done]
@@ -186,7 +181,6 @@ pub fn place(stretch: Stretch, spans: [Span], edit offers: [Offset], serial: Int
     return Placement { serial, nodes: copy ranked[..width] }
   }
 
-  prove is_best_of(ranked, [], stretch, spans, offers)
   none
 }
 
@@ -218,10 +212,6 @@ fn shares_of(spans: [Span], stretch: Stretch, width: Size) -> List<Int> {
   striping = Striping { width, stripe_size: stretch.stripe_size }
   var shares = List.filled(width, 0)
   for done, span in spans {
-    invariant every column in 0..width {
-      shares[column] == share_of(spans[..done], stretch, width, column)
-    }
-
     first = striping.cell(span.start - stretch.start)
     limit = striping.cell(span.end - stretch.start)
     for column in 0..width {

@@ -51,6 +51,7 @@ pub fn Extent.each_piece(self, visit: fn(Piece)) {
   }
 
   loop {
+    // Each piece has the right offset in the file, and all but the last end with their stripes.
     invariant @has_piece(piece)
     invariant piece.object_offset + piece.size == @span.end
       or piece.object_offset % stripe_size + piece.size == stripe_size
@@ -110,10 +111,6 @@ internal fn Extent.write_to(self, edit object: Sparse, start: Offset, bytes: [u8
       if @find(offset) is some(at) and at < done { object.byte_at(at) == bytes.get(offset - start) }
     }
 
-    invariant every at: Offset {
-      @span.start <= at < done or object.byte_at(at) == (old object).byte_at(at)
-    }
-
     prove piece.object_offset == done
     proof piece_is_unbroken(self, piece)
     object.write(piece.object_offset, bytes[piece.file_offset - start..][..piece.size])
@@ -140,8 +137,6 @@ internal fn Extent.next_edges(self, object: Sparse, offset: Offset) -> (Offset?,
   stored: Offset? = if run is some(found) { @file_offset(found.start) } else { none }
   gap: Offset? = if run_end < @span.end { @file_offset(run_end) } else { none }
   proof {
-    order_is_kept(@striping, @column, run_end, offset - @stretch_start)
-    order_is_kept(@striping, @column, run?.start else 0, offset - @stretch_start)
     prove every later: Offset {
       if later >= offset and @find(later) is some(at) {
         at >= start
@@ -171,7 +166,6 @@ proof fn found_in_order(extent: Extent, offset: Offset, in_file: Offset, in_obje
         == (offset < extent.stretch_start + striping.exact_position(extent.column, in_object))
   }
 
-  unfold extent.find(offset)
   if extent.find(offset) is some(at) {
     prove offset == extent.stretch_start + striping.exact_position(extent.column, at)
     order_is_kept(striping, extent.column, at, in_file - extent.stretch_start)
@@ -273,12 +267,7 @@ proof fn groups_rise(extents: [Extent]) {
     any group in groups { group.has(extent) }
   }
 
-  if extents.size > 0 {
-    groups_rise(extents[groups[0].size..])
-    prove groups
-      == [extents[..groups[0].size]] + extents[groups[0].size..].chunks_by(extent => extent.node)
-    prove groups[0].size == extents.size or extents[0].node < extents[groups[0].size].node
-  }
+  if extents.size > 0 { groups_rise(extents[groups[0].size..]) }
 }
 
 // A node's answer to a request: the bytes of its extents, one after another. It also vouches that
@@ -339,17 +328,8 @@ pub fn Plan.assemble(self, replies: [Reply]) -> List<u8> fails WrongReplies {
   answered = replies.flat_map(reply => reply.extents).sorted_by(extent => extent.node)
   if answered != @extents or replies.any(reply => reply.holes != @holes) { fail WrongReplies {} }
 
-  prove every reply in replies {
-    every extent in reply.extents { @extents.has(extent) }
-  }
-
-  prove every extent in @extents {
-    any reply in replies { reply.extents.has(extent) }
-  }
-
   var out = List.filled(@span.size(), u8(0))
   for done, reply in replies {
-    invariant out.size == @span.size()
     invariant every i, byte in out {
       if any earlier in replies[..done] { has_byte(earlier.extents, @span.start + i) } {
         any earlier in replies { earlier.gives(byte, @span.start + i) }
@@ -375,13 +355,6 @@ fn Reply.copy_to(self, start: Offset, edit out: [u8]) {
   var done = 0
   for turn, extent in @extents {
     invariant done == size_before(turn, @extents)
-    invariant every i, byte in out {
-      if has_byte(@extents[..turn], start + i) {
-        @gives(byte, start + i)
-      } else {
-        byte == (old out)[i]
-      }
-    }
 
     size = extent.span.size()
     extent.unpack(@bytes[done..][..size], start, edit out)

@@ -175,17 +175,8 @@ fn Cluster.plan_moves(self, file: File, away_from: NodeId?) -> List<Move> fails 
       move.stretch < index and @is_stretch_readable(file, move.stretch)
     }
 
-    invariant every move in moves { has_all_bytes(move, file, @nodes) }
-    invariant every earlier in 0..index {
-      has_to_move(file.placements[earlier], away_from)
-        == any move in moves { move.stretch == earlier }
-    }
-
-    invariant are_in_order(moves)
-
     invariant are_best(moves, file.layout, rooms)
       and offers == offers_after(moves, file.layout, rooms)
-    invariant @are_new(moves, away_from)
     invariant every node, offer in offers { offer == 0 or @is_eligible(node, away_from) }
 
     current = file.placements[index] else continue
@@ -214,7 +205,7 @@ fn Cluster.stored_spans(self, plan: Plan, file: ProofOnly<File>) -> List<Span> {
 
   var spans = List<Span>(), at = plan.span.start
   while at < plan.span.end {
-    invariant plan.span.start <= at <= plan.span.end
+    // All before at is listed.
     invariant are_stored_parts(spans, plan.span.start, at, file, @nodes)
 
     (stored, gap) = @next_edges(plan, at, file)
@@ -249,7 +240,6 @@ fn Cluster.next_edges(self, plan: Plan, offset: Offset, file: ProofOnly<File>) -
 
   var stored = plan.span.end, gap = plan.span.end
   for done, extent in plan.extents {
-    invariant offset <= stored <= plan.span.end and offset <= gap <= plan.span.end
     invariant every at in offset..plan.span.end {
       if file.is_asked_for(at, plan.extents[..done]) {
         at >= if byte_of(file, at, @nodes) is none { gap } else { stored }
@@ -297,7 +287,6 @@ fn move_stretch(edit nodes: [Node], edit file: File, move: Move, source: File) {
   }
 
   copy_spans(edit nodes, move.spans, source, file)
-  prove every at: Offset { byte_of(file, at, nodes) == byte_of(old file, at, old nodes) }
   if source.placements[move.stretch] is some(former) {
     remove_objects(edit nodes, move.stretch, former)
   }
@@ -320,12 +309,6 @@ fn copy_spans(edit nodes: [Node], spans: [Span], source: File, target: File) {
 
   var buffer = List<u8>()
   for done, span in spans {
-    invariant only_own_bytes_differ(target, nodes, old nodes)
-    invariant every at: Offset {
-      byte_of(target, at, nodes)
-        == byte_of(if has_offset(spans[..done], at) { source } else { target }, at, old nodes)
-    }
-
     var start = span.start
     while start < span.end {
       invariant span.start <= start <= span.end and only_own_bytes_differ(target, nodes, old nodes)

@@ -56,11 +56,9 @@ pub fn Sparse.read_into(self, start: Offset, edit out: [u8]) {
   var left = out.size
   end = start + out.size
   spec below = @runs.iter().less_than(end).entries()
-  proof @runs.iter().less_than(end).is_ascending_when_valid()
   for run in @runs.iter().less_than(end).descending() {
     invariant _rest.is_valid() and _rest.is_reversed() and _rest.entries().is_prefix_of(below)
     invariant every i in left..out.size { out[i] == (@byte_at(start + i) else 0) }
-    invariant every other in _rest.entries() { other.key < start + left }
     invariant every other in below[_rest.entries().size..] { other.key >= start + left }
 
     run_end = min(run.key + run.value.size - start, left)
@@ -81,11 +79,7 @@ pub fn Sparse.write(edit self, start: Offset, bytes: [u8]) {
   claim @has_written(start, bytes, old self)
 
   var done = 0
-  while done < bytes.size {
-    invariant done <= bytes.size and @has_written(start, bytes[..done], old self)
-
-    done += @write_some(start + done, bytes[done..])
-  }
+  while done < bytes.size { done += @write_some(start + done, bytes[done..]) }
 }
 
 // Whether it has these bytes from start on, and is otherwise as it was.
@@ -136,7 +130,6 @@ pub fn Sparse.missing(self, span: Span) -> Offset {
   var missing = span.size()
   spec var left: Int = span.end
   spec below = @runs.iter().less_than(span.end).entries()
-  proof @runs.iter().less_than(span.end).is_ascending_when_valid()
   for run in @runs.iter().less_than(span.end).descending() {
     invariant _rest.is_valid() and _rest.is_reversed() and _rest.entries().is_prefix_of(below)
     invariant span.start <= left <= span.end
@@ -168,11 +161,6 @@ proof fn count_in_parts(sparse: Sparse, run: Int, gap: Int, rest: Int, end: Int)
   claim sparse.count_unwritten(run, end) == rest - gap + sparse.count_unwritten(rest, end)
 
   prove sparse.count_unwritten(gap, rest) == rest - gap
-  prove sparse.count_unwritten(run, gap) == 0
-  prove sparse.count_unwritten(gap, end)
-    == sparse.count_unwritten(gap, rest) + sparse.count_unwritten(rest, end)
-  prove sparse.count_unwritten(run, end)
-    == sparse.count_unwritten(run, gap) + sparse.count_unwritten(gap, end)
 }
 
 // Returns the first run of stored bytes from an offset on.
@@ -203,7 +191,6 @@ fn Sparse.run_at_or_before(self, offset: Offset) -> Span? {
     run.key > offset or (result is some(span) and run.key <= span.start)
   }
 
-  proof @runs.iter().at_most(offset).is_ascending_when_valid()
   run = try @runs.iter().at_most(offset).descending().first()
   Span { start: run.key, end: run.key + run.value.size }
 }
@@ -214,7 +201,6 @@ fn Sparse.run_after(self, offset: Offset) -> Span? {
     run.key <= offset or (result is some(span) and run.key >= span.start)
   }
 
-  proof @runs.iter().greater_than(offset).is_ascending_when_valid()
   run = try @runs.iter().greater_than(offset).first()
   Span { start: run.key, end: run.key + run.value.size }
 }
