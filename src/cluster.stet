@@ -22,6 +22,9 @@ pub type Cluster {
     every other_name, other in @files { name == other_name or file.is_apart_from(other) }
   }
 
+  // The serial numbers never start again, or a stale request could be answered from another file.
+  claim every pub method { @placements_made >= old @placements_made }
+
   // Nothing is kept past a file's end, so a write beyond it leaves a hole.
   claim every _, file in @files { ends_at_size(file, @nodes) }
 

@@ -347,6 +347,24 @@ test "a kept plan doesn't give zeros for a hole that has since been written" {
   expect disks.fetch(plan.requests()[0]) fails :stale_request
 }
 
+test "a plan that's all holes asks no node, and so is read as soon as it's made" {
+  var disks = with_a_hole()
+  plan = disks.plan_read("a", 0, 4)
+  disks.write("a", 0, "abcd")
+  expect plan.requests().is_empty() and plan.assemble([]) == [0, 0, 0, 0]
+}
+
+test "a kept plan is stale if any one of its holes gets nodes, but not for another file's" {
+  var disks = cluster_of([100, 100])
+  disks.create("b", widening())
+  disks.write("a", 12, "m")
+  plan = disks.plan_read("a", 0, 13)
+  disks.write("b", 0, alphabet)
+  expect plan.holes.size == 2 and disks.fetch(plan.requests()[0]).bytes == "m".bytes
+  disks.write("a", each(3, 11), "x")
+  expect disks.fetch(plan.requests()[0]) fails :stale_request
+}
+
 test "a newer plan's replies don't bring back a kept plan's hole" {
   var disks = with_a_hole()
   kept = disks.plan_read("a", 0, 6)
