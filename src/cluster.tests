@@ -347,11 +347,18 @@ test "a kept plan doesn't give zeros for a hole that has since been written" {
   expect disks.fetch(plan.requests()[0]) fails :stale_request
 }
 
-test "a plan that's all holes asks no node, and so is read as soon as it's made" {
+fn Cluster.carry_out(self, plan: Plan) -> List<u8> {
+  plan.assemble(plan.requests().map(request => @fetch(request)))
+}
+
+test "a kept plan that's all holes doesn't give zeros once they've been written" {
   var disks = with_a_hole()
   plan = disks.plan_read("a", 0, 4)
+  expect plan.requests().is_empty() and disks.carry_out(plan) == [0, 0, 0, 0]
+
   disks.write("a", 0, "abcd")
-  expect plan.requests().is_empty() and plan.assemble([]) == [0, 0, 0, 0]
+  disks.set_state(1, each(NodeState.all))
+  expect disks.carry_out(plan) fails :stale_request
 }
 
 test "a kept plan is stale if any one of its holes gets nodes, but not for another file's" {
