@@ -169,6 +169,20 @@ fn Model.refusal(self, kept: KeptPlan, node: Int) -> Problem? {
   none
 }
 
+// Whether the file still has each byte of a kept plan, in the same place or as a hole.
+fn Model.has_same_places(self, kept: KeptPlan) -> Bool {
+  file = @files[kept.name]
+  (homes, kept_homes) = (file.homes(), kept.file.homes())
+  for offset in kept.plan.span.start..kept.plan.span.end {
+    if offset >= homes.size or homes[offset] != kept_homes[offset] { return false }
+    if homes[offset] is none { continue }
+    index = file.stretch_of(offset)
+    if file.id != kept.file.id or file.moves[index] != kept.file.moves[index] { return false }
+  }
+
+  true
+}
+
 fn problem_of(step: fn() fails Problem) -> Problem? {
   step() catch problem { return problem }
   none
@@ -235,9 +249,12 @@ fn expect_same_fetches(cluster: Cluster, model: Model, kept: KeptPlan) {
   }
 
   replies = requests.map(request => cluster.fetch(request)) catch _ { return }
-  if replies.is_empty() { return }  // It's all holes, so its read was over once it was planned.
-  span = kept.plan.span
-  expect kept.plan.assemble(replies) == model.read(kept.name, span.start, span.size())
+  if model.has_same_places(kept) {
+    span = kept.plan.span
+    expect kept.plan.assemble(replies) == model.read(kept.name, span.start, span.size())
+  } else {
+    expect kept.plan.assemble(replies) fails _
+  }
 }
 
 test "the cluster agrees with a plain version, whatever is done to it" (seed: u32) {
