@@ -4,7 +4,6 @@
 - **Which nodes are "eligible"?** Taken to be those that are up, aren't draining, and have any room.
 - **What if a stretch is wider than the eligible nodes?** It's narrowed, so that three machines can still take writes while one is off. Refusing the write would be the other choice.
 - **Is a hole on an unavailable node an error?** Yes, once its stretch has been placed, since only that node knows which of its bytes were written. A stretch that was never written has no nodes, and reads as zeros.
-- **When does a planned read happen?** When its requests are fetched, so that's when its holes have to be holes still. A plan that's all holes has no requests, so its read is over as soon as it's made, and it assembles as the zeros that the file held then. To check later than that, `assemble` would have to take the cluster.
 
 ## Rules that must always hold
 1. Each byte of a file has exactly one place, on one node, and shares it with no other byte.
@@ -24,6 +23,6 @@
 - A restripe has to read the stretches that it moves, so it can't rescue data from a node that's down.
 - A file can be removed while one of its nodes is down, and its room is freed at once.
 - `relieve` passes over files that can't move. If it then misses its limit it fails, and the files that moved stay moved.
-- A plan has the size that its file had when it was made. A request fails with `:stale_request` once one of its own stretches is restriped or removed, or any of its plan's holes gets nodes.
+- A plan has the size that its file had when it was made. A request fails with `:stale_request` once one of its own stretches is restriped or removed, or any of its plan's holes gets nodes. `assemble` fails so too, unless the file still has each of the plan's bytes in the same place, or with no place.
 - Each reply has the bytes as they were when it was fetched, so a write between two fetches may show in just one of them.
 - An empty write doesn't make a file longer. Files never shrink, and can grow to the largest Int.

@@ -45,7 +45,7 @@ fn large_file() {
 
   time("fetch 1 GiB side by side, and assemble it", 1, () => {
     plan = cluster.plan_read("large", 0, large_size)
-    out = plan.assemble(parallel.map(plan.requests(), request => cluster.fetch(request)))
+    out = cluster.assemble(plan, parallel.map(plan.requests(), request => cluster.fetch(request)))
   })
 
   check(out == bytes)

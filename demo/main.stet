@@ -38,7 +38,7 @@ fn main() {
   }
 
   replies = parallel.map(plan.requests(), request => cluster.fetch(request))
-  Console.print("  it's intact: {plan.assemble(replies) == film}")
+  Console.print("  it's intact: {cluster.assemble(plan, replies) == film}")
 
   Console.print("\nWith node 2 switched off:")
   cluster.set_state(2, :down)

@@ -7,7 +7,7 @@ import ./node { Node, NodeState }
 import ./placement {
   Move, NodeId, Placement, are_best, are_in_order, is_best, offers_after, one_more_move, place,
 }
-import ./plan { Extent, ObjectId, Plan, Reply, Request, size_before }
+import ./plan { Extent, ObjectId, Plan, Reply, Request, WrongReplies, size_before }
 import ./sparse { Span }
 import ./striping { Offset }
 
@@ -207,6 +207,16 @@ pub fn Cluster.fetch(self, request: Request) -> Reply fails Problem {
   }
 
   Reply(request, bytes)
+}
+
+// Puts the replies to a plan's requests, in any order, together as the file's bytes. The plan has
+// to be checked here as well as in fetch, since one that's all holes has nothing to fetch.
+pub fn Cluster.assemble(self, plan: Plan, replies: [Reply]) -> List<u8>
+    fails Problem | WrongReplies {
+  file = @files.get(plan.file_name) else fail Problem.stale_request
+  current = file.plan_read(plan.span.start, plan.span.size())
+  if current.span != plan.span or current.extents != plan.extents { fail Problem.stale_request }
+  plan.join(replies)
 }
 
 // Writes all of the bytes, or fails and writes none. A stretch gets its nodes on its first write.

@@ -291,8 +291,8 @@ test "all three nodes can be read at once" {
   plan = disks.plan_read("a", 1, 100)
   replies = parallel.map(plan.requests(), request => disks.fetch(request))
   expect replies.map(reply => reply.bytes.utf8_lossy()) == ["ghklstu", "bcdmnovwx", "efijpqryz"]
-  expect plan.assemble(replies) == alphabet[1..].bytes
-  expect plan.assemble(replies.reversed()) == alphabet[1..].bytes
+  expect disks.assemble(plan, replies) == alphabet[1..].bytes
+  expect disks.assemble(plan, replies.reversed()) == alphabet[1..].bytes
 }
 
 test "a reply that's missing, repeated or for another read isn't assembled" {
@@ -300,9 +300,9 @@ test "a reply that's missing, repeated or for another read isn't assembled" {
   disks.write("a", 0, alphabet)
   plan = disks.plan_read("a", 0, 100)
   replies = plan.requests().map(request => disks.fetch(request))
-  expect plan.assemble(replies[1..]) fails WrongReplies {}
-  expect plan.assemble([replies[0], replies[1], replies[1]]) fails WrongReplies {}
-  expect disks.plan_read("a", 1, 100).assemble(replies) fails WrongReplies {}
+  expect disks.assemble(plan, replies[1..]) fails WrongReplies {}
+  expect disks.assemble(plan, [replies[0], replies[1], replies[1]]) fails WrongReplies {}
+  expect disks.assemble(disks.plan_read("a", 1, 100), replies) fails WrongReplies {}
 }
 
 test "the replies for another file of the same shape aren't assembled" {
@@ -312,7 +312,7 @@ test "the replies for another file of the same shape aren't assembled" {
   disks.write("b", 0, "xyz")
   other = disks.plan_read("b", 0, 3)
   replies = other.requests().map(request => disks.fetch(request))
-  expect disks.plan_read("a", 0, 3).assemble(replies) fails WrongReplies {}
+  expect disks.assemble(disks.plan_read("a", 0, 3), replies) fails WrongReplies {}
 }
 
 test "a request is stale once any one of its extents has moved" {
@@ -338,7 +338,7 @@ test "a kept plan doesn't give zeros for a hole that has since been written" {
   var disks = with_a_hole()
   plan = disks.plan_read("a", 0, 6)
   disks.write("a", 4, "EF")
-  expect plan.assemble([disks.fetch(plan.requests()[0])]) == [0, 0, 0, 0, 'E', 'F']
+  expect disks.assemble(plan, [disks.fetch(plan.requests()[0])]) == [0, 0, 0, 0, 'E', 'F']
 
   disks.write("a", 0, "abcd")
   disks.write("a", 4, "xy")
@@ -348,7 +348,7 @@ test "a kept plan doesn't give zeros for a hole that has since been written" {
 }
 
 fn Cluster.carry_out(self, plan: Plan) -> List<u8> {
-  plan.assemble(plan.requests().map(request => @fetch(request)))
+  @assemble(plan, plan.requests().map(request => @fetch(request)))
 }
 
 test "a kept plan that's all holes doesn't give zeros once they've been written" {
@@ -379,7 +379,9 @@ test "a newer plan's replies don't bring back a kept plan's hole" {
   disks.set_state(1, :down)
   newer = disks.plan_read("a", each(0, 4), 6)
   expect newer.requests()[0].extents == kept.requests()[0].extents
-  expect kept.assemble([disks.fetch(newer.requests()[0])]) fails WrongReplies {}
+  replies = [disks.fetch(newer.requests()[0])]
+  expect kept.join(replies) fails WrongReplies {}
+  expect disks.assemble(kept, replies) fails :stale_request
 }
 
 test "a request for a node that the cluster doesn't have is refused" {

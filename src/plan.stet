@@ -307,7 +307,7 @@ pub WrongReplies is Shown {
 
 // Puts the replies to a plan's requests, in any order, together as the file's bytes. It fails if
 // one is missing, since that would look like a hole.
-pub fn Plan.assemble(self, replies: [Reply]) -> List<u8> fails WrongReplies {
+internal fn Plan.join(self, replies: [Reply]) -> List<u8> fails WrongReplies {
   // The replies are for this plan, and each byte is from one of them, or is 0 if it's in a hole.
   claim if succeeds {
     every reply in replies {

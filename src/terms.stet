@@ -74,21 +74,36 @@ pub proof fn no_place_is_shared(
   if name == other and at != other_at { places_differ(cluster.files[name], at, other_at) }
 }
 
-// If a plan has just been made, its replies assemble as the bytes that `read` would return.
-pub proof fn replies_assemble_as_the_file(
-  cluster: Cluster,
-  name: Text,
-  offset: Offset,
-  size: Offset,
-  replies: [Reply],
-) {
+// However old a plan is, its replies assemble as the bytes that the file has now, or not at all.
+pub proof fn replies_assemble_as_the_file(cluster: Cluster, plan: Plan, replies: [Reply]) {
   require every reply in replies { cluster.is_current(reply) }
 
-  claim if cluster.plan_read(name, offset, size) returns plan
-      and plan.assemble(replies) returns bytes {
-    bytes.size == min(size, max(cluster.files[name].size - offset, 0))
-      and every i, byte in bytes { byte == (cluster.byte_at(name, offset + i) else 0) }
+  claim if cluster.assemble(plan, replies) returns bytes {
+    bytes.size == plan.span.size() and every i, byte in bytes {
+      byte == (cluster.byte_at(plan.file_name, plan.span.start + i) else 0)
+    }
   }
+
+  if cluster.files.get(plan.file_name) is some(file) {
+    prove every reply in replies { is_true_to(reply, file, plan.span, cluster.nodes) } by {
+      current_reply_is_true(cluster, file, plan.span, reply)
+    }
+  }
+}
+
+// Whether a reply gives only a file's bytes, if it answers a plan for this span of that file.
+spec fn is_true_to(reply: Reply, file: File, span: Span, nodes: [Node]) -> Bool {
+  (any extent in reply.extents { not file.is_exact(extent, span) }) or every at: Offset {
+    every byte: u8 {
+      if reply.gives(byte, at) { byte == (byte_of(file, at, nodes) else 0) }
+    }
+  }
+}
+
+proof fn current_reply_is_true(cluster: Cluster, file: File, span: Span, reply: Reply) {
+  require cluster.is_current(reply)
+
+  claim is_true_to(reply, file, span, cluster.nodes)
 }
 
 // Whether a reply has what its extents hold now.

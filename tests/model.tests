@@ -231,7 +231,7 @@ fn expect_same_read(cluster: Cluster, model: Model, name: Str, offset: Int, size
 
   expect cluster.read(name, offset, size) == expected
   expect cluster.read_into(name, offset, edit out) == expected.size and out.starts_with(expected)
-  expect plan.assemble(plan.requests().map(request => cluster.fetch(request))) == expected
+  expect cluster.assemble(plan, plan.requests().map(request => cluster.fetch(request))) == expected
 }
 
 fn expect_same_relief(edit cluster: Cluster, edit model: Model, node: Int, limit: Int) {
@@ -251,9 +251,9 @@ fn expect_same_fetches(cluster: Cluster, model: Model, kept: KeptPlan) {
   replies = requests.map(request => cluster.fetch(request)) catch _ { return }
   if model.has_same_places(kept) {
     span = kept.plan.span
-    expect kept.plan.assemble(replies) == model.read(kept.name, span.start, span.size())
+    expect cluster.assemble(kept.plan, replies) == model.read(kept.name, span.start, span.size())
   } else {
-    expect kept.plan.assemble(replies) fails _
+    expect cluster.assemble(kept.plan, replies) fails :stale_request
   }
 }
 
