@@ -384,6 +384,20 @@ test "a newer plan's replies don't bring back a kept plan's hole" {
   expect disks.assemble(kept, replies) fails :stale_request
 }
 
+test "a reply from before a write isn't assembled with one from after it" {
+  var disks = cluster_of([100, 100])
+  disks.write("a", 7, "x")
+  plan = disks.plan_read("a", 4, 4)
+  early = disks.fetch(plan.requests()[0])
+  disks.write("a", 4, "efgh")
+  disks.set_state(0, :down)
+  late = disks.fetch(plan.requests()[1])
+  expect disks.assemble(plan, [early, late]) fails :stale_request
+
+  disks.set_state(0, :up)
+  expect disks.assemble(plan, [disks.fetch(plan.requests()[0]), late]) == "efgh".bytes
+}
+
 test "a request for a node that the cluster doesn't have is refused" {
   var disks = cluster_of([10, 100])
   disks.write("a", 0, "abc")
