@@ -1,7 +1,7 @@
 // Runs the package beside a plain version, which keeps each file as one array, and finds a byte's
 // node by dealing the bytes out one at a time. It calls none of the package's code.
 import random
-import stripes { Cluster, Layout, NodeState, Place, Plan, Problem, Stretch }
+import stripes { Cluster, Layout, NodeState, Place, Plan, Problem, Reply, Stretch }
 
 const longest_file = 48
 const names: List<Text> = ["a", "b", "c"]
@@ -11,6 +11,7 @@ data ModelFile {
   nodes: List<List<Int>>,  // For each stretch. It's empty until the stretch is written.
   bytes: List<u8?> = [],   // An unwritten byte is none.
   moves: List<Int>,        // How often each stretch has been given nodes.
+  writes: Int = 0,         // How often it has been written.
   id: Int,                 // This tells it from an earlier file of the same name.
 }
 
@@ -96,6 +97,7 @@ fn Model.write(edit self, name: Str, offset: Int, bytes: [u8]) {
   if bytes.is_empty() { return }
   var after = copy self
   edit file = after.files[name]
+  file.writes += 1
   file.bytes.grow_to(offset + bytes.size, none)
   for i, byte in bytes { file.bytes[offset + i] = byte }
   @check_up(file.homes()[offset..offset + bytes.size])
@@ -152,7 +154,10 @@ fn Model.relieve(edit self, node: Int, limit: Int) -> List<Text> {
 }
 
 // A plan, and its file as that was when the plan was made.
-data KeptPlan { plan: Plan, name: Text, file: ModelFile }
+data KeptPlan { plan: Plan, name: Text, file: ModelFile, replies: Map<Int, KeptReply> = Map() }
+
+// A node's latest reply, and the file as that was when the reply was fetched.
+data KeptReply { reply: Reply, file: ModelFile }
 
 // Returns why a node can't answer its part of a kept plan, if it can't.
 fn Model.refusal(self, kept: KeptPlan, node: Int) -> Problem? {
@@ -257,6 +262,33 @@ fn expect_same_fetches(cluster: Cluster, model: Model, kept: KeptPlan) {
   }
 }
 
+// Fetches just some of a kept plan's requests again, so that its replies are of different ages.
+// They assemble as what the file holds now, or fail if it has changed since one of them was
+// fetched.
+fn expect_same_slow_read(
+  cluster: Cluster,
+  model: Model,
+  edit kept: KeptPlan,
+  edit rng: random.Rng,
+) {
+  file = model.files[kept.name]
+  for request in kept.plan.requests() {
+    if rng.below(2) == 0 { continue }
+    reply = cluster.fetch(request) catch _ { continue }
+    kept.replies[request.node] = KeptReply { reply, file }
+  }
+
+  if kept.replies.size < kept.plan.requests().size { return }
+  replies = kept.replies.map((_, each) => each.reply)
+  if model.has_same_places(kept) and kept.replies.all((_, each) => each.file == file) {
+    span = kept.plan.span
+    expect cluster.assemble(kept.plan, replies)
+      == List.filled_by(span.size(), i => file.bytes[span.start + i] else 0)
+  } else {
+    expect cluster.assemble(kept.plan, replies) fails :stale_request
+  }
+}
+
 test "the cluster agrees with a plain version, whatever is done to it" (seed: u32) {
   var rng = random.new(seed)
   capacities = List.filled_by(1 + rng.below(5), _ => Int(rng.below(70)))
@@ -305,7 +337,11 @@ test "the cluster agrees with a plain version, whatever is done to it" (seed: u3
     expect_same_read(cluster, model, name, 0, longest_file)
     expect_same_read(cluster, model, name, rng.below(longest_file), rng.below(12))
 
-    for kept in kept_plans { expect_same_fetches(cluster, model, kept) }
+    for edit kept in kept_plans {
+      expect_same_fetches(cluster, model, kept)
+      expect_same_slow_read(cluster, model, edit kept, edit rng)
+    }
+
     plan = cluster.plan_read(name, rng.below(12), rng.below(longest_file))
     kept_plans.push(KeptPlan { plan, name, file: model.files[name] })
     if kept_plans.size > 6 { kept_plans.remove(rng.below(kept_plans.size)) }
