@@ -24,5 +24,5 @@
 - A file can be removed while one of its nodes is down, and its room is freed at once.
 - `relieve` passes over files that can't move. If it then misses its limit it fails, and the files that moved stay moved.
 - A plan has the size that its file had when it was made. A request fails with `:stale_request` once one of its own stretches is restriped or removed, or any of its plan's holes gets nodes. `assemble` fails so too, unless the file still has each of the plan's bytes in the same place, or with no place.
-- Each reply has the bytes as they were when it was fetched, so a write between two fetches may show in just one of them.
+- `assemble` also fails with `:stale_request` if any part of the file has been written or restriped since one of the replies was fetched. It still takes a reply from a node that has gone down since, whose bytes are still the file's.
 - An empty write doesn't make a file longer. Files never shrink, and can grow to the largest Int.

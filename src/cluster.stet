@@ -15,6 +15,7 @@ pub type Cluster {
   pub readonly nodes: List<Node>,
   pub readonly files: Map<Text, File> = Map(),
   placements_made: Int = 0,
+  version: Int = 0,  // This rises whenever a file is made, written or restriped.
 }
   // Every placement is on nodes that exist, and has a serial number that no other file's has.
   claim every _, file in @files { file.is_within(@nodes.size, @placements_made) }
@@ -66,7 +67,7 @@ pub Problem is Shown {
       :no_room => "the eligible nodes have no room for a new stretch"
       :node_full(node) => "node {node} has no room for its share"
       :unavailable(node) => "node {node} is unavailable"
-      :stale_request => "the file has spread, moved or gone since the read was planned"
+      :stale_request => "the file has changed since the read was planned"
     }
   }
 }
@@ -89,7 +90,8 @@ pub fn Cluster.set_state(edit self, node: NodeId, state: NodeState) fails Proble
 // Makes an empty file, which has no nodes until it's written.
 pub fn Cluster.create(edit self, name: Str, take layout: Layout) fails Problem {
   if @files.has(name) { fail :file_exists }
-  @files[name] = File(layout)
+  @version += 1
+  @files[name] = File(layout, @version)
 }
 
 // Removes a file, and frees its room. That works even if some of it is on a node that's down, so
@@ -206,16 +208,18 @@ pub fn Cluster.fetch(self, request: Request) -> Reply fails Problem {
     done += size
   }
 
-  Reply(request, bytes)
+  Reply(request, @version, bytes)
 }
 
-// Puts the replies to a plan's requests, in any order, together as the file's bytes. The plan has
-// to be checked here as well as in fetch, since one that's all holes has nothing to fetch.
+// Puts the replies to a plan's requests, in any order, together as the bytes that its file has now.
+// It fails if the file has changed since one of them was fetched. The plan has to be checked here
+// as well as in fetch, since one that's all holes has nothing to fetch.
 pub fn Cluster.assemble(self, plan: Plan, replies: [Reply]) -> List<u8>
     fails Problem | WrongReplies {
   file = @files.get(plan.file_name) else fail Problem.stale_request
   current = file.plan_read(plan.span.start, plan.span.size())
   if current.span != plan.span or current.extents != plan.extents { fail Problem.stale_request }
+  if replies.any(reply => reply.version < file.version) { fail Problem.stale_request }
   plan.join(replies)
 }
 
@@ -280,6 +284,8 @@ pub fn Cluster.write(edit self, name: Str, offset: Offset, bytes: [u8]) fails Pr
   moves = @place_holes(file.layout, plan)
 
   @placements_made += moves.size
+  @version += 1
+  @files[name].set_version(@version)
   store(edit @nodes, edit @files[name], plan, moves, bytes)
   proof others_keep_their_bytes(old self, @files, @nodes, name)
 }

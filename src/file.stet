@@ -9,13 +9,19 @@ pub type File {
   pub readonly layout: Layout,
   pub readonly placements: List<Placement?>,  // A stretch has none until it's first written.
   pub readonly size: Offset,
+  pub readonly version: Int,  // Its cluster's version when it was last changed.
 } where placements.size == layout.stretches.size
 
 // Where one byte is kept.
 pub data Place { node: NodeId, object: ObjectId, offset: Offset }
 
-internal fn File.new(take layout: Layout) -> File {
-  File { placements: List<Placement?>.filled(layout.stretches.size, none), layout, size: 0 }
+internal fn File.new(take layout: Layout, version: Int) -> File {
+  File {
+    placements: List<Placement?>.filled(layout.stretches.size, none),
+    layout,
+    size: 0,
+    version,
+  }
 }
 
 internal fn File.set_placement(edit self, index: Size, take placement: Placement) {
@@ -23,6 +29,8 @@ internal fn File.set_placement(edit self, index: Size, take placement: Placement
 }
 
 internal fn File.grow_to(edit self, size: Offset) { @size = max(@size, size) }
+
+internal fn File.set_version(edit self, version: Int) { @version = version }
 
 // Returns the place of the byte at an offset, or none if its stretch has no nodes yet.
 pub fn File.locate(self, offset: Offset) -> Place? {

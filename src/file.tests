@@ -3,7 +3,7 @@ import ./placement { place }
 
 // Places each stretch on the first nodes, as widely as it asks, unless it's said to be a hole.
 fn file_of(stretches: [Stretch], holes: [Int] = []) -> File {
-  var file = File(Layout(copy stretches))
+  var file = File(Layout(copy stretches), 0)
   for index, stretch in stretches {
     if holes.has(index) { continue }
     var offers = List<Offset>.filled(4, 1)

@@ -275,6 +275,7 @@ proof fn groups_rise(extents: [Extent]) {
 pub type Reply {
   internal readonly extents: List<Extent>,
   internal readonly holes: List<Span>,
+  internal readonly version: Int,  // The cluster's, when it was given.
   pub readonly bytes: List<u8>,
 }
 
@@ -295,8 +296,8 @@ spec fn has_byte(extents: [Extent], offset: Int) -> Bool {
   any extent in extents { extent.find(offset) is not none }
 }
 
-internal fn Reply.new(request: Request, take bytes: List<u8>) -> Reply {
-  Reply { extents: copy request.extents, holes: copy request.holes, bytes }
+internal fn Reply.new(request: Request, version: Int, take bytes: List<u8>) -> Reply {
+  Reply { extents: copy request.extents, holes: copy request.holes, version, bytes }
 }
 
 pub data WrongReplies {}

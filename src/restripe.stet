@@ -67,6 +67,11 @@ pub fn Cluster.restripe(edit self, name: Str, away_from: NodeId? = none) fails P
     move_stretch(edit @nodes, edit after, move, before)
   }
 
+  if not moves.is_empty() {
+    @version += 1
+    after.set_version(@version)
+  }
+
   @files[name] = after
   proof others_keep_their_bytes(old self, @files, @nodes, name)
 }
