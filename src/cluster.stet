@@ -26,6 +26,9 @@ pub type Cluster {
   // The serial numbers never start again, or a stale request could be answered from another file.
   claim every pub method { @placements_made >= old @placements_made }
 
+  // A file that changes gets a new version, which is how a stale reply is known.
+  claim every pub method { @follows(old self) }
+
   // Nothing is kept past a file's end, so a write beyond it leaves a hole.
   claim every _, file in @files { ends_at_size(file, @nodes) }
 
@@ -288,6 +291,7 @@ pub fn Cluster.write(edit self, name: Str, offset: Offset, bytes: [u8]) fails Pr
   @files[name].set_version(@version)
   store(edit @nodes, edit @files[name], plan, moves, bytes)
   proof others_keep_their_bytes(old self, @files, @nodes, name)
+  proof one_change_follows(old self, self, name)  // The search takes far longer without this.
 }
 
 fn Cluster.file(self, name: Str) -> read File fails Problem {

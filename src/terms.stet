@@ -74,9 +74,10 @@ pub proof fn no_place_is_shared(
   if name == other and at != other_at { places_differ(cluster.files[name], at, other_at) }
 }
 
-// However old a plan is, its replies assemble as the bytes that the file has now, or not at all.
+// However old a plan and its replies are, they assemble as the bytes that the file has now, or not
+// at all.
 pub proof fn replies_assemble_as_the_file(cluster: Cluster, plan: Plan, replies: [Reply]) {
-  require every reply in replies { cluster.is_current(reply) }
+  require every reply in replies { cluster.has_given(reply) }
 
   claim if cluster.assemble(plan, replies) returns bytes {
     bytes.size == plan.span.size() and every i, byte in bytes {
@@ -85,9 +86,31 @@ pub proof fn replies_assemble_as_the_file(cluster: Cluster, plan: Plan, replies:
   }
 
   if cluster.files.get(plan.file_name) is some(file) {
-    prove every reply in replies { is_true_to(reply, file, plan.span, cluster.nodes) } by {
-      current_reply_is_true(cluster, file, plan.span, reply)
+    prove every reply in replies {
+      reply.version < file.version or is_true_to(reply, file, plan.span, cluster.nodes)
+    } by {
+      reply_stays_true(cluster, plan.file_name, plan.span, reply)
     }
+  }
+}
+
+// Whether a reply was fetched from the cluster, as it is or in an earlier state.
+pub spec fn Cluster.has_given(self, reply: Reply) -> Bool {
+  opaque
+  any earlier: Cluster { earlier.is_current(reply) and @follows(earlier) }
+}
+
+proof fn reply_stays_true(cluster: Cluster, name: Text, span: Span, reply: Reply) {
+  require cluster.has_given(reply) and cluster.files.has(name)
+
+  claim reply.version < cluster.files[name].version
+    or is_true_to(reply, cluster.files[name], span, cluster.nodes)
+
+  unfold cluster.has_given(reply)
+  prove every earlier: Cluster {
+    if earlier.is_current(reply) { is_true_to(reply, cluster.files[name], span, earlier.nodes) }
+  } by {
+    current_reply_is_true(earlier, cluster.files[name], span, reply)
   }
 }
 
@@ -106,9 +129,42 @@ proof fn current_reply_is_true(cluster: Cluster, file: File, span: Span, reply: 
   claim is_true_to(reply, file, span, cluster.nodes)
 }
 
-// Whether a reply has what its extents hold now.
+// Whether each file is just as it was in an earlier state, unless its version is newer than that.
+pub spec fn Cluster.follows(self, earlier: Cluster) -> Bool {
+  @version >= earlier.version and every name, file in @files {
+    file.version > earlier.version
+      or (earlier.files.get(name) == file
+        and every at: Offset { @byte_at(name, at) == earlier.byte_at(name, at) })
+  }
+}
+
+// A reply that has been fetched counts as given from then on, whatever calls come after.
+pub proof fn replies_stay_given(before: Cluster, after: Cluster, reply: Reply) {
+  claim if before.is_current(reply) { before.has_given(reply) }
+  claim if before.has_given(reply) and after.follows(before) { after.has_given(reply) }
+
+  prove before.follows(before)
+  prove every earlier: Cluster {
+    if before.follows(earlier) and after.follows(before) { after.follows(earlier) }
+  }
+}
+
+// A change to one file is followed, if that file gets a new version.
+proof fn one_change_follows(before: Cluster, after: Cluster, name: Str) {
+  require after.has_same_files_as(before, but: name) and after.version >= before.version
+  require after.files.get(name) is some(file) and file.version > before.version
+  require every other: Text {
+    every at: Offset {
+      other == name or after.byte_at(other, at) == before.byte_at(other, at)
+    }
+  }
+
+  claim after.follows(before)
+}
+
+// Whether a reply has this version, and what its extents hold now.
 pub spec fn Cluster.is_current(self, reply: Reply) -> Bool {
-  every turn, extent in reply.extents {
+  reply.version == @version and every turn, extent in reply.extents {
     @has_packed(extent, size_before(turn, reply.extents), reply.bytes)
   }
 }
