@@ -1,0 +1,68 @@
+// The plain version in model.tests needs small files. This draws sparse ones whose offsets, stripes
+// and widths are of every size up to the largest Int, since no claim rules out an overflow.
+import random
+import stripes { Cluster, Layout, Stretch }
+
+const largest = Int.max_value()
+
+// Returns a positive number that's near a power of two, or near the largest Int.
+fn edge(edit rng: random.Rng) -> Int {
+  if rng.below(4) == 0 { return largest - rng.below(40) }
+  power = if rng.below(2) == 0 { rng.below(4) } else { rng.below(63) }
+  max((1 << power) + rng.below(5) - 2, 1)
+}
+
+fn any_layout(edit rng: random.Rng) -> Layout {
+  var starts = List.filled_by(rng.below(8), _ => edge(edit rng)) + [0]
+  starts.sort()
+  starts.dedup()
+  Layout(starts.map(start => Stretch { start, width: edge(edit rng), stripe_size: edge(edit rng) }))
+}
+
+// Returns an offset at or just before the start of one of a layout's stripes.
+fn near_a_stripe(layout: Layout, edit rng: random.Rng) -> Int {
+  stretch = layout.stretches[rng.below(layout.stretches.size)]
+  stripe = if rng.below(2) == 0 { Int(rng.below(8)) } else { edge(edit rng) }
+  last_stripe = (largest - stretch.start) / stretch.stripe_size
+  max(stretch.start + min(stripe, last_stripe) * stretch.stripe_size - rng.below(9), 0)
+}
+
+test "a sparse file reads back as it was written, however large its numbers are" (seed: u32) {
+  var rng = random.new(seed), cluster = Cluster([largest, largest, largest, 1000])
+  layout = any_layout(edit rng)
+  cluster.create("a", layout)
+
+  var written = Map<Int, u8>(), offsets = List<Int>(), file_size = 0
+  for _ in 0..12 {
+    offset = near_a_stripe(layout, edit rng)
+    bytes = List.filled_by(min(rng.below(20), largest - offset), _ => u8(1 + rng.below(255)))
+    cluster.write("a", offset, bytes)
+    offsets.push(max(offset - 4, 0))
+    for i, byte in bytes {
+      written[offset + i] = byte
+      file_size = max(file_size, offset + i + 1)
+    }
+
+    match rng.below(4) {
+      0 => cluster.restripe("a")
+      1 => cluster.restripe("a", away_from: rng.below(4))
+      else => {}
+    }
+
+    expect cluster.size("a") == file_size and cluster.nodes.sum(node => node.used) == written.size
+    whole = cluster.plan_read("a", 0, largest)
+    asked_for = whole.requests().sum(request => request.size())
+    expect asked_for + whole.holes.sum(hole => hole.size()) == file_size
+
+    for start in offsets {
+      size = (file_size - start).clamp(0, 28)
+      expected = List.filled_by(size, i => written.get(start + i) else 0)
+      plan = cluster.plan_read("a", start, 28)
+      expect cluster.read("a", start, 28) == expected
+      expect cluster.assemble(plan, plan.requests().map(each => cluster.fetch(each))) == expected
+    }
+  }
+
+  cluster.remove("a")
+  expect cluster.nodes.all(node => node.used == 0)
+}
