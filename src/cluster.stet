@@ -29,6 +29,9 @@ pub type Cluster {
   // A file that changes gets a new version, which is how a stale reply is known.
   claim every pub method { @follows(old self) }
 
+  // A node that's down stays down until it's told otherwise.
+  claim every pub method except [set_state] { have_same_states(@nodes, old @nodes) }
+
   // Nothing is kept past a file's end, so a write beyond it leaves a hole.
   claim every _, file in @files { ends_at_size(file, @nodes) }
 
@@ -86,6 +89,11 @@ pub fn Cluster.add_node(edit self, capacity: Offset) -> NodeId {
 }
 
 pub fn Cluster.set_state(edit self, node: NodeId, state: NodeState) fails Problem {
+  claim succeeds == (node < @nodes.size)
+  claim every id, before in old @nodes {
+    @nodes[id].state == if id == node { state } else { before.state }
+  }
+
   @check_exists(node)
   @nodes[node].set_state(state)
 }
@@ -109,8 +117,17 @@ pub fn Cluster.remove(edit self, name: Str) fails Problem {
     }
   }
 
+  // The nodes keep none of its bytes.
+  claim if succeeds {
+    every at: Offset { byte_of((old @files)[name], at, @nodes) is none }
+  }
+
   file = @files.swap_remove(name) else fail :no_such_file
   for index, placed in file.placements {
+    invariant every at: Offset {
+      file.layout.stretch_at(at) >= index or byte_of(file, at, @nodes) is none
+    }
+
     invariant only_own_bytes_differ(file, @nodes, old @nodes)
 
     if placed is some(placement) { remove_objects(edit @nodes, index, placement) }
@@ -462,6 +479,10 @@ fn remove_objects(edit nodes: [Node], stretch: Size, placement: Placement) {
 
   claim every place: Place {
     place.object == id or byte_in(place, nodes) == byte_in(place, old nodes)
+  }
+
+  claim every place: Place {
+    if place.object == id and placement.nodes.has(place.node) { byte_in(place, nodes) is none }
   }
 
   for node in placement.nodes {

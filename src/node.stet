@@ -39,6 +39,7 @@ internal fn Node.add_object(edit self, id: ObjectId) {
 }
 
 internal fn Node.remove_object(edit self, id: ObjectId) {
+  claim every at: Offset { @byte_at(id, at) is none }
   claim every other: ObjectId {
     every at: Offset {
       other == id or @byte_at(other, at) == (old self).byte_at(other, at)

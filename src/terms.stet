@@ -23,6 +23,10 @@ spec fn are_same_bytes(nodes: [Node], before: [Node]) -> Bool {
   every place: Place { byte_in(place, nodes) == byte_in(place, before) }
 }
 
+spec fn have_same_states(nodes: [Node], before: [Node]) -> Bool {
+  every id, node in before { id < nodes.size and nodes[id].state == node.state }
+}
+
 // Whether nothing has changed outside a file's objects.
 spec fn only_own_bytes_differ(file: File, nodes: [Node], before: [Node]) -> Bool {
   every place: Place {
