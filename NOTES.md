@@ -1,9 +1,11 @@
 # Notes
 
 ## Open questions about the spec
-- **Which nodes are "eligible"?** Taken to be those that are up, aren't draining, and have any room.
+- **Which nodes are "eligible"?** Taken to be those that are up, aren't draining, and have any room. So a node with one byte free joins a wide stretch, and a file that's appended to then fails with `:node_full` until it's restriped away from that node. The other choice is to ask for some least amount of room.
 - **What if a stretch is wider than the eligible nodes?** It's narrowed, so that three machines can still take writes while one is off. Refusing the write would be the other choice.
 - **Is a hole on an unavailable node an error?** Yes, once its stretch has been placed, since only that node knows which of its bytes were written. A stretch that was never written has no nodes, and reads as zeros.
+- **Should a restripe be able to reuse its old copy's room?** It can't, since the new copy is made first. So a file that fills over 40% of three equal nodes can't leave one of them, though the other two could hold it. Freeing as it copies would allow that, but wouldn't be safe on real machines.
+- **Should `relieve` move a file that has a stretch on the node, but no bytes there yet?** It does so last, and so only when it's going to miss its limit. That frees nothing there and may narrow the file, but stops it from growing onto the node. Even `relieve(node, 0)` leaves such files when it succeeds, so to retire a node, restripe all of `files_on(node)`.
 
 ## Rules that must always hold
 1. Each byte of a file has exactly one place, on one node, and shares it with no other byte.
