@@ -113,8 +113,6 @@ proof fn reply_stays_true(cluster: Cluster, name: Text, span: Span, reply: Reply
   unfold cluster.has_given(reply)
   prove every earlier: Cluster {
     if earlier.is_current(reply) { is_true_to(reply, cluster.files[name], span, earlier.nodes) }
-  } by {
-    current_reply_is_true(earlier, cluster.files[name], span, reply)
   }
 }
 
@@ -125,12 +123,6 @@ spec fn is_true_to(reply: Reply, file: File, span: Span, nodes: [Node]) -> Bool 
       if reply.gives(byte, at) { byte == (byte_of(file, at, nodes) else 0) }
     }
   }
-}
-
-proof fn current_reply_is_true(cluster: Cluster, file: File, span: Span, reply: Reply) {
-  require cluster.is_current(reply)
-
-  claim is_true_to(reply, file, span, cluster.nodes)
 }
 
 // Whether each file is just as it was in an earlier state, unless its version is newer than that.
@@ -146,11 +138,6 @@ pub spec fn Cluster.follows(self, earlier: Cluster) -> Bool {
 pub proof fn replies_stay_given(before: Cluster, after: Cluster, reply: Reply) {
   claim if before.is_current(reply) { before.has_given(reply) }
   claim if before.has_given(reply) and after.follows(before) { after.has_given(reply) }
-
-  prove before.follows(before)
-  prove every earlier: Cluster {
-    if before.follows(earlier) and after.follows(before) { after.follows(earlier) }
-  }
 }
 
 // A change to one file is followed, if that file gets a new version.
