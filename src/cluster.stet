@@ -283,7 +283,7 @@ pub fn Cluster.write(edit self, name: Str, offset: Offset, bytes: [u8]) fails Pr
         @files[name].placements[index]?.nodes else [],
         file.layout.stretches[index],
         [span],
-        (old self).eligible_rooms([], none),
+        (old self).eligible_rooms([]),
       ) and succeeds == (@files[name].placements[index] is not none)
     }
   }
@@ -335,13 +335,11 @@ fn Cluster.check_available(self, plan: Plan) fails Problem {
 
 // Returns each node's room for new stretches, less what writing these extents is going to take.
 fn Cluster.offers(self, extents: [Extent]) -> List<Offset> {
-  claim result == @eligible_rooms(extents, none)
-  claim every node, offer in result { offer == 0 or @is_eligible(node, none) }
+  claim result == @eligible_rooms(extents)
 
   var offers = @nodes.map(node => node.offer())
   for done, extent in extents {
-    invariant offers == @eligible_rooms(extents[..done], none)
-    invariant every node, offer in offers { offer == 0 or @is_eligible(node, none) }
+    invariant offers == @eligible_rooms(extents[..done])
 
     if @nodes[extent.node].state is :up { offers[extent.node] -= @growth(extent) }
   }
@@ -367,11 +365,11 @@ fn Cluster.check_room(self, plan: Plan) fails Problem {
 // Chooses nodes for the stretches that a write is the first to reach. The room that the rest of the
 // write is going to take isn't on offer.
 fn Cluster.place_holes(self, layout: Layout, plan: Plan) -> List<Move> fails Problem {
-  spec rooms = @eligible_rooms(plan.extents, none)
+  spec rooms = @eligible_rooms(plan.extents)
 
   claim succeeds or fails :no_room
   claim if succeeds {
-    @are_new(result, none) and (result.is_empty() or are_best(result, layout, rooms))
+    @are_new(result, rooms) and (result.is_empty() or are_best(result, layout, rooms))
   }
 
   claim if succeeds {
@@ -390,7 +388,7 @@ fn Cluster.place_holes(self, layout: Layout, plan: Plan) -> List<Move> fails Pro
   var offers = @offers(plan.extents)
   for hole in plan.holes {
     invariant are_best(moves, layout, rooms) and offers == offers_after(moves, layout, rooms)
-    invariant every node, offer in offers { offer == 0 or @is_eligible(node, none) }
+    invariant every node, offer in offers { offer == 0 or rooms[node] > 0 }
 
     index = layout.stretch_at(hole.start)
     serial = @placements_made + moves.size

@@ -168,7 +168,7 @@ test "a file that's restriped away from a node no longer needs it" {
   var disks = cluster_of([100, 103, 102])
   disks.write("a", 0, alphabet)
   disks.restripe("a", away_from: 0)
-  expect disks.spread("a") == [[1], [1, 2], [1, 2]] and disks.used() == [0, 16, 10]
+  expect disks.spread("a") == [[1], [2, 1], [2, 1]] and disks.used() == [0, 14, 12]
   disks.set_state(0, :down)
   expect disks.text_of("a") == alphabet
 }
@@ -229,6 +229,85 @@ test "a restripe copies a stretch that's larger than its buffer" {
   disks.write("a", 3, bytes)
   disks.restripe("a", away_from: 1)
   expect disks.read("a", 3, bytes.size) == bytes and disks.used().sum() == bytes.size
+}
+
+// Makes a file of one stretch, which holds the first so many letters.
+fn Cluster.put(edit self, name: Str, width: Int, stripe_size: Int, size: Int) {
+  @create(name, Layout([Stretch { start: 0, width, stripe_size }]))
+  @write(name, 0, alphabet[..size])
+}
+
+test "a file can leave a node if the others can hold it in place of their shares" {
+  var disks = Cluster([10, 10, 10])
+  disks.put("a", width: 3, stripe_size: 1, size: 18)
+  disks.restripe("a", away_from: 0)
+  expect disks.spread("a") == [[1, 2]] and disks.used() == [0, 9, 9]
+  disks.set_state(0, :down)
+  expect disks.text_of("a") == alphabet[..18]
+}
+
+test "a crowded node can be replaced by one as large" {
+  var disks = Cluster([10, 10, 10])
+  disks.put("a", width: 3, stripe_size: 1, size: 24)
+  expect disks.restripe("a", away_from: 0) fails :no_room
+  expect disks.used() == [8, 8, 8]
+
+  _ = disks.add_node(10)
+  disks.restripe("a", away_from: 0)
+  expect disks.spread("a") == [[1, 2, 3]] and disks.used() == [0, 8, 8, 8]
+  expect disks.text_of("a") == alphabet[..24]
+}
+
+test "a node that's full only of moving bytes is eligible, unless it's draining" {
+  var disks = Cluster([8, 8, 8])
+  disks.put("a", width: every_node, stripe_size: 2, size: 24)
+  _ = disks.add_node(8)
+  disks.restripe("a")
+  expect disks.spread("a") == [[0, 1, 2, 3]] and disks.used() == [6, 6, 6, 6]
+
+  disks.set_state(1, :draining)
+  disks.restripe("a")
+  expect disks.spread("a") == [[0, 2, 3]] and disks.text_of("a") == alphabet[..24]
+}
+
+// Its first 4 bytes go on one node, and the rest on two.
+fn one_then_two() -> Layout {
+  Layout([
+    Stretch { start: 0, width: 1, stripe_size: 1 },
+    Stretch { start: 4, width: 2, stripe_size: 1 },
+  ])
+}
+
+test "a stretch that stays keeps its room" {
+  var disks = Cluster([12, 11, 10])
+  disks.create("a", one_then_two())
+  disks.write("a", 0, alphabet[..16])
+  expect disks.used() == [4, 6, 6]
+  disks.restripe("a", away_from: 2)
+  expect disks.spread("a") == [[0], [1, 0]] and disks.used() == [10, 6, 0]
+}
+
+test "an early stretch can take the room of a later one" {
+  var disks = Cluster([4])
+  disks.create("a", one_then_two())
+  disks.write("a", 0, alphabet[..4])
+  _ = disks.add_node(6)
+  disks.write("a", 4, alphabet[4..9])
+  expect disks.spread("a") == [[0], [1]] and disks.used() == [4, 5]
+  disks.restripe("a")
+  expect disks.spread("a") == [[1], [0, 1]] and disks.used() == [3, 6]
+  expect disks.text_of("a") == alphabet[..9]
+}
+
+test "a stretch that comes back to the same nodes has still been restriped" {
+  var disks = Cluster([2, 2])
+  disks.put("a", width: 2, stripe_size: 2, size: 4)
+  plan = disks.plan_read("a", 0, 4)
+  replies = plan.requests().map(request => disks.fetch(request))
+  disks.restripe("a")
+  expect disks.spread("a") == [[0, 1]] and disks.text_of("a") == "abcd"
+  expect disks.fetch(plan.requests()[each(0, 1)]) fails :stale_request
+  expect disks.assemble(plan, replies) fails :stale_request
 }
 
 // Node 0 has all of four files, and node 1 is empty.

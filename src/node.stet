@@ -50,9 +50,32 @@ internal fn Node.remove_object(edit self, id: ObjectId) {
   @used -= object.size
 }
 
+// Moves an object to another node, without copying its bytes.
+internal fn Node.hand_over(edit self, id: ObjectId, edit receiver: Node) {
+  claim every at: Offset {
+    @byte_at(id, at) is none and receiver.byte_at(id, at) == (old self).byte_at(id, at)
+  }
+
+  claim every other: ObjectId {
+    every at: Offset {
+      other == id
+        or (@byte_at(other, at) == (old self).byte_at(other, at)
+          and receiver.byte_at(other, at) == (old receiver).byte_at(other, at))
+    }
+  }
+
+  object = @objects.swap_remove(id) else panic("a placement has an object on each of its nodes")
+  @used -= object.size
+  receiver.used += object.size
+  if receiver.objects.put(id, object) is not none { panic("an object is only handed over once") }
+}
+
 internal fn Node.has_object(self, id: ObjectId) -> Bool { @objects.has(id) }
 
 internal fn Node.object(self, id: ObjectId) -> read Sparse { @objects[id] }
+
+// How many bytes it stores for an object.
+internal spec fn Node.size_of(self, id: ObjectId) -> Int { @objects.get(id)?.size else 0 }
 
 // The byte that was last written at an offset of an object, if any was.
 internal spec fn Node.byte_at(self, id: ObjectId, offset: Int) -> u8? {

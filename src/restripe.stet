@@ -7,8 +7,8 @@ const copy_size = 256 * kib
 // Places a file's stretches again, each as if it were new. Given a node, it moves just the
 // stretches that use that node, and keeps them off it. Holes stay holes.
 //
-// As on real machines, the new copy needs room before the old one is freed. If any stretch can't be
-// read or has nowhere to go, nothing moves.
+// The room of all the stretches that move is free for any of them to use. If one can't be read or
+// has nowhere to go, nothing moves.
 pub fn Cluster.restripe(edit self, name: Str, away_from: NodeId? = none) fails Problem {
   claim if fails { identical(self, old self) }
   claim @has_same_files_as(old self, but: name)
@@ -41,7 +41,8 @@ pub fn Cluster.restripe(edit self, name: Str, away_from: NodeId? = none) fails P
   moves = @plan_moves(before, away_from)
   @placements_made += moves.size
 
-  var after = copy before
+  // They all leave before any arrives, since an early stretch may need a later one's room.
+  var in_transit = lift_stretches(edit @nodes, before, moves), after = copy before
   for done, move in moves {
     invariant after.has_grown_from(before)
     invariant after.has_made(moves[..done], before)
@@ -55,7 +56,9 @@ pub fn Cluster.restripe(edit self, name: Str, away_from: NodeId? = none) fails P
     }
 
     invariant every at: Offset {
-      byte_of(after, at, @nodes) == byte_of(before, at, old @nodes)
+      is_waiting = has_stretch(moves[done..], before.layout.stretch_at(at))
+      byte_of(before, at, old @nodes)
+        == if is_waiting { byte_of(before, at, in_transit) } else { byte_of(after, at, @nodes) }
     }
 
     invariant every place: Place {
@@ -64,7 +67,7 @@ pub fn Cluster.restripe(edit self, name: Str, away_from: NodeId? = none) fails P
         or byte_in(place, @nodes) == byte_in(place, old @nodes)
     }
 
-    move_stretch(edit @nodes, edit after, move, before)
+    move_stretch(edit @nodes, edit after, move, edit in_transit, before)
   }
 
   if not moves.is_empty() {
@@ -129,6 +132,32 @@ spec fn has_to_move(placed: Placement?, away_from: NodeId?) -> Bool {
   if away_from is some(node) { uses_node(placed, node) } else { placed is not none }
 }
 
+spec fn has_stretch(moves: [Move], index: Int) -> Bool {
+  any move in moves { move.stretch == index }
+}
+
+// Each node's room without a file's moving stretches, or 0 if it's not up or is to be avoided.
+spec fn Cluster.restripe_rooms(self, file: File, away_from: NodeId?) -> [Int] {
+  range_list(0, @nodes.size).map(node => @restripe_room(node, file, away_from))
+}
+
+spec fn Cluster.restripe_room(self, id: Int, file: File, away_from: NodeId?) -> Int {
+  node = @nodes.get(id) else return 0
+  if node.state is not :up or (away_from is some(avoided) and id == avoided) { return 0 }
+  node.capacity
+    - node.used
+    + range_list(0, file.placements.size).sum(index => @moving_bytes(id, file, index, away_from))
+}
+
+// How many bytes of one stretch a node holds, if that stretch has to move.
+spec fn Cluster.moving_bytes(self, id: Int, file: File, index: Int, away_from: NodeId?) -> Int {
+  node = @nodes.get(id) else return 0
+  placed = file.placements.get(index) else return 0
+  placement = placed else return 0
+  if not has_to_move(placed, away_from) or not uses_node(placed, id) { return 0 }
+  node.size_of(ObjectId { stretch: index, serial: placement.serial })
+}
+
 spec fn Cluster.is_stretch_readable(self, file: File, index: Size) -> Bool {
   @are_available(
     file,
@@ -151,10 +180,10 @@ spec fn has_all_bytes(move: Move, file: File, nodes: [Node]) -> Bool {
 }
 
 fn Cluster.plan_moves(self, file: File, away_from: NodeId?) -> List<Move> fails Problem {
-  spec rooms = @eligible_rooms([], away_from)
+  spec rooms = @restripe_rooms(file, away_from)
 
   claim if succeeds {
-    are_in_order(result) and @are_new(result, away_from) and are_best(result, file.layout, rooms)
+    are_in_order(result) and @are_new(result, rooms) and are_best(result, file.layout, rooms)
   }
 
   claim if succeeds {
@@ -169,12 +198,9 @@ fn Cluster.plan_moves(self, file: File, away_from: NodeId?) -> List<Move> fails 
     }
   }
 
-  var offers = @offers([]), moves = List<Move>()
-  if away_from is some(node) {
-    @check_exists(node)
-    offers[node] = 0
-  }
+  if away_from is some(node) { @check_exists(node) }
 
+  var offers = @restripe_offers(file, away_from), moves = List<Move>()
   for index, stretch in file.layout.stretches.value {
     invariant every move in moves {
       move.stretch < index and @is_stretch_readable(file, move.stretch)
@@ -182,10 +208,10 @@ fn Cluster.plan_moves(self, file: File, away_from: NodeId?) -> List<Move> fails 
 
     invariant are_best(moves, file.layout, rooms)
       and offers == offers_after(moves, file.layout, rooms)
-    invariant every node, offer in offers { offer == 0 or @is_eligible(node, away_from) }
+    invariant every node, offer in offers { offer == 0 or rooms[node] > 0 }
 
     current = file.placements[index] else continue
-    if away_from is some(node) and not current.nodes.has(node) { continue }
+    if stays(current, away_from) { continue }
 
     plan = file.plan(Span { start: stretch.start, end: min(file.layout.end_of(index), file.size) })
     @check_available(plan)
@@ -199,6 +225,29 @@ fn Cluster.plan_moves(self, file: File, away_from: NodeId?) -> List<Move> fails 
   }
 
   moves
+}
+
+fn stays(placement: Placement, away_from: NodeId?) -> Bool {
+  away_from is some(node) and not placement.nodes.has(node)
+}
+
+// Returns each node's room for a file's moving stretches, which includes what they take up now.
+fn Cluster.restripe_offers(self, file: File, away_from: NodeId?) -> List<Offset> {
+  claim result == @restripe_rooms(file, away_from)
+
+  var offers = @offers([])
+  for stretch, placed in file.placements {
+    placement = placed else continue
+    if stays(placement, away_from) { continue }
+
+    object = ObjectId { stretch, serial: placement.serial }
+    for node in placement.nodes {
+      if @nodes[node].state is :up { offers[node] += @nodes[node].object(object).size }
+    }
+  }
+
+  if away_from is some(node) { offers[node] = 0 }
+  offers
 }
 
 // Lists the parts of a plan's span that have been written. The span has to be in one placed
@@ -259,23 +308,54 @@ fn Cluster.next_edges(self, plan: Plan, offset: Offset, file: ProofOnly<File>) -
   (stored, gap)
 }
 
-// Gives a stretch its new nodes, copies its bytes there from where the source has them, and frees
-// the old ones.
-fn move_stretch(edit nodes: [Node], edit file: File, move: Move, source: File) {
-  spec object = ObjectId { stretch: move.stretch, serial: move.placement.serial }
+// Takes the stretches that are to move off their nodes, without copying their bytes. It returns a
+// stand-in for each node, which has what was taken from that node, and is in no cluster.
+fn lift_stretches(edit nodes: [Node], file: File, moves: [Move]) -> List<Node> {
+  claim only_own_bytes_differ(file, nodes, old nodes)
+  claim every at: Offset {
+    if has_stretch(moves, file.layout.stretch_at(at)) {
+      byte_of(file, at, result) == byte_of(file, at, old nodes) and byte_of(file, at, nodes) is none
+    } else {
+      byte_of(file, at, nodes) == byte_of(file, at, old nodes)
+    }
+  }
 
+  var in_transit = nodes.map(node => Node(node.capacity))
+  for move in moves {
+    former = file.placements[move.stretch] else panic("a stretch that moves has nodes")
+    object = ObjectId { stretch: move.stretch, serial: former.serial }
+    for node in former.nodes { nodes[node].hand_over(object, edit in_transit[node]) }
+  }
+
+  in_transit
+}
+
+// Gives a stretch its new nodes, copies its bytes there from where the source has them in transit,
+// and frees the memory that they took.
+fn move_stretch(
+  edit nodes: [Node],
+  edit file: File,
+  move: Move,
+  edit in_transit: [Node],
+  source: File,
+) {
   proved require file.layout == source.layout
-    and file.placements.get(move.stretch) == source.placements.get(move.stretch)
-  proved require not source.owns(object)
-  proved require has_all_bytes(move, file, nodes) and ends_at_size(file, nodes)
+  proved require every at: Offset {
+    has_offset(move.spans, at)
+      == (source.layout.stretch_at(at) == move.stretch
+        and byte_of(source, at, in_transit) is not none)
+  }
 
   claim file.layout == (old file).layout and file.size == (old file).size
   claim file.placements == (old file).placements.with_item_at(move.stretch, move.placement)
-  claim every at: Offset { byte_of(file, at, nodes) == byte_of(old file, at, old nodes) }
-  claim every place: Place {
-    source.owns(place.object)
-      or file.owns(place.object)
-      or byte_in(place, nodes) == byte_in(place, old nodes)
+  claim only_own_bytes_differ(file, nodes, old nodes)
+  claim every at: Offset {
+    if file.layout.stretch_at(at) == move.stretch {
+      byte_of(file, at, nodes) == byte_of(source, at, old in_transit)
+    } else {
+      byte_of(file, at, nodes) == byte_of(old file, at, old nodes)
+        and byte_of(source, at, in_transit) == byte_of(source, at, old in_transit)
+    }
   }
 
   add_objects(edit nodes, move.stretch, move.placement)
@@ -283,33 +363,30 @@ fn move_stretch(edit nodes: [Node], edit file: File, move: Move, source: File) {
   prove every at: Offset {
     if file.layout.stretch_at(at) == move.stretch {
       byte_of(file, at, nodes) is none
-        and byte_of(source, at, nodes) == byte_of(old file, at, old nodes)
-        and has_offset(move.spans, at) == (byte_of(source, at, nodes) is not none)
     } else {
       byte_of(file, at, nodes) == byte_of(old file, at, old nodes)
-        and not has_offset(move.spans, at)
     }
   }
 
-  copy_spans(edit nodes, move.spans, source, file)
+  copy_spans(edit nodes, file, move.spans, in_transit, source)
   if source.placements[move.stretch] is some(former) {
-    remove_objects(edit nodes, move.stretch, former)
+    remove_objects(edit in_transit, move.stretch, former)
   }
 }
 
-fn copy_spans(edit nodes: [Node], spans: [Span], source: File, target: File) {
+fn copy_spans(edit nodes: [Node], target: File, spans: [Span], in_transit: [Node], source: File) {
   proved require every at: Offset {
-    if has_offset(spans, at) {
-      source.locate(at) is some(place)
-        and not target.owns(place.object)
-        and byte_in(place, nodes) is not none
-    }
+    if has_offset(spans, at) { byte_of(source, at, in_transit) is not none }
   }
 
   claim only_own_bytes_differ(target, nodes, old nodes)
   claim every at: Offset {
     byte_of(target, at, nodes)
-      == byte_of(if has_offset(spans, at) { source } else { target }, at, old nodes)
+      == if has_offset(spans, at) {
+        byte_of(source, at, in_transit)
+      } else {
+        byte_of(target, at, old nodes)
+      }
   }
 
   var buffer = List<u8>()
@@ -320,18 +397,20 @@ fn copy_spans(edit nodes: [Node], spans: [Span], source: File, target: File) {
       invariant every at: Offset {
         is_copied = has_offset(spans[..done], at) or span.start <= at < start
         byte_of(target, at, nodes)
-          == byte_of(if is_copied { source } else { target }, at, old nodes)
+          == if is_copied {
+            byte_of(source, at, in_transit)
+          } else {
+            byte_of(target, at, old nodes)
+          }
       }
 
       chunk = Span { start, end: start + min(copy_size, span.end - start) }
       prove every at in chunk.start..chunk.end {
-        has_offset(spans, at)
-          and byte_of(source, at, nodes) is not none
-          and byte_of(source, at, nodes) == byte_of(source, at, old nodes)
+        has_offset(spans, at) and byte_of(source, at, in_transit) is not none
       }
 
       buffer.grow_to(chunk.size(), 0)
-      gather(nodes, source.plan(chunk), edit buffer[..chunk.size()], proof_only(source))
+      gather(in_transit, source.plan(chunk), edit buffer[..chunk.size()], proof_only(source))
       scatter(edit nodes, target.plan(chunk), buffer[..chunk.size()], proof_only(target))
       start = chunk.end
     }

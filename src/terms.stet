@@ -183,21 +183,14 @@ spec fn Cluster.is_down(self, node: NodeId) -> Bool {
   node < @nodes.size and @nodes[node].state is :down
 }
 
-spec fn Cluster.is_eligible(self, node: Int, away_from: NodeId?) -> Bool {
-  0 <= node < @nodes.size
-    and @nodes[node].state is :up
-    and @nodes[node].used < @nodes[node].capacity
-    and not (away_from is some(avoided) and node == avoided)
+// Each node's room once these extents have been written, or 0 if it's not up.
+spec fn Cluster.eligible_rooms(self, extents: [Extent]) -> [Int] {
+  range_list(0, @nodes.size).map(node => @eligible_room(node, extents))
 }
 
-// Each node's room once these extents have been written, or 0 if it's not up or is to be avoided.
-spec fn Cluster.eligible_rooms(self, extents: [Extent], away_from: NodeId?) -> [Int] {
-  range_list(0, @nodes.size).map(node => @eligible_room(node, extents, away_from))
-}
-
-spec fn Cluster.eligible_room(self, id: Int, extents: [Extent], away_from: NodeId?) -> Int {
+spec fn Cluster.eligible_room(self, id: Int, extents: [Extent]) -> Int {
   node = @nodes.get(id) else return 0
-  if node.state is not :up or (away_from is some(avoided) and id == avoided) { return 0 }
+  if node.state is not :up { return 0 }
   growth = extents.sum(extent => if extent.node == id { @known_growth(extent) else 0 } else { 0 })
   node.capacity - node.used - growth
 }
@@ -205,11 +198,11 @@ spec fn Cluster.eligible_room(self, id: Int, extents: [Extent], away_from: NodeI
 // A claim's sum can only use code that might panic through an optional.
 fn Cluster.known_growth(self, extent: Extent) -> Offset? { @growth(extent) }
 
-// Whether these moves have the next serial numbers, and only eligible nodes.
-spec fn Cluster.are_new(self, moves: [Move], away_from: NodeId?) -> Bool {
+// Whether these moves have the next serial numbers, and only nodes that have room to offer.
+spec fn Cluster.are_new(self, moves: [Move], rooms: [Int]) -> Bool {
   every turn, move in moves {
     move.placement.serial == @placements_made + turn
-      and every node in move.placement.nodes { @is_eligible(node, away_from) }
+      and every node in move.placement.nodes { node < @nodes.size and (rooms.get(node) else 0) > 0 }
   }
 }
 

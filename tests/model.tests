@@ -113,10 +113,17 @@ fn Model.write(edit self, name: Str, offset: Int, bytes: [u8]) {
 }
 
 fn Model.restripe(edit self, name: Str, away_from: Int?) {
-  var file = copy @files[name], rooms = @rooms()
-  homes = file.homes()
-  for index, nodes in @files[name].nodes {
+  var file = copy @files[name], moving = List<Int>(), without = copy self
+  for index, nodes in file.nodes {
     if nodes.is_empty() or (away_from is some(node) and not nodes.has(node)) { continue }
+    moving.push(index)
+    without.files[name].nodes[index] = []
+  }
+
+  // The room is what there would be if none of the moving stretches were on any node.
+  var rooms = without.rooms()
+  homes = file.homes()
+  for index in moving {
     offsets = List.filled_by(homes.size, i => i).filter(i => file.stretch_of(i) == index)
     @check_up(offsets.map(i => homes[i]))
     file.place(index, @nodes_up().filter(node => node != away_from), edit rooms)
