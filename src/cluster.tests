@@ -364,6 +364,18 @@ test "a node that can't be relieved gives the problem of the first file that sta
   expect disks.relieve(0, 0) fails :unavailable(1)
 }
 
+test "a file with no bytes on a node isn't moved to relieve it, but can be restriped off it" {
+  var disks = Cluster([10, 9, 4])
+  disks.put("big", width: 1, stripe_size: 1, size: 7)
+  disks.put("small", width: 3, stripe_size: 4, size: 3)
+  expect disks.spread("small") == [[1, 2, 0]]
+  expect disks.relieve(0, 0) fails :no_room
+  expect disks.spread("small") == [[1, 2, 0]] and disks.files_on(0) == ["big", "small"]
+
+  disks.restripe("small", away_from: 0)
+  expect disks.spread("small") == [[1, 2]] and disks.files_on(0) == ["big"]
+}
+
 test "all three nodes can be read at once" {
   var disks = cluster_of([100, 103, 102])
   disks.write("a", 0, alphabet)

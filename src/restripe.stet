@@ -80,14 +80,15 @@ pub fn Cluster.restripe(edit self, name: Str, away_from: NodeId? = none) fails P
 }
 
 // Restripes files away from a crowded node until it holds at most limit bytes, and returns their
-// names. The files with the most on it go first, and one that can't move is passed over. If the
-// limit is out of reach, it fails as the first such file did, and those that moved stay moved.
+// names. The files with the most on it go first, one that can't move is passed over, and one with
+// no bytes there is left alone. If the limit is out of reach, it fails as the first file that
+// couldn't move did, and those that moved stay moved.
 pub fn Cluster.relieve(edit self, node: NodeId, limit: Offset) -> List<Text> fails Problem {
   claim if succeeds { @nodes[node].used <= limit }
 
   var moved = List<Text>(), first_problem: Problem? = none
-  for name in take @files_on(node) {
-    if @nodes[node].used <= limit { break }
+  for (bytes, name) in take @shares_on(node) {
+    if @nodes[node].used <= limit or bytes == 0 { break }
     @restripe(name, away_from: node) catch problem {
       first_problem = first_problem else problem
       continue
@@ -105,10 +106,15 @@ pub fn Cluster.relieve(edit self, node: NodeId, limit: Offset) -> List<Text> fai
 
 // Lists the files that have a stretch on a node, by most bytes there and then by name.
 pub fn Cluster.files_on(self, node: NodeId) -> List<Text> fails Problem {
+  @shares_on(node).map(((_, name)) => name)
+}
+
+// Lists those files in the same order, each with how many bytes it stores on the node.
+fn Cluster.shares_on(self, node: NodeId) -> List<(Int, Text)> fails Problem {
   @check_exists(node)
   var found = @files.filter_map((name, file) => (try @bytes_on(node, file), copy name))
   found.sort_by(((bytes, name)) => (-bytes, name[..]))
-  found.map(((_, name)) => name)
+  found
 }
 
 // Returns none if the file has no stretch on the node.

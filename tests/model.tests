@@ -37,6 +37,10 @@ fn ModelFile.homes(self) -> List<Int?> {
   homes
 }
 
+fn ModelFile.stores_on(self, node: Int) -> Bool {
+  any offset, home in @homes() { home == node and @bytes[offset] is not none }
+}
+
 // Takes the room that the file's bytes need, in just these stretches, from each node's.
 fn ModelFile.take_room(self, stretches: [Int], edit rooms: [Int]) {
   for offset, home in @homes() {
@@ -149,6 +153,7 @@ fn Model.relieve(edit self, node: Int, limit: Int) -> List<Text> {
   var moved = List<Text>(), problems = List<Problem>()
   for name in take @files_on(node) {
     if @used(node) <= limit { break }
+    if not @files[name].stores_on(node) { continue }
     if problem_of(() => @restripe(name, node)) is some(problem) {
       problems.push(problem)
     } else {
