@@ -15,7 +15,7 @@ pub type Cluster {
   pub readonly nodes: List<Node>,
   pub readonly files: Map<Text, File> = Map(),
   placements_made: Int = 0,
-  version: Int = 0,  // This rises whenever a file is made, written or restriped.
+  version: Int = 0,  // The latest that any file has been given.
 }
   // Every placement is on nodes that exist, and has a serial number that no other file's has.
   claim every _, file in @files { file.is_within(@nodes.size, @placements_made) }
@@ -26,7 +26,7 @@ pub type Cluster {
   // The serial numbers never start again, or a stale request could be answered from another file.
   claim every pub method { @placements_made >= old @placements_made }
 
-  // A file that changes gets a new version, which is how a stale reply is known.
+  // Any change to a file but an append gives it a new version, which is how a stale reply is known.
   claim every pub method { @follows(old self) }
 
   // A node that's down stays down until it's told otherwise.
@@ -34,6 +34,9 @@ pub type Cluster {
 
   // Nothing is kept past a file's end, so a write beyond it leaves a hole.
   claim every _, file in @files { ends_at_size(file, @nodes) }
+
+  // A file's last byte has a place, so an append never gives nodes to a hole inside it.
+  claim every _, file in @files { file.ends_in_a_placed_stretch() }
 
   // Only a write or a removal changes what any file holds, or where its holes are.
   claim every pub method except [write, remove] {
@@ -228,18 +231,21 @@ pub fn Cluster.fetch(self, request: Request) -> Reply fails Problem {
     done += size
   }
 
-  Reply(request, @version, bytes)
+  Reply(request, @version, @files.get(request.file_name)?.size else 0, bytes)
 }
 
 // Puts the replies to a plan's requests, in any order, together as the bytes that its file has now.
-// It fails if the file has changed since one of them was fetched. The plan has to be checked here
-// as well as in fetch, since one that's all holes has nothing to fetch.
+// It fails if the file has changed, other than by appends, since one of them was fetched. The plan
+// has to be checked here as well as in fetch, since one that's all holes has nothing to fetch.
 pub fn Cluster.assemble(self, plan: Plan, replies: [Reply]) -> List<u8>
     fails Problem | WrongReplies {
   file = @files.get(plan.file_name) else fail Problem.stale_request
   current = file.plan_read(plan.span.start, plan.span.size())
   if current.span != plan.span or current.extents != plan.extents { fail Problem.stale_request }
-  if replies.any(reply => reply.version < file.version) { fail Problem.stale_request }
+  if replies.any(reply => reply.version < file.version or not reply.was_inside_file()) {
+    fail Problem.stale_request
+  }
+
   plan.join(replies)
 }
 
@@ -302,10 +308,14 @@ pub fn Cluster.write(edit self, name: Str, offset: Offset, bytes: [u8]) fails Pr
   @check_available(plan)
   @check_room(plan)
   moves = @place_holes(file.layout, plan)
+  is_append = offset >= file.size
 
   @placements_made += moves.size
-  @version += 1
-  @files[name].set_version(@version)
+  if not is_append {
+    @version += 1
+    @files[name].set_version(@version)
+  }
+
   store(edit @nodes, edit @files[name], plan, moves, bytes)
   proof others_keep_their_bytes(old self, @files, @nodes, name)
   proof one_change_follows(old self, self, name)  // The search takes far longer without this.

@@ -489,6 +489,78 @@ test "a reply from before a write isn't assembled with one from after it" {
   expect disks.assemble(plan, [disks.fetch(plan.requests()[0]), late]) == "efgh".bytes
 }
 
+// Makes a file "a" with "ab" on node 0, and "cd" on node 1.
+fn recording() -> Cluster {
+  var disks = Cluster([20, 20])
+  disks.put("a", width: 2, stripe_size: 2, size: 4)
+  disks
+}
+
+test "appends don't make a reply stale, but any other write does" {
+  var disks = recording()
+  plan = disks.plan_read("a", 0, 100)
+  early = disks.fetch(plan.requests()[0])
+  disks.write("a", 4, "efgh")
+  late = disks.fetch(plan.requests()[1])
+  disks.write("a", 12, "z")
+  expect disks.assemble(plan, [early, late]) == "abcd".bytes
+
+  disks.write("a", each(12, 9), "y")  // The second fills part of a hole.
+  expect disks.assemble(plan, [early, late]) fails :stale_request
+}
+
+test "a write across the end isn't an append, and a later append doesn't make up for it" {
+  var disks = recording()
+  plan = disks.plan_read("a", 0, 100)
+  replies = plan.requests().map(request => disks.fetch(request))
+  disks.write("a", 3, "XY")
+  disks.write("a", 5, "z")
+  expect disks.assemble(plan, replies) fails :stale_request
+  expect disks.carry_out(plan) == "abcX".bytes
+}
+
+test "a reply outlasts an append that places a stretch, and a write that stores nothing" {
+  var disks = cluster_of([10, 10])
+  disks.write("a", 4, "ef")
+  plan = disks.plan_read("a", 0, 100)
+  replies = plan.requests().map(request => disks.fetch(request))
+  disks.write("a", each(6, 12, 50), alphabet[..8])
+  disks.write("a", 0, "")
+  expect disks.write("a", 4, alphabet) fails :node_full(_)
+  expect disks.spread("a")[2].size == 2
+  expect disks.assemble(plan, replies) == [0, 0, 0, 0, 'e', 'f']
+  expect disks.carry_out(plan) == [0, 0, 0, 0, 'e', 'f']
+}
+
+test "a reply that reached past the end doesn't give zeros for what's then appended" {
+  var disks = recording(), ahead = recording()
+  ahead.write("a", 4, "e")
+  plan = ahead.plan_read("a", 0, 100)
+  replies = plan.requests().map(request => disks.fetch(request))
+  disks.write("a", 4, "e")
+  expect disks.carry_out(plan) == "abcde".bytes
+  disks.set_state(0, each(NodeState.all))
+  expect disks.assemble(plan, replies) fails :stale_request
+}
+
+test "a reply that was inside one file isn't assembled for another" {
+  var disks = Cluster([20]), other = Cluster([20])
+  disks.put("a", width: 1, stripe_size: 1, size: 2)
+  disks.put("b", width: 1, stripe_size: 1, size: 4)
+  other.put("b", width: 1, stripe_size: 1, size: 4)  // This has the object that "a" has in disks.
+  reply = disks.fetch(other.plan_read("b", 0, 4).requests()[0])
+  disks.write("a", 2, "cd")
+  expect disks.assemble(disks.plan_read("a", 0, 4), [reply]) fails WrongReplies {}
+}
+
+test "a reply serves a newer plan, if the appends since have all gone to other nodes" {
+  var disks = recording()
+  kept = disks.fetch(disks.plan_read("a", 0, 100).requests()[1])
+  disks.write("a", 4, "ef")
+  plan = disks.plan_read("a", 0, 100)
+  expect disks.assemble(plan, [disks.fetch(plan.requests()[0]), kept]) == "abcdef".bytes
+}
+
 test "a request for a node that the cluster doesn't have is refused" {
   var disks = cluster_of([10, 100])
   disks.write("a", 0, "abc")

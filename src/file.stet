@@ -9,7 +9,7 @@ pub type File {
   pub readonly layout: Layout,
   pub readonly placements: List<Placement?>,  // A stretch has none until it's first written.
   pub readonly size: Offset,
-  pub readonly version: Int,  // Its cluster's version when it was last changed.
+  pub readonly version: Int,  // Its cluster's version at its last change but for appends.
 } where placements.size == layout.stretches.size
 
 // Where one byte is kept.
@@ -263,6 +263,17 @@ internal spec fn File.has_grown_from(self, before: File) -> Bool {
 internal spec fn File.has_not_moved_from(self, before: File) -> Bool {
   @layout == before.layout
     and every index, placed in before.placements { placed is none or @placements[index] == placed }
+}
+
+internal spec fn File.ends_in_a_placed_stretch(self) -> Bool {
+  @size == 0 or @placements[@layout.stretch_at(@size - 1)] is not none
+}
+
+// Whether it's the same version, and each byte that it had is in the same place, or still has none.
+internal spec fn File.is_extension_of(self, before: File) -> Bool {
+  @version == before.version
+    and @size >= before.size
+    and every at: Offset { at >= before.size or @locate(at) == before.locate(at) }
 }
 
 // Whether the stretches of these moves have their new nodes, and the others are as they were.

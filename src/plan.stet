@@ -21,6 +21,18 @@ internal fn Extent.file_offset(self, object_offset: Offset) -> Offset {
   @stretch_start + @striping.position(@column, object_offset)
 }
 
+// Whether all of the extent's bytes come before an offset of the file.
+fn Extent.ends_by(self, limit: Offset) -> Bool {
+  claim if result and @column < @striping.width { @is_before(limit) }
+
+  if limit < @stretch_start { return false }
+  @span.end <= @striping.bytes_before(@striping.cell(limit - @stretch_start), @column)
+}
+
+internal spec fn Extent.is_before(self, limit: Int) -> Bool {
+  every offset: Offset { offset < limit or @find(offset) is none }
+}
+
 // The offset in its object at which the extent has a byte of the file, if it has that byte.
 internal spec fn Extent.find(self, file_offset: Int) -> Int? {
   opaque
@@ -276,7 +288,15 @@ pub type Reply {
   internal readonly extents: List<Extent>,
   internal readonly holes: List<Span>,
   internal readonly version: Int,  // The cluster's, when it was given.
+  internal readonly file_name: Text,
+  internal readonly file_size: Offset,  // When it was given, or 0 if there was no such file.
   pub readonly bytes: List<u8>,
+}
+
+// Whether it has only bytes that were inside its file, which are those that no append can change.
+// It does unless its request was planned by another copy of the cluster.
+internal fn Reply.was_inside_file(self) -> Bool {
+  @extents.all(extent => extent.ends_by(@file_size))
 }
 
 // Where an extent's bytes start in a reply.
@@ -296,8 +316,20 @@ spec fn has_byte(extents: [Extent], offset: Int) -> Bool {
   any extent in extents { extent.find(offset) is not none }
 }
 
-internal fn Reply.new(request: Request, version: Int, take bytes: List<u8>) -> Reply {
-  Reply { extents: copy request.extents, holes: copy request.holes, version, bytes }
+internal fn Reply.new(
+  request: Request,
+  version: Int,
+  file_size: Offset,
+  take bytes: List<u8>,
+) -> Reply {
+  Reply {
+    extents: copy request.extents,
+    holes: copy request.holes,
+    version,
+    file_name: request.file_name,
+    file_size,
+    bytes,
+  }
 }
 
 pub data WrongReplies {}
@@ -312,7 +344,9 @@ internal fn Plan.join(self, replies: [Reply]) -> List<u8> fails WrongReplies {
   // The replies are for this plan, and each byte is from one of them, or is 0 if it's in a hole.
   claim if succeeds {
     every reply in replies {
-      reply.holes == @holes and every extent in reply.extents { @extents.has(extent) }
+      reply.file_name == @file_name
+        and reply.holes == @holes
+        and every extent in reply.extents { @extents.has(extent) }
     }
   }
 
@@ -327,7 +361,10 @@ internal fn Plan.join(self, replies: [Reply]) -> List<u8> fails WrongReplies {
   }
 
   answered = replies.flat_map(reply => reply.extents).sorted_by(extent => extent.node)
-  if answered != @extents or replies.any(reply => reply.holes != @holes) { fail WrongReplies {} }
+  if answered != @extents
+      or replies.any(reply => reply.file_name != @file_name or reply.holes != @holes) {
+    fail WrongReplies {}
+  }
 
   var out = List.filled(@span.size(), u8(0))
   for done, reply in replies {

@@ -91,7 +91,9 @@ pub proof fn replies_assemble_as_the_file(cluster: Cluster, plan: Plan, replies:
 
   if cluster.files.get(plan.file_name) is some(file) {
     prove every reply in replies {
-      reply.version < file.version or is_true_to(reply, file, plan.span, cluster.nodes)
+      if is_good_for(reply, plan.file_name, file) {
+        is_true_to(reply, file, plan.span, cluster.nodes)
+      }
     } by {
       reply_stays_true(cluster, plan.file_name, plan.span, reply)
     }
@@ -107,13 +109,21 @@ pub spec fn Cluster.has_given(self, reply: Reply) -> Bool {
 proof fn reply_stays_true(cluster: Cluster, name: Text, span: Span, reply: Reply) {
   require cluster.has_given(reply) and cluster.files.has(name)
 
-  claim reply.version < cluster.files[name].version
-    or is_true_to(reply, cluster.files[name], span, cluster.nodes)
+  claim if is_good_for(reply, name, cluster.files[name]) {
+    is_true_to(reply, cluster.files[name], span, cluster.nodes)
+  }
 
   unfold cluster.has_given(reply)
   prove every earlier: Cluster {
     if earlier.is_current(reply) { is_true_to(reply, cluster.files[name], span, earlier.nodes) }
   }
+}
+
+// Whether a reply passes the checks on its file and its age.
+spec fn is_good_for(reply: Reply, name: Str, file: File) -> Bool {
+  reply.file_name == name
+    and reply.version >= file.version
+    and every extent in reply.extents { extent.is_before(reply.file_size) }
 }
 
 // Whether a reply gives only a file's bytes, if it answers a plan for this span of that file.
@@ -125,12 +135,13 @@ spec fn is_true_to(reply: Reply, file: File, span: Span, nodes: [Node]) -> Bool 
   }
 }
 
-// Whether each file is just as it was in an earlier state, unless its version is newer than that.
+// Whether each file has only been appended to since an earlier state, unless its version is newer.
 pub spec fn Cluster.follows(self, earlier: Cluster) -> Bool {
   @version >= earlier.version and every name, file in @files {
     file.version > earlier.version
-      or (earlier.files.get(name) == file
-        and every at: Offset { @byte_at(name, at) == earlier.byte_at(name, at) })
+      or (earlier.files.get(name) is some(was) and file.is_extension_of(was) and every at: Offset {
+        at >= was.size or @byte_at(name, at) == earlier.byte_at(name, at)
+      })
   }
 }
 
@@ -140,10 +151,15 @@ pub proof fn replies_stay_given(before: Cluster, after: Cluster, reply: Reply) {
   claim if before.has_given(reply) and after.follows(before) { after.has_given(reply) }
 }
 
-// A change to one file is followed, if that file gets a new version.
+// A change to one file is followed, if that file gets a new version or is only appended to.
 proof fn one_change_follows(before: Cluster, after: Cluster, name: Str) {
   require after.has_same_files_as(before, but: name) and after.version >= before.version
-  require after.files.get(name) is some(file) and file.version > before.version
+  require before.files.has(name) and after.files.has(name)
+  require after.files[name].version > before.version
+    or (after.files[name].is_extension_of(before.files[name]) and every at: Offset {
+      at >= before.files[name].size or after.byte_at(name, at) == before.byte_at(name, at)
+    })
+
   require every other: Text {
     every at: Offset {
       other == name or after.byte_at(other, at) == before.byte_at(other, at)
@@ -153,11 +169,13 @@ proof fn one_change_follows(before: Cluster, after: Cluster, name: Str) {
   claim after.follows(before)
 }
 
-// Whether a reply has this version, and what its extents hold now.
+// Whether a reply has this version, its file's size, and what its extents hold now.
 pub spec fn Cluster.is_current(self, reply: Reply) -> Bool {
-  reply.version == @version and every turn, extent in reply.extents {
-    @has_packed(extent, size_before(turn, reply.extents), reply.bytes)
-  }
+  reply.version == @version
+    and reply.file_size == (@files.get(reply.file_name)?.size else 0)
+    and every turn, extent in reply.extents {
+      @has_packed(extent, size_before(turn, reply.extents), reply.bytes)
+    }
 }
 
 // Whether the bytes from start on are those that an extent holds.

@@ -11,7 +11,7 @@ data ModelFile {
   nodes: List<List<Int>>,  // For each stretch. It's empty until the stretch is written.
   bytes: List<u8?> = [],   // An unwritten byte is none.
   moves: List<Int>,        // How often each stretch has been given nodes.
-  writes: Int = 0,         // How often it has been written.
+  changes: Int = 0,        // How often it has been restriped, or written other than by an append.
   id: Int,                 // This tells it from an earlier file of the same name.
 }
 
@@ -101,7 +101,7 @@ fn Model.write(edit self, name: Str, offset: Int, bytes: [u8]) {
   if bytes.is_empty() { return }
   var after = copy self
   edit file = after.files[name]
-  file.writes += 1
+  if offset < file.bytes.size { file.changes += 1 }
   file.bytes.grow_to(offset + bytes.size, none)
   for i, byte in bytes { file.bytes[offset + i] = byte }
   @check_up(file.homes()[offset..offset + bytes.size])
@@ -133,6 +133,7 @@ fn Model.restripe(edit self, name: Str, away_from: Int?) {
     file.place(index, @nodes_up().filter(node => node != away_from), edit rooms)
   }
 
+  if not moving.is_empty() { file.changes += 1 }
   @files[name] = file
 }
 
@@ -251,6 +252,17 @@ fn expect_same_read(cluster: Cluster, model: Model, name: Str, offset: Int, size
   expect cluster.assemble(plan, plan.requests().map(request => cluster.fetch(request))) == expected
 }
 
+fn expect_same_write(
+  edit cluster: Cluster,
+  edit model: Model,
+  name: Str,
+  offset: Int,
+  bytes: [u8],
+) {
+  expect problem_of(() => cluster.write(name, offset, bytes))
+    == problem_of(() => model.write(name, offset, bytes))
+}
+
 fn expect_same_relief(edit cluster: Cluster, edit model: Model, node: Int, limit: Int) {
   var moved = List<Text>(), expected = List<Text>()
   expect problem_of(() => { moved = cluster.relieve(node, limit) })
@@ -275,8 +287,8 @@ fn expect_same_fetches(cluster: Cluster, model: Model, kept: KeptPlan) {
 }
 
 // Fetches just some of a kept plan's requests again, so that its replies are of different ages.
-// They assemble as what the file holds now, or fail if it has changed since one of them was
-// fetched.
+// They assemble as what the file holds now, or fail if it has changed, other than by appends, since
+// one of them was fetched.
 fn expect_same_slow_read(
   cluster: Cluster,
   model: Model,
@@ -292,7 +304,9 @@ fn expect_same_slow_read(
 
   if kept.replies.size < kept.plan.requests().size { return }
   replies = kept.replies.map((_, each) => each.reply)
-  if model.has_same_places(kept) and kept.replies.all((_, each) => each.file == file) {
+  are_good =
+    kept.replies.all((_, each) => each.file.id == file.id and each.file.changes == file.changes)
+  if model.has_same_places(kept) and are_good {
     span = kept.plan.span
     expect cluster.assemble(kept.plan, replies)
       == List.filled_by(span.size(), i => file.bytes[span.start + i] else 0)
@@ -340,8 +354,16 @@ test "the cluster agrees with a plain version, whatever is done to it" (seed: u3
       }
       else => {
         bytes = List.filled_by(size, _ => u8(1 + rng.below(255)))
-        expect problem_of(() => cluster.write(name, offset, bytes))
-          == problem_of(() => model.write(name, offset, bytes))
+        expect_same_write(edit cluster, edit model, name, offset, bytes)
+      }
+    }
+
+    // A write at a random offset is seldom an append.
+    if rng.below(5) == 0 {
+      start = model.files[name].bytes.size + rng.below(3)
+      more = List.filled_by(1 + rng.below(4), _ => u8(1 + rng.below(255)))
+      if start + more.size <= longest_file {
+        expect_same_write(edit cluster, edit model, name, start, more)
       }
     }
 
