@@ -318,6 +318,12 @@ pub fn Cluster.write(edit self, name: Str, offset: Offset, bytes: [u8]) fails Pr
 
   store(edit @nodes, edit @files[name], plan, moves, bytes)
   proof others_keep_their_bytes(old self, @files, @nodes, name)
+  prove if is_append { @files[name].is_extension_of((old @files)[name]) }
+  prove every at: Offset {
+    at >= offset or @byte_at(name, at) == (old self).byte_at(name, at)
+  }
+
+  prove is_append or @files[name].version > old @version
   proof one_change_follows(old self, self, name)  // The search takes far longer without this.
 }
 
@@ -424,11 +430,15 @@ fn store(
   proved require file.is_planned_by(plan)
     and bytes.size == plan.span.size()
     and ends_at_size(file, nodes)
-  proved require are_in_order(moves)
-  proved require every move in moves { file.placements.get(move.stretch) is some(none) }
+  proved require are_in_order(moves) and file.ends_in_a_placed_stretch()
+  proved require every move in moves {
+    file.placements.get(move.stretch) is some(none)
+      and move.stretch >= file.layout.stretch_at(plan.span.start)
+  }
 
   claim file.has_made(old moves, old file) and file.size == max((old file).size, span.end)
   claim only_own_bytes_differ(file, nodes, old nodes) and ends_at_size(file, nodes)
+  claim if span.start >= (old file).size { file.is_extension_of(old file) }
   claim every at: Offset {
     byte_of(file, at, nodes)
       == if span.start <= at < span.end {

@@ -144,15 +144,19 @@ spec fn has_stretch(moves: [Move], index: Int) -> Bool {
 
 // Each node's room without a file's moving stretches, or 0 if it's not up or is to be avoided.
 spec fn Cluster.restripe_rooms(self, file: File, away_from: NodeId?) -> [Int] {
-  range_list(0, @nodes.size).map(node => @restripe_room(node, file, away_from))
+  range_list(0, @nodes.size).map(id => if away_from is some(avoided) and id == avoided {
+    0
+  } else {
+    @room_without(file.placements.size, id, file, away_from)
+  })
 }
 
-spec fn Cluster.restripe_room(self, id: Int, file: File, away_from: NodeId?) -> Int {
+// A node's room without those of a file's first so many stretches that move, or 0 if it's not up.
+spec fn Cluster.room_without(self, count: Int, id: Int, file: File, away_from: NodeId?) -> Int {
   node = @nodes.get(id) else return 0
-  if node.state is not :up or (away_from is some(avoided) and id == avoided) { return 0 }
-  node.capacity
-    - node.used
-    + range_list(0, file.placements.size).sum(index => @moving_bytes(id, file, index, away_from))
+  if node.state is not :up { return 0 }
+  freed = range_list(0, count).sum(index => @moving_bytes(id, file, index, away_from))
+  node.capacity - node.used + freed
 }
 
 // How many bytes of one stretch a node holds, if that stretch has to move.
@@ -243,11 +247,18 @@ fn Cluster.restripe_offers(self, file: File, away_from: NodeId?) -> List<Offset>
 
   var offers = @offers([])
   for stretch, placed in file.placements {
+    invariant every id, offer in offers { offer == @room_without(stretch, id, file, away_from) }
+
     placement = placed else continue
     if stays(placement, away_from) { continue }
 
     object = ObjectId { stretch, serial: placement.serial }
-    for node in placement.nodes {
+    for done, node in placement.nodes {
+      invariant every id, offer in offers {
+        counted = if placement.nodes[..done].has(id) { stretch + 1 } else { stretch }
+        offer == @room_without(counted, id, file, away_from)
+      }
+
       if @nodes[node].state is :up { offers[node] += @nodes[node].object(object).size }
     }
   }
@@ -317,6 +328,8 @@ fn Cluster.next_edges(self, plan: Plan, offset: Offset, file: ProofOnly<File>) -
 // Takes the stretches that are to move off their nodes, without copying their bytes. It returns a
 // stand-in for each node, which has what was taken from that node, and is in no cluster.
 fn lift_stretches(edit nodes: [Node], file: File, moves: [Move]) -> List<Node> {
+  proved require are_in_order(moves)
+
   claim only_own_bytes_differ(file, nodes, old nodes)
   claim every at: Offset {
     if has_stretch(moves, file.layout.stretch_at(at)) {
@@ -327,13 +340,48 @@ fn lift_stretches(edit nodes: [Node], file: File, moves: [Move]) -> List<Node> {
   }
 
   var in_transit = nodes.map(node => Node(node.capacity))
-  for move in moves {
+  for done, move in moves {
+    invariant only_own_bytes_differ(file, nodes, old nodes)
+    invariant every at: Offset {
+      if has_stretch(moves[..done], file.layout.stretch_at(at)) {
+        byte_of(file, at, in_transit) == byte_of(file, at, old nodes)
+          and byte_of(file, at, nodes) is none
+      } else {
+        byte_of(file, at, nodes) == byte_of(file, at, old nodes)
+      }
+    }
+
     former = file.placements[move.stretch] else panic("a stretch that moves has nodes")
-    object = ObjectId { stretch: move.stretch, serial: former.serial }
-    for node in former.nodes { nodes[node].hand_over(object, edit in_transit[node]) }
+    lift_objects(edit nodes, move.stretch, former, edit in_transit)
   }
 
   in_transit
+}
+
+fn lift_objects(edit nodes: [Node], stretch: Size, placement: Placement, edit in_transit: [Node]) {
+  spec id = ObjectId { stretch, serial: placement.serial }
+
+  claim every place: Place {
+    if place.object == id and placement.nodes.has(place.node) {
+      byte_in(place, in_transit) == byte_in(place, old nodes) and byte_in(place, nodes) is none
+    } else {
+      byte_in(place, in_transit) == byte_in(place, old in_transit)
+        and byte_in(place, nodes) == byte_in(place, old nodes)
+    }
+  }
+
+  for done, node in placement.nodes {
+    invariant every place: Place {
+      if place.object == id and placement.nodes[..done].has(place.node) {
+        byte_in(place, in_transit) == byte_in(place, old nodes) and byte_in(place, nodes) is none
+      } else {
+        byte_in(place, in_transit) == byte_in(place, old in_transit)
+          and byte_in(place, nodes) == byte_in(place, old nodes)
+      }
+    }
+
+    nodes[node].hand_over(ObjectId { stretch, serial: placement.serial }, edit in_transit[node])
+  }
 }
 
 // Gives a stretch its new nodes, copies its bytes there from where the source has them in transit,
