@@ -300,6 +300,15 @@ pub fn Cluster.write(edit self, name: Str, offset: Offset, bytes: [u8]) fails Pr
       and every at in offset..offset + bytes.size { @files[name].locate(at) is not none }
   }
 
+  // Storing bytes before the file's end makes it newer than every reply so far. An append doesn't.
+  claim if succeeds {
+    if bytes.is_empty() or offset >= (old @files)[name].size {
+      @files[name].version == (old @files)[name].version
+    } else {
+      @files[name].version > old @version
+    }
+  }
+
   file = @file(name)
   if bytes.is_empty() { return }
   span = Span { start: offset, end: offset.checked_add(bytes.size) else fail :too_large }

@@ -29,11 +29,30 @@ pub fn Cluster.restripe(edit self, name: Str, away_from: NodeId? = none) fails P
     @files[name].has_made((old self).plan_moves((old @files)[name], away_from), (old @files)[name])
   }
 
+  // However much room it frees there, it puts no stretch on a node that's down or draining.
+  claim if succeeds {
+    every index, placed in @files[name].placements {
+      if placed != (old @files)[name].placements[index] and placed is some(placement) {
+        every node in placement.nodes { (old @nodes)[node].state is :up }
+      }
+    }
+  }
+
   // It never moves a byte whose place is on a node that's down.
   claim if succeeds {
     every index, placed in (old @files)[name].placements {
       @files[name].placements[index] == placed
         or (old self).is_stretch_readable((old @files)[name], index)
+    }
+  }
+
+  // Nothing is left where a stretch that moved used to be.
+  claim if succeeds {
+    was = (old @files)[name]
+    every at: Offset {
+      if has_to_move(was.placements[was.layout.stretch_at(at)], away_from) {
+        byte_of(was, at, @nodes) is none
+      }
     }
   }
 
@@ -61,6 +80,10 @@ pub fn Cluster.restripe(edit self, name: Str, away_from: NodeId? = none) fails P
         == if is_waiting { byte_of(before, at, in_transit) } else { byte_of(after, at, @nodes) }
     }
 
+    invariant every at: Offset {
+      if has_stretch(moves, before.layout.stretch_at(at)) { byte_of(before, at, @nodes) is none }
+    }
+
     invariant every place: Place {
       before.owns(place.object)
         or after.owns(place.object)
@@ -86,8 +109,17 @@ pub fn Cluster.restripe(edit self, name: Str, away_from: NodeId? = none) fails P
 pub fn Cluster.relieve(edit self, node: NodeId, limit: Offset) -> List<Text> fails Problem {
   claim if succeeds { @nodes[node].used <= limit }
 
+  // A file that stores no bytes on the node is left as it was.
+  claim every name, file in old @files {
+    if (old self).stored_on(node, file) == 0 { @files.get(name) == file }
+  }
+
   var moved = List<Text>(), first_problem: Problem? = none
   for (bytes, name) in take @shares_on(node) {
+    invariant every other, file in old @files {
+      if (old self).stored_on(node, file) == 0 { @files.get(other) == file }
+    }
+
     if @nodes[node].used <= limit or bytes == 0 { break }
     @restripe(name, away_from: node) catch problem {
       first_problem = first_problem else problem
@@ -111,6 +143,12 @@ pub fn Cluster.files_on(self, node: NodeId) -> List<Text> fails Problem {
 
 // Lists those files in the same order, each with how many bytes it stores on the node.
 fn Cluster.shares_on(self, node: NodeId) -> List<(Int, Text)> fails Problem {
+  claim if succeeds {
+    every share in result {
+      @files.get(share.1) is some(file) and share.0 == @stored_on(node, file)
+    }
+  }
+
   @check_exists(node)
   var found = @files.filter_map((name, file) => (try @bytes_on(node, file), copy name))
   found.sort_by(((bytes, name)) => (-bytes, name[..]))
@@ -119,8 +157,13 @@ fn Cluster.shares_on(self, node: NodeId) -> List<(Int, Text)> fails Problem {
 
 // Returns none if the file has no stretch on the node.
 fn Cluster.bytes_on(self, node: NodeId, file: File) -> Int? {
+  claim (result else 0) == @stored_on(node, file)
+
   var bytes: Int? = none
   for stretch, placed in file.placements {
+    invariant (bytes else 0)
+      == range_list(0, stretch).sum(index => @stretch_bytes(node, file, index))
+
     if placed is some(placement) and placement.nodes.has(node) {
       bytes =
         (bytes else 0) + @nodes[node].object(ObjectId { stretch, serial: placement.serial }).size
@@ -161,10 +204,21 @@ spec fn Cluster.room_without(self, count: Int, id: Int, file: File, away_from: N
 
 // How many bytes of one stretch a node holds, if that stretch has to move.
 spec fn Cluster.moving_bytes(self, id: Int, file: File, index: Int, away_from: NodeId?) -> Int {
+  placed = file.placements.get(index) else return 0
+  if has_to_move(placed, away_from) { @stretch_bytes(id, file, index) } else { 0 }
+}
+
+// How many bytes of a file a node holds.
+spec fn Cluster.stored_on(self, id: Int, file: File) -> Int {
+  range_list(0, file.placements.size).sum(index => @stretch_bytes(id, file, index))
+}
+
+// How many bytes of one stretch a node holds.
+spec fn Cluster.stretch_bytes(self, id: Int, file: File, index: Int) -> Int {
   node = @nodes.get(id) else return 0
   placed = file.placements.get(index) else return 0
   placement = placed else return 0
-  if not has_to_move(placed, away_from) or not uses_node(placed, id) { return 0 }
+  if not uses_node(placed, id) { return 0 }
   node.size_of(ObjectId { stretch: index, serial: placement.serial })
 }
 
