@@ -88,12 +88,6 @@ internal fn File.plan(self, span: Span) -> Plan {
       @is_hole(hole, span) and @layout.stretch_at(hole.start) < index
     }
 
-    invariant every i in 0..holes.size {
-      every j in 0..i {
-        @layout.stretch_at(holes[j].start) < @layout.stretch_at(holes[i].start)
-      }
-    }
-
     invariant every offset in span.start..span.end {
       @layout.stretch_at(offset) >= index
         or @locate(offset) is not none

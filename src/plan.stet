@@ -156,7 +156,6 @@ internal fn Extent.next_edges(self, object: Sparse, offset: Offset) -> (Offset?,
           and (at < (run?.start else 0) or (stored else 0) <= later)
       }
     } by {
-      found_in_order(self, later, offset, run_end)
       found_in_order(self, later, offset, run?.start else 0)
     }
   }

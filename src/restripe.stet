@@ -395,7 +395,6 @@ fn lift_stretches(edit nodes: [Node], file: File, moves: [Move]) -> List<Node> {
 
   var in_transit = nodes.map(node => Node(node.capacity))
   for done, move in moves {
-    invariant only_own_bytes_differ(file, nodes, old nodes)
     invariant every at: Offset {
       if has_stretch(moves[..done], file.layout.stretch_at(at)) {
         byte_of(file, at, in_transit) == byte_of(file, at, old nodes)
@@ -513,10 +512,6 @@ fn copy_spans(edit nodes: [Node], target: File, spans: [Span], in_transit: [Node
       }
 
       chunk = Span { start, end: start + min(copy_size, span.end - start) }
-      prove every at in chunk.start..chunk.end {
-        has_offset(spans, at) and byte_of(source, at, in_transit) is not none
-      }
-
       buffer.grow_to(chunk.size(), 0)
       gather(in_transit, source.plan(chunk), edit buffer[..chunk.size()], proof_only(source))
       scatter(edit nodes, target.plan(chunk), buffer[..chunk.size()], proof_only(target))

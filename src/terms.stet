@@ -113,7 +113,6 @@ proof fn reply_stays_true(cluster: Cluster, name: Text, span: Span, reply: Reply
     is_true_to(reply, cluster.files[name], span, cluster.nodes)
   }
 
-  unfold cluster.has_given(reply)
   prove every earlier: Cluster {
     if earlier.is_current(reply) { is_true_to(reply, cluster.files[name], span, earlier.nodes) }
   }
