@@ -361,6 +361,7 @@ fn Cluster.check_available(self, plan: Plan) fails Problem {
 // Returns each node's room for new stretches, less what writing these extents is going to take.
 fn Cluster.offers(self, extents: [Extent]) -> List<Offset> {
   claim result == @eligible_rooms(extents)
+  claim every node, offer in result { offer == 0 or @is_eligible(node) }
 
   var offers = @nodes.map(node => node.offer())
   for done, extent in extents {

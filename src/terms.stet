@@ -200,6 +200,12 @@ spec fn Cluster.is_down(self, node: NodeId) -> Bool {
   node < @nodes.size and @nodes[node].state is :down
 }
 
+spec fn Cluster.is_eligible(self, node: Int) -> Bool {
+  0 <= node < @nodes.size
+    and @nodes[node].state is :up
+    and @nodes[node].used < @nodes[node].capacity
+}
+
 // Each node's room once these extents have been written, or 0 if it's not up.
 spec fn Cluster.eligible_rooms(self, extents: [Extent]) -> [Int] {
   range_list(0, @nodes.size).map(node => @eligible_room(node, extents))
