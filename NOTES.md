@@ -4,26 +4,33 @@
 None.
 
 ## Rules that must always hold
-1. Each byte of a file has exactly one place, on one node, and shares it with no other byte.
+1. Each byte of a file has exactly one place, on one node, and shares it with no other byte, however the file is cut.
 2. A new stretch goes to the eligible nodes with the most room.
 3. Data on an unavailable node gives an error, and is never mistaken for a hole of zeros.
-4. I read back what I last wrote, and zeros where I wrote nothing, however the file has been restriped.
+4. I read back what I last wrote, and zeros where I wrote nothing, however the file has been cut or restriped.
 5. A read asks each node at most once, for exactly the bytes that it needs.
-6. A write or a restripe that's refused changes nothing, and no node holds more than its capacity.
+6. A write or a restripe that's refused changes nothing and leaves no cut, and no node holds more than its capacity.
 7. A file that's been restriped away from a node no longer needs that node.
 8. A restripe that succeeds changes no file's bytes or holes, and leaves the total that the nodes store as it was.
 9. Whatever `assemble` gives is what the file holds at that moment.
+10. An append or a restripe is refused for room only if its eligible nodes together have less room than the bytes that it has to store. For a restripe, the moving bytes count as room.
+11. A byte inside a file moves only by a restripe.
+12. One append or restripe makes fewer cuts than there are nodes.
 
 ## Other rules
 - A node is eligible if it's up, isn't draining and has any room. There's no least room, so a node with one byte free can join a wide stretch.
 - A stretch that's wider than the eligible nodes is narrowed.
 - Nodes with the same room are chosen by lowest id, and the roomiest gets the stretch's first stripe.
-- A new stretch is also narrowed if a node couldn't hold its share of the write, and the write fails only if it fits at no width.
-- A stretch keeps its nodes until it's restriped. No room is reserved for it, so a later write can fail with `:node_full` while other nodes have room.
+- A new stretch is also narrowed if a node couldn't hold its share of the write. If it fits at no width, an append or a restripe cuts it, and any other write fails with `:no_room`.
+- A stretch keeps its nodes until it's restriped. No room is reserved for it, so a later write that isn't an append can fail with `:node_full` while other nodes have room. That includes one that starts before the file's end and runs past it.
+- An append cuts a stretch that has nodes at the first appended byte whose node is down or has no room left, even in the middle of a stripe. A draining node takes its bytes until it's full. A hole that the append leaves before the cut stays with the first part.
+- A stretch that's cut because it fits at no width takes the roomiest eligible nodes, as many as its width allows, up to the first byte to be stored whose node has no room left. Holes never cause a cut.
+- The rest of a cut stretch is placed as a new one, and may be cut again. If no node is eligible, the call fails with `:no_room`, even if that's because they're all down.
+- A file's `layout` includes its cuts. The layout that it was created with, and the other files that share that, don't change.
 - A write that reaches several new stretches places them in file order, after setting aside the room that the rest of the write needs.
 - A hole in a placed stretch is an error if its node is down, since only that node knows which of its bytes were written. A stretch that was never written has no nodes, and reads as zeros.
 - Before a restripe chooses any nodes, the bytes of all of its moving stretches count as room again, each on the node that holds it. So a node that's full only of those is eligible, unless it's down, draining or to be avoided. Stretches that stay, and other files, keep their room. Bytes on their way count against no node.
-- A restripe then places its stretches in file order, each as if it were new, so one may come out wider or narrower than it was. If one fits at no width, it fails with `:no_room`, and tries no other order or choice of nodes.
+- A restripe then places its stretches in file order, each as if it were new, so one may come out wider or narrower than it was. It tries no other order or choice of nodes to avoid a cut, and never joins parts.
 - A stretch may come back to the same nodes. It still counts as restriped, so a kept plan for it is stale.
 - A restripe has to read the stretches that it moves, so it can't rescue data from a node that's down.
 - A file can be removed while one of its nodes is down, and its room is freed at once.
@@ -31,7 +38,7 @@ None.
 - `relieve` passes over files that can't move. If it then misses its limit it fails, and the files that moved stay moved.
 - A plan has the size that its file had when it was made. A request fails with `:stale_request` once one of its own stretches is restriped or removed, or any of its plan's holes gets nodes. `assemble` fails so too, unless the file still has each of the plan's bytes in the same place, or with no place.
 - `assemble` also fails with `:stale_request` if, since one of the replies was fetched, any part of the file has been restriped, or has had bytes stored by a write that isn't an append. A later append doesn't make that reply good again. It still takes a reply from a node that has gone down since, whose bytes are still the file's.
-- An append is a write that starts at or past the file's size at that moment, whether or not it leaves a hole or places a new stretch. No number of appends makes a plan or a reply stale.
+- An append is a write that starts at or past the file's size at that moment, whether or not it leaves a hole, places a new stretch or cuts one. No number of appends makes a plan or a reply stale.
 - A reply that reached past its file's end when it was fetched is always stale, since an append can change those bytes. Only a plan from another copy of the cluster can ask for one.
 - Reads have no size limit, and a cluster is a plain value that can be copied.
 - An empty write doesn't make a file longer. Files never shrink, and can grow to the largest Int.
