@@ -133,7 +133,9 @@ pub fn Cluster.remove(edit self, name: Str) fails Problem {
 
     invariant only_own_bytes_differ(file, @nodes, old @nodes)
 
-    if placed is some(placement) { remove_objects(edit @nodes, index, placement) }
+    if placed is some(placement) {
+      remove_objects(edit @nodes, file.object(index, placement), placement)
+    }
   }
 }
 
@@ -482,14 +484,12 @@ fn fill_holes(edit nodes: [Node], edit file: File, take moves: List<Move>) {
     invariant file.has_made(given[..done], old file)
     invariant every at: Offset { byte_of(file, at, nodes) == byte_of(old file, at, old nodes) }
 
-    add_objects(edit nodes, move.stretch, move.placement)
+    add_objects(edit nodes, file.object(move.stretch, move.placement), move.placement)
     file.set_placement(move.stretch, take move.placement)
   }
 }
 
-fn add_objects(edit nodes: [Node], stretch: Size, placement: Placement) {
-  spec id = ObjectId { stretch, serial: placement.serial }
-
+fn add_objects(edit nodes: [Node], id: ObjectId, placement: Placement) {
   claim are_same_bytes(nodes, old nodes)
   claim every place: Place {
     if place.object == id and placement.nodes.has(place.node) { byte_in(place, nodes) is none }
@@ -498,13 +498,11 @@ fn add_objects(edit nodes: [Node], stretch: Size, placement: Placement) {
   for node in placement.nodes {
     invariant are_same_bytes(nodes, old nodes)
 
-    nodes[node].add_object(ObjectId { stretch, serial: placement.serial })
+    nodes[node].add_object(id)
   }
 }
 
-fn remove_objects(edit nodes: [Node], stretch: Size, placement: Placement) {
-  spec id = ObjectId { stretch, serial: placement.serial }
-
+fn remove_objects(edit nodes: [Node], id: ObjectId, placement: Placement) {
   claim every place: Place {
     place.object == id or byte_in(place, nodes) == byte_in(place, old nodes)
   }
@@ -513,9 +511,7 @@ fn remove_objects(edit nodes: [Node], stretch: Size, placement: Placement) {
     if place.object == id and placement.nodes.has(place.node) { byte_in(place, nodes) is none }
   }
 
-  for node in placement.nodes {
-    nodes[node].remove_object(ObjectId { stretch, serial: placement.serial })
-  }
+  for node in placement.nodes { nodes[node].remove_object(id) }
 }
 
 // Has each node copy its extents straight to their places in out, and zeroes the holes.

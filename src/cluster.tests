@@ -411,7 +411,7 @@ test "a request is stale once any one of its extents has moved" {
   disks.write("a", 0, alphabet)
   plan = disks.plan_read("a", 0, 100)
   request = plan.requests()[1]
-  expect request.extents.map(extent => extent.object.stretch) == [0, 2]
+  expect request.extents.map(extent => extent.object.stretch_start) == [0, 12]
   disks.restripe("a", away_from: 0)
   expect disks.nodes[1].has_object(request.extents[0].object)
   expect disks.fetch(request) fails :stale_request

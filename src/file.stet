@@ -53,9 +53,13 @@ pub fn File.locate(self, offset: Offset) -> Place? {
   cell = striping.cell(offset - @layout.stretches[index].start)
   Place {
     node: placement.nodes[cell.column],
-    object: ObjectId { stretch: index, serial: placement.serial },
+    object: @object(index, placement),
     offset: striping.offset(cell),
   }
+}
+
+internal fn File.object(self, index: Size, placement: Placement) -> ObjectId {
+  ObjectId { stretch_start: @layout.stretches[index].start, serial: placement.serial }
 }
 
 internal fn File.striping(self, index: Size, placement: Placement) -> Striping {
@@ -125,7 +129,7 @@ internal fn File.add_extents(
 
   stretch_start = @layout.stretches[index].start
   striping = @striping(index, placement)
-  object = ObjectId { stretch: index, serial: placement.serial }
+  object = @object(index, placement)
   first = striping.cell(part.start - stretch_start)
   limit = striping.cell(part.end - stretch_start)
 
@@ -161,6 +165,11 @@ internal fn File.add_extents(
       extents.push(extent)
     }
   }
+}
+
+// The nodes of the stretch that an offset is in.
+internal spec fn File.placement_at(self, offset: Offset) -> Placement? {
+  @placements[@layout.stretch_at(offset)]
 }
 
 // Whether a plan asks for each byte of its span that has a place and no others, and has the rest as
@@ -216,12 +225,12 @@ proof fn column_is_exact(
   extent: Extent,
   offset: Offset,
 ) {
-  spec index = extent.object.stretch
+  spec index = file.layout.stretch_at(extent.stretch_start)
   spec striping = extent.striping
   spec start = extent.stretch_start
 
   require file.placements.get(index) == some(some(placement))
-    and extent.object.serial == placement.serial
+    and extent.object == file.object(index, placement)
   require start == file.layout.stretches[index].start
     and striping == file.striping(index, placement)
   require start <= part.start and part.end <= file.layout.end_of(index)
@@ -291,13 +300,13 @@ internal spec fn File.is_within(self, node_count: Int, serial_count: Int) -> Boo
 }
 
 internal spec fn File.owns(self, object: ObjectId) -> Bool {
-  object.stretch < @placements.size and @placements[object.stretch]?.serial == object.serial
+  @placement_at(object.stretch_start)?.serial == object.serial
 }
 
 // Whether two files have no object in common.
 internal spec fn File.is_apart_from(self, other: File) -> Bool {
-  every index in 0..min(@placements.size, other.placements.size) {
-    @placements[index] is none or @placements[index]?.serial != other.placements[index]?.serial
+  every at: Offset {
+    @placement_at(at) is none or @placement_at(at)?.serial != other.placement_at(at)?.serial
   }
 }
 

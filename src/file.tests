@@ -19,13 +19,13 @@ const widening: List<Stretch> = [
   Stretch { start: 33, width: 3, stripe_size: 2 },
 ]
 
-// Lists each request's node, and the stretch, start and end of its extents.
+// Lists each request's node, and the stretch start, start and end of its extents.
 fn summary(plan: Plan) -> List<(Int, List<(Int, Int, Int)>)> {
   plan.requests().map(
     request => (
       Int(request.node),
       request.extents.map(
-        each => (Int(each.object.stretch), Int(each.span.start), Int(each.span.end))
+        each => (Int(each.object.stretch_start), Int(each.span.start), Int(each.span.end))
       ),
     )
   )
@@ -39,8 +39,11 @@ test "each stretch deals its stripes from its own start" {
 }
 
 test "a node's stripes are merged into one request, with one extent for each stretch" {
-  expect summary(file_of(widening).plan(Span { start: 8, end: 45 }))
-    == [(0, [(0, 8, 10), (1, 0, 13), (2, 0, 4)]), (1, [(1, 0, 10), (2, 0, 4)]), (2, [(2, 0, 4)])]
+  expect summary(file_of(widening).plan(Span { start: 8, end: 45 })) == [
+    (0, [(0, 8, 10), (10, 0, 13), (33, 0, 4)]),
+    (1, [(10, 0, 10), (33, 0, 4)]),
+    (2, [(33, 0, 4)]),
+  ]
 }
 
 test "a plan for the largest file is as small as any other" {

@@ -3,8 +3,9 @@ import ./placement { NodeId }
 import ./sparse { Span, Sparse }
 import ./striping { Offset, Striping, order_is_kept }
 
-// Names what a node keeps for one stretch of one file.
-pub data ObjectId { stretch: Size, serial: Int }
+// Names what a node keeps for one stretch of one file. It goes by the stretch's start, since its
+// index changes when an earlier stretch is cut.
+pub data ObjectId { stretch_start: Offset, serial: Int }
 
 // One unbroken range of a node's object, however many of the file's stripes it has.
 pub data Extent {

@@ -165,8 +165,7 @@ fn Cluster.bytes_on(self, node: NodeId, file: File) -> Int? {
       == range_list(0, stretch).sum(index => @stretch_bytes(node, file, index))
 
     if placed is some(placement) and placement.nodes.has(node) {
-      bytes =
-        (bytes else 0) + @nodes[node].object(ObjectId { stretch, serial: placement.serial }).size
+      bytes = (bytes else 0) + @nodes[node].object(file.object(stretch, placement)).size
     }
   }
 
@@ -219,7 +218,10 @@ spec fn Cluster.stretch_bytes(self, id: Int, file: File, index: Int) -> Int {
   placed = file.placements.get(index) else return 0
   placement = placed else return 0
   if not uses_node(placed, id) { return 0 }
-  node.size_of(ObjectId { stretch: index, serial: placement.serial })
+  node.size_of(ObjectId {
+    stretch_start: file.layout.stretches[index].start,
+    serial: placement.serial,
+  })
 }
 
 spec fn Cluster.is_stretch_readable(self, file: File, index: Size) -> Bool {
@@ -306,7 +308,7 @@ fn Cluster.restripe_offers(self, file: File, away_from: NodeId?) -> List<Offset>
     placement = placed else continue
     if stays(placement, away_from) { continue }
 
-    object = ObjectId { stretch, serial: placement.serial }
+    object = file.object(stretch, placement)
     for done, node in placement.nodes {
       invariant every id, offer in offers {
         counted = if placement.nodes[..done].has(id) { stretch + 1 } else { stretch }
@@ -405,15 +407,13 @@ fn lift_stretches(edit nodes: [Node], file: File, moves: [Move]) -> List<Node> {
     }
 
     former = file.placements[move.stretch] else panic("a stretch that moves has nodes")
-    lift_objects(edit nodes, move.stretch, former, edit in_transit)
+    lift_objects(edit nodes, file.object(move.stretch, former), former, edit in_transit)
   }
 
   in_transit
 }
 
-fn lift_objects(edit nodes: [Node], stretch: Size, placement: Placement, edit in_transit: [Node]) {
-  spec id = ObjectId { stretch, serial: placement.serial }
-
+fn lift_objects(edit nodes: [Node], id: ObjectId, placement: Placement, edit in_transit: [Node]) {
   claim every place: Place {
     if place.object == id and placement.nodes.has(place.node) {
       byte_in(place, in_transit) == byte_in(place, old nodes) and byte_in(place, nodes) is none
@@ -433,7 +433,7 @@ fn lift_objects(edit nodes: [Node], stretch: Size, placement: Placement, edit in
       }
     }
 
-    nodes[node].hand_over(ObjectId { stretch, serial: placement.serial }, edit in_transit[node])
+    nodes[node].hand_over(id, edit in_transit[node])
   }
 }
 
@@ -465,7 +465,7 @@ fn move_stretch(
     }
   }
 
-  add_objects(edit nodes, move.stretch, move.placement)
+  add_objects(edit nodes, file.object(move.stretch, move.placement), move.placement)
   file.set_placement(move.stretch, move.placement)
   prove every at: Offset {
     if file.layout.stretch_at(at) == move.stretch {
@@ -477,7 +477,7 @@ fn move_stretch(
 
   copy_spans(edit nodes, file, move.spans, in_transit, source)
   if source.placements[move.stretch] is some(former) {
-    remove_objects(edit in_transit, move.stretch, former)
+    remove_objects(edit in_transit, source.object(move.stretch, former), former)
   }
 }
 
