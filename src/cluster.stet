@@ -5,7 +5,8 @@ import ./file { File, Place, places_differ }
 import ./layout { Layout, kib }
 import ./node { Node, NodeState }
 import ./placement {
-  Move, NodeId, Placement, are_best, are_in_order, is_best, offers_after, one_more_move, place,
+  Move, NodeId, Placement, are_best, are_in_order, is_best, is_moved, offers_after, one_more_move,
+  place,
 }
 import ./plan { Extent, ObjectId, Plan, Reply, Request, WrongReplies, size_before }
 import ./sparse { Span }
@@ -397,12 +398,12 @@ fn Cluster.place_holes(self, layout: Layout, plan: Plan) -> List<Move> fails Pro
 
   claim succeeds or fails :no_room
   claim if succeeds {
-    @are_new(result, rooms) and (result.is_empty() or are_best(result, layout, rooms))
+    @are_new(result, rooms) and (result.is_empty() or are_best(result, rooms))
   }
 
   claim if succeeds {
     result.size == plan.holes.size and every turn, hole in plan.holes {
-      result[turn].stretch == layout.stretch_at(hole.start) and result[turn].spans == [hole]
+      result[turn].stretch == layout.stretch_of(hole.start) and result[turn].spans == [hole]
     }
   }
 
@@ -415,14 +416,14 @@ fn Cluster.place_holes(self, layout: Layout, plan: Plan) -> List<Move> fails Pro
 
   var offers = @offers(plan.extents)
   for hole in plan.holes {
-    invariant are_best(moves, layout, rooms) and offers == offers_after(moves, layout, rooms)
+    invariant are_best(moves, rooms) and offers == offers_after(moves, rooms)
     invariant every node, offer in offers { offer == 0 or rooms[node] > 0 }
 
-    index = layout.stretch_at(hole.start)
+    stretch = layout.stretches[layout.stretch_at(hole.start)]
     serial = @placements_made + moves.size
-    placement = place(layout.stretches[index], [hole], edit offers, serial) else fail :no_room
-    move = Move { stretch: index, placement, spans: [hole] }
-    proof one_more_move(moves, move, layout, rooms, offers)  // This is why they stay the best.
+    placement = place(stretch, [hole], edit offers, serial) else fail :no_room
+    move = Move { stretch, placement, spans: [hole] }
+    proof one_more_move(moves, move, rooms, offers)  // This is why they stay the best.
     moves.push(move)
   }
 
@@ -430,13 +431,7 @@ fn Cluster.place_holes(self, layout: Layout, plan: Plan) -> List<Move> fails Pro
 }
 
 // Carries out a write that has passed its checks, and has a move for each of its plan's holes.
-fn store(
-  edit nodes: [Node],
-  edit file: File,
-  take plan: Plan,
-  take moves: List<Move>,
-  bytes: [u8],
-) {
+fn store(edit nodes: [Node], edit file: File, take plan: Plan, moves: [Move], bytes: [u8]) {
   spec span = (old plan).span
 
   proved require file.is_planned_by(plan)
@@ -444,11 +439,11 @@ fn store(
     and ends_at_size(file, nodes)
   proved require are_in_order(moves) and file.ends_in_a_placed_stretch()
   proved require every move in moves {
-    file.placements.get(move.stretch) is some(none)
-      and move.stretch >= file.layout.stretch_at(plan.span.start)
+    move.stretch.start >= file.size
+      or (plan.span.start < file.size and file.placement_at(move.stretch.start) is none)
   }
 
-  claim file.has_made(old moves, old file) and file.size == max((old file).size, span.end)
+  claim file.has_made(moves, old file) and file.size == max((old file).size, span.end)
   claim only_own_bytes_differ(file, nodes, old nodes) and ends_at_size(file, nodes)
   claim if span.start >= (old file).size { file.is_extension_of(old file) }
   claim every at: Offset {
@@ -461,7 +456,7 @@ fn store(
   }
 
   if not moves.is_empty() {
-    fill_holes(edit nodes, edit file, moves)
+    make_moves(edit nodes, edit file, moves)
     plan = file.plan(plan.span)
   }
 
@@ -469,23 +464,25 @@ fn store(
   file.grow_to(plan.span.end)
 }
 
-// Gives a file's new stretches their nodes.
-fn fill_holes(edit nodes: [Node], edit file: File, take moves: List<Move>) {
-  spec given = old moves
-
-  proved require are_in_order(given)
-  proved require every move in given { file.placements.get(move.stretch) is some(none) }
+// Gives the moves' stretches their new nodes, which hold none of their bytes yet.
+fn make_moves(edit nodes: [Node], edit file: File, moves: [Move]) {
+  proved require are_in_order(moves)
 
   claim are_same_bytes(nodes, old nodes)
-  claim every at: Offset { byte_of(file, at, nodes) == byte_of(old file, at, old nodes) }
-  claim file.has_made(given, old file) and file.size == (old file).size
+  claim file.has_made(moves, old file) and file.size == (old file).size
+  claim every at: Offset {
+    byte_of(file, at, nodes)
+      == if is_moved(at, moves, (old file).layout) {
+        none
+      } else {
+        byte_of(old file, at, old nodes)
+      }
+  }
 
-  for done, move in take moves {
-    invariant file.has_made(given[..done], old file)
-    invariant every at: Offset { byte_of(file, at, nodes) == byte_of(old file, at, old nodes) }
-
-    add_objects(edit nodes, file.object(move.stretch, move.placement), move.placement)
-    file.set_placement(move.stretch, take move.placement)
+  for move in moves {
+    object = ObjectId { stretch_start: move.stretch.start, serial: move.placement.serial }
+    add_objects(edit nodes, object, move.placement)
+    file.place_from(move.stretch.start, move.placement)
   }
 }
 

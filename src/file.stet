@@ -1,6 +1,6 @@
 // Where a file's bytes are. That takes one list of nodes for each stretch, however large it grows.
 import ./layout { Layout }
-import ./placement { Move, NodeId, Placement }
+import ./placement { Move, NodeId, Placement, is_moved }
 import ./plan { Extent, ObjectId, Plan }
 import ./sparse { Span }
 import ./striping { Offset, Striping, first_byte_is_in_range, ranges_agree }
@@ -24,8 +24,18 @@ internal fn File.new(take layout: Layout, version: Int) -> File {
   }
 }
 
-internal fn File.set_placement(edit self, index: Size, take placement: Placement) {
-  @placements[index] = placement
+// Starts a new stretch, with no nodes, at an offset, unless one starts there already.
+internal fn File.cut(edit self, offset: Offset) {
+  index = @layout.stretch_at(offset)
+  if @layout.stretches[index].start == offset { return }
+  @layout.cut(offset)
+  @placements.insert(index + 1, none)
+}
+
+// Gives a stretch new nodes from an offset on, and cuts it there if that isn't its start.
+internal fn File.place_from(edit self, start: Offset, take placement: Placement) {
+  @cut(start)
+  @placements[@layout.stretch_at(start)] = placement
 }
 
 internal fn File.grow_to(edit self, size: Offset) { @size = max(@size, size) }
@@ -255,17 +265,25 @@ internal spec fn File.is_hole(self, hole: Span, span: Span) -> Bool {
     and hole.start < hole.end
 }
 
-// Whether the file has only grown: it's no shorter, and each stretch that had nodes has some still.
+// Whether the file has only grown or been cut, and each offset that had nodes has some still.
 internal spec fn File.has_grown_from(self, before: File) -> Bool {
-  @layout == before.layout and @size >= before.size and every index, placed in before.placements {
-    placed is none or @placements[index] is not none
+  @layout.is_cut_from(before.layout) and @size >= before.size and every at: Offset {
+    before.placement_at(at) is none or @placement_at(at) is not none
   }
 }
 
-// Whether each stretch that had nodes has the same ones still.
+// Whether each byte that was inside the file, and had nodes, has the same ones still.
 internal spec fn File.has_not_moved_from(self, before: File) -> Bool {
-  @layout == before.layout
-    and every index, placed in before.placements { placed is none or @placements[index] == placed }
+  every at: Offset {
+    at >= before.size or before.placement_at(at) is none or @is_same_at(at, before)
+  }
+}
+
+// Whether an offset is in the same stretch as it was, on the same nodes.
+internal spec fn File.is_same_at(self, at: Offset, before: File) -> Bool {
+  @layout.stretch_of(at) == before.layout.stretch_of(at)
+    and @placement_at(at) == before.placement_at(at)
+    and @locate(at) == before.locate(at)
 }
 
 internal spec fn File.ends_in_a_placed_stretch(self) -> Bool {
@@ -279,15 +297,20 @@ internal spec fn File.is_extension_of(self, before: File) -> Bool {
     and every at: Offset { at >= before.size or @locate(at) == before.locate(at) }
 }
 
-// Whether the stretches of these moves have their new nodes, and the others are as they were.
+// Whether the stretches of these moves have their new nodes, and the rest is as it was.
 internal spec fn File.has_made(self, moves: [Move], before: File) -> Bool {
-  @layout == before.layout
-    and (every move in moves {
-      move.stretch < @placements.size and @placements[move.stretch] == move.placement
-    })
-    and every index, placed in before.placements {
-      @placements[index] == placed or any move in moves { move.stretch == index }
+  (every move in moves { @is_placed_by(move, move.stretch.start) }) and every at: Offset {
+    if is_moved(at, moves, before.layout) {
+      any move in moves { @is_placed_by(move, at) }
+    } else {
+      @is_same_at(at, before)
     }
+  }
+}
+
+// Whether an offset is in a move's stretch, on that move's nodes.
+internal spec fn File.is_placed_by(self, move: Move, at: Offset) -> Bool {
+  @layout.stretch_of(at) == move.stretch and @placement_at(at) == move.placement
 }
 
 // Whether its placements use only the first so many nodes and serial numbers.
@@ -315,7 +338,9 @@ pub proof fn places_are_kept(before: File, after: File, offset: Offset) {
   require before.locate(offset) is not none
 
   claim if after.has_grown_from(before) { after.locate(offset) is not none }
-  claim if after.has_not_moved_from(before) { after.locate(offset) == before.locate(offset) }
+  claim if after.has_not_moved_from(before) and offset < before.size {
+    after.locate(offset) == before.locate(offset)
+  }
 }
 
 // No two bytes of a file are kept in the same place.

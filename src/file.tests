@@ -7,7 +7,10 @@ fn file_of(stretches: [Stretch], holes: [Int] = []) -> File {
   for index, stretch in stretches {
     if holes.has(index) { continue }
     var offers = List<Offset>.filled(4, 1)
-    file.set_placement(index, place(stretch, [], edit offers, index) else panic("it has no bytes"))
+    file.place_from(
+      stretch.start,
+      place(stretch, [], edit offers, index) else panic("it has no bytes"),
+    )
   }
 
   file
@@ -83,4 +86,21 @@ test "a plan has each byte once, where locate says that it is" {
     expect found == List.filled_by(end - start, i => (start + i, file.locate(start + i)))
     expect Set.of(plan.requests().map(request => request.node)).size == plan.requests().size
   }
+}
+
+test "a cut moves no byte before it or in a later stretch, and the rest counts from the cut" {
+  whole = file_of(widening)
+  var file = copy whole, offers: List<Offset> = [0, 0, 1, 2]
+  file.place_from(17, place(widening[1], [], edit offers, 9) else panic("it has no bytes"))
+  expect file.layout.stretches.value
+    == [widening[0], widening[1], Stretch { start: 17, width: 2, stripe_size: 5 }, widening[2]]
+  expect whole.layout.stretches.value == widening
+
+  for offset in 0..50 {
+    expect (file.locate(offset) != whole.locate(offset)) == (17 <= offset < 33)
+  }
+
+  places = [17, 21, 22, 27].filter_map(offset => file.locate(offset))
+  expect places.map(each => each.node) == [3, 3, 2, 3]
+  expect places.map(each => each.offset) == [0, 4, 0, 5]
 }

@@ -68,3 +68,32 @@ pub fn Layout.stretch_at(self, offset: Offset) -> Size {
 pub fn Layout.end_of(self, index: Size) -> Offset {
   @stretches.get(index + 1)?.start else Int.max_value()
 }
+
+// Cuts a stretch in two at an offset. Other copies of the layout stay as they were.
+internal fn Layout.cut(edit self, offset: Offset) {
+  require @stretches[@stretch_at(offset)].start < offset
+
+  index = @stretch_at(offset)
+  rest = Stretch { ..@stretches[index], start: offset }
+  @stretches.edit_value(stretches => stretches.insert(index + 1, rest))
+}
+
+// The stretch that an offset is in.
+internal spec fn Layout.stretch_of(self, offset: Offset) -> Stretch {
+  @stretches[@stretch_at(offset)]
+}
+
+// Whether it's all of another stretch, or what's left of that after a cut.
+internal spec fn Stretch.is_part_of(self, whole: Stretch) -> Bool {
+  @start >= whole.start and @width == whole.width and @stripe_size == whole.stripe_size
+}
+
+// Whether it differs from an earlier layout only by cuts, if at all.
+internal spec fn Layout.is_cut_from(self, before: Layout) -> Bool {
+  every at: Offset { @stretch_of(at).is_part_of(before.stretch_of(at)) }
+}
+
+// Whether an offset is between a start and the end of that start's stretch.
+internal spec fn Layout.is_in_rest(self, offset: Offset, start: Offset) -> Bool {
+  @stretch_of(offset).start <= start <= offset
+}

@@ -12,8 +12,9 @@ pub type NodeId = Size
 pub type Placement { pub readonly serial: Int, pub readonly nodes: List<NodeId> }
   claim @nodes.size > 0 and has_no_repeats(@nodes)
 
-// A stretch's new nodes, and the parts of it that have to be written there.
-internal data Move { stretch: Size, placement: Placement, spans: List<Span> }
+// A stretch's new nodes, and the spans of it that have to be written there. If its file has no
+// stretch with that start, making the move cuts one.
+internal data Move { stretch: Stretch, placement: Placement, spans: List<Span> }
 
 spec fn has_no_repeats(nodes: [NodeId]) -> Bool {
   every i in 0..nodes.size {
@@ -89,53 +90,48 @@ spec fn is_best_of(
 // Whether the moves are in order of stretch, with no stretch twice.
 internal spec fn are_in_order(moves: [Move]) -> Bool {
   every i in 0..moves.size {
-    every j in 0..i { moves[j].stretch < moves[i].stretch }
+    every j in 0..i { moves[j].stretch.start < moves[i].stretch.start }
   }
 }
 
+// Whether one of the moves gives an offset new nodes, in a file that has this layout beforehand.
+internal spec fn is_moved(offset: Offset, moves: [Move], layout: Layout) -> Bool {
+  any move in moves { layout.is_in_rest(offset, move.stretch.start) }
+}
+
 // What's left of each offer once these moves have taken their room.
-internal spec fn offers_after(moves: [Move], layout: Layout, offers: [Int]) -> [Int] {
+internal spec fn offers_after(moves: [Move], offers: [Int]) -> [Int] {
   opaque
 
   claim result.size == offers.size
 
   move = moves.last() else return offers
-  before = offers_after(moves[..moves.size - 1], layout, offers)
-  stretch = layout.stretches.get(move.stretch) else return before
+  before = offers_after(moves[..moves.size - 1], offers)
   range_list(0, before.size)
-    .map(node => before[node] - share_on(node, move.placement.nodes, stretch, move.spans))
+    .map(node => before[node] - share_on(node, move.placement.nodes, move.stretch, move.spans))
 }
 
 // Whether each move has the best nodes, given the room that the earlier ones take.
-internal spec fn are_best(moves: [Move], layout: Layout, offers: [Int]) -> Bool {
+internal spec fn are_best(moves: [Move], offers: [Int]) -> Bool {
   opaque
   move = moves.last() else return true
   earlier = moves[..moves.size - 1]
-  are_best(earlier, layout, offers)
-    and layout.stretches.get(move.stretch) is some(stretch)
-    and is_best(move.placement.nodes, stretch, move.spans, offers_after(earlier, layout, offers))
+  are_best(earlier, offers)
+    and is_best(move.placement.nodes, move.stretch, move.spans, offers_after(earlier, offers))
 }
 
 // The offers that `place` leaves are those for the next move.
-internal proof fn one_more_move(
-  moves: [Move],
-  move: Move,
-  layout: Layout,
-  offers: [Int],
-  left: [Int],
-) {
-  spec before = offers_after(moves, layout, offers)
+internal proof fn one_more_move(moves: [Move], move: Move, offers: [Int], left: [Int]) {
+  spec before = offers_after(moves, offers)
 
-  require are_best(moves, layout, offers) and move.stretch < layout.stretches.size
-  require is_best(move.placement.nodes, layout.stretches[move.stretch], move.spans, before)
+  require are_best(moves, offers)
+  require is_best(move.placement.nodes, move.stretch, move.spans, before)
   require left.size == before.size
   require every node, offer in before {
-    left[node]
-      == offer - share_on(node, move.placement.nodes, layout.stretches[move.stretch], move.spans)
+    left[node] == offer - share_on(node, move.placement.nodes, move.stretch, move.spans)
   }
 
-  claim are_best(moves + [move], layout, offers)
-    and left == offers_after(moves + [move], layout, offers)
+  claim are_best(moves + [move], offers) and left == offers_after(moves + [move], offers)
 }
 
 // Places a stretch that has to hold these spans of its file, and takes their room from the offers.

@@ -19,8 +19,13 @@ pub fn Cluster.restripe(edit self, name: Str, away_from: NodeId? = none) fails P
 
   // It moves every stretch that it was asked to, and no other.
   claim if succeeds {
-    every index, placed in (old @files)[name].placements {
-      (@files[name].placements[index] != placed) == has_to_move(placed, away_from)
+    was = (old @files)[name]
+    every at: Offset {
+      if has_to_move(was.placement_at(at), away_from) {
+        @files[name].placement_at(at) != was.placement_at(at)
+      } else {
+        @files[name].is_same_at(at, was)
+      }
     }
   }
 
@@ -31,8 +36,9 @@ pub fn Cluster.restripe(edit self, name: Str, away_from: NodeId? = none) fails P
 
   // However much room it frees there, it puts no stretch on a node that's down or draining.
   claim if succeeds {
-    every index, placed in @files[name].placements {
-      if placed != (old @files)[name].placements[index] and placed is some(placement) {
+    every at: Offset {
+      placed = @files[name].placement_at(at)
+      if placed != (old @files)[name].placement_at(at) and placed is some(placement) {
         every node in placement.nodes { (old @nodes)[node].state is :up }
       }
     }
@@ -40,9 +46,10 @@ pub fn Cluster.restripe(edit self, name: Str, away_from: NodeId? = none) fails P
 
   // It never moves a byte whose place is on a node that's down.
   claim if succeeds {
-    every index, placed in (old @files)[name].placements {
-      @files[name].placements[index] == placed
-        or (old self).is_stretch_readable((old @files)[name], index)
+    was = (old @files)[name]
+    every at: Offset {
+      @files[name].is_same_at(at, was)
+        or (old self).is_stretch_readable(was, was.layout.stretch_at(at))
     }
   }
 
@@ -61,37 +68,9 @@ pub fn Cluster.restripe(edit self, name: Str, away_from: NodeId? = none) fails P
   @placements_made += moves.size
 
   // They all leave before any arrives, since an early stretch may need a later one's room.
-  var in_transit = lift_stretches(edit @nodes, before, moves), after = copy before
-  for done, move in moves {
-    invariant after.has_grown_from(before)
-    invariant after.has_made(moves[..done], before)
-
-    invariant @nodes.size == (old @nodes).size and after.is_within(@nodes.size, @placements_made)
-    invariant every other_name, other in @files { other_name == name or after.is_apart_from(other) }
-    invariant if away_from is some(node) {
-      every index, placed in after.placements {
-        not uses_node(placed, node) or any later in moves[done..] { later.stretch == index }
-      }
-    }
-
-    invariant every at: Offset {
-      is_waiting = has_stretch(moves[done..], before.layout.stretch_at(at))
-      byte_of(before, at, old @nodes)
-        == if is_waiting { byte_of(before, at, in_transit) } else { byte_of(after, at, @nodes) }
-    }
-
-    invariant every at: Offset {
-      if has_stretch(moves, before.layout.stretch_at(at)) { byte_of(before, at, @nodes) is none }
-    }
-
-    invariant every place: Place {
-      before.owns(place.object)
-        or after.owns(place.object)
-        or byte_in(place, @nodes) == byte_in(place, old @nodes)
-    }
-
-    move_stretch(edit @nodes, edit after, move, edit in_transit, before)
-  }
+  var in_transit = lift_stretches(edit @nodes, before, away_from), after = copy before
+  make_moves(edit @nodes, edit after, moves)
+  copy_moves(edit @nodes, after, moves, edit in_transit, before)
 
   if not moves.is_empty() {
     @version += 1
@@ -180,8 +159,9 @@ spec fn has_to_move(placed: Placement?, away_from: NodeId?) -> Bool {
   if away_from is some(node) { uses_node(placed, node) } else { placed is not none }
 }
 
-spec fn has_stretch(moves: [Move], index: Int) -> Bool {
-  any move in moves { move.stretch == index }
+// Whether one of the moves has to store the byte at an offset.
+spec fn is_carried(at: Int, moves: [Move]) -> Bool {
+  any move in moves { has_offset(move.spans, at) }
 }
 
 // Each node's room without a file's moving stretches, or 0 if it's not up or is to be avoided.
@@ -232,35 +212,20 @@ spec fn Cluster.is_stretch_readable(self, file: File, index: Size) -> Bool {
   )
 }
 
-// Whether a move is of a stretch that has nodes, and lists just the parts of it that were written.
-spec fn has_all_bytes(move: Move, file: File, nodes: [Node]) -> Bool {
-  move.stretch < file.placements.size
-    and file.placements[move.stretch] is not none
-    and are_stored_parts(
-      move.spans,
-      file.layout.stretches[move.stretch].start,
-      min(file.layout.end_of(move.stretch), file.size),
-      file,
-      nodes,
-    )
-}
-
 fn Cluster.plan_moves(self, file: File, away_from: NodeId?) -> List<Move> fails Problem {
   spec rooms = @restripe_rooms(file, away_from)
 
   claim if succeeds {
-    are_in_order(result) and @are_new(result, rooms) and are_best(result, file.layout, rooms)
+    are_in_order(result) and @are_new(result, rooms) and are_best(result, rooms)
   }
 
+  // They're of just the stretches that have to move, and carry just the bytes that were written.
   claim if succeeds {
-    every move in result {
-      has_all_bytes(move, file, @nodes) and @is_stretch_readable(file, move.stretch)
-    }
-  }
-
-  claim if succeeds {
-    every index, placed in file.placements {
-      has_to_move(placed, away_from) == any move in result { move.stretch == index }
+    every at: Offset {
+      is_moving = has_to_move(file.placement_at(at), away_from)
+      is_moved(at, result, file.layout) == is_moving
+        and is_carried(at, result) == (is_moving and byte_of(file, at, @nodes) is not none)
+        and (not is_moving or @is_stretch_readable(file, file.layout.stretch_at(at)))
     }
   }
 
@@ -268,12 +233,7 @@ fn Cluster.plan_moves(self, file: File, away_from: NodeId?) -> List<Move> fails 
 
   var offers = @restripe_offers(file, away_from), moves = List<Move>()
   for index, stretch in file.layout.stretches.value {
-    invariant every move in moves {
-      move.stretch < index and @is_stretch_readable(file, move.stretch)
-    }
-
-    invariant are_best(moves, file.layout, rooms)
-      and offers == offers_after(moves, file.layout, rooms)
+    invariant are_best(moves, rooms) and offers == offers_after(moves, rooms)
     invariant every node, offer in offers { offer == 0 or rooms[node] > 0 }
 
     current = file.placements[index] else continue
@@ -285,8 +245,8 @@ fn Cluster.plan_moves(self, file: File, away_from: NodeId?) -> List<Move> fails 
     spans = @stored_spans(plan, proof_only(file))
     serial = @placements_made + moves.size
     placement = place(stretch, spans, edit offers, serial) else fail :no_room
-    move = Move { stretch: index, placement, spans }
-    proof one_more_move(moves, move, file.layout, rooms, offers)
+    move = Move { stretch, placement, spans }
+    proof one_more_move(moves, move, rooms, offers)
     moves.push(move)
   }
 
@@ -383,12 +343,10 @@ fn Cluster.next_edges(self, plan: Plan, offset: Offset, file: ProofOnly<File>) -
 
 // Takes the stretches that are to move off their nodes, without copying their bytes. It returns a
 // stand-in for each node, which has what was taken from that node, and is in no cluster.
-fn lift_stretches(edit nodes: [Node], file: File, moves: [Move]) -> List<Node> {
-  proved require are_in_order(moves)
-
+fn lift_stretches(edit nodes: [Node], file: File, away_from: NodeId?) -> List<Node> {
   claim only_own_bytes_differ(file, nodes, old nodes)
   claim every at: Offset {
-    if has_stretch(moves, file.layout.stretch_at(at)) {
+    if has_to_move(file.placement_at(at), away_from) {
       byte_of(file, at, result) == byte_of(file, at, old nodes) and byte_of(file, at, nodes) is none
     } else {
       byte_of(file, at, nodes) == byte_of(file, at, old nodes)
@@ -396,9 +354,9 @@ fn lift_stretches(edit nodes: [Node], file: File, moves: [Move]) -> List<Node> {
   }
 
   var in_transit = nodes.map(node => Node(node.capacity))
-  for done, move in moves {
+  for index, placed in file.placements {
     invariant every at: Offset {
-      if has_stretch(moves[..done], file.layout.stretch_at(at)) {
+      if file.layout.stretch_at(at) < index and has_to_move(file.placement_at(at), away_from) {
         byte_of(file, at, in_transit) == byte_of(file, at, old nodes)
           and byte_of(file, at, nodes) is none
       } else {
@@ -406,8 +364,9 @@ fn lift_stretches(edit nodes: [Node], file: File, moves: [Move]) -> List<Node> {
       }
     }
 
-    former = file.placements[move.stretch] else panic("a stretch that moves has nodes")
-    lift_objects(edit nodes, file.object(move.stretch, former), former, edit in_transit)
+    former = placed else continue
+    if stays(former, away_from) { continue }
+    lift_objects(edit nodes, file.object(index, former), former, edit in_transit)
   }
 
   in_transit
@@ -437,47 +396,34 @@ fn lift_objects(edit nodes: [Node], id: ObjectId, placement: Placement, edit in_
   }
 }
 
-// Gives a stretch its new nodes, copies its bytes there from where the source has them in transit,
-// and frees the memory that they took.
-fn move_stretch(
+// Copies the moves' bytes to their new nodes from where the source has them in transit. It frees
+// the memory that each of the source's stretches took once its last part has arrived.
+fn copy_moves(
   edit nodes: [Node],
-  edit file: File,
-  move: Move,
+  target: File,
+  moves: [Move],
   edit in_transit: [Node],
   source: File,
 ) {
-  proved require file.layout == source.layout
-  proved require every at: Offset {
-    has_offset(move.spans, at)
-      == (source.layout.stretch_at(at) == move.stretch
-        and byte_of(source, at, in_transit) is not none)
-  }
-
-  claim file.layout == (old file).layout and file.size == (old file).size
-  claim file.placements == (old file).placements.with_item_at(move.stretch, move.placement)
-  claim only_own_bytes_differ(file, nodes, old nodes)
+  claim only_own_bytes_differ(target, nodes, old nodes)
   claim every at: Offset {
-    if file.layout.stretch_at(at) == move.stretch {
-      byte_of(file, at, nodes) == byte_of(source, at, old in_transit)
-    } else {
-      byte_of(file, at, nodes) == byte_of(old file, at, old nodes)
-        and byte_of(source, at, in_transit) == byte_of(source, at, old in_transit)
-    }
+    byte_of(target, at, nodes)
+      == if is_carried(at, moves) {
+        byte_of(source, at, old in_transit)
+      } else {
+        byte_of(target, at, old nodes)
+      }
   }
 
-  add_objects(edit nodes, file.object(move.stretch, move.placement), move.placement)
-  file.set_placement(move.stretch, move.placement)
-  prove every at: Offset {
-    if file.layout.stretch_at(at) == move.stretch {
-      byte_of(file, at, nodes) is none
-    } else {
-      byte_of(file, at, nodes) == byte_of(old file, at, old nodes)
+  for done, move in moves {
+    copy_spans(edit nodes, target, move.spans, in_transit, source)
+    index = source.layout.stretch_at(move.stretch.start)
+    if moves.get(done + 1) is some(next) and source.layout.stretch_at(next.stretch.start) == index {
+      continue
     }
-  }
 
-  copy_spans(edit nodes, file, move.spans, in_transit, source)
-  if source.placements[move.stretch] is some(former) {
-    remove_objects(edit in_transit, source.object(move.stretch, former), former)
+    former = source.placements[index] else panic("a stretch that moves has nodes")
+    remove_objects(edit in_transit, source.object(index, former), former)
   }
 }
 
