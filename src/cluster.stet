@@ -5,8 +5,8 @@ import ./file { File, Place, places_differ }
 import ./layout { Layout, kib }
 import ./node { Node, NodeState }
 import ./placement {
-  Move, NodeId, Placement, are_best, are_in_order, is_best, is_moved, offers_after, one_more_move,
-  place,
+  Move, NodeId, Placement, add_moves, are_best, are_in_order, is_best, is_moved, offers_after,
+  one_more_move, place,
 }
 import ./plan { Extent, ObjectId, Plan, Reply, Request, WrongReplies, size_before }
 import ./sparse { Span }

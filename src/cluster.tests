@@ -29,6 +29,10 @@ fn Cluster.spread(self, name: Str) -> List<List<NodeId>> {
   @files[name].placements.map(each => each?.nodes else [])
 }
 
+fn Cluster.starts(self, name: Str) -> List<Int> {
+  @files[name].layout.stretches.map(each => Int(each.start))
+}
+
 test "a file starts on one node, and spreads as it grows" {
   var disks = cluster_of([100, 103, 102])
   expect disks.spread("a") == [[], [], []]
@@ -369,11 +373,53 @@ test "a file with no bytes on a node isn't moved to relieve it, but can be restr
   disks.put("big", width: 1, stripe_size: 1, size: 7)
   disks.put("small", width: 3, stripe_size: 4, size: 3)
   expect disks.spread("small") == [[1, 2, 0]]
+  disks.set_state(2, :draining)
   expect disks.relieve(0, 0) fails :no_room
   expect disks.spread("small") == [[1, 2, 0]] and disks.files_on(0) == ["big", "small"]
 
-  disks.restripe("small", away_from: 0)
-  expect disks.spread("small") == [[1, 2]] and disks.files_on(0) == ["big"]
+  disks.set_state(2, :up)
+  var retired = copy disks
+  retired.restripe("small", away_from: 0)
+  expect retired.spread("small") == [[1, 2]] and retired.files_on(0) == ["big"]
+
+  expect disks.relieve(0, 0) == ["big"]
+  expect disks.starts("big") == [0, 6] and disks.spread("big") == [[1], [2]]
+  expect disks.used() == [0, 9, 1]
+  expect disks.spread("small") == [[1, 2, 0]] and disks.files_on(0) == ["small"]
+}
+
+test "a restripe cuts a stretch that fits at no width" {
+  var disks = Cluster([10, 10, 10])
+  disks.put("a", width: 3, stripe_size: 1, size: 24)
+  expect disks.restripe("a", away_from: 0) fails :no_room
+  expect disks.starts("a") == [0]
+
+  _ = disks.add_node(5)
+  disks.restripe("a", away_from: 0)
+  expect disks.starts("a") == [0, 17] and disks.spread("a") == [[1, 2, 3], [1, 2]]
+  expect disks.used() == [0, 10, 9, 5] and disks.text_of("a") == alphabet[..24]
+}
+
+test "a restripe that cuts one stretch leaves a plan for a later one good" {
+  var disks = Cluster([10, 6, 5])
+  disks.create("a", Layout([0, 8].map(start => Stretch { start, width: 1, stripe_size: 1 })))
+  disks.write("a", 0, "abcdefghij")
+  expect disks.spread("a") == [[0], [1]]
+  plan = disks.plan_read("a", 8, 2)
+  expect disks.relieve(0, 0) == ["a"]
+  expect disks.starts("a") == [0, 5, 8] and disks.spread("a") == [[2], [1], [1]]
+  expect disks.carry_out(plan) == "ij".bytes
+  disks.set_state(0, :down)
+  expect disks.text_of("a") == "abcdefghij"
+}
+
+test "a restripe cuts at a byte that's stored, and never in a hole" {
+  var disks = Cluster([10, 3, 2])
+  disks.put("a", width: 1, stripe_size: 1, size: 3)
+  disks.write("a", 1 << 40, "yz")
+  disks.restripe("a", away_from: 0)
+  expect disks.starts("a") == [0, 1 << 40] and disks.used() == [0, 3, 2]
+  expect disks.read("a", (1 << 40) - 1, 9) == [0, 'y', 'z']
 }
 
 test "all three nodes can be read at once" {

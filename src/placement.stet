@@ -134,6 +134,29 @@ internal proof fn one_more_move(moves: [Move], move: Move, offers: [Int], left: 
   claim are_best(moves + [move], offers) and left == offers_after(moves + [move], offers)
 }
 
+// Adds the move that places a stretch, and takes its room from the offers. One that fits at no
+// width is cut, and has a move for each part. Returns false if the offers run out.
+internal fn add_moves(
+  edit moves: List<Move>,
+  take stretch: Stretch,
+  take spans: List<Span>,
+  edit offers: [Offset],
+  first_serial: Int,
+) -> Bool {
+  loop {
+    serial = first_serial + moves.size
+    if place(stretch, spans, edit offers, serial) is some(placement) {
+      moves.push(Move { stretch, placement, spans })
+      return true
+    }
+
+    (move, rest) = place_first_part(stretch, spans, edit offers, serial) else return false
+    moves.push(move)
+    stretch.start = rest[0].start
+    spans = rest
+  }
+}
+
 // Places a stretch that has to hold these spans of its file, and takes their room from the offers.
 // It's as wide as it asks to be if that many nodes can hold their shares, and otherwise as wide as
 // can be. Returns none if it doesn't fit at any width.
@@ -162,22 +185,54 @@ pub fn place(stretch: Stretch, spans: [Span], edit offers: [Offset], serial: Int
 
     shares = shares_of(spans, stretch, width)
     if any column in 0..width { shares[column] > offers[ranked[column]] } { continue }
-    for column, share in shares {
-      invariant every done in 0..column {
-        offers[ranked[done]] == (old offers)[ranked[done]] - shares[done]
-      }
-
-      invariant every node, offer in old offers {
-        ranked[..column].has(node) or offers[node] == offer
-      }
-
-      offers[ranked[column]] -= share
-    }
-
+    take_shares(shares, ranked[..width], edit offers)
     return Placement { serial, nodes: copy ranked[..width] }
   }
 
   none
+}
+
+// Puts a stretch that fits at no width on as many of the roomiest nodes as it may have, up to the
+// first byte whose node has no room left. Returns that move and the spans from that byte on, or
+// none if no node is eligible.
+fn place_first_part(
+  stretch: Stretch,
+  spans: [Span],
+  edit offers: [Offset],
+  serial: Int,
+) -> (Move, List<Span>)? {
+  ranked = rank(offers)
+  if ranked.is_empty() { return none }
+  nodes = ranked[..min(stretch.width, ranked.size)]
+
+  for done, span in spans {
+    cut = first_without_room(span, stretch, nodes, offers)
+    fitting = Span { start: span.start, end: cut }
+    take_shares(shares_of([fitting], stretch, nodes.size), nodes, edit offers)
+    if cut < span.end {
+      placement = Placement { serial, nodes: copy nodes }
+      move = Move { stretch, placement, spans: spans[..done] + [fitting] }
+      return (move, [Span { start: cut, end: span.end }] + spans[done + 1..])
+    }
+  }
+
+  panic("a stretch that fits at no width fills one of its nodes")
+}
+
+// Returns the first offset of a span whose node has no room left for it, or else the span's end.
+fn first_without_room(span: Span, stretch: Stretch, nodes: [NodeId], offers: [Offset]) -> Offset {
+  striping = Striping { width: nodes.size, stripe_size: stretch.stripe_size }
+  var end = span.end - stretch.start
+  for column, node in nodes {
+    end = striping.first_beyond(column, offers[node], span.start - stretch.start, end)
+  }
+
+  stretch.start + end
+}
+
+// Takes each column's share from its node's offer.
+fn take_shares(shares: [Int], nodes: [NodeId], edit offers: [Offset]) {
+  for column, node in nodes { offers[node] -= shares[column] }
 }
 
 // Lists the eligible nodes, roomiest first. A tie goes to the lowest id.

@@ -7,8 +7,8 @@ const copy_size = 256 * kib
 // Places a file's stretches again, each as if it were new. Given a node, it moves just the
 // stretches that use that node, and keeps them off it. Holes stay holes.
 //
-// The room of all the stretches that move is free for any of them to use. If one can't be read or
-// has nowhere to go, nothing moves.
+// The room of all the stretches that move is free for any of them to use, and one that fits at no
+// width is cut. If one can't be read, or the eligible nodes can't hold them all, nothing moves.
 pub fn Cluster.restripe(edit self, name: Str, away_from: NodeId? = none) fails Problem {
   claim if fails { identical(self, old self) }
   claim @has_same_files_as(old self, but: name)
@@ -243,11 +243,7 @@ fn Cluster.plan_moves(self, file: File, away_from: NodeId?) -> List<Move> fails 
     @check_available(plan)
     prove @is_stretch_readable(file, index)
     spans = @stored_spans(plan, proof_only(file))
-    serial = @placements_made + moves.size
-    placement = place(stretch, spans, edit offers, serial) else fail :no_room
-    move = Move { stretch, placement, spans }
-    proof one_more_move(moves, move, rooms, offers)
-    moves.push(move)
+    if not add_moves(edit moves, stretch, spans, edit offers, @placements_made) { fail :no_room }
   }
 
   moves

@@ -46,6 +46,19 @@ internal fn Striping.bytes_before(self, cell: Cell, column: Offset) -> Offset {
   cell.row * @stripe_size + in_last_row
 }
 
+// Returns the first position in a range that a column has no room for, or else the range's end.
+internal fn Striping.first_beyond(
+  self,
+  column: Offset,
+  room: Offset,
+  start: Offset,
+  end: Offset,
+) -> Offset {
+  first = @bytes_before(@cell(start), column)
+  if @bytes_before(@cell(end), column) - first <= room { return end }
+  @position(column, first + room)
+}
+
 // No two positions share an offset in a column, since the position can be worked out again.
 pub proof fn position_is_recovered(striping: Striping, position: Offset) {
   spec cell = striping.cell(position)

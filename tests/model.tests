@@ -21,6 +21,8 @@ fn ModelFile.stretch_of(self, offset: Int) -> Int {
   @stretches.count(stretch => stretch.start <= offset) - 1
 }
 
+fn ModelFile.moves_at(self, offset: Int) -> Int { @moves[@stretch_of(offset)] }
+
 // Returns the node of each byte, written or not.
 fn ModelFile.homes(self) -> List<Int?> {
   var homes = List<Int?>(), column = 0, in_stripe = 0
@@ -41,42 +43,64 @@ fn ModelFile.stores_on(self, node: Int) -> Bool {
   any offset, home in @homes() { home == node and @bytes[offset] is not none }
 }
 
-// Takes the room that the file's bytes need, in just these stretches, from each node's.
-fn ModelFile.take_room(self, stretches: [Int], edit rooms: [Int]) {
+// Takes the room that the file's bytes need, or those of only one stretch, from each node's.
+fn ModelFile.take_room(self, edit rooms: [Int], only: Int? = none) {
   for offset, home in @homes() {
-    if home is some(node) and @bytes[offset] is not none and stretches.has(@stretch_of(offset)) {
+    if home is some(node)
+        and @bytes[offset] is not none
+        and (only is none or only == @stretch_of(offset)) {
       rooms[node] -= 1
     }
   }
 }
 
-// Gives a stretch the most of the roomiest allowed nodes that it fits on.
-fn ModelFile.place(edit self, index: Int, allowed: [Int], edit rooms: List<Int>) {
+// Makes the rest of a stretch, from an offset on, a stretch of its own with no nodes.
+fn ModelFile.cut(edit self, offset: Int) {
+  index = @stretch_of(offset)
+  @stretches.insert(index + 1, Stretch { ..@stretches[index], start: offset })
+  @nodes.insert(index + 1, [])
+  @moves.insert(index + 1, @moves[index])
+}
+
+// Gives a stretch the most of the roomiest allowed nodes that it fits on. If it fits on none and
+// may be cut, it takes them all, as far as the first byte whose node is full.
+fn ModelFile.place(edit self, start: Int, allowed: [Int], edit rooms: List<Int>, may_cut: Bool) {
+  index = @stretch_of(start)
   var chosen = List<Int>()
   while chosen.size < @stretches[index].width {
     left = allowed.filter(node => rooms[node] > 0 and not chosen.has(node))
     chosen.push(left.min_by(node => (-rooms[node], node)) else break)
   }
 
-  while not chosen.is_empty() {
-    @nodes[index] = chosen
+  @moves[index] += 1
+  for width in reverse 1..=chosen.size {
+    @nodes[index] = copy chosen[..width]
     var after = copy rooms
-    @take_room([index], edit after)
+    @take_room(edit after, only: index)
     if after.all(room => room >= 0) {
       rooms = after
-      @moves[index] += 1
       return
     }
-
-    chosen.pop()
   }
 
-  fail Problem.no_room
+  if chosen.is_empty() or not may_cut { fail Problem.no_room }
+  @nodes[index] = chosen
+  homes = @homes()
+  for offset in start..homes.size {
+    if @bytes[offset] is none { continue }
+    node = homes[offset] else panic("the stretch has nodes")
+    if rooms[node] == 0 {
+      @cut(offset)
+      return @place(offset, allowed, edit rooms, may_cut)
+    }
+
+    rooms[node] -= 1
+  }
 }
 
 fn Model.rooms(self) -> List<Int> {
   var rooms = copy @capacities
-  for _, file in @files { file.take_room([0, 1, 2], edit rooms) }
+  for _, file in @files { file.take_room(edit rooms) }
   rooms
 }
 
@@ -110,7 +134,9 @@ fn Model.write(edit self, name: Str, offset: Int, bytes: [u8]) {
   if rooms.find_where(room => room < 0) is some(node) { fail Problem.node_full(node) }
   edit written = after.files[name]
   for index in written.stretch_of(offset)..=written.stretch_of(offset + bytes.size - 1) {
-    if written.nodes[index].is_empty() { written.place(index, @nodes_up(), edit rooms) }
+    if written.nodes[index].is_empty() {
+      written.place(written.stretches[index].start, @nodes_up(), edit rooms, may_cut: false)
+    }
   }
 
   self = after
@@ -120,17 +146,18 @@ fn Model.restripe(edit self, name: Str, away_from: Int?) {
   var file = copy @files[name], moving = List<Int>(), without = copy self
   for index, nodes in file.nodes {
     if nodes.is_empty() or (away_from is some(node) and not nodes.has(node)) { continue }
-    moving.push(index)
+    moving.push(file.stretches[index].start)
     without.files[name].nodes[index] = []
   }
 
   // The room is what there would be if none of the moving stretches were on any node.
   var rooms = without.rooms()
   homes = file.homes()
-  for index in moving {
+  for start in moving {
+    index = file.stretch_of(start)
     offsets = List.filled_by(homes.size, i => i).filter(i => file.stretch_of(i) == index)
     @check_up(offsets.map(i => homes[i]))
-    file.place(index, @nodes_up().filter(node => node != away_from), edit rooms)
+    file.place(start, @nodes_up().filter(node => node != away_from), edit rooms, may_cut: true)
   }
 
   if not moving.is_empty() { file.changes += 1 }
@@ -141,7 +168,7 @@ fn Model.files_on(self, node: Int) -> List<Text> {
   var found = List<(Int, Text)>()
   for name, file in @files {
     var rooms = List.filled(@states.size, 0)
-    file.take_room([0, 1, 2], edit rooms)
+    file.take_room(edit rooms)
     if file.nodes.any(nodes => nodes.has(node)) { found.push((rooms[node], name)) }
   }
 
@@ -179,8 +206,7 @@ fn Model.refusal(self, kept: KeptPlan, node: Int) -> Problem? {
   if file.id != kept.file.id { return :stale_request }
   homes = kept.file.homes()
   for offset in kept.plan.span.start..kept.plan.span.end {
-    index = file.stretch_of(offset)
-    has_moved = file.moves[index] != kept.file.moves[index]
+    has_moved = file.moves_at(offset) != kept.file.moves_at(offset)
     if has_moved and (homes[offset] is none or homes[offset] == node) { return :stale_request }
   }
 
@@ -194,8 +220,9 @@ fn Model.has_same_places(self, kept: KeptPlan) -> Bool {
   for offset in kept.plan.span.start..kept.plan.span.end {
     if offset >= homes.size or homes[offset] != kept_homes[offset] { return false }
     if homes[offset] is none { continue }
-    index = file.stretch_of(offset)
-    if file.id != kept.file.id or file.moves[index] != kept.file.moves[index] { return false }
+    if file.id != kept.file.id or file.moves_at(offset) != kept.file.moves_at(offset) {
+      return false
+    }
   }
 
   true
@@ -229,6 +256,7 @@ fn expect_same_state(cluster: Cluster, model: Model) {
   var taken = Set<Place>()
   for name, file in model.files {
     expect cluster.size(name) == file.bytes.size
+    expect cluster.files[name].layout.stretches.value == file.stretches
     for offset, home in file.homes() {
       place = cluster.locate(name, offset)
       expect place.map(found => Int(found.node)) == home
