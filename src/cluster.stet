@@ -253,6 +253,7 @@ pub fn Cluster.assemble(self, plan: Plan, replies: [Reply]) -> List<u8>
 }
 
 // Writes all of the bytes, or fails and writes none. A stretch gets its nodes on its first write.
+// An append, which starts at or past the file's end, cuts a stretch where a node is full or down.
 pub fn Cluster.write(edit self, name: Str, offset: Offset, bytes: [u8]) fails Problem {
   claim if fails { identical(self, old self) }
   claim @has_same_files_as(old self, but: name)
@@ -276,11 +277,11 @@ pub fn Cluster.write(edit self, name: Str, offset: Offset, bytes: [u8]) fails Pr
     (fails :unavailable(_)) == not (old self).are_available(file, offset, offset + bytes.size)
   }
 
-  // Its new stretches get the nodes that `place_holes` chooses, and only eligible ones.
+  // Its new stretches get the nodes that `place_write` chooses, and only eligible ones.
   claim if succeeds and not bytes.is_empty() {
     file = (old @files)[name]
     plan = file.plan(Span { start: offset, end: offset + bytes.size })
-    @files[name].has_made((old self).place_holes(file.layout, plan), file)
+    @files[name].has_made((old self).place_write(file, plan), file)
   }
 
   // If it's all in one new stretch, it's refused only if that fits on no nodes.
@@ -317,9 +318,7 @@ pub fn Cluster.write(edit self, name: Str, offset: Offset, bytes: [u8]) fails Pr
   span = Span { start: offset, end: offset.checked_add(bytes.size) else fail :too_large }
   plan = file.plan(span)
   prove if file.is_hole(span, span) { plan.extents == [] and plan.holes == [span] }
-  @check_available(plan)
-  @check_room(plan)
-  moves = @place_holes(file.layout, plan)
+  moves = @place_write(file, plan)
   is_append = offset >= file.size
 
   @placements_made += moves.size
@@ -391,9 +390,41 @@ fn Cluster.check_room(self, plan: Plan) fails Problem {
   }
 }
 
+// Checks that a write can be made, and chooses nodes for the stretches that need them.
+fn Cluster.place_write(self, file: File, plan: Plan) -> List<Move> fails Problem {
+  if plan.span.start < file.size {
+    @check_available(plan)
+    @check_room(plan)
+    return @place_holes(file.layout, plan, may_cut: false)
+  }
+
+  cut = @first_refused(plan)
+  if cut == plan.span.end { return @place_holes(file.layout, plan, may_cut: true) }
+
+  // The rest of the stretch is then placed like any other that has no nodes.
+  var parted = copy file
+  parted.cut(cut)
+  @place_holes(parted.layout, parted.plan(plan.span), may_cut: true)
+}
+
+// Returns the first offset of an append whose node is down or has no room left, or else its end.
+// Only one stretch that has nodes reaches past a file's end, so no node has two of the extents.
+fn Cluster.first_refused(self, plan: Plan) -> Offset {
+  var first = plan.span.end
+  for extent in plan.extents {
+    room = @nodes[extent.node].reachable_room()
+    if extent.span.size() > room {
+      first = min(first, extent.file_offset(extent.span.start + room))
+    }
+  }
+
+  first
+}
+
 // Chooses nodes for the stretches that a write is the first to reach. The room that the rest of the
 // write is going to take isn't on offer.
-fn Cluster.place_holes(self, layout: Layout, plan: Plan) -> List<Move> fails Problem {
+fn Cluster.place_holes(self, layout: Layout, plan: Plan, may_cut: Bool) -> List<Move>
+    fails Problem {
   spec rooms = @eligible_rooms(plan.extents)
 
   claim succeeds or fails :no_room
@@ -401,7 +432,7 @@ fn Cluster.place_holes(self, layout: Layout, plan: Plan) -> List<Move> fails Pro
     @are_new(result, rooms) and (result.is_empty() or are_best(result, rooms))
   }
 
-  claim if succeeds {
+  claim if succeeds and not may_cut {
     result.size == plan.holes.size and every turn, hole in plan.holes {
       result[turn].stretch == layout.stretch_of(hole.start) and result[turn].spans == [hole]
     }
@@ -420,11 +451,9 @@ fn Cluster.place_holes(self, layout: Layout, plan: Plan) -> List<Move> fails Pro
     invariant every node, offer in offers { offer == 0 or rooms[node] > 0 }
 
     stretch = layout.stretches[layout.stretch_at(hole.start)]
-    serial = @placements_made + moves.size
-    placement = place(stretch, [hole], edit offers, serial) else fail :no_room
-    move = Move { stretch, placement, spans: [hole] }
-    proof one_more_move(moves, move, rooms, offers)  // This is why they stay the best.
-    moves.push(move)
+    if not add_moves(edit moves, stretch, [hole], edit offers, @placements_made, may_cut) {
+      fail :no_room
+    }
   }
 
   moves

@@ -388,6 +388,97 @@ test "a file with no bytes on a node isn't moved to relieve it, but can be restr
   expect disks.spread("small") == [[1, 2, 0]] and disks.files_on(0) == ["small"]
 }
 
+test "an append cuts a stretch where a node fills, and can use all of the room" {
+  var disks = Cluster([10, 10, 3])
+  disks.put("a", width: 3, stripe_size: 2, size: 6)
+  disks.write("a", 6, alphabet[6..16])
+  expect disks.starts("a") == [0, 11] and disks.spread("a") == [[0, 1, 2], [0, 1]]
+  expect [10, 11, 12, 13].map(offset => disks.locate("a", offset)?.node) == [2, 0, 0, 1]
+  expect disks.used() == [7, 6, 3]
+
+  expect disks.write("a", 16, alphabet[16..24]) fails :no_room
+  expect disks.starts("a") == [0, 11] and disks.spread("a") == [[0, 1, 2], [0, 1]]
+  disks.write("a", 16, alphabet[16..23])
+  expect disks.starts("a") == [0, 11] and disks.used() == [10, 10, 3]
+  expect disks.text_of("a") == alphabet[..23]
+}
+
+test "an append carries on while a node is down, and spoils no reply" {
+  var disks = Cluster([20, 20, 20])
+  disks.put("a", width: 3, stripe_size: 2, size: 6)
+  plan = disks.plan_read("a", 0, 6)
+  replies = plan.requests().map(request => disks.fetch(request))
+  disks.set_state(1, :down)
+  disks.write("a", 6, "ghijkl")
+  expect disks.starts("a") == [0, 8] and disks.spread("a") == [[0, 1, 2], [2, 0]]
+  expect disks.used() == [6, 2, 4] and disks.read("a", 4, 8) == "efghijkl".bytes
+  expect disks.read("a", 0, 12) fails :unavailable(1)
+  expect disks.write("a", 2, "X") fails :unavailable(1)
+  expect disks.assemble(plan, replies) == "abcdef".bytes
+}
+
+test "each part of a cut stretch is restriped by itself, and stays narrow until it is" {
+  var disks = Cluster([20, 20, 20])
+  disks.put("a", width: 3, stripe_size: 2, size: 6)
+  disks.set_state(1, :down)
+  disks.write("a", 6, "ghijkl")
+  disks.set_state(1, :up)
+  disks.write("a", 12, "mnop")
+  expect disks.used() == [8, 2, 6]
+
+  second = disks.files["a"].placements[1]
+  disks.restripe("a", away_from: 1)
+  expect disks.spread("a") == [[0, 2], [2, 0]] and disks.files["a"].placements[1] == second
+  disks.restripe("a")
+  expect disks.starts("a") == [0, 8] and disks.spread("a") == [[0, 1, 2], [1, 2, 0]]
+  expect disks.used() == [6, 6, 4] and disks.text_of("a") == alphabet[..16]
+}
+
+test "a new stretch is cut only if narrowing doesn't make it fit, and may be cut again" {
+  empty = Cluster([12, 6, 2])
+  var narrowed = copy empty, once = copy empty, twice = copy empty
+  narrowed.put("a", width: 3, stripe_size: 1, size: 12)
+  expect narrowed.starts("a") == [0] and narrowed.spread("a") == [[0, 1]]
+
+  once.put("a", width: 3, stripe_size: 1, size: 16)
+  expect once.starts("a") == [0, 8] and once.spread("a") == [[0, 1, 2], [0]]
+  expect once.used() == [11, 3, 2]
+
+  twice.put("a", width: 3, stripe_size: 1, size: 20)
+  expect twice.starts("a") == [0, 8, 15] and twice.spread("a") == [[0, 1, 2], [0, 1], [0]]
+  expect twice.text_of("a") == alphabet[..20]
+}
+
+test "a hole causes no cut, and a write into it makes none" {
+  var disks = Cluster([10, 4])
+  disks.put("a", width: 2, stripe_size: 2, size: 8)
+  disks.write("a", 11, "z")
+  expect disks.starts("a") == [0, 11] and disks.spread("a") == [[0, 1], [0]]
+  expect disks.read("a", 8, 4) == [0, 0, 0, 'z']
+  expect disks.write("a", 10, "y") fails :node_full(1)
+  disks.write("a", 8, "y")
+  expect disks.read("a", 8, 4) == ['y', 0, 0, 'z']
+}
+
+test "a node that's draining takes an append's bytes until it's full" {
+  var disks = Cluster([10, 3])
+  disks.put("a", width: 2, stripe_size: 2, size: 2)
+  disks.set_state(1, :draining)
+  disks.write("a", 2, alphabet[2..13])
+  expect disks.starts("a") == [0, 7] and disks.used() == [10, 3]
+}
+
+test "a cut ends where its stretch did, and isn't shared with other files of the layout" {
+  var disks = Cluster([3])
+  layout = one_then_two()
+  for name in ["a", "b"] { disks.create(name, layout) }
+  disks.write("a", 0, "a")
+  for capacity in [5, 5] { _ = disks.add_node(capacity) }
+  disks.write("a", 1, alphabet[1..8])
+  expect disks.starts("a") == [0, 3, 4] and disks.spread("a") == [[0], [1], [2, 1]]
+  expect disks.starts("b") == [0, 4] and layout == one_then_two()
+}
+
 test "a restripe cuts a stretch that fits at no width" {
   var disks = Cluster([10, 10, 10])
   disks.put("a", width: 3, stripe_size: 1, size: 24)

@@ -27,6 +27,14 @@ internal fn Node.offer(self) -> Offset {
   }
 }
 
+// Returns the room that it has for the stretches that it's already in.
+internal fn Node.reachable_room(self) -> Offset {
+  match @state {
+    :up | :draining => @room()
+    :down => 0
+  }
+}
+
 internal fn Node.set_state(edit self, state: NodeState) { @state = state }
 
 internal fn Node.add_object(edit self, id: ObjectId) {

@@ -135,13 +135,14 @@ internal proof fn one_more_move(moves: [Move], move: Move, offers: [Int], left: 
 }
 
 // Adds the move that places a stretch, and takes its room from the offers. One that fits at no
-// width is cut, and has a move for each part. Returns false if the offers run out.
+// width is cut if it may be, and has a move for each part. Returns false if it can't be placed.
 internal fn add_moves(
   edit moves: List<Move>,
   take stretch: Stretch,
   take spans: List<Span>,
   edit offers: [Offset],
   first_serial: Int,
+  may_cut: Bool,
 ) -> Bool {
   loop {
     serial = first_serial + moves.size
@@ -150,6 +151,7 @@ internal fn add_moves(
       return true
     }
 
+    if not may_cut { return false }
     (move, rest) = place_first_part(stretch, spans, edit offers, serial) else return false
     moves.push(move)
     stretch.start = rest[0].start

@@ -243,7 +243,9 @@ fn Cluster.plan_moves(self, file: File, away_from: NodeId?) -> List<Move> fails 
     @check_available(plan)
     prove @is_stretch_readable(file, index)
     spans = @stored_spans(plan, proof_only(file))
-    if not add_moves(edit moves, stretch, spans, edit offers, @placements_made) { fail :no_room }
+    if not add_moves(edit moves, stretch, spans, edit offers, @placements_made, may_cut: true) {
+      fail :no_room
+    }
   }
 
   moves

@@ -123,9 +123,10 @@ fn Model.read(self, name: Str, offset: Int, size: Int) -> List<u8> {
 
 fn Model.write(edit self, name: Str, offset: Int, bytes: [u8]) {
   if bytes.is_empty() { return }
+  if offset >= @files[name].bytes.size { return @append(name, offset, bytes) }
   var after = copy self
   edit file = after.files[name]
-  if offset < file.bytes.size { file.changes += 1 }
+  file.changes += 1
   file.bytes.grow_to(offset + bytes.size, none)
   for i, byte in bytes { file.bytes[offset + i] = byte }
   @check_up(file.homes()[offset..offset + bytes.size])
@@ -140,6 +141,34 @@ fn Model.write(edit self, name: Str, offset: Int, bytes: [u8]) {
   }
 
   self = after
+}
+
+// Stores a byte at a time for as long as they have nodes, and then places the stretches that are
+// left.
+fn Model.append(edit self, name: Str, offset: Int, bytes: [u8]) {
+  var file = copy @files[name], rooms = @rooms()
+  file.bytes.grow_to(offset, none)
+  for byte in bytes { file.bytes.push(byte) }
+
+  homes = file.homes()
+  for at in offset..homes.size {
+    node = homes[at] else continue
+    if @states[node] is :down or rooms[node] == 0 {
+      file.cut(at)
+      break
+    }
+
+    rooms[node] -= 1
+  }
+
+  for at in offset..homes.size {
+    index = file.stretch_of(at)
+    if file.nodes[index].is_empty() {
+      file.place(file.stretches[index].start, @nodes_up(), edit rooms, may_cut: true)
+    }
+  }
+
+  @files[name] = file
 }
 
 fn Model.restripe(edit self, name: Str, away_from: Int?) {
