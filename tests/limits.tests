@@ -1,7 +1,7 @@
 // The plain version in model.tests needs small files. This draws sparse ones whose offsets, stripes
 // and widths are of every size up to the largest Int, since no claim rules out an overflow.
 import random
-import stripes { Cluster, Layout, Stretch }
+import stripes { Cluster, Layout, NodeState, Stretch }
 
 const largest = Int.max_value()
 
@@ -65,4 +65,66 @@ test "a sparse file reads back as it was written, however large its numbers are"
 
   cluster.remove("a")
   expect cluster.nodes.all(node => node.used == 0)
+}
+
+fn eligible_room(cluster: Cluster) -> Int {
+  cluster.nodes.sum(node => if node.state is :up { node.room() } else { 0 })
+}
+
+// This knows nothing of where a cut goes, so it can't share a mistake with the code about that.
+test "a file on small disks is refused only when they're out of room, and has few cuts" (
+  seed: u32,
+) {
+  var rng = random.new(seed)
+  var cluster = Cluster(List.filled_by(1 + rng.below(6), _ => stripes.Offset(rng.below(40))))
+  layout = any_layout(edit rng)
+  cluster.create("a", layout)
+
+  var written = Map<Int, u8>()
+  for near in List.filled_by(30, _ => near_a_stripe(layout, edit rng)).sorted() {
+    state = [NodeState.up, :up, :up, :up, :draining, :down][rng.below(6)]
+    cluster.set_state(rng.below(cluster.nodes.size), state)
+    before = copy cluster
+    if rng.below(3) == 0 {
+      avoided = rng.below(cluster.nodes.size)
+      cluster.restripe("a", away_from: avoided) catch problem {
+        // A byte that moves from an eligible node brings its own room.
+        var others = copy cluster
+        others.set_state(avoided, :draining)
+        homeless = written.count((at, _) => is_leaving(others, at, avoided))
+        expect problem is :unavailable(_)
+          or (problem is :no_room and eligible_room(others) < homeless)
+      }
+    } else {
+      offset = max(near, cluster.size("a"))
+      bytes = List.filled_by(min(rng.below(30), largest - offset), _ => u8(1 + rng.below(255)))
+      cluster.write("a", offset, bytes) catch problem {
+        expect problem is :no_room and eligible_room(cluster) < bytes.size
+        continue
+      }
+
+      for at, _ in written { expect cluster.locate("a", at) == before.locate("a", at) }
+      for i, byte in bytes { written[offset + i] = byte }
+    }
+
+    cuts = cluster.files["a"].placements.size - before.files["a"].placements.size
+    expect 0 <= cuts < cluster.nodes.size
+    expect cluster.nodes.sum(node => node.used) == written.size
+    for at, byte in written {
+      place = cluster.locate("a", at) else panic("it was written")
+      if cluster.nodes[place.node].state is :down {
+        expect cluster.read("a", at, 1) fails :unavailable(_)
+      } else {
+        expect cluster.read("a", at, 1) == [byte]
+      }
+    }
+  }
+}
+
+// Whether a byte's stretch uses the avoided node, and the byte's own node isn't up.
+fn is_leaving(cluster: Cluster, at: Int, avoided: Int) -> Bool {
+  file = cluster.files["a"]
+  placement = file.placements[file.layout.stretch_at(at)] else return false
+  place = file.locate(at) else return false
+  placement.nodes.has(avoided) and cluster.nodes[place.node].state is not :up
 }
