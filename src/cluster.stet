@@ -5,10 +5,10 @@ import ./file { File, Place, places_differ }
 import ./layout { Layout, kib }
 import ./node { Node, NodeState }
 import ./placement {
-  Move, NodeId, Placement, add_moves, are_best, are_in_order, is_best, is_moved, offers_after,
-  one_more_move, place,
+  Move, NodeId, Placement, Placer, are_best, are_in_order, are_planned, are_rising, has_offset,
+  is_best, is_carried, is_moved, size_of,
 }
-import ./plan { Extent, ObjectId, Plan, Reply, Request, WrongReplies, size_before }
+import ./plan { Extent, ObjectId, Plan, Reply, Request, WrongReplies, size_before, total_size }
 import ./sparse { Span }
 import ./striping { Offset }
 
@@ -38,6 +38,9 @@ pub type Cluster {
 
   // A file's last byte has a place, so an append never gives nodes to a hole inside it.
   claim every _, file in @files { file.ends_in_a_placed_stretch() }
+
+  // An append meets at most one stretch that has nodes, and a cut never leaves an empty part.
+  claim every _, file in @files { file.has_no_nodes_past_end() }
 
   // Only a write or a removal changes what any file holds, or where its holes are.
   claim every pub method except [write, remove] {
@@ -272,9 +275,28 @@ pub fn Cluster.write(edit self, name: Str, offset: Offset, bytes: [u8]) fails Pr
     }
   }
 
-  // It's refused as unavailable exactly when one of the bytes has its place on a node that's down.
-  claim if (old @files).get(name) is some(file) and offset + bytes.size <= Int.max_value() {
+  // Unless it's an append, it makes no cut, and is refused as unavailable exactly when one of the
+  // bytes has its place on a node that's down.
+  claim if (old @files).get(name) is some(file) and offset < file.size {
+    @files[name].layout == file.layout
+  }
+
+  claim if (old @files).get(name) is some(file)
+      and offset < file.size
+      and offset + bytes.size <= Int.max_value() {
     (fails :unavailable(_)) == not (old self).are_available(file, offset, offset + bytes.size)
+  }
+
+  // An append is refused only if the eligible nodes together have too little room for it.
+  claim if (old @files).get(name) is some(file)
+      and offset >= file.size
+      and offset + bytes.size <= Int.max_value() {
+    succeeds or (fails :no_room and (old self).eligible_rooms([]).sum() < bytes.size)
+  }
+
+  // It stores nothing on a node that's down.
+  claim if succeeds {
+    (old self).are_available(@files[name], offset, offset + bytes.size)
   }
 
   // Its new stretches get the nodes that `place_write` chooses, and only eligible ones.
@@ -284,17 +306,17 @@ pub fn Cluster.write(edit self, name: Str, offset: Offset, bytes: [u8]) fails Pr
     @files[name].has_made((old self).place_write(file, plan), file)
   }
 
-  // If it's all in one new stretch, it's refused only if that fits on no nodes.
+  // If it's all in one new stretch, it's cut or refused only if that fits at no width.
   claim if (old @files).get(name) is some(file) and offset + bytes.size <= Int.max_value() {
     span = Span { start: offset, end: offset + bytes.size }
-    index = file.layout.stretch_at(offset)
+    placed = @files[name].placement_at(offset)
+    stretch = file.layout.stretch_of(offset)
+    rooms = (old self).eligible_rooms([])
+    is_whole =
+      @files[name].layout == file.layout and is_best(placed?.nodes else [], stretch, [span], rooms)
     if file.is_hole(span, span) {
-      is_best(
-        @files[name].placements[index]?.nodes else [],
-        file.layout.stretches[index],
-        [span],
-        (old self).eligible_rooms([]),
-      ) and succeeds == (@files[name].placements[index] is not none)
+      succeeds == (placed is not none)
+        and (is_whole or (offset >= file.size and is_best([], stretch, [span], rooms)))
     }
   }
 
@@ -364,10 +386,12 @@ fn Cluster.check_available(self, plan: Plan) fails Problem {
 fn Cluster.offers(self, extents: [Extent]) -> List<Offset> {
   claim result == @eligible_rooms(extents)
   claim every node, offer in result { offer == 0 or @is_eligible(node) }
+  claim result.sum() + total_size(extents) >= @eligible_rooms([]).sum()
 
   var offers = @nodes.map(node => node.offer())
   for done, extent in extents {
     invariant offers == @eligible_rooms(extents[..done])
+    invariant offers.sum() + total_size(extents[..done]) >= @eligible_rooms([]).sum()
 
     if @nodes[extent.node].state is :up { offers[extent.node] -= @growth(extent) }
   }
@@ -392,30 +416,101 @@ fn Cluster.check_room(self, plan: Plan) fails Problem {
 
 // Checks that a write can be made, and chooses nodes for the stretches that need them.
 fn Cluster.place_write(self, file: File, plan: Plan) -> List<Move> fails Problem {
+  spec span = plan.span
+  spec is_append = span.start >= file.size
+
+  proved require file.is_planned_by(plan) and file.are_by_stretch(plan.holes)
+  proved require total_size(plan.extents) + size_of(plan.holes) <= span.size()
+  proved require file.ends_in_a_placed_stretch() and file.has_no_nodes_past_end()
+
+  claim if is_append {
+    succeeds or (fails :no_room and @eligible_rooms([]).sum() < span.size())
+  } else {
+    (fails :unavailable(_)) == any extent in plan.extents { @is_down(extent.node) }
+  }
+
+  claim if succeeds { file.can_make(result) and @are_new(result) }
+
+  // An append cuts at the first byte that's refused, and only the bytes before that take room from
+  // the stretch's old nodes. The moves have the best nodes by the room that's left.
+  claim if succeeds {
+    if is_append and @first_refused(plan) < span.end {
+      cut = @first_refused(plan)
+      (any move in result { move.stretch.start == cut })
+        and are_best(result, @eligible_rooms(file.with_cut(cut).plan(span).extents))
+    } else {
+      result.is_empty() or are_best(result, @eligible_rooms(plan.extents))
+    }
+  }
+
+  // No other byte that has nodes gets new ones, and nor does a hole before an append.
+  claim if succeeds {
+    every move in result {
+      start = move.stretch.start
+      start < span.end
+        and if is_append {
+          start >= file.size and (file.placement_at(start) is none or start >= @first_refused(plan))
+        } else {
+          file.placement_at(start) is none and not file.is_cut_by(move)
+        }
+    }
+  }
+
+  claim if succeeds {
+    every at in span.start..span.end {
+      is_moved(at, result, file.layout)
+        or (file.locate(at) is some(place) and not @is_down(place.node))
+    }
+  }
+
+  claim if plan.extents.is_empty() and plan.holes is [hole] {
+    stretch = file.layout.stretch_of(hole.start)
+    if succeeds and result is [move] {
+      move.stretch == stretch
+        and is_best(move.placement.nodes, stretch, [hole], @eligible_rooms([]))
+    } else {
+      (fails or is_append) and is_best([], stretch, [hole], @eligible_rooms([]))
+    }
+  }
+
   if plan.span.start < file.size {
     @check_available(plan)
     @check_room(plan)
-    return @place_holes(file.layout, plan, may_cut: false)
+    return @place_holes(file, plan, may_cut: false)
   }
 
   cut = @first_refused(plan)
-  if cut == plan.span.end { return @place_holes(file.layout, plan, may_cut: true) }
+  prove span.start <= cut
+  prove @are_available(file, span.start, cut)
+  if cut == plan.span.end { return @place_holes(file, plan, may_cut: true) }
 
   // The rest of the stretch is then placed like any other that has no nodes.
-  var parted = copy file
-  parted.cut(cut)
-  @place_holes(parted.layout, parted.plan(plan.span), may_cut: true)
+  prove file.locate(cut) is not none
+  parted = file.with_cut(cut)
+  prove parted.has_new_rest(cut, none, file)
+  prove parted.locate(cut) is none and parted.layout.stretch_of(cut).start == cut
+  @place_holes(parted, parted.plan(plan.span), may_cut: true)
 }
 
 // Returns the first offset of an append whose node is down or has no room left, or else its end.
 // Only one stretch that has nodes reaches past a file's end, so no node has two of the extents.
 fn Cluster.first_refused(self, plan: Plan) -> Offset {
+  claim result == plan.span.end
+    or (result < plan.span.end and any extent in plan.extents { @refuses(extent, result) })
+  claim every extent in plan.extents {
+    every at: Offset { at >= result or not @refuses(extent, at) }
+  }
+
   var first = plan.span.end
-  for extent in plan.extents {
-    room = @nodes[extent.node].reachable_room()
-    if extent.span.size() > room {
-      first = min(first, extent.file_offset(extent.span.start + room))
+  for done, extent in plan.extents {
+    invariant first == plan.span.end
+      or (first < plan.span.end and any each in plan.extents { @refuses(each, first) })
+    invariant every earlier in plan.extents[..done] {
+      every at: Offset { at >= first or not @refuses(earlier, at) }
     }
+
+    beyond = extent.first_beyond(@nodes[extent.node].reachable_room()) else continue
+    first = min(first, beyond)
   }
 
   first
@@ -423,40 +518,85 @@ fn Cluster.first_refused(self, plan: Plan) -> Offset {
 
 // Chooses nodes for the stretches that a write is the first to reach. The room that the rest of the
 // write is going to take isn't on offer.
-fn Cluster.place_holes(self, layout: Layout, plan: Plan, may_cut: Bool) -> List<Move>
-    fails Problem {
+fn Cluster.place_holes(self, file: File, plan: Plan, may_cut: Bool) -> List<Move> fails Problem {
   spec rooms = @eligible_rooms(plan.extents)
+  spec layout = file.layout
+
+  proved require file.are_by_stretch(plan.holes)
+    and every hole in plan.holes { file.is_hole(hole, plan.span) }
 
   claim succeeds or fails :no_room
+  claim if fails and may_cut {
+    @eligible_rooms([]).sum() < total_size(plan.extents) + size_of(plan.holes)
+  }
+
   claim if succeeds {
-    @are_new(result, rooms) and (result.is_empty() or are_best(result, rooms))
+    file.can_make(result) and @are_new(result) and (result.is_empty() or are_best(result, rooms))
   }
 
-  claim if succeeds and not may_cut {
-    result.size == plan.holes.size and every turn, hole in plan.holes {
-      result[turn].stretch == layout.stretch_of(hole.start) and result[turn].spans == [hole]
+  claim if succeeds {
+    every move in result { is_for_a_hole(move, file, plan.span) }
+  }
+
+  claim if succeeds {
+    every hole in plan.holes {
+      any move in result { move.stretch == layout.stretch_of(hole.start) }
     }
   }
 
-  claim if plan.holes is [hole] and fails {
-    is_best([], layout.stretches[layout.stretch_at(hole.start)], [hole], rooms)
+  claim if succeeds and (not may_cut or result.size <= plan.holes.size) {
+    are_uncut(result, plan.holes, layout)
   }
 
-  var moves = List<Move>()
-  if plan.holes.is_empty() { return moves }
+  claim if plan.holes is [hole] and (fails or result.size > 1) {
+    is_best([], layout.stretch_of(hole.start), [hole], rooms)
+  }
 
-  var offers = @offers(plan.extents)
-  for hole in plan.holes {
-    invariant are_best(moves, rooms) and offers == offers_after(moves, rooms)
-    invariant every node, offer in offers { offer == 0 or rooms[node] > 0 }
+  if plan.holes.is_empty() { return [] }
 
-    stretch = layout.stretches[layout.stretch_at(hole.start)]
-    if not add_moves(edit moves, stretch, [hole], edit offers, @placements_made, may_cut) {
-      fail :no_room
+  var placer = Placer(@offers(plan.extents), @placements_made)
+  for done, hole in plan.holes {
+    invariant placer.first_offers == rooms and placer.first_serial == @placements_made
+    invariant file.can_make(placer.moves) and every move in placer.moves {
+      is_for_a_hole(move, file, plan.span)
+        and done > 0
+        and layout.stretch_at(move.stretch.start) <= layout.stretch_at(plan.holes[done - 1].start)
     }
+
+    invariant every earlier in plan.holes[..done] {
+      any move in placer.moves { move.stretch == layout.stretch_of(earlier.start) }
+    }
+
+    invariant if not may_cut or placer.moves.size <= done {
+      are_uncut(placer.moves, plan.holes[..done], layout)
+    }
+
+    invariant if done == 1 and placer.moves.size > 1 {
+      is_best([], layout.stretch_of(plan.holes[0].start), [plan.holes[0]], rooms)
+    }
+
+    invariant if done == 0 { placer.moves.is_empty() and placer.offers == rooms }
+    invariant placer.offers.sum() + total_size(plan.extents) + size_of(plan.holes[..done])
+      >= @eligible_rooms([]).sum()
+
+    stretch = file.layout.stretches[file.layout.stretch_at(hole.start)]
+    if not placer.add(stretch, [hole], may_cut) { fail :no_room }
   }
 
-  moves
+  placer.into_moves()
+}
+
+// Whether a move is of some of a stretch that a span reaches, and that has no nodes.
+spec fn is_for_a_hole(move: Move, file: File, span: Span) -> Bool {
+  file.placement_at(move.stretch.start) is none
+    and file.layout.stretch_of(span.start).start <= move.stretch.start < span.end
+}
+
+// Whether there's one move for each hole, which has all of it.
+spec fn are_uncut(moves: [Move], holes: [Span], layout: Layout) -> Bool {
+  moves.size == holes.size and every turn, hole in holes {
+    moves[turn].stretch == layout.stretch_of(hole.start) and moves[turn].spans == [hole]
+  }
 }
 
 // Carries out a write that has passed its checks, and has a move for each of its plan's holes.
@@ -466,13 +606,15 @@ fn store(edit nodes: [Node], edit file: File, take plan: Plan, moves: [Move], by
   proved require file.is_planned_by(plan)
     and bytes.size == plan.span.size()
     and ends_at_size(file, nodes)
-  proved require are_in_order(moves) and file.ends_in_a_placed_stretch()
+  proved require file.can_make(moves)
   proved require every move in moves {
     move.stretch.start >= file.size
       or (plan.span.start < file.size and file.placement_at(move.stretch.start) is none)
   }
 
   claim file.has_made(moves, old file) and file.size == max((old file).size, span.end)
+  claim file.has_grown_from(old file) and file.has_not_moved_from(old file)
+  claim if not any move in moves { (old file).is_cut_by(move) } { file.layout == (old file).layout }
   claim only_own_bytes_differ(file, nodes, old nodes) and ends_at_size(file, nodes)
   claim if span.start >= (old file).size { file.is_extension_of(old file) }
   claim every at: Offset {
@@ -495,10 +637,12 @@ fn store(edit nodes: [Node], edit file: File, take plan: Plan, moves: [Move], by
 
 // Gives the moves' stretches their new nodes, which hold none of their bytes yet.
 fn make_moves(edit nodes: [Node], edit file: File, moves: [Move]) {
-  proved require are_in_order(moves)
+  proved require file.can_make(moves)
 
   claim are_same_bytes(nodes, old nodes)
   claim file.has_made(moves, old file) and file.size == (old file).size
+  claim file.has_grown_from(old file)
+  claim if not any move in moves { (old file).is_cut_by(move) } { file.layout == (old file).layout }
   claim every at: Offset {
     byte_of(file, at, nodes)
       == if is_moved(at, moves, (old file).layout) {
@@ -508,7 +652,17 @@ fn make_moves(edit nodes: [Node], edit file: File, moves: [Move]) {
       }
   }
 
-  for move in moves {
+  for done, move in moves {
+    invariant are_same_bytes(nodes, old nodes)
+    invariant file.has_made(moves[..done], old file) and file.has_grown_from(old file)
+    invariant if not any each in moves { (old file).is_cut_by(each) } {
+      file.layout == (old file).layout
+    }
+
+    invariant every at: Offset {
+      if is_moved(at, moves[..done], (old file).layout) { byte_of(file, at, nodes) is none }
+    }
+
     object = ObjectId { stretch_start: move.stretch.start, serial: move.placement.serial }
     add_objects(edit nodes, object, move.placement)
     file.place_from(move.stretch.start, move.placement)

@@ -1,9 +1,11 @@
 // Where a file's bytes are. That takes one list of nodes for each stretch, however large it grows.
-import ./layout { Layout }
-import ./placement { Move, NodeId, Placement, is_moved }
-import ./plan { Extent, ObjectId, Plan }
+import ./layout { Layout, Stretch }
+import ./placement { Move, NodeId, Placement, are_in_order, is_moved, size_of }
+import ./plan { Extent, ObjectId, Plan, total_size }
 import ./sparse { Span }
-import ./striping { Offset, Striping, first_byte_is_in_range, ranges_agree }
+import ./striping {
+  Offset, Striping, counts_add_up, first_byte_is_in_range, ranges_agree, sizes_agree,
+}
 
 pub type File {
   pub readonly layout: Layout,
@@ -26,6 +28,12 @@ internal fn File.new(take layout: Layout, version: Int) -> File {
 
 // Starts a new stretch, with no nodes, at an offset, unless one starts there already.
 internal fn File.cut(edit self, offset: Offset) {
+  claim if (old @layout).stretch_of(offset).start == offset {
+    self == old self
+  } else {
+    @has_new_rest(offset, none, old self) and @placements.size == (old @placements).size + 1
+  }
+
   index = @layout.stretch_at(offset)
   if @layout.stretches[index].start == offset { return }
   @layout.cut(offset)
@@ -34,8 +42,16 @@ internal fn File.cut(edit self, offset: Offset) {
 
 // Gives a stretch new nodes from an offset on, and cuts it there if that isn't its start.
 internal fn File.place_from(edit self, start: Offset, take placement: Placement) {
+  claim @has_new_rest(start, old placement, old self)
+
   @cut(start)
   @placements[@layout.stretch_at(start)] = placement
+}
+
+internal fn File.with_cut(self, offset: Offset) -> File {
+  var parted = copy self
+  parted.cut(offset)
+  parted
 }
 
 internal fn File.grow_to(edit self, size: Offset) { @size = max(@size, size) }
@@ -56,6 +72,8 @@ pub fn File.locate(self, offset: Offset) -> Place? {
       }
     }
   }
+
+  claim if result is some(place) { @owns(place.object) }
 
   index = @layout.stretch_at(offset)
   placement = try @placements[index]
@@ -85,11 +103,8 @@ internal fn File.plan_read(self, offset: Offset, size: Offset) -> Plan {
 internal fn File.plan(self, span: Span) -> Plan {
   claim result.span == span and @is_planned_by(result)
   claim every extent in result.extents { @is_needed(extent, span) }
-  claim every i in 0..result.holes.size {
-    every j in 0..i {
-      @layout.stretch_at(result.holes[j].start) < @layout.stretch_at(result.holes[i].start)
-    }
-  }
+  claim @are_by_stretch(result.holes)
+  claim total_size(result.extents) + size_of(result.holes) <= span.size()
 
   var holes = List<Span>(), extents = List<Extent>()
   for index in @layout.stretch_at(span.start)..@placements.size {
@@ -107,6 +122,10 @@ internal fn File.plan(self, span: Span) -> Plan {
         or @locate(offset) is not none
         or any hole in holes { hole.start <= offset < hole.end }
     }
+
+    invariant total_size(extents) + size_of(holes)
+      <= (@layout.stretches.get(index)?.start else span.end).clamp(span.start, span.end)
+        - span.start
 
     start = max(span.start, @layout.stretches[index].start)
     if start >= span.end { break }
@@ -136,6 +155,7 @@ internal fn File.add_extents(
   claim every extent in extents { (old extents).has(extent) or @is_needed(extent, part) }
   claim every extent in extents { (old extents).has(extent) or @is_exact(extent, part) }
   claim every offset in part.start..part.end { @is_asked_for(offset, extents) }
+  claim total_size(extents) <= total_size(old extents) + part.size()
 
   stretch_start = @layout.stretches[index].start
   striping = @striping(index, placement)
@@ -150,13 +170,19 @@ internal fn File.add_extents(
     (0, striping.width)
   }
 
+  spec from = part.start - stretch_start
+  spec to = part.end - stretch_start
+  proof counts_add_up(striping, from, to)
   for column in low..high {
+    invariant total_size(extents)
+      <= total_size(old extents) + range_list(0, column).sum(done => striping.count(done, from, to))
     invariant every offset in part.start..part.end {
       striping.cell(offset - stretch_start).column >= column or @is_asked_for(offset, extents)
     }
 
     start = striping.bytes_before(first, column)
     end = striping.bytes_before(limit, column)
+    proof sizes_agree(striping, column, from, to)
     if start < end {
       proof first_byte_is_in_range(
         striping,
@@ -192,6 +218,15 @@ internal spec fn File.is_planned_by(self, plan: Plan) -> Bool {
     and every offset in span.start..span.end {
       @locate(offset) is not none or any hole in plan.holes { hole.start <= offset < hole.end }
     }
+}
+
+// Whether each span starts in a later stretch than those before it.
+internal spec fn File.are_by_stretch(self, spans: [Span]) -> Bool {
+  every i in 0..spans.size {
+    every j in 0..i {
+      @layout.stretch_at(spans[j].start) < @layout.stretch_at(spans[i].start)
+    }
+  }
 }
 
 // Whether one of the extents has the place of the byte at an offset, if that has a place.
@@ -279,6 +314,19 @@ internal spec fn File.has_not_moved_from(self, before: File) -> Bool {
   }
 }
 
+// Whether the rest of a stretch, from start on, is now a stretch with these nodes, and no other
+// offset has changed.
+internal spec fn File.has_new_rest(self, start: Offset, placed: Placement?, before: File) -> Bool {
+  every at: Offset {
+    if before.layout.is_in_rest(at, start) {
+      @layout.stretch_of(at) == Stretch { ..before.layout.stretch_of(at), start }
+        and @placement_at(at) == placed
+    } else {
+      @is_same_at(at, before)
+    }
+  }
+}
+
 // Whether an offset is in the same stretch as it was, on the same nodes.
 internal spec fn File.is_same_at(self, at: Offset, before: File) -> Bool {
   @layout.stretch_of(at) == before.layout.stretch_of(at)
@@ -290,11 +338,29 @@ internal spec fn File.ends_in_a_placed_stretch(self) -> Bool {
   @size == 0 or @placements[@layout.stretch_at(@size - 1)] is not none
 }
 
+// Whether no stretch that starts at or past the file's end has nodes.
+internal spec fn File.has_no_nodes_past_end(self) -> Bool {
+  every at: Offset {
+    @placement_at(at) is none or @layout.stretch_of(at).start < @size
+  }
+}
+
 // Whether it's the same version, and each byte that it had is in the same place, or still has none.
 internal spec fn File.is_extension_of(self, before: File) -> Bool {
   @version == before.version
     and @size >= before.size
     and every at: Offset { at >= before.size or @locate(at) == before.locate(at) }
+}
+
+// Whether the moves are in order, and each is of one of the stretches, or of the rest of one.
+internal spec fn File.can_make(self, moves: [Move]) -> Bool {
+  are_in_order(moves) and every move in moves {
+    move.stretch.is_part_of(@layout.stretch_of(move.stretch.start))
+  }
+}
+
+internal spec fn File.is_cut_by(self, move: Move) -> Bool {
+  @layout.stretch_of(move.stretch.start).start < move.stretch.start
 }
 
 // Whether the stretches of these moves have their new nodes, and the rest is as it was.
@@ -315,8 +381,8 @@ internal spec fn File.is_placed_by(self, move: Move, at: Offset) -> Bool {
 
 // Whether its placements use only the first so many nodes and serial numbers.
 internal spec fn File.is_within(self, node_count: Int, serial_count: Int) -> Bool {
-  every placed in @placements {
-    if placed is some(placement) {
+  every at: Offset {
+    if @placement_at(at) is some(placement) {
       placement.serial < serial_count and every node in placement.nodes { node < node_count }
     }
   }

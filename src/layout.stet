@@ -71,7 +71,18 @@ pub fn Layout.end_of(self, index: Size) -> Offset {
 
 // Cuts a stretch in two at an offset. Other copies of the layout stay as they were.
 internal fn Layout.cut(edit self, offset: Offset) {
-  require @stretches[@stretch_at(offset)].start < offset
+  proved require @stretch_of(offset).start < offset
+
+  claim @stretches.size == (old @stretches).size + 1
+  claim every at: Offset {
+    @stretch_at(at) == (old self).stretch_at(at) + if at >= offset { 1 } else { 0 }
+  }
+
+  claim every at: Offset {
+    whole = (old self).stretch_of(at)
+    @stretch_of(at)
+      == if (old self).is_in_rest(at, offset) { Stretch { ..whole, start: offset } } else { whole }
+  }
 
   index = @stretch_at(offset)
   rest = Stretch { ..@stretches[index], start: offset }

@@ -2,7 +2,7 @@
 // stretches, or 0 if it isn't eligible.
 import ./layout { Layout, Stretch }
 import ./sparse { Span }
-import ./striping { Offset, Positive, Striping, sizes_agree }
+import ./striping { Offset, Positive, Striping, counts_add_up, sizes_agree }
 
 // A node's index in its cluster.
 pub type NodeId = Size
@@ -99,8 +99,41 @@ internal spec fn is_moved(offset: Offset, moves: [Move], layout: Layout) -> Bool
   any move in moves { layout.is_in_rest(offset, move.stretch.start) }
 }
 
+internal spec fn has_offset(spans: [Span], at: Int) -> Bool {
+  any span in spans { span.start <= at < span.end }
+}
+
+// Whether one of the moves has to store the byte at an offset.
+internal spec fn is_carried(at: Int, moves: [Move]) -> Bool {
+  any move in moves { has_offset(move.spans, at) }
+}
+
+// Whether the spans are in order from start on, and don't overlap.
+internal spec fn are_rising(spans: [Span], start: Int) -> Bool {
+  every i in 0..spans.size {
+    start <= spans[i].start and every j in 0..i { spans[j].end <= spans[i].start }
+  }
+}
+
+internal spec fn size_of(spans: [Span]) -> Int { spans.sum(span => span.end - span.start) }
+
+// The column that gets the byte at an offset, if its stretch has this width.
+spec fn column_at(offset: Int, stretch: Stretch, width: Positive) -> Int {
+  (offset - stretch.start) / stretch.stripe_size % width
+}
+
+// Whether the moves are in order, have the next serial numbers, and have the best nodes by these
+// rooms.
+internal spec fn are_planned(moves: [Move], rooms: [Int], first_serial: Int) -> Bool {
+  are_in_order(moves) and are_best(moves, rooms) and every turn, move in moves {
+    move.placement.serial == first_serial + turn
+      and (every node in move.placement.nodes { node < rooms.size and rooms[node] > 0 })
+      and every span in move.spans { span.start >= move.stretch.start }
+  }
+}
+
 // What's left of each offer once these moves have taken their room.
-internal spec fn offers_after(moves: [Move], offers: [Int]) -> [Int] {
+spec fn offers_after(moves: [Move], offers: [Int]) -> [Int] {
   opaque
 
   claim result.size == offers.size
@@ -121,7 +154,7 @@ internal spec fn are_best(moves: [Move], offers: [Int]) -> Bool {
 }
 
 // The offers that `place` leaves are those for the next move.
-internal proof fn one_more_move(moves: [Move], move: Move, offers: [Int], left: [Int]) {
+proof fn one_more_move(moves: [Move], move: Move, offers: [Int], left: [Int]) {
   spec before = offers_after(moves, offers)
 
   require are_best(moves, offers)
@@ -134,26 +167,108 @@ internal proof fn one_more_move(moves: [Move], move: Move, offers: [Int], left: 
   claim are_best(moves + [move], offers) and left == offers_after(moves + [move], offers)
 }
 
-// Adds the move that places a stretch, and takes its room from the offers. One that fits at no
-// width is cut if it may be, and has a move for each part. Returns false if it can't be placed.
-internal fn add_moves(
-  edit moves: List<Move>,
+// Places one call's stretches in file order, each in the room that the earlier ones leave.
+internal type Placer {
+  internal readonly moves: List<Move> = [],
+  internal readonly offers: List<Offset>,
+  internal readonly first_serial: Int,
+  internal readonly first_offers: ProofOnly<List<Offset>>,
+}
+  claim are_planned(@moves, @first_offers, @first_serial)
+    and @offers == offers_after(@moves, @first_offers)
+  claim every node, offer in @offers { offer == 0 or @first_offers[node] > 0 }
+
+internal fn Placer.new(take offers: List<Offset>, first_serial: Int) -> Placer {
+  Placer { first_offers: proof_only(offers), offers, first_serial }
+}
+
+internal fn Placer.into_moves(take self) -> List<Move> { take @moves }
+
+// Adds the move that places a stretch. One that fits at no width is cut if it may be, and has a
+// move for each part. Returns false if it can't be placed.
+internal fn Placer.add(
+  edit self,
   take stretch: Stretch,
   take spans: List<Span>,
-  edit offers: [Offset],
-  first_serial: Int,
   may_cut: Bool,
 ) -> Bool {
+  spec first = (old @moves).size
+  spec whole = old stretch
+
+  proved require every move in @moves { move.stretch.start < stretch.start }
+  proved require are_rising(spans, stretch.start)
+
+  // The first part starts where the stretch does, and each other at a byte that has to be stored.
+  claim (old @moves).is_prefix_of(@moves)
+  claim if result { @moves.size > first and @moves[first].stretch == whole }
+  claim every turn in first + 1..@moves.size {
+    may_cut
+      and @moves[turn].stretch.is_part_of(whole)
+      and has_offset(old spans, @moves[turn].stretch.start)
+  }
+
+  claim if result {
+    every at: Offset {
+      is_carried(at, @moves) == (is_carried(at, old @moves) or has_offset(old spans, at))
+    }
+  }
+
+  // It's cut or refused only if it fits at no width.
+  claim if result and @moves.size == first + 1 {
+    @moves[first].spans == old spans
+  } else {
+    is_best([], whole, old spans, old @offers)
+  }
+
+  // If it may be cut, it's refused only if there are no offers, or together they're too small.
+  claim if result { @offers.sum() == (old @offers).sum() - size_of(old spans) }
+  claim if may_cut and not result { (old @offers).sum() < max(size_of(old spans), 1) }
+
   loop {
-    serial = first_serial + moves.size
-    if place(stretch, spans, edit offers, serial) is some(placement) {
-      moves.push(Move { stretch, placement, spans })
+    invariant every move in @moves { move.stretch.start < stretch.start }
+    invariant are_rising(spans, stretch.start) and (old @moves).is_prefix_of(@moves)
+    invariant if @moves.size == first {
+      stretch == whole and spans == old spans and @offers == old @offers
+    } else {
+      may_cut
+        and @moves[first].stretch == whole
+        and stretch.is_part_of(whole)
+        and has_offset(old spans, stretch.start)
+        and size_of(spans) > 0
+        and is_best([], whole, old spans, old @offers)
+    }
+
+    invariant every turn in first + 1..@moves.size {
+      @moves[turn].stretch.is_part_of(whole) and has_offset(old spans, @moves[turn].stretch.start)
+    }
+
+    invariant every at: Offset {
+      (is_carried(at, @moves) or has_offset(spans, at))
+        == (is_carried(at, old @moves) or has_offset(old spans, at))
+    }
+
+    invariant every at: Offset {
+      if has_offset(spans, at) { has_offset(old spans, at) }
+    }
+
+    invariant @offers.sum() - size_of(spans) == (old @offers).sum() - size_of(old spans)
+    invariant are_planned(@moves, @first_offers, @first_serial)
+      and @offers == offers_after(@moves, @first_offers)
+    invariant every node, offer in @offers { offer == 0 or @first_offers[node] > 0 }
+
+    serial = @first_serial + @moves.size
+    if place(stretch, spans, edit @offers, serial) is some(placement) {
+      move = Move { stretch, placement, spans }
+      proof one_more_move(@moves, move, @first_offers, @offers)  // This is why they stay the best.
+      @moves.push(move)
       return true
     }
 
     if not may_cut { return false }
-    (move, rest) = place_first_part(stretch, spans, edit offers, serial) else return false
-    moves.push(move)
+    (move, rest) = place_first_part(stretch, spans, edit @offers, serial) else return false
+    proof one_more_move(@moves, move, @first_offers, @offers)
+    @moves.push(move)
+    prove has_offset(rest, rest[0].start) and has_offset(spans, rest[0].start)
     stretch.start = rest[0].start
     spans = rest
   }
@@ -178,6 +293,11 @@ pub fn place(stretch: Stretch, spans: [Span], edit offers: [Offset], serial: Int
   }
 
   claim every node, offer in old offers { offer > 0 or offers.get(node) == 0 }
+  claim if result is none {
+    offers == old offers
+  } else {
+    offers.sum() == (old offers).sum() - size_of(spans)
+  }
 
   ranked = rank(offers)
   for width in reverse 1..=min(stretch.width, ranked.size) {
@@ -203,11 +323,53 @@ fn place_first_part(
   edit offers: [Offset],
   serial: Int,
 ) -> (Move, List<Span>)? {
+  proved require are_rising(spans, stretch.start) and is_best([], stretch, spans, offers)
+
+  claim if result is none { offers == old offers and offers.sum() == 0 }
+  claim if result is some((move, _)) {
+    chosen = move.placement.nodes
+    move.stretch == stretch
+      and move.placement.serial == serial
+      and is_best(chosen, stretch, move.spans, old offers)
+      and are_roomiest(chosen, old offers)
+      and (chosen.size == stretch.width
+        or every node, offer in old offers { offer == 0 or chosen.has(node) })
+      and every node, offer in old offers {
+        offers[node] == offer - share_on(node, chosen, stretch, move.spans)
+      }
+  }
+
+  // The cut is at a byte that has to be stored, and whose node has no room left.
+  claim if result is some((move, rest)) {
+    chosen = move.placement.nodes
+    rest.size > 0
+      and stretch.start < rest[0].start < rest[0].end
+      and offers[chosen[column_at(rest[0].start, stretch, chosen.size)]] == 0
+  }
+
+  // The move has the bytes before the cut, and the rest has the others.
+  claim if result is some((move, rest)) {
+    are_rising(rest, rest[0].start)
+      and (every span in move.spans { stretch.start <= span.start and span.end <= rest[0].start })
+      and offers.sum() - size_of(rest) == (old offers).sum() - size_of(spans)
+      and every at: Offset {
+        has_offset(spans, at) == (has_offset(move.spans, at) or has_offset(rest, at))
+      }
+  }
+
   ranked = rank(offers)
   if ranked.is_empty() { return none }
   nodes = ranked[..min(stretch.width, ranked.size)]
 
   for done, span in spans {
+    invariant every column, node in nodes {
+      offers[node] == (old offers)[node] - share_of(spans[..done], stretch, nodes.size, column)
+    }
+
+    invariant every node, offer in old offers { nodes.has(node) or offers[node] == offer }
+    invariant offers.sum() == (old offers).sum() - size_of(spans[..done])
+    invariant offers == old offers or (done > 0 and spans[done - 1].end > stretch.start)
+
     cut = first_without_room(span, stretch, nodes, offers)
     fitting = Span { start: span.start, end: cut }
     take_shares(shares_of([fitting], stretch, nodes.size), nodes, edit offers)
@@ -223,10 +385,38 @@ fn place_first_part(
 
 // Returns the first offset of a span whose node has no room left for it, or else the span's end.
 fn first_without_room(span: Span, stretch: Stretch, nodes: [NodeId], offers: [Offset]) -> Offset {
+  proved require stretch.start <= span.start and nodes.size > 0
+
+  claim span.start <= result <= span.end
+  claim every column, node in nodes {
+    share = share_of([Span { start: span.start, end: result }], stretch, nodes.size, column)
+    node < offers.size
+      and share <= offers[node]
+      and (result == span.end
+        or column != column_at(result, stretch, nodes.size)
+        or share == offers[node])
+  }
+
   striping = Striping { width: nodes.size, stripe_size: stretch.stripe_size }
+  start = span.start - stretch.start
   var end = span.end - stretch.start
   for column, node in nodes {
-    end = striping.first_beyond(column, offers[node], span.start - stretch.start, end)
+    invariant start <= end <= span.end - stretch.start
+    invariant every done in 0..column {
+      nodes[done] < offers.size and striping.count(done, start, end) <= offers[nodes[done]]
+    }
+
+    invariant if end < span.end - stretch.start {
+      full = striping.cell(end).column
+      full < column and striping.count(full, start, end) == offers[nodes[full]]
+    }
+
+    spec before = end
+    end = striping.first_beyond(column, offers[node], start, end)
+    proof sizes_agree(striping, column, start, end)
+    prove every done in 0..column {
+      striping.count(done, start, end) <= striping.count(done, start, before)
+    }
   }
 
   stretch.start + end
@@ -234,7 +424,28 @@ fn first_without_room(span: Span, stretch: Stretch, nodes: [NodeId], offers: [Of
 
 // Takes each column's share from its node's offer.
 fn take_shares(shares: [Int], nodes: [NodeId], edit offers: [Offset]) {
-  for column, node in nodes { offers[node] -= shares[column] }
+  proved require shares.size == nodes.size and has_no_repeats(nodes)
+
+  claim every column, node in nodes {
+    node < offers.size and offers[node] == (old offers)[node] - shares[column]
+  }
+
+  claim every node, offer in old offers { nodes.has(node) or offers[node] == offer }
+  claim offers.sum() == (old offers).sum() - shares.sum()
+
+  for column, node in nodes {
+    invariant every done in 0..column {
+      nodes[done] < offers.size and offers[nodes[done]] == (old offers)[nodes[done]] - shares[done]
+    }
+
+    invariant every other, offer in old offers {
+      nodes[..column].has(other) or offers[other] == offer
+    }
+
+    invariant offers.sum() == (old offers).sum() - shares[..column].sum()
+
+    offers[node] -= shares[column]
+  }
 }
 
 // Lists the eligible nodes, roomiest first. A tie goes to the lowest id.
@@ -257,10 +468,11 @@ fn rank(offers: [Offset]) -> List<NodeId> {
 
 // Counts the bytes of the spans that each column would get.
 fn shares_of(spans: [Span], stretch: Stretch, width: Size) -> List<Int> {
-  proved require width > 0
+  proved require width > 0 and every span in spans { span.start >= stretch.start }
 
   claim result.size == width
   claim every column in 0..width { result[column] == share_of(spans, stretch, width, column) }
+  claim result.sum() == size_of(spans) by { shares_add_up(spans, stretch, width) }
 
   striping = Striping { width, stripe_size: stretch.stripe_size }
   var shares = List.filled(width, 0)
@@ -279,4 +491,21 @@ fn shares_of(spans: [Span], stretch: Stretch, width: Size) -> List<Int> {
   }
 
   shares
+}
+
+proof fn shares_add_up(spans: [Span], stretch: Stretch, width: Positive) {
+  require every span in spans { span.start >= stretch.start }
+  decreases spans.size
+
+  claim range_list(0, width).sum(column => share_of(spans, stretch, width, column))
+    == size_of(spans)
+
+  if spans.last() is some(span) {
+    shares_add_up(spans[..spans.size - 1], stretch, width)
+    counts_add_up(
+      Striping { width, stripe_size: stretch.stripe_size },
+      span.start - stretch.start,
+      span.end - stretch.start,
+    )
+  }
 }

@@ -22,6 +22,34 @@ internal fn Extent.file_offset(self, object_offset: Offset) -> Offset {
   @stretch_start + @striping.position(@column, object_offset)
 }
 
+// Returns the file offset of the extent's first byte that's beyond so much room, if there is one.
+internal fn Extent.first_beyond(self, room: Offset) -> Offset? {
+  proved require @column < @striping.width
+
+  claim if result is some(first) { @find(first) == @span.start + room }
+  claim every offset: Offset {
+    if @find(offset) is some(at) {
+      (at - @span.start >= room) == (result is some(first) and offset >= first)
+    }
+  }
+
+  if @span.size() <= room { return none }
+  first = @file_offset(@span.start + room)
+  proof piece_is_unbroken(self, Piece {
+    file_offset: first,
+    object_offset: @span.start + room,
+    size: 1,
+  })
+
+  prove every offset: Offset {
+    if @find(offset) is some(at) { (at < @span.start + room) == (offset < first) }
+  } by {
+    found_in_order(self, offset, first, @span.start + room)
+  }
+
+  first
+}
+
 // Whether all of the extent's bytes come before an offset of the file.
 fn Extent.ends_by(self, limit: Offset) -> Bool {
   claim if result and @column < @striping.width { @is_before(limit) }
@@ -219,6 +247,10 @@ pub type Request {
   claim every extent in @extents { extent.node == @node }
 
 pub fn Request.size(self) -> Int { @extents.sum(extent => extent.span.size()) }
+
+internal spec fn total_size(extents: [Extent]) -> Int {
+  extents.sum(extent => extent.span.end - extent.span.start)
+}
 
 // Each byte of the span is in one extent or one hole.
 pub type Plan {

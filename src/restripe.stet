@@ -29,6 +29,9 @@ pub fn Cluster.restripe(edit self, name: Str, away_from: NodeId? = none) fails P
     }
   }
 
+  // It's refused for room only if the eligible nodes together have too little.
+  claim if fails :no_room { (old self).is_short_of_room((old @files)[name], away_from) }
+
   // The stretches that move get the nodes that `plan_moves` chooses.
   claim if succeeds {
     @files[name].has_made((old self).plan_moves((old @files)[name], away_from), (old @files)[name])
@@ -70,6 +73,23 @@ pub fn Cluster.restripe(edit self, name: Str, away_from: NodeId? = none) fails P
   // They all leave before any arrives, since an early stretch may need a later one's room.
   var in_transit = lift_stretches(edit @nodes, before, away_from), after = copy before
   make_moves(edit @nodes, edit after, moves)
+  prove every at: Offset {
+    if has_to_move(before.placement_at(at), away_from) {
+      after.placement_at(at) is some(placement) and placement.serial >= old @placements_made
+    }
+  }
+
+  prove every at: Offset {
+    if has_to_move(before.placement_at(at), away_from) and before.locate(at) is some(place) {
+      not after.owns(place.object)
+    }
+  }
+
+  prove every index, placed in after.placements {
+    placed == after.placement_at(after.layout.stretches[index].start)
+  }
+
+  prove if moves.is_empty() { after.is_extension_of(before) }
   copy_moves(edit @nodes, after, moves, edit in_transit, before)
 
   if not moves.is_empty() {
@@ -79,6 +99,11 @@ pub fn Cluster.restripe(edit self, name: Str, away_from: NodeId? = none) fails P
 
   @files[name] = after
   proof others_keep_their_bytes(old self, @files, @nodes, name)
+  prove every at: Offset {
+    byte_of(@files[name], at, @nodes) == byte_of(before, at, old @nodes)
+  }
+
+  proof one_change_follows(old self, self, name)
 }
 
 // Restripes files away from a crowded node until it holds at most limit bytes, and returns their
@@ -97,6 +122,10 @@ pub fn Cluster.relieve(edit self, node: NodeId, limit: Offset) -> List<Text> fai
   for (bytes, name) in take @shares_on(node) {
     invariant every other, file in old @files {
       if (old self).stored_on(node, file) == 0 { @files.get(other) == file }
+    }
+
+    invariant every other, file in old @files {
+      @files.get(other) is some(now) and now.has_grown_from(file)
     }
 
     if @nodes[node].used <= limit or bytes == 0 { break }
@@ -159,11 +188,6 @@ spec fn has_to_move(placed: Placement?, away_from: NodeId?) -> Bool {
   if away_from is some(node) { uses_node(placed, node) } else { placed is not none }
 }
 
-// Whether one of the moves has to store the byte at an offset.
-spec fn is_carried(at: Int, moves: [Move]) -> Bool {
-  any move in moves { has_offset(move.spans, at) }
-}
-
 // Each node's room without a file's moving stretches, or 0 if it's not up or is to be avoided.
 spec fn Cluster.restripe_rooms(self, file: File, away_from: NodeId?) -> [Int] {
   range_list(0, @nodes.size).map(id => if away_from is some(avoided) and id == avoided {
@@ -185,6 +209,64 @@ spec fn Cluster.room_without(self, count: Int, id: Int, file: File, away_from: N
 spec fn Cluster.moving_bytes(self, id: Int, file: File, index: Int, away_from: NodeId?) -> Int {
   placed = file.placements.get(index) else return 0
   if has_to_move(placed, away_from) { @stretch_bytes(id, file, index) } else { 0 }
+}
+
+// Whether the eligible nodes together can't hold the bytes that have to move. That's given that
+// each moving stretch stores some, which it does from its first write on, though that's only
+// tested.
+spec fn Cluster.is_short_of_room(self, file: File, away_from: NodeId?) -> Bool {
+  @restripe_rooms(file, away_from).sum() < @count_moving(file.placements.size, file, away_from)
+    or any index, placed in file.placements {
+      has_to_move(placed, away_from) and @count_if_moving(file, index, away_from) == 0
+    }
+}
+
+// How many bytes are stored in those of a file's first so many stretches that have to move.
+spec fn Cluster.count_moving(self, count: Int, file: File, away_from: NodeId?) -> Int {
+  range_list(0, count).sum(index => @count_if_moving(file, index, away_from))
+}
+
+spec fn Cluster.count_if_moving(self, file: File, index: Int, away_from: NodeId?) -> Int {
+  claim result >= 0
+
+  if not (0 <= index < file.placements.size and has_to_move(file.placements[index], away_from)) {
+    return 0
+  }
+
+  count_stored(
+    file.layout.stretches[index].start,
+    min(file.layout.end_of(index), file.size),
+    file,
+    @nodes,
+  )
+}
+
+// How many of the bytes in a range of a file have been written.
+spec fn count_stored(start: Int, end: Int, file: File, nodes: [Node]) -> Int {
+  range_list(start, end).count(at => is_stored(at, file, nodes))
+}
+
+spec fn is_stored(at: Int, file: File, nodes: [Node]) -> Bool {
+  opaque
+  0 <= at <= Int.max_value() and byte_of(file, at, nodes) is not none
+}
+
+// A run adds its size to the count, and a gap adds nothing.
+proof fn count_next_part(
+  start: Offset,
+  at: Offset,
+  end: Offset,
+  is_run: Bool,
+  file: File,
+  nodes: [Node],
+) {
+  require start <= at <= end
+    and every offset in at..end { is_stored(offset, file, nodes) == is_run }
+
+  claim count_stored(start, end, file, nodes)
+    == count_stored(start, at, file, nodes) + if is_run { end - at } else { 0 }
+
+  prove count_stored(at, end, file, nodes) == if is_run { end - at } else { 0 }
 }
 
 // How many bytes of a file a node holds.
@@ -215,9 +297,17 @@ spec fn Cluster.is_stretch_readable(self, file: File, index: Size) -> Bool {
 fn Cluster.plan_moves(self, file: File, away_from: NodeId?) -> List<Move> fails Problem {
   spec rooms = @restripe_rooms(file, away_from)
 
+  proved require ends_at_size(file, @nodes) and file.has_no_nodes_past_end()
+
   claim if succeeds {
-    are_in_order(result) and @are_new(result, rooms) and are_best(result, rooms)
+    file.can_make(result) and @are_new(result) and are_planned(result, rooms, @placements_made)
   }
+
+  claim if succeeds {
+    every move in result { move.stretch.start < file.size }
+  }
+
+  claim if fails :no_room { @is_short_of_room(file, away_from) }
 
   // They're of just the stretches that have to move, and carry just the bytes that were written.
   claim if succeeds {
@@ -231,10 +321,22 @@ fn Cluster.plan_moves(self, file: File, away_from: NodeId?) -> List<Move> fails 
 
   if away_from is some(node) { @check_exists(node) }
 
-  var offers = @restripe_offers(file, away_from), moves = List<Move>()
+  var placer = Placer(@restripe_offers(file, away_from), @placements_made)
   for index, stretch in file.layout.stretches.value {
-    invariant are_best(moves, rooms) and offers == offers_after(moves, rooms)
-    invariant every node, offer in offers { offer == 0 or rooms[node] > 0 }
+    invariant placer.first_offers == rooms and placer.first_serial == @placements_made
+    invariant file.can_make(placer.moves) and every move in placer.moves {
+      file.layout.stretch_at(move.stretch.start) < index and move.stretch.start < file.size
+    }
+
+    invariant every at: Offset {
+      is_moving =
+        file.layout.stretch_at(at) < index and has_to_move(file.placement_at(at), away_from)
+      is_moved(at, placer.moves, file.layout) == is_moving
+        and is_carried(at, placer.moves) == (is_moving and byte_of(file, at, @nodes) is not none)
+        and (not is_moving or @is_stretch_readable(file, file.layout.stretch_at(at)))
+    }
+
+    invariant placer.offers.sum() + @count_moving(index, file, away_from) == rooms.sum()
 
     current = file.placements[index] else continue
     if stays(current, away_from) { continue }
@@ -243,12 +345,15 @@ fn Cluster.plan_moves(self, file: File, away_from: NodeId?) -> List<Move> fails 
     @check_available(plan)
     prove @is_stretch_readable(file, index)
     spans = @stored_spans(plan, proof_only(file))
-    if not add_moves(edit moves, stretch, spans, edit offers, @placements_made, may_cut: true) {
-      fail :no_room
-    }
+    prove @count_moving(index + 1, file, away_from)
+      == @count_moving(index, file, away_from) + size_of(spans)
+    prove @count_moving(index + 1, file, away_from)
+      <= @count_moving(file.placements.size, file, away_from)
+    prove size_of(spans) == @count_if_moving(file, index, away_from)
+    if not placer.add(stretch, spans, may_cut: true) { fail :no_room }
   }
 
-  moves
+  placer.into_moves()
 }
 
 fn stays(placement: Placement, away_from: NodeId?) -> Bool {
@@ -287,14 +392,19 @@ fn Cluster.stored_spans(self, plan: Plan, file: ProofOnly<File>) -> List<Span> {
   proved require file.is_planned_by(plan) and plan.holes.is_empty()
 
   claim are_stored_parts(result, plan.span.start, plan.span.end, file, @nodes)
+  claim are_rising(result, plan.span.start)
+  claim size_of(result) == count_stored(plan.span.start, plan.span.end, file, @nodes)
 
   var spans = List<Span>(), at = plan.span.start
   while at < plan.span.end {
     // All before at is listed.
     invariant are_stored_parts(spans, plan.span.start, at, file, @nodes)
+    invariant are_rising(spans, plan.span.start) and every span in spans { span.end <= at }
+    invariant size_of(spans) == count_stored(plan.span.start, at, file, @nodes)
 
     (stored, gap) = @next_edges(plan, at, file)
     if stored == at { spans.push(Span { start: at, end: gap }) }
+    proof count_next_part(plan.span.start, at, max(stored, gap), stored == at, file, @nodes)
     at = max(stored, gap)
   }
 
@@ -306,10 +416,6 @@ spec fn are_stored_parts(spans: [Span], start: Int, end: Int, file: File, nodes:
   every at: Offset {
     has_offset(spans, at) == (start <= at < end and byte_of(file, at, nodes) is not none)
   }
-}
-
-spec fn has_offset(spans: [Span], at: Int) -> Bool {
-  any span in spans { span.start <= at < span.end }
 }
 
 // From an offset on, finds the first byte that's stored, and the first that may not be. One of them
@@ -403,6 +509,15 @@ fn copy_moves(
   edit in_transit: [Node],
   source: File,
 ) {
+  proved require are_in_order(moves)
+  proved require every move in moves {
+    every span in move.spans { span.start >= move.stretch.start }
+  }
+
+  proved require every at: Offset {
+    if is_carried(at, moves) { byte_of(source, at, in_transit) is not none }
+  }
+
   claim only_own_bytes_differ(target, nodes, old nodes)
   claim every at: Offset {
     byte_of(target, at, nodes)
@@ -414,6 +529,22 @@ fn copy_moves(
   }
 
   for done, move in moves {
+    invariant only_own_bytes_differ(target, nodes, old nodes)
+    invariant every at: Offset {
+      byte_of(target, at, nodes)
+        == if is_carried(at, moves[..done]) {
+          byte_of(source, at, old in_transit)
+        } else {
+          byte_of(target, at, old nodes)
+        }
+    }
+
+    invariant every at: Offset {
+      if done < moves.size and at >= moves[done].stretch.start {
+        byte_of(source, at, in_transit) == byte_of(source, at, old in_transit)
+      }
+    }
+
     copy_spans(edit nodes, target, move.spans, in_transit, source)
     index = source.layout.stretch_at(move.stretch.start)
     if moves.get(done + 1) is some(next) and source.layout.stretch_at(next.stretch.start) == index {

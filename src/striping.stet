@@ -54,8 +54,17 @@ internal fn Striping.first_beyond(
   start: Offset,
   end: Offset,
 ) -> Offset {
+  proved require column < @width and start <= end
+
+  spec taken = @bytes_before(@cell(result), column) - @bytes_before(@cell(start), column)
+
+  claim start <= result <= end and taken <= room
+  claim result == end or (taken == room and @cell(result).column == column)
+
   first = @bytes_before(@cell(start), column)
   if @bytes_before(@cell(end), column) - first <= room { return end }
+  proof order_is_kept(self, column, first + room, start)
+  proof order_is_kept(self, column, first + room, end)
   @position(column, first + room)
 }
 
@@ -137,4 +146,39 @@ internal proof fn order_is_kept(
 
   claim (offset < striping.bytes_before(striping.cell(position), column))
     == (striping.exact_position(column, offset) < position)
+}
+
+// Each position is dealt to one column, so the columns' counts add up to the range's size.
+internal proof fn counts_add_up(striping: Striping, start: Offset, end: Offset) {
+  require start <= end
+
+  claim range_list(0, striping.width).sum(column => striping.count(column, start, end))
+    == end - start
+
+  first_counts_add_up(striping, striping.width, start, end)
+}
+
+proof fn first_counts_add_up(striping: Striping, columns: Offset, start: Offset, end: Offset) {
+  require start <= end and columns <= striping.width
+  decreases columns
+
+  claim range_list(0, columns).sum(column => striping.count(column, start, end))
+    == striping.in_first(columns, striping.cell(end))
+      - striping.in_first(columns, striping.cell(start))
+
+  if columns > 0 {
+    first_counts_add_up(striping, columns - 1, start, end)
+    sizes_agree(striping, columns - 1, start, end)
+  }
+}
+
+// How many of the bytes before a cell are in the first so many columns.
+spec fn Striping.in_first(self, columns: Int, cell: Cell) -> Int {
+  in_last_row = if columns <= cell.column {
+    columns * @stripe_size
+  } else {
+    cell.column * @stripe_size + cell.within
+  }
+
+  cell.row * columns * @stripe_size + in_last_row
 }

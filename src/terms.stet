@@ -200,6 +200,13 @@ spec fn Cluster.is_down(self, node: NodeId) -> Bool {
   node < @nodes.size and @nodes[node].state is :down
 }
 
+// Whether an extent has the byte at a file offset, and its node is down or would be full by then.
+spec fn Cluster.refuses(self, extent: Extent, offset: Int) -> Bool {
+  node = @nodes.get(extent.node) else return false
+  at = extent.find(offset) else return false
+  node.state is :down or node.used + at - extent.span.start >= node.capacity
+}
+
 spec fn Cluster.is_eligible(self, node: Int) -> Bool {
   0 <= node < @nodes.size
     and @nodes[node].state is :up
@@ -221,11 +228,11 @@ spec fn Cluster.eligible_room(self, id: Int, extents: [Extent]) -> Int {
 // A claim's sum can only use code that might panic through an optional.
 fn Cluster.known_growth(self, extent: Extent) -> Offset? { @growth(extent) }
 
-// Whether these moves have the next serial numbers, and only nodes that have room to offer.
-spec fn Cluster.are_new(self, moves: [Move], rooms: [Int]) -> Bool {
+// Whether these moves have the next serial numbers, and only nodes that are up.
+spec fn Cluster.are_new(self, moves: [Move]) -> Bool {
   every turn, move in moves {
     move.placement.serial == @placements_made + turn
-      and every node in move.placement.nodes { node < @nodes.size and (rooms.get(node) else 0) > 0 }
+      and every node in move.placement.nodes { node < @nodes.size and @nodes[node].state is :up }
   }
 }
 

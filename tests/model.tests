@@ -286,6 +286,12 @@ fn expect_same_state(cluster: Cluster, model: Model) {
   for name, file in model.files {
     expect cluster.size(name) == file.bytes.size
     expect cluster.files[name].layout.stretches.value == file.stretches
+    for index, placed in cluster.files[name].placements {
+      expect (placed?.nodes else []).map(node => Int(node)) == file.nodes[index]
+      expect (placed is not none)
+        == any offset, byte in file.bytes { byte is not none and file.stretch_of(offset) == index }
+    }
+
     for offset, home in file.homes() {
       place = cluster.locate(name, offset)
       expect place.map(found => Int(found.node)) == home
