@@ -1,12 +1,12 @@
 // Files, and the nodes that keep them. A call makes all of its checks before it changes anything.
 part restripe, terms
 
-import ./file { File, Place, places_differ }
+import ./file { File, Place, one_more_cut, places_differ }
 import ./layout { Layout, kib }
 import ./node { Node, NodeState }
 import ./placement {
-  Move, NodeId, Placement, Placer, are_best, are_in_order, are_planned, are_rising, has_offset,
-  is_best, is_carried, is_moved, size_of,
+  Move, NodeId, Placement, Placer, are_best, are_in_order, are_planned, are_rising, count_cuts,
+  count_eligible, first_part_is_no_cut, has_offset, is_best, is_carried, is_moved, size_of,
 }
 import ./plan { Extent, ObjectId, Plan, Reply, Request, WrongReplies, size_before, total_size }
 import ./sparse { Span }
@@ -49,11 +49,16 @@ pub type Cluster {
     }
   }
 
-  // A byte that has a place keeps one until its file is removed, and only a restripe changes it.
+  // A byte that has a place keeps one until its file is removed, and a layout changes only by cuts.
   claim every pub method except [remove] {
     every name, file in old @files { @files.get(name) is some(now) and now.has_grown_from(file) }
   }
 
+  claim every pub method except [write, remove, restripe, relieve] {
+    every name, file in old @files { @files.get(name) == file }
+  }
+
+  // Only a restripe changes the place of a byte that's inside its file.
   claim every pub method except [remove, restripe, relieve] {
     every name, file in old @files {
       @files.get(name) is some(now) and now.has_not_moved_from(file)
@@ -294,6 +299,11 @@ pub fn Cluster.write(edit self, name: Str, offset: Offset, bytes: [u8]) fails Pr
     succeeds or (fails :no_room and (old self).eligible_rooms([]).sum() < bytes.size)
   }
 
+  // It makes no more cuts than there are nodes. That it makes fewer is only tested.
+  claim if succeeds {
+    @files[name].placements.size - (old @files)[name].placements.size <= max(@nodes.size, 1)
+  }
+
   // It stores nothing on a node that's down.
   claim if succeeds {
     (old self).are_available(@files[name], offset, offset + bytes.size)
@@ -430,6 +440,7 @@ fn Cluster.place_write(self, file: File, plan: Plan) -> List<Move> fails Problem
   }
 
   claim if succeeds { file.can_make(result) and @are_new(result) }
+  claim if succeeds { count_cuts(result, file.layout) <= max(@nodes.size, 1) }
 
   // An append cuts at the first byte that's refused, and only the bytes before that take room from
   // the stretch's old nodes. The moves have the best nodes by the room that's left.
@@ -489,7 +500,9 @@ fn Cluster.place_write(self, file: File, plan: Plan) -> List<Move> fails Problem
   parted = file.with_cut(cut)
   prove parted.has_new_rest(cut, none, file)
   prove parted.locate(cut) is none and parted.layout.stretch_of(cut).start == cut
-  @place_holes(parted, parted.plan(plan.span), may_cut: true)
+  moves = @place_holes(parted, parted.plan(plan.span), may_cut: true)
+  proof one_more_cut(moves, file, parted, cut)
+  moves
 }
 
 // Returns the first offset of an append whose node is down or has no room left, or else its end.
@@ -526,6 +539,7 @@ fn Cluster.place_holes(self, file: File, plan: Plan, may_cut: Bool) -> List<Move
     and every hole in plan.holes { file.is_hole(hole, plan.span) }
 
   claim succeeds or fails :no_room
+  claim if succeeds { count_cuts(result, file.layout) < max(@nodes.size, 1) }
   claim if fails and may_cut {
     @eligible_rooms([]).sum() < total_size(plan.extents) + size_of(plan.holes)
   }
@@ -557,6 +571,8 @@ fn Cluster.place_holes(self, file: File, plan: Plan, may_cut: Bool) -> List<Move
   var placer = Placer(@offers(plan.extents), @placements_made)
   for done, hole in plan.holes {
     invariant placer.first_offers == rooms and placer.first_serial == @placements_made
+    invariant count_cuts(placer.moves, file.layout) + max(count_eligible(placer.offers), 1)
+      <= max(@nodes.size, 1)
     invariant file.can_make(placer.moves) and every move in placer.moves {
       is_for_a_hole(move, file, plan.span)
         and done > 0
@@ -580,7 +596,9 @@ fn Cluster.place_holes(self, file: File, plan: Plan, may_cut: Bool) -> List<Move
       >= @eligible_rooms([]).sum()
 
     stretch = file.layout.stretches[file.layout.stretch_at(hole.start)]
+    spec before = placer.moves
     if not placer.add(stretch, [hole], may_cut) { fail :no_room }
+    proof first_part_is_no_cut(before, placer.moves, layout)
   }
 
   placer.into_moves()
@@ -614,7 +632,8 @@ fn store(edit nodes: [Node], edit file: File, take plan: Plan, moves: [Move], by
 
   claim file.has_made(moves, old file) and file.size == max((old file).size, span.end)
   claim file.has_grown_from(old file) and file.has_not_moved_from(old file)
-  claim if not any move in moves { (old file).is_cut_by(move) } { file.layout == (old file).layout }
+  claim file.placements.size == (old file).placements.size + count_cuts(moves, (old file).layout)
+  claim if count_cuts(moves, (old file).layout) == 0 { file.layout == (old file).layout }
   claim only_own_bytes_differ(file, nodes, old nodes) and ends_at_size(file, nodes)
   claim if span.start >= (old file).size { file.is_extension_of(old file) }
   claim every at: Offset {
@@ -642,7 +661,8 @@ fn make_moves(edit nodes: [Node], edit file: File, moves: [Move]) {
   claim are_same_bytes(nodes, old nodes)
   claim file.has_made(moves, old file) and file.size == (old file).size
   claim file.has_grown_from(old file)
-  claim if not any move in moves { (old file).is_cut_by(move) } { file.layout == (old file).layout }
+  claim file.placements.size == (old file).placements.size + count_cuts(moves, (old file).layout)
+  claim if count_cuts(moves, (old file).layout) == 0 { file.layout == (old file).layout }
   claim every at: Offset {
     byte_of(file, at, nodes)
       == if is_moved(at, moves, (old file).layout) {
@@ -654,8 +674,10 @@ fn make_moves(edit nodes: [Node], edit file: File, moves: [Move]) {
 
   for done, move in moves {
     invariant are_same_bytes(nodes, old nodes)
+    invariant file.placements.size
+      == (old file).placements.size + count_cuts(moves[..done], (old file).layout)
     invariant file.has_made(moves[..done], old file) and file.has_grown_from(old file)
-    invariant if not any each in moves { (old file).is_cut_by(each) } {
+    invariant if count_cuts(moves[..done], (old file).layout) == 0 {
       file.layout == (old file).layout
     }
 
@@ -663,6 +685,7 @@ fn make_moves(edit nodes: [Node], edit file: File, moves: [Move]) {
       if is_moved(at, moves[..done], (old file).layout) { byte_of(file, at, nodes) is none }
     }
 
+    prove file.is_cut_by(move) == (old file).is_cut_by(move)
     object = ObjectId { stretch_start: move.stretch.start, serial: move.placement.serial }
     add_objects(edit nodes, object, move.placement)
     file.place_from(move.stretch.start, move.placement)

@@ -1,6 +1,6 @@
 // Where a file's bytes are. That takes one list of nodes for each stretch, however large it grows.
 import ./layout { Layout, Stretch }
-import ./placement { Move, NodeId, Placement, are_in_order, is_moved, size_of }
+import ./placement { Move, NodeId, Placement, are_in_order, count_cuts, is_moved, size_of }
 import ./plan { Extent, ObjectId, Plan, total_size }
 import ./sparse { Span }
 import ./striping {
@@ -43,6 +43,8 @@ internal fn File.cut(edit self, offset: Offset) {
 // Gives a stretch new nodes from an offset on, and cuts it there if that isn't its start.
 internal fn File.place_from(edit self, start: Offset, take placement: Placement) {
   claim @has_new_rest(start, old placement, old self)
+  claim @placements.size
+    == (old @placements).size + if (old @layout).stretch_of(start).start < start { 1 } else { 0 }
 
   @cut(start)
   @placements[@layout.stretch_at(start)] = placement
@@ -397,6 +399,17 @@ internal spec fn File.is_apart_from(self, other: File) -> Bool {
   every at: Offset {
     @placement_at(at) is none or @placement_at(at)?.serial != other.placement_at(at)?.serial
   }
+}
+
+// Moves that are planned for a file with a cut make at most one more in the file without it.
+internal proof fn one_more_cut(moves: [Move], file: File, parted: File, cut: Offset) {
+  require are_in_order(moves) and parted.has_new_rest(cut, none, file)
+  decreases moves.size
+
+  claim count_cuts(moves, file.layout) - count_cuts(moves, parted.layout)
+    <= if moves.last() is some(move) and move.stretch.start >= cut { 1 } else { 0 }
+
+  if moves.size > 0 { one_more_cut(moves[..moves.size - 1], file, parted, cut) }
 }
 
 // A byte that has a place keeps one as its file grows, and keeps the same one unless that moves.

@@ -117,6 +117,13 @@ internal spec fn are_rising(spans: [Span], start: Int) -> Bool {
 
 internal spec fn size_of(spans: [Span]) -> Int { spans.sum(span => span.end - span.start) }
 
+internal spec fn count_eligible(offers: [Int]) -> Int { offers.count(offer => offer > 0) }
+
+// How many of the moves start inside one of a layout's stretches, and so cut it.
+internal spec fn count_cuts(moves: [Move], layout: Layout) -> Int {
+  moves.count(move => layout.stretch_of(move.stretch.start).start < move.stretch.start)
+}
+
 // The column that gets the byte at an offset, if its stretch has this width.
 spec fn column_at(offset: Int, stretch: Stretch, width: Positive) -> Int {
   (offset - stretch.start) / stretch.stripe_size % width
@@ -224,7 +231,14 @@ internal fn Placer.add(
   claim if result { @offers.sum() == (old @offers).sum() - size_of(old spans) }
   claim if may_cut and not result { (old @offers).sum() < max(size_of(old spans), 1) }
 
+  // Each cut fills a node, and the last part needs one more.
+  claim if result {
+    cuts = @moves.size - first - 1
+    cuts + max(count_eligible(@offers), 1) <= count_eligible(old @offers)
+  }
+
   loop {
+    invariant @moves.size - first + count_eligible(@offers) <= count_eligible(old @offers)
     invariant every move in @moves { move.stretch.start < stretch.start }
     invariant are_rising(spans, stretch.start) and (old @moves).is_prefix_of(@moves)
     invariant if @moves.size == first {
@@ -293,6 +307,7 @@ pub fn place(stretch: Stretch, spans: [Span], edit offers: [Offset], serial: Int
   }
 
   claim every node, offer in old offers { offer > 0 or offers.get(node) == 0 }
+  claim if result is not none { max(count_eligible(offers), 1) <= count_eligible(old offers) }
   claim if result is none {
     offers == old offers
   } else {
@@ -308,6 +323,7 @@ pub fn place(stretch: Stretch, spans: [Span], edit offers: [Offset], serial: Int
     shares = shares_of(spans, stretch, width)
     if any column in 0..width { shares[column] > offers[ranked[column]] } { continue }
     take_shares(shares, ranked[..width], edit offers)
+    proof fewer_are_eligible(old offers, offers, ranked[0])
     return Placement { serial, nodes: copy ranked[..width] }
   }
 
@@ -347,6 +363,8 @@ fn place_first_part(
       and offers[chosen[column_at(rest[0].start, stretch, chosen.size)]] == 0
   }
 
+  claim if result is not none { count_eligible(offers) < count_eligible(old offers) }
+
   // The move has the bytes before the cut, and the rest has the others.
   claim if result is some((move, rest)) {
     are_rising(rest, rest[0].start)
@@ -374,6 +392,7 @@ fn place_first_part(
     fitting = Span { start: span.start, end: cut }
     take_shares(shares_of([fitting], stretch, nodes.size), nodes, edit offers)
     if cut < span.end {
+      proof fewer_are_eligible(old offers, offers, nodes[column_at(cut, stretch, nodes.size)])
       placement = Placement { serial, nodes: copy nodes }
       move = Move { stretch, placement, spans: spans[..done] + [fitting] }
       return (move, [Span { start: cut, end: span.end }] + spans[done + 1..])
@@ -508,4 +527,30 @@ proof fn shares_add_up(spans: [Span], stretch: Stretch, width: Positive) {
       span.end - stretch.start,
     )
   }
+}
+
+// Taking room makes no node eligible, and a node that it fills no longer is.
+proof fn fewer_are_eligible(before: [Int], after: [Int], node: Int) {
+  require after.size == before.size and every id, offer in before { after[id] <= offer }
+  decreases before.size
+
+  claim count_eligible(after) <= count_eligible(before)
+  claim if 0 <= node < before.size and before[node] > 0 {
+    count_eligible(before) > 0
+      and (after[node] > 0 or count_eligible(after) < count_eligible(before))
+  }
+
+  if before.size > 0 {
+    fewer_are_eligible(before[..before.size - 1], after[..after.size - 1], node)
+  }
+}
+
+// The first of a stretch's parts makes no cut.
+internal proof fn first_part_is_no_cut(before: [Move], after: [Move], layout: Layout) {
+  require before.is_prefix_of(after) and before.size < after.size
+  require after[before.size].stretch == layout.stretch_of(after[before.size].stretch.start)
+
+  claim count_cuts(after, layout) - count_cuts(before, layout) < after.size - before.size
+
+  prove after == before + [after[before.size]] + after[before.size + 1..]
 }

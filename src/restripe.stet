@@ -32,6 +32,11 @@ pub fn Cluster.restripe(edit self, name: Str, away_from: NodeId? = none) fails P
   // It's refused for room only if the eligible nodes together have too little.
   claim if fails :no_room { (old self).is_short_of_room((old @files)[name], away_from) }
 
+  // It makes fewer cuts than there are nodes.
+  claim if succeeds {
+    @files[name].placements.size - (old @files)[name].placements.size < max(@nodes.size, 1)
+  }
+
   // The stretches that move get the nodes that `plan_moves` chooses.
   claim if succeeds {
     @files[name].has_made((old self).plan_moves((old @files)[name], away_from), (old @files)[name])
@@ -309,6 +314,8 @@ fn Cluster.plan_moves(self, file: File, away_from: NodeId?) -> List<Move> fails 
 
   claim if fails :no_room { @is_short_of_room(file, away_from) }
 
+  claim if succeeds { count_cuts(result, file.layout) < max(@nodes.size, 1) }
+
   // They're of just the stretches that have to move, and carry just the bytes that were written.
   claim if succeeds {
     every at: Offset {
@@ -324,6 +331,8 @@ fn Cluster.plan_moves(self, file: File, away_from: NodeId?) -> List<Move> fails 
   var placer = Placer(@restripe_offers(file, away_from), @placements_made)
   for index, stretch in file.layout.stretches.value {
     invariant placer.first_offers == rooms and placer.first_serial == @placements_made
+    invariant count_cuts(placer.moves, file.layout) + max(count_eligible(placer.offers), 1)
+      <= max(@nodes.size, 1)
     invariant file.can_make(placer.moves) and every move in placer.moves {
       file.layout.stretch_at(move.stretch.start) < index and move.stretch.start < file.size
     }
@@ -350,7 +359,9 @@ fn Cluster.plan_moves(self, file: File, away_from: NodeId?) -> List<Move> fails 
     prove @count_moving(index + 1, file, away_from)
       <= @count_moving(file.placements.size, file, away_from)
     prove size_of(spans) == @count_if_moving(file, index, away_from)
+    spec before = placer.moves
     if not placer.add(stretch, spans, may_cut: true) { fail :no_room }
+    proof first_part_is_no_cut(before, placer.moves, file.layout)
   }
 
   placer.into_moves()
