@@ -62,7 +62,7 @@ internal fn File.set_version(edit self, version: Int) { @version = version }
 
 // Returns the place of the byte at an offset, or none if its stretch has no nodes yet.
 pub fn File.locate(self, offset: Offset) -> Place? {
-  // A stretch is cut into stripes of the layout's size, which are dealt to all of its nodes in
+  // A stretch is split into stripes of the layout's size, which are dealt to all of its nodes in
   // turn.
   claim every number, stretch in @layout.stretches.value {
     if number == @layout.stretch_at(offset) {

@@ -1,5 +1,5 @@
-// The arithmetic of one stretch. Its bytes are cut into stripes, which are dealt in turn to `width`
-// columns, and each column packs its stripes together. With a width of 3:
+// The arithmetic of one stretch. Its bytes are split into stripes, which are dealt in turn to
+// `width` columns, and each column packs its stripes together. With a width of 3:
 //
 //     stripes   0 1 2 3 4 5 6      column 0   0 3 6
 //                                  column 1   1 4
