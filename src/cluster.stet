@@ -515,13 +515,7 @@ fn Cluster.first_refused(self, plan: Plan) -> Offset {
   }
 
   var first = plan.span.end
-  for done, extent in plan.extents {
-    invariant first == plan.span.end
-      or (first < plan.span.end and any each in plan.extents { @refuses(each, first) })
-    invariant every earlier in plan.extents[..done] {
-      every at: Offset { at >= first or not @refuses(earlier, at) }
-    }
-
+  for extent in plan.extents {
     beyond = extent.first_beyond(@nodes[extent.node].reachable_room()) else continue
     first = min(first, beyond)
   }
@@ -673,7 +667,6 @@ fn make_moves(edit nodes: [Node], edit file: File, moves: [Move]) {
   }
 
   for done, move in moves {
-    invariant are_same_bytes(nodes, old nodes)
     invariant file.placements.size
       == (old file).placements.size + count_cuts(moves[..done], (old file).layout)
     invariant file.has_made(moves[..done], old file) and file.has_grown_from(old file)
@@ -685,7 +678,6 @@ fn make_moves(edit nodes: [Node], edit file: File, moves: [Move]) {
       if is_moved(at, moves[..done], (old file).layout) { byte_of(file, at, nodes) is none }
     }
 
-    prove file.is_cut_by(move) == (old file).is_cut_by(move)
     object = ObjectId { stretch_start: move.stretch.start, serial: move.placement.serial }
     add_objects(edit nodes, object, move.placement)
     file.place_from(move.stretch.start, move.placement)

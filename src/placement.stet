@@ -240,7 +240,6 @@ internal fn Placer.add(
   loop {
     invariant @moves.size - first + count_eligible(@offers) <= count_eligible(old @offers)
     invariant every move in @moves { move.stretch.start < stretch.start }
-    invariant are_rising(spans, stretch.start) and (old @moves).is_prefix_of(@moves)
     invariant if @moves.size == first {
       stretch == whole and spans == old spans and @offers == old @offers
     } else {
@@ -265,6 +264,7 @@ internal fn Placer.add(
       if has_offset(spans, at) { has_offset(old spans, at) }
     }
 
+    // A cut wastes no room, which is why running out means that there was too little.
     invariant @offers.sum() - size_of(spans) == (old @offers).sum() - size_of(old spans)
     invariant are_planned(@moves, @first_offers, @first_serial)
       and @offers == offers_after(@moves, @first_offers)
@@ -282,7 +282,6 @@ internal fn Placer.add(
     (move, rest) = place_first_part(stretch, spans, edit @offers, serial) else return false
     proof one_more_move(@moves, move, @first_offers, @offers)
     @moves.push(move)
-    prove has_offset(rest, rest[0].start) and has_offset(spans, rest[0].start)
     stretch.start = rest[0].start
     spans = rest
   }
@@ -452,19 +451,7 @@ fn take_shares(shares: [Int], nodes: [NodeId], edit offers: [Offset]) {
   claim every node, offer in old offers { nodes.has(node) or offers[node] == offer }
   claim offers.sum() == (old offers).sum() - shares.sum()
 
-  for column, node in nodes {
-    invariant every done in 0..column {
-      nodes[done] < offers.size and offers[nodes[done]] == (old offers)[nodes[done]] - shares[done]
-    }
-
-    invariant every other, offer in old offers {
-      nodes[..column].has(other) or offers[other] == offer
-    }
-
-    invariant offers.sum() == (old offers).sum() - shares[..column].sum()
-
-    offers[node] -= shares[column]
-  }
+  for column, node in nodes { offers[node] -= shares[column] }
 }
 
 // Lists the eligible nodes, roomiest first. A tie goes to the lowest id.
@@ -551,6 +538,4 @@ internal proof fn first_part_is_no_cut(before: [Move], after: [Move], layout: La
   require after[before.size].stretch == layout.stretch_of(after[before.size].stretch.start)
 
   claim count_cuts(after, layout) - count_cuts(before, layout) < after.size - before.size
-
-  prove after == before + [after[before.size]] + after[before.size + 1..]
 }

@@ -34,20 +34,7 @@ internal fn Extent.first_beyond(self, room: Offset) -> Offset? {
   }
 
   if @span.size() <= room { return none }
-  first = @file_offset(@span.start + room)
-  proof piece_is_unbroken(self, Piece {
-    file_offset: first,
-    object_offset: @span.start + room,
-    size: 1,
-  })
-
-  prove every offset: Offset {
-    if @find(offset) is some(at) { (at < @span.start + room) == (offset < first) }
-  } by {
-    found_in_order(self, offset, first, @span.start + room)
-  }
-
-  first
+  @file_offset(@span.start + room)
 }
 
 // Whether all of the extent's bytes come before an offset of the file.

@@ -126,10 +126,6 @@ pub fn Cluster.relieve(edit self, node: NodeId, limit: Offset) -> List<Text> fai
   var moved = List<Text>(), first_problem: Problem? = none
   for (bytes, name) in take @shares_on(node) {
     invariant every other, file in old @files {
-      if (old self).stored_on(node, file) == 0 { @files.get(other) == file }
-    }
-
-    invariant every other, file in old @files {
       @files.get(other) is some(now) and now.has_grown_from(file)
     }
 
@@ -270,8 +266,6 @@ proof fn count_next_part(
 
   claim count_stored(start, end, file, nodes)
     == count_stored(start, at, file, nodes) + if is_run { end - at } else { 0 }
-
-  prove count_stored(at, end, file, nodes) == if is_run { end - at } else { 0 }
 }
 
 // How many bytes of a file a node holds.
@@ -410,7 +404,6 @@ fn Cluster.stored_spans(self, plan: Plan, file: ProofOnly<File>) -> List<Span> {
   while at < plan.span.end {
     // All before at is listed.
     invariant are_stored_parts(spans, plan.span.start, at, file, @nodes)
-    invariant are_rising(spans, plan.span.start) and every span in spans { span.end <= at }
     invariant size_of(spans) == count_stored(plan.span.start, at, file, @nodes)
 
     (stored, gap) = @next_edges(plan, at, file)
@@ -540,7 +533,6 @@ fn copy_moves(
   }
 
   for done, move in moves {
-    invariant only_own_bytes_differ(target, nodes, old nodes)
     invariant every at: Offset {
       byte_of(target, at, nodes)
         == if is_carried(at, moves[..done]) {

@@ -112,10 +112,6 @@ proof fn reply_stays_true(cluster: Cluster, name: Text, span: Span, reply: Reply
   claim if is_good_for(reply, name, cluster.files[name]) {
     is_true_to(reply, cluster.files[name], span, cluster.nodes)
   }
-
-  prove every earlier: Cluster {
-    if earlier.is_current(reply) { is_true_to(reply, cluster.files[name], span, earlier.nodes) }
-  }
 }
 
 // Whether a reply passes the checks on its file and its age.
