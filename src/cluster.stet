@@ -552,6 +552,10 @@ fn Cluster.place_holes(self, file: File, plan: Plan, may_cut: Bool) -> List<Move
     }
   }
 
+  claim if succeeds {
+    every at: Offset { is_carried(at, result) == has_offset(plan.holes, at) }
+  }
+
   claim if succeeds and (not may_cut or result.size <= plan.holes.size) {
     are_uncut(result, plan.holes, layout)
   }
@@ -565,6 +569,10 @@ fn Cluster.place_holes(self, file: File, plan: Plan, may_cut: Bool) -> List<Move
   var placer = Placer(@offers(plan.extents), @placements_made)
   for done, hole in plan.holes {
     invariant placer.first_offers == rooms and placer.first_serial == @placements_made
+    invariant every at: Offset {
+      is_carried(at, placer.moves) == has_offset(plan.holes[..done], at)
+    }
+
     invariant count_cuts(placer.moves, file.layout) + max(count_eligible(placer.offers), 1)
       <= max(@nodes.size, 1)
     invariant file.can_make(placer.moves) and every move in placer.moves {

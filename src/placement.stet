@@ -108,6 +108,18 @@ internal spec fn is_carried(at: Int, moves: [Move]) -> Bool {
   any move in moves { has_offset(move.spans, at) }
 }
 
+// Whether no move carries a byte that's in a later one's stretch.
+spec fn are_apart(moves: [Move]) -> Bool {
+  opaque
+  every i in 0..moves.size {
+    every j in 0..i {
+      every at: Offset {
+        if has_offset(moves[j].spans, at) { at < moves[i].stretch.start }
+      }
+    }
+  }
+}
+
 // Whether the spans are in order from start on, and don't overlap.
 internal spec fn are_rising(spans: [Span], start: Int) -> Bool {
   every i in 0..spans.size {
@@ -129,14 +141,17 @@ spec fn column_at(offset: Int, stretch: Stretch, width: Positive) -> Int {
   (offset - stretch.start) / stretch.stripe_size % width
 }
 
-// Whether the moves are in order, have the next serial numbers, and have the best nodes by these
-// rooms.
+// Whether the moves are in order, carry only their own stretches' bytes, have the next serial
+// numbers, and have the best nodes by these rooms.
 internal spec fn are_planned(moves: [Move], rooms: [Int], first_serial: Int) -> Bool {
-  are_in_order(moves) and are_best(moves, rooms) and every turn, move in moves {
-    move.placement.serial == first_serial + turn
-      and (every node in move.placement.nodes { node < rooms.size and rooms[node] > 0 })
-      and every span in move.spans { span.start >= move.stretch.start }
-  }
+  are_in_order(moves)
+    and are_apart(moves)
+    and are_best(moves, rooms)
+    and every turn, move in moves {
+      move.placement.serial == first_serial + turn
+        and (every node in move.placement.nodes { node < rooms.size and rooms[node] > 0 })
+        and every span in move.spans { span.start >= move.stretch.start }
+    }
 }
 
 // What's left of each offer once these moves have taken their room.
@@ -203,6 +218,7 @@ internal fn Placer.add(
   spec whole = old stretch
 
   proved require every move in @moves { move.stretch.start < stretch.start }
+  proved require every at: Offset { at < stretch.start or not is_carried(at, @moves) }
   proved require are_rising(spans, stretch.start)
 
   // The first part starts where the stretch does, and each other at a byte that has to be stored.
@@ -240,6 +256,7 @@ internal fn Placer.add(
   loop {
     invariant @moves.size - first + count_eligible(@offers) <= count_eligible(old @offers)
     invariant every move in @moves { move.stretch.start < stretch.start }
+    invariant every at: Offset { at < stretch.start or not is_carried(at, @moves) }
     invariant if @moves.size == first {
       stretch == whole and spans == old spans and @offers == old @offers
     } else {
