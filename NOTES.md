@@ -1,13 +1,13 @@
 # Notes
 
 ## Open questions about the spec
-None.
+- Shortening can leave a stretch that has nodes and stores no bytes. Where should a restripe put it if no eligible node has any room left? Refusing would break rule 10, so it loses its nodes, reads as zeros, and is placed afresh when it's next written.
 
 ## Rules that must always hold
 1. Each byte of a file has exactly one place, on one node, and shares it with no other byte, however the file is cut.
 2. A new stretch goes to the eligible nodes with the most room.
 3. Data on an unavailable node gives an error, and is never mistaken for a hole of zeros.
-4. I read back what I last wrote, and zeros where I wrote nothing, however the file has been cut or restriped.
+4. I read back what I last wrote, and zeros where I wrote nothing or shortened it away, however the file has been cut or restriped.
 5. A read asks each node at most once, for exactly the bytes that it needs.
 6. A write or a restripe that's refused changes nothing and leaves no cut, and no node holds more than its capacity.
 7. A file that's been restriped away from a node no longer needs that node.
@@ -16,6 +16,8 @@ None.
 10. An append or a restripe is refused for room only if its eligible nodes together have less room than the bytes that it has to store. For a restripe, the moving bytes count as room.
 11. A byte inside a file moves only by a restripe.
 12. One append or restripe makes fewer cuts than there are nodes.
+13. Shortening changes no byte, hole or place before the new end, and no other file.
+14. Shortening gives each node back exactly the room of the dropped bytes that it stored.
 
 ## Other rules
 - A node is eligible if it's up, isn't draining and has any room. There's no least room, so a node with one byte free can join a wide stretch.
@@ -33,12 +35,15 @@ None.
 - A restripe then places its stretches in file order, each as if it were new, so one may come out wider or narrower than it was. It tries no other order or choice of nodes to avoid a cut, and never joins parts.
 - A stretch may come back to the same nodes. It still counts as restriped, so a kept plan for it is stale.
 - A restripe has to read the stretches that it moves, so it can't rescue data from a node that's down.
-- A file can be removed while one of its nodes is down, and its room is freed at once.
+- A file can be removed or shortened whatever state its nodes are in, and the room is freed at once.
+- Shortening takes the nodes from each stretch that starts at or past the new end. Every other stretch keeps all of its nodes, even if it's left with no bytes, and the layout keeps its cuts.
 - `relieve` leaves alone a file that stores no bytes on the node. `files_on` lists such a file and `restripe` moves it, so to retire a node, restripe all of `files_on(node)`.
 - `relieve` passes over files that can't move. If it then misses its limit it fails, and the files that moved stay moved.
-- A plan has the size that its file had when it was made. A request fails with `:stale_request` once one of its own stretches is restriped or removed, or any of its plan's holes gets nodes. `assemble` fails so too, unless the file still has each of the plan's bytes in the same place, or with no place.
+- A plan has the size that its file had when it was made. A request fails with `:stale_request` once one of its own stretches is restriped, is removed or loses its nodes, or any part of its plan's holes gets nodes, even by an append. `assemble` fails so too, unless the file still has each of the plan's bytes in the same place, or with no place. So it refuses a plan that reaches past the file's end.
+- A plan is judged by the file as it is now. If a shortened file grows back with the same places and holes, the plan is good again, with new replies.
 - `assemble` also fails with `:stale_request` if, since one of the replies was fetched, any part of the file has been restriped, or has had bytes stored by a write that isn't an append. A later append doesn't make that reply good again. It still takes a reply from a node that has gone down since, whose bytes are still the file's.
-- An append is a write that starts at or past the file's size at that moment, whether or not it leaves a hole, places a new stretch or cuts one. No number of appends makes a plan or a reply stale.
-- A reply that reached past its file's end when it was fetched is always stale, since an append can change those bytes. Only a plan from another copy of the cluster can ask for one.
+- An append is a write that starts at or past the file's size at that moment, whether or not it leaves a hole, places a new stretch or cuts one. No number of appends makes a plan or a reply stale, unless one gives nodes to a hole of that plan, as it can if the file was shortened to end in one.
+- A reply that reached past its file's end when it was fetched is always stale, since an append can change those bytes. `fetch` gives zeros for them.
+- Shortening makes a reply stale only if it drops one of that reply's bytes, and growing the file back doesn't make it good again. A plan that asks for nothing at or past the new end stays good, and so do its replies.
 - Reads have no size limit, and a cluster is a plain value that can be copied.
-- An empty write doesn't make a file longer. Files never shrink, and can grow to the largest Int.
+- An empty write doesn't make a file longer, and nor does shortening it to a larger size. Files can grow to the largest Int.
