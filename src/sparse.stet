@@ -13,6 +13,7 @@ pub fn Span.size(self) -> Offset { @end - @start }
 pub type Sparse {
   runs: SortedMap<Int, List<u8>> = SortedMap.new(),
   pub readonly size: Size = 0,  // How many bytes it stores.
+  trimmed: Int = 0,             // How many it has cut from runs since it last gave back memory.
 }
   claim @runs.is_valid()
   claim @size == @runs.entries().sum(run => run.value.size)
@@ -121,6 +122,37 @@ fn Sparse.write_some(edit self, start: Offset, bytes: [u8]) -> Size {
 
   @size += count
   count
+}
+
+// Drops the bytes from an offset on. Its time depends on the runs that go, and not on their gaps.
+pub fn Sparse.truncate(edit self, end: Offset) {
+  claim every offset: Int {
+    @byte_at(offset) == if offset < end { (old self).byte_at(offset) } else { none }
+  }
+
+  while @run_at_or_before(Int.max_value()) is some(last) and last.end > end {
+    if last.start >= end {
+      _ = @runs.remove(last.start)
+      @size -= last.size()
+    } else {
+      @trim_run(last, end)
+    }
+  }
+}
+
+// Cuts a run short at an offset inside it.
+fn Sparse.trim_run(edit self, span: Span, end: Offset) {
+  proved require @has_run(span) and span.start < end < span.end
+
+  @run(span.start).truncate(end - span.start)
+  @size -= span.end - end
+  @trimmed += span.end - end
+
+  // Giving back the memory copies the run, so that waits until as many bytes have gone as stay.
+  if @trimmed >= end - span.start {
+    @run(span.start).shrink_to_fit()
+    @trimmed = 0
+  }
 }
 
 // Returns how much more room it would take to write all of a span.

@@ -1,15 +1,20 @@
 type Small = Int where 0 <= it <= 30
 
 test "it behaves like an array whose bytes may be unwritten" (
-  writes: List<(Small, Small)>,
+  writes: List<(Small, Small, Small?)>,
   start: Small,
   size: Small,
 ) {
   var sparse = Sparse(), model = List<u8?>.filled(60, none)
-  for turn, (at, count) in writes {
+  for turn, (at, count, new_end) in writes {
     bytes = List.filled_by(count, i => u8.wrap(turn * 31 + i))
     sparse.write(at, bytes)
     for i, byte in bytes { model[at + i] = byte }
+    expect sparse.size == model.count(byte => byte is not none)
+
+    end = new_end else continue
+    sparse.truncate(end)
+    model[end..].fill(none)
     expect sparse.size == model.count(byte => byte is not none)
   }
 
@@ -37,4 +42,13 @@ test "a byte at the last offset takes one byte of room" {
   sparse.write(Int.max_value() - 1, "x")
   sparse.read_into(Int.max_value() - 2, edit out)
   expect out == [0, 'x'] and sparse.size == 1
+}
+
+test "truncating skips a gap, however large" {
+  var sparse = Sparse(), out = [u8(9); 3]
+  sparse.write(0, "abc")
+  sparse.write(Int.max_value() - 1, "x")
+  sparse.truncate(2)
+  sparse.read_into(0, edit out)
+  expect out == ['a', 'b', 0] and sparse.size == 2
 }
