@@ -58,6 +58,16 @@ internal fn File.with_cut(self, offset: Offset) -> File {
 
 internal fn File.grow_to(edit self, size: Offset) { @size = max(@size, size) }
 
+// Gives the file a smaller size, and takes the nodes from each stretch that starts at or past it.
+internal fn File.shorten(edit self, size: Offset, version: Int) {
+  for index in @layout.stretch_at(size)..@placements.size {
+    if @layout.stretches[index].start >= size { @placements[index] = none }
+  }
+
+  @size = size
+  @version = version
+}
+
 internal fn File.set_version(edit self, version: Int) { @version = version }
 
 // Returns the place of the byte at an offset, or none if its stretch has no nodes yet.

@@ -58,6 +58,21 @@ internal fn Node.remove_object(edit self, id: ObjectId) {
   @used -= object.size
 }
 
+// Drops an object's bytes from an offset on, and frees their room.
+internal fn Node.truncate_object(edit self, id: ObjectId, end: Offset) {
+  claim every other: ObjectId {
+    every at: Offset {
+      @byte_at(other, at)
+        == if other == id and at >= end { none } else { (old self).byte_at(other, at) }
+    }
+  }
+
+  edit object = @objects[id]
+  size_before = object.size
+  object.truncate(end)
+  @used -= size_before - object.size
+}
+
 // Moves an object to another node, without copying its bytes.
 internal fn Node.hand_over(edit self, id: ObjectId, edit receiver: Node) {
   claim every at: Offset {
