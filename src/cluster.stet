@@ -16,7 +16,7 @@ pub type Cluster {
   pub readonly nodes: List<Node>,
   pub readonly files: Map<Text, File> = Map(),
   placements_made: Int = 0,
-  version: Int = 0,  // The latest that any file has been given.
+  version: Int = 0,  // The latest that any file or shortening has been given.
 }
   // Every placement is on nodes that exist, and has a serial number that no other file's has.
   claim every _, file in @files { file.is_within(@nodes.size, @placements_made) }
@@ -246,18 +246,24 @@ pub fn Cluster.fetch(self, request: Request) -> Reply fails Problem {
 }
 
 // Puts the replies to a plan's requests, in any order, together as the bytes that its file has now.
-// It fails if the file has changed, other than by appends, since one of them was fetched. The plan
-// has to be checked here as well as in fetch, since one that's all holes has nothing to fetch.
+// It fails if the file has changed since one of them was fetched, other than by appends or by
+// dropping bytes that the reply doesn't have. The plan has to be checked here as well as in fetch,
+// since one that's all holes has nothing to fetch.
 pub fn Cluster.assemble(self, plan: Plan, replies: [Reply]) -> List<u8>
     fails Problem | WrongReplies {
   file = @files.get(plan.file_name) else fail Problem.stale_request
   current = file.plan_read(plan.span.start, plan.span.size())
   if current.span != plan.span or current.extents != plan.extents { fail Problem.stale_request }
-  if replies.any(reply => reply.version < file.version or not reply.was_inside_file()) {
-    fail Problem.stale_request
-  }
+  if replies.any(reply => is_stale(reply, file)) { fail Problem.stale_request }
 
   plan.join(replies)
+}
+
+// An append can change any byte that has been past the file's end since the reply was fetched.
+fn is_stale(reply: Reply, file: File) -> Bool {
+  reply.version < file.version
+    or not reply.ends_by(reply.file_size)
+    or (file.shortest_since(reply.version) is some(size) and not reply.ends_by(size))
 }
 
 // Writes all of the bytes, or fails and writes none. A stretch gets its nodes on its first write.

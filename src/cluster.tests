@@ -785,6 +785,67 @@ test "a reply serves a newer plan, if the appends since have all gone to other n
   expect disks.assemble(plan, [disks.fetch(plan.requests()[0]), kept]) == "abcdef".bytes
 }
 
+test "shortening spoils a plan and its replies only if it drops some of their bytes" {
+  var disks = Cluster([10, 10, 10])
+  disks.put("a", width: 3, stripe_size: 2, size: 12)
+  plan = disks.plan_read("a", 0, 5)
+  replies = plan.requests().map(request => disks.fetch(request))
+  disks.shorten("a", 8)
+  disks.shorten("a", 5)
+  expect disks.assemble(plan, replies) == "abcde".bytes and disks.carry_out(plan) == "abcde".bytes
+
+  disks.shorten("a", 4)
+  expect disks.assemble(plan, replies) fails :stale_request
+  expect disks.carry_out(plan) fails :stale_request
+}
+
+test "a reply whose bytes were dropped stays stale when the file grows back" {
+  var disks = recording()
+  plan = disks.plan_read("a", 0, 4)
+  before = plan.requests().map(request => disks.fetch(request))
+  disks.shorten("a", 3)
+  while_short = plan.requests().map(request => disks.fetch(request))
+  disks.write("a", 3, "XYZ")
+  disks.shorten("a", each(4, 5, 6))
+  expect disks.assemble(plan, before) fails :stale_request
+  expect disks.assemble(plan, while_short) fails :stale_request
+  expect disks.carry_out(plan) == "abcX".bytes
+}
+
+test "a reply outlasts trims and appends past its end, however short the file was before" {
+  var disks = recording()
+  disks.shorten("a", 1)
+  disks.write("a", 1, "BCDE")
+  plan = disks.plan_read("a", 0, 4)
+  replies = plan.requests().map(request => disks.fetch(request))
+  for size in [4, 6, 8, 5, 4] {
+    disks.shorten("a", size)
+    disks.write("a", size, "xyz")
+    expect disks.assemble(plan, replies) == "aBCD".bytes
+  }
+}
+
+test "shortening doesn't make up for an earlier write" {
+  var disks = recording()
+  plan = disks.plan_read("a", 0, 2)
+  replies = plan.requests().map(request => disks.fetch(request))
+  disks.write("a", 0, "X")
+  disks.shorten("a", 3)
+  expect disks.assemble(plan, replies) fails :stale_request
+}
+
+test "an append that gives nodes to a hole spoils only the plans that have that hole" {
+  var disks = ending_in_a_hole()
+  with_hole = disks.plan_read("a", each(0, 4), 6)
+  without = disks.plan_read("a", 0, 4)
+  spoiled = with_hole.requests().map(request => disks.fetch(request))
+  good = without.requests().map(request => disks.fetch(request))
+  disks.write("a", 6, "g")
+  for request in with_hole.requests() { expect disks.fetch(request) fails :stale_request }
+  expect disks.assemble(with_hole, spoiled) fails :stale_request
+  expect disks.assemble(without, good) == ['a', 'b', 0, 0]
+}
+
 test "a request for a node that the cluster doesn't have is refused" {
   var disks = cluster_of([10, 100])
   disks.write("a", 0, "abc")

@@ -11,8 +11,15 @@ pub type File {
   pub readonly layout: Layout,
   pub readonly placements: List<Placement?>,  // A stretch has none until it's first written.
   pub readonly size: Offset,
-  pub readonly version: Int,  // Its cluster's version at its last change but for appends.
+  pub readonly version: Int,  // Its cluster's at its last change, but for appends and shortenings.
+  shortenings: List<Shortening> = [],
 } where placements.size == layout.stretches.size
+
+pub File is Equal
+
+// A size that a file was shortened to, and its cluster's version from then on. A file keeps these
+// in order, but for any that a later one reached too, so their sizes rise as well.
+data Shortening { version: Int, size: Offset }
 
 // Where one byte is kept.
 pub data Place { node: NodeId, object: ObjectId, offset: Offset }
@@ -65,10 +72,21 @@ internal fn File.shorten(edit self, size: Offset, version: Int) {
   }
 
   @size = size
-  @version = version
+  @shortenings.truncate(@shortenings.partition_point(earlier => earlier.size < size))
+  @shortenings.push(Shortening { version, size })
 }
 
-internal fn File.set_version(edit self, version: Int) { @version = version }
+// Returns the least size that the file has been shortened to since its cluster had a version. The
+// bytes from there on were dropped, even if the file has grown back.
+internal fn File.shortest_since(self, version: Int) -> Offset? {
+  @shortenings.get(@shortenings.partition_point(earlier => earlier.version <= version))?.size
+}
+
+// This makes every reply so far stale, so the file can forget how it was shortened.
+internal fn File.set_version(edit self, version: Int) {
+  @version = version
+  @shortenings = []
+}
 
 // Returns the place of the byte at an offset, or none if its stretch has no nodes yet.
 pub fn File.locate(self, offset: Offset) -> Place? {

@@ -104,3 +104,14 @@ test "a cut moves no byte before it or in a later stretch, and the rest counts f
   expect places.map(each => each.node) == [3, 3, 2, 3]
   expect places.map(each => each.offset) == [0, 4, 0, 5]
 }
+
+test "a file knows how short it has been since each version, and keeps no more than that takes" {
+  var file = file_of(widening)
+  for turn, size in [9, 5, 8, 7, 7, 20] {
+    file.grow_to(40)
+    file.shorten(size, version: turn + 1)
+  }
+
+  expect List.filled_by(7, version => file.shortest_since(version)) == [5, 5, 7, 7, 7, 20, none]
+  expect file.shortenings.size == 3
+}

@@ -312,10 +312,9 @@ pub type Reply {
   pub readonly bytes: List<u8>,
 }
 
-// Whether it has only bytes that were inside its file, which are those that no append can change.
-// It does unless its request was planned by another copy of the cluster.
-internal fn Reply.was_inside_file(self) -> Bool {
-  @extents.all(extent => extent.ends_by(@file_size))
+// Whether all of its bytes come before an offset of the file.
+internal fn Reply.ends_by(self, limit: Offset) -> Bool {
+  @extents.all(extent => extent.ends_by(limit))
 }
 
 // Where an extent's bytes start in a reply.
