@@ -207,8 +207,8 @@ pub fn Cluster.read_into(self, name: Str, offset: Offset, edit out: [u8]) -> Off
 }
 
 // Has a node answer one request of a plan. It only reads the cluster, so a plan's requests can be
-// fetched at the same time. A request is stale once its stretch has been restriped or removed, or
-// one of its plan's holes has been given nodes. It's only for the cluster that planned it.
+// fetched at the same time. A request is stale once its stretch has been restriped or has lost its
+// nodes, or one of its plan's holes has been given some. It's only for the cluster that planned it.
 pub fn Cluster.fetch(self, request: Request) -> Reply fails Problem {
   claim if @is_down(request.node) { fails :unavailable(request.node) }
   claim succeeds
@@ -216,7 +216,8 @@ pub fn Cluster.fetch(self, request: Request) -> Reply fails Problem {
       and not @is_down(request.node)
       and (every extent in request.extents { @nodes[request.node].has_object(extent.object) })
       and every hole in request.holes {
-        @files.get(request.file_name) is some(file) and file.locate(hole.start) is none
+        @files.get(request.file_name) is some(file)
+          and every at in hole.start..hole.end { file.locate(at) is none }
       })
 
   claim if succeeds {
@@ -380,9 +381,10 @@ fn Cluster.file(self, name: Str) -> read File fails Problem {
   @files.get(name) else fail :no_such_file
 }
 
-// Whether a file's stretch has no nodes, given a span that's all in that stretch.
+// Whether none of a file's span has nodes. It was all in one stretch when it was planned, but that
+// may have been cut since, and have lost its nodes again.
 fn Cluster.is_hole(self, name: Str, span: Span) -> Bool {
-  @files.get(name) is some(file) and file.locate(span.start) is none
+  @files.get(name) is some(file) and not file.has_nodes_in(span)
 }
 
 fn Cluster.check_exists(self, node: NodeId) fails Problem {

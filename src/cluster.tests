@@ -846,6 +846,22 @@ test "an append that gives nodes to a hole spoils only the plans that have that 
   expect disks.assemble(without, good) == ['a', 'b', 0, 0]
 }
 
+test "a request is stale if its hole has been cut, and only the later part has nodes" {
+  var disks = Cluster([3, 1])
+  disks.create("a", Layout([0, 2, 8].map(start => Stretch { start, width: 1, stripe_size: 1 })))
+  disks.write("a", 0, "ab")
+  disks.write("a", 8, "z")
+  plan = disks.plan_read("a", 0, 4)
+  shorter = disks.plan_read("a", 0, 3)
+  disks.shorten("a", 2)
+  disks.write("a", 2, "cd")
+  disks.shorten("a", 2)
+  disks.write("a", 3, "D")
+  expect disks.starts("a") == [0, 2, 3, 8] and disks.spread("a") == [[0], [], [0], []]
+  expect disks.fetch(plan.requests()[0]) fails :stale_request
+  expect disks.carry_out(shorter) == ['a', 'b', 0]
+}
+
 test "a request for a node that the cluster doesn't have is refused" {
   var disks = cluster_of([10, 100])
   disks.write("a", 0, "abc")

@@ -116,6 +116,15 @@ pub fn File.locate(self, offset: Offset) -> Place? {
   }
 }
 
+internal fn File.has_nodes_in(self, span: Span) -> Bool {
+  claim result == any at in span.start..span.end { @placement_at(at) is not none }
+
+  span.size() > 0
+    and @placements[@layout.stretch_at(span.start)..@layout.stretch_at(span.end - 1) + 1].any(
+      placed => placed is not none
+    )
+}
+
 internal fn File.object(self, index: Size, placement: Placement) -> ObjectId {
   ObjectId { stretch_start: @layout.stretches[index].start, serial: placement.serial }
 }
