@@ -600,6 +600,47 @@ test "dropped bytes don't come back when the file grows again" {
   expect disks.used() == [2, 2, 0]
 }
 
+// Makes a file "a" with "abcd" on node 0, and then two bytes of a stretch that's on node 0 too, and
+// stores nothing.
+fn with_an_empty_stretch(spare_room: Offset) -> Cluster {
+  var disks = Cluster([10])
+  disks.create("a", one_then_two())
+  disks.write("a", 0, "abcd")
+  disks.write("a", 9, "z")
+  disks.shorten("a", 6)
+  _ = disks.add_node(spare_room)
+  disks
+}
+
+test "a restripe places a stretch with no bytes, or leaves it no nodes if no room is left" {
+  spare_room = each(4, 5)
+  var disks = with_an_empty_stretch(spare_room)
+  expect disks.spread("a") == [[0], [0]]
+  disks.restripe("a", away_from: 0)
+  expect disks.spread("a") == if spare_room == 5 { [[1], [1]] } else { [[1], []] }
+  expect disks.used() == [0, 4] and disks.files_on(0).is_empty()
+  disks.set_state(0, :down)
+  expect disks.read("a", 0, 10) == ['a', 'b', 'c', 'd', 0, 0]
+}
+
+test "a restripe that's refused leaves a stretch with no bytes on its nodes" {
+  var disks = with_an_empty_stretch(3)
+  expect disks.restripe("a", away_from: 0) fails :no_room
+  expect disks.spread("a") == [[0], [0]]
+}
+
+test "a file that stores nothing can leave the only node" {
+  var disks = cluster_of([10])
+  disks.write("a", 3, "d")
+  disks.shorten("a", 2)
+  plan = disks.plan_read("a", 0, 2)
+  disks.restripe("a", away_from: 0)
+  expect disks.files_on(0).is_empty() and disks.read("a", 0, 9) == [0, 0]
+  expect disks.carry_out(plan) fails :stale_request
+  disks.write("a", 2, "c")
+  expect disks.read("a", 0, 9) == [0, 0, 'c']
+}
+
 test "all three nodes can be read at once" {
   var disks = cluster_of([100, 103, 102])
   disks.write("a", 0, alphabet)

@@ -57,6 +57,8 @@ internal fn File.place_from(edit self, start: Offset, take placement: Placement)
   @placements[@layout.stretch_at(start)] = placement
 }
 
+internal fn File.clear_placement(edit self, index: Size) { @placements[index] = none }
+
 internal fn File.with_cut(self, offset: Offset) -> File {
   var parted = copy self
   parted.cut(offset)
@@ -68,7 +70,7 @@ internal fn File.grow_to(edit self, size: Offset) { @size = max(@size, size) }
 // Gives the file a smaller size, and takes the nodes from each stretch that starts at or past it.
 internal fn File.shorten(edit self, size: Offset, version: Int) {
   for index in @layout.stretch_at(size)..@placements.size {
-    if @layout.stretches[index].start >= size { @placements[index] = none }
+    if @layout.stretches[index].start >= size { @clear_placement(index) }
   }
 
   @size = size

@@ -9,6 +9,7 @@ const copy_size = 256 * kib
 //
 // The room of all the stretches that move is free for any of them to use, and one that fits at no
 // width is cut. If one can't be read, or the eligible nodes can't hold them all, nothing moves.
+// One that stores no bytes is left with no nodes if there's no room left by its turn.
 pub fn Cluster.restripe(edit self, name: Str, away_from: NodeId? = none) fails Problem {
   claim if fails { identical(self, old self) }
   claim @has_same_files_as(old self, but: name)
@@ -76,7 +77,8 @@ pub fn Cluster.restripe(edit self, name: Str, away_from: NodeId? = none) fails P
   @placements_made += moves.size
 
   // They all leave before any arrives, since an early stretch may need a later one's room.
-  var in_transit = lift_stretches(edit @nodes, before, away_from), after = copy before
+  var in_transit = lift_stretches(edit @nodes, before, away_from)
+  var after = without_moving(before, away_from)
   make_moves(edit @nodes, edit after, moves)
   prove every at: Offset {
     if has_to_move(before.placement_at(at), away_from) {
@@ -94,10 +96,10 @@ pub fn Cluster.restripe(edit self, name: Str, away_from: NodeId? = none) fails P
     placed == after.placement_at(after.layout.stretches[index].start)
   }
 
-  prove if moves.is_empty() { after.is_extension_of(before) }
+  prove if after.placements == before.placements { after.is_extension_of(before) }
   copy_moves(edit @nodes, after, moves, edit in_transit, before)
 
-  if not moves.is_empty() {
+  if after.placements != before.placements {
     @version += 1
     after.set_version(@version)
   }
@@ -353,6 +355,10 @@ fn Cluster.plan_moves(self, file: File, away_from: NodeId?) -> List<Move> fails 
     prove @count_moving(index + 1, file, away_from)
       <= @count_moving(file.placements.size, file, away_from)
     prove size_of(spans) == @count_if_moving(file, index, away_from)
+
+    // Shortening can leave a stretch with no bytes, and that's never refused for want of room.
+    if spans.is_empty() and placer.offers.all(offer => offer == 0) { continue }
+
     spec before = placer.moves
     if not placer.add(stretch, spans, may_cut: true) { fail :no_room }
     proof first_part_is_no_cut(before, placer.moves, file.layout)
@@ -363,6 +369,18 @@ fn Cluster.plan_moves(self, file: File, away_from: NodeId?) -> List<Move> fails 
 
 fn stays(placement: Placement, away_from: NodeId?) -> Bool {
   away_from is some(node) and not placement.nodes.has(node)
+}
+
+// Returns a copy of a file in which the stretches that have to move have no nodes.
+fn without_moving(file: File, away_from: NodeId?) -> File {
+  var staying = copy file
+  for index, placed in file.placements {
+    if placed is some(placement) and not stays(placement, away_from) {
+      staying.clear_placement(index)
+    }
+  }
+
+  staying
 }
 
 // Returns each node's room for a file's moving stretches, which includes what they take up now.
