@@ -207,14 +207,16 @@ pub fn Cluster.read_into(self, name: Str, offset: Offset, edit out: [u8]) -> Off
 }
 
 // Has a node answer one request of a plan. It only reads the cluster, so a plan's requests can be
-// fetched at the same time. A request is stale once its stretch has been restriped or has lost its
-// nodes, or one of its plan's holes has been given some. It's only for the cluster that planned it.
+// fetched at the same time. A request is stale once its stretch has been restriped, has lost its
+// nodes or is cut before one of its bytes, or once one of its plan's holes has been given nodes.
+// It's only for the cluster that planned it.
 pub fn Cluster.fetch(self, request: Request) -> Reply fails Problem {
   claim if @is_down(request.node) { fails :unavailable(request.node) }
   claim succeeds
     == (request.node < @nodes.size
       and not @is_down(request.node)
       and (every extent in request.extents { @nodes[request.node].has_object(extent.object) })
+      and (every extent in request.extents { not @is_cut_off(request.file_name, extent) })
       and every hole in request.holes {
         @files.get(request.file_name) is some(file)
           and every at in hole.start..hole.end { file.locate(at) is none }
@@ -228,6 +230,7 @@ pub fn Cluster.fetch(self, request: Request) -> Reply fails Problem {
   node = @nodes[request.node]
   if node.state is :down { fail :unavailable(request.node) }
   if not request.extents.all(extent => node.has_object(extent.object)) { fail :stale_request }
+  if request.extents.any(extent => @is_cut_off(request.file_name, extent)) { fail :stale_request }
   if not request.holes.all(hole => @is_hole(request.file_name, hole)) { fail :stale_request }
 
   var bytes = List.filled(request.size(), u8(0)), done = 0
@@ -385,6 +388,13 @@ fn Cluster.file(self, name: Str) -> read File fails Problem {
 // may have been cut since, and have lost its nodes again.
 fn Cluster.is_hole(self, name: Str, span: Span) -> Bool {
   @files.get(name) is some(file) and not file.has_nodes_in(span)
+}
+
+// Whether a cut has taken some of an extent's bytes out of its stretch. An append can make one
+// there once those bytes have been dropped, and then stores the new ones elsewhere.
+fn Cluster.is_cut_off(self, name: Str, extent: Extent) -> Bool {
+  file = @files.get(name) else return false
+  not extent.ends_by(file.layout.end_of(file.layout.stretch_at(extent.stretch_start)))
 }
 
 fn Cluster.check_exists(self, node: NodeId) fails Problem {

@@ -903,6 +903,18 @@ test "a request is stale if its hole has been cut, and only the later part has n
   expect disks.carry_out(shorter) == ['a', 'b', 0]
 }
 
+test "a request doesn't give zeros for dropped bytes that have come back on another node" {
+  var disks = recording()
+  plan = disks.plan_read("a", 0, 4)
+  disks.shorten("a", 3)
+  disks.set_state(1, :down)
+  disks.write("a", 3, "D")
+  disks.set_state(1, :up)
+  expect disks.starts("a") == [0, 3] and disks.text_of("a") == "abcD"
+  expect disks.fetch(plan.requests()[0]).bytes == "ab".bytes
+  expect disks.fetch(plan.requests()[1]) fails :stale_request
+}
+
 test "a request for a node that the cluster doesn't have is refused" {
   var disks = cluster_of([10, 100])
   disks.write("a", 0, "abc")

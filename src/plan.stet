@@ -38,7 +38,7 @@ internal fn Extent.first_beyond(self, room: Offset) -> Offset? {
 }
 
 // Whether all of the extent's bytes come before an offset of the file.
-fn Extent.ends_by(self, limit: Offset) -> Bool {
+internal fn Extent.ends_by(self, limit: Offset) -> Bool {
   claim if result and @column < @striping.width { @is_before(limit) }
 
   if limit < @stretch_start { return false }
