@@ -27,6 +27,20 @@ fn near_a_stripe(layout: Layout, edit rng: random.Rng) -> Int {
   max(stretch.start + min(stripe, last_stripe) * stretch.stripe_size - rng.below(9), 0)
 }
 
+// Shortens the file "a". Each node has to get back just the room of its own dropped bytes, and the
+// other bytes have to stay where they are.
+fn shorten(edit cluster: Cluster, edit written: Map<Int, u8>, size: Int) {
+  before = copy cluster
+  cluster.shorten("a", size)
+  for id, node in cluster.nodes {
+    dropped = written.count((at, _) => at >= size and before.locate("a", at)?.node == id)
+    expect node.room() == before.nodes[id].room() + dropped
+  }
+
+  written.retain((at, _) => at < size)
+  for at, _ in written { expect cluster.locate("a", at) == before.locate("a", at) }
+}
+
 test "a sparse file reads back as it was written, however large its numbers are" (seed: u32) {
   var rng = random.new(seed), cluster = Cluster([largest, largest, largest, 1000])
   layout = any_layout(edit rng)
@@ -43,9 +57,14 @@ test "a sparse file reads back as it was written, however large its numbers are"
       file_size = max(file_size, offset + i + 1)
     }
 
-    match rng.below(4) {
+    match rng.below(5) {
       0 => cluster.restripe("a")
       1 => cluster.restripe("a", away_from: rng.below(4))
+      2 => {
+        new_size = near_a_stripe(layout, edit rng)
+        shorten(edit cluster, edit written, new_size)
+        file_size = min(file_size, new_size)
+      }
       else => {}
     }
 
@@ -84,6 +103,10 @@ test "a file on small disks is refused only when they're out of room, and has fe
   for near in List.filled_by(30, _ => near_a_stripe(layout, edit rng)).sorted() {
     state = [NodeState.up, :up, :up, :up, :draining, :down][rng.below(6)]
     cluster.set_state(rng.below(cluster.nodes.size), state)
+    if rng.below(5) == 0 {
+      shorten(edit cluster, edit written, max(cluster.size("a") - rng.below(40), 0))
+    }
+
     before = copy cluster
     if rng.below(3) == 0 {
       avoided = rng.below(cluster.nodes.size)

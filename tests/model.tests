@@ -10,9 +10,12 @@ data ModelFile {
   stretches: List<Stretch>,
   nodes: List<List<Int>>,  // For each stretch. It's empty until the stretch is written.
   bytes: List<u8?> = [],   // An unwritten byte is none.
-  moves: List<Int>,        // How often each stretch has been given nodes.
+  moves: List<Int>,        // How often each stretch has been given nodes, or lost them.
   changes: Int = 0,        // How often it has been restriped, or written other than by an append.
   id: Int,                 // This tells it from an earlier file of the same name.
+
+  drops: List<Int> = List.filled(longest_file, 0),  // How often each byte has been dropped.
+  emptied: List<Int> = [],  // The starts of the stretches that a shortening left with no bytes.
 }
 
 data Model { capacities: List<Int>, states: List<NodeState>, files: Map<Text, ModelFile> = Map() }
@@ -43,6 +46,10 @@ fn ModelFile.stores_on(self, node: Int) -> Bool {
   any offset, home in @homes() { home == node and @bytes[offset] is not none }
 }
 
+fn ModelFile.stores_in(self, index: Int) -> Bool {
+  any offset, byte in @bytes { byte is not none and @stretch_of(offset) == index }
+}
+
 // Takes the room that the file's bytes need, or those of only one stretch, from each node's.
 fn ModelFile.take_room(self, edit rooms: [Int], only: Int? = none) {
   for offset, home in @homes() {
@@ -60,6 +67,11 @@ fn ModelFile.cut(edit self, offset: Int) {
   @stretches.insert(index + 1, Stretch { ..@stretches[index], start: offset })
   @nodes.insert(index + 1, [])
   @moves.insert(index + 1, @moves[index])
+}
+
+fn ModelFile.lose_nodes(edit self, index: Int) {
+  @nodes[index] = []
+  @moves[index] += 1
 }
 
 // Gives a stretch the most of the roomiest allowed nodes that it fits on. If it fits on none and
@@ -171,6 +183,21 @@ fn Model.append(edit self, name: Str, offset: Int, bytes: [u8]) {
   @files[name] = file
 }
 
+fn Model.shorten(edit self, name: Str, size: Int) {
+  edit file = @files[name]
+  while file.bytes.size > size {
+    _ = file.bytes.pop()
+    file.drops[file.bytes.size] += 1
+  }
+
+  for index, stretch in copy file.stretches {
+    if stretch.start >= size { file.lose_nodes(index) }
+    if not file.nodes[index].is_empty() and not file.stores_in(index) {
+      file.emptied.push(stretch.start)
+    }
+  }
+}
+
 fn Model.restripe(edit self, name: Str, away_from: Int?) {
   var file = copy @files[name], moving = List<Int>(), without = copy self
   for index, nodes in file.nodes {
@@ -186,7 +213,12 @@ fn Model.restripe(edit self, name: Str, away_from: Int?) {
     index = file.stretch_of(start)
     offsets = List.filled_by(homes.size, i => i).filter(i => file.stretch_of(i) == index)
     @check_up(offsets.map(i => homes[i]))
-    file.place(start, @nodes_up().filter(node => node != away_from), edit rooms, may_cut: true)
+    allowed = @nodes_up().filter(node => node != away_from)
+    if offsets.all(i => file.bytes[i] is none) and allowed.all(node => rooms[node] == 0) {
+      file.lose_nodes(index)
+    } else {
+      file.place(start, allowed, edit rooms, may_cut: true)
+    }
   }
 
   if not moving.is_empty() { file.changes += 1 }
@@ -236,7 +268,10 @@ fn Model.refusal(self, kept: KeptPlan, node: Int) -> Problem? {
   homes = kept.file.homes()
   for offset in kept.plan.span.start..kept.plan.span.end {
     has_moved = file.moves_at(offset) != kept.file.moves_at(offset)
-    if has_moved and (homes[offset] is none or homes[offset] == node) { return :stale_request }
+    has_nodes = not file.nodes[file.stretch_of(offset)].is_empty()
+    if (homes[offset] is none and has_nodes) or (homes[offset] == node and has_moved) {
+      return :stale_request
+    }
   }
 
   none
@@ -255,6 +290,20 @@ fn Model.has_same_places(self, kept: KeptPlan) -> Bool {
   }
 
   true
+}
+
+// Whether the file has only been appended to or shortened since a node's reply was fetched, and has
+// had all of that reply's bytes throughout.
+fn Model.is_reply_good(self, kept: KeptPlan, node: Int) -> Bool {
+  file = @files[kept.name]
+  then = kept.replies[node].file
+  homes = kept.file.homes()
+  then.id == file.id
+    and then.changes == file.changes
+    and every offset in kept.plan.span.start..kept.plan.span.end {
+      homes[offset] != node
+        or (offset < then.bytes.size and then.drops[offset] == file.drops[offset])
+    }
 }
 
 fn problem_of(step: fn() fails Problem) -> Problem? {
@@ -288,8 +337,11 @@ fn expect_same_state(cluster: Cluster, model: Model) {
     expect cluster.files[name].layout.stretches.value == file.stretches
     for index, placed in cluster.files[name].placements {
       expect (placed?.nodes else []).map(node => Int(node)) == file.nodes[index]
-      expect (placed is not none)
-        == any offset, byte in file.bytes { byte is not none and file.stretch_of(offset) == index }
+
+      // Only dropping its bytes can leave a stretch that has nodes and stores nothing.
+      has_bytes = file.stores_in(index)
+      was_emptied = file.emptied.has(file.stretches[index].start)
+      expect if placed is none { not has_bytes } else { has_bytes or was_emptied }
     }
 
     for offset, home in file.homes() {
@@ -350,8 +402,7 @@ fn expect_same_fetches(cluster: Cluster, model: Model, kept: KeptPlan) {
 }
 
 // Fetches just some of a kept plan's requests again, so that its replies are of different ages.
-// They assemble as what the file holds now, or fail if it has changed, other than by appends, since
-// one of them was fetched.
+// They assemble as what the file holds now, or fail if one of them is no longer good.
 fn expect_same_slow_read(
   cluster: Cluster,
   model: Model,
@@ -367,8 +418,7 @@ fn expect_same_slow_read(
 
   if kept.replies.size < kept.plan.requests().size { return }
   replies = kept.replies.map((_, each) => each.reply)
-  are_good =
-    kept.replies.all((_, each) => each.file.id == file.id and each.file.changes == file.changes)
+  are_good = kept.replies.all((node, _) => model.is_reply_good(kept, node))
   if model.has_same_places(kept) and are_good {
     span = kept.plan.span
     expect cluster.assemble(kept.plan, replies)
@@ -386,12 +436,12 @@ test "the cluster agrees with a plain version, whatever is done to it" (seed: u3
   for name in names { create(edit cluster, edit model, name, edit rng) }
 
   var kept_plans = List<KeptPlan>()
-  for _ in 0..75 {
+  for _ in 0..85 {
     name = names[rng.below(names.size)]
     node = rng.below(model.states.size)
     offset = rng.below(longest_file)
     size = rng.below(min(longest_file - offset, 20) + 1)
-    match rng.below(15) {
+    match rng.below(17) {
       0 => {
         cluster.remove(name)
         create(edit cluster, edit model, name, edit rng)
@@ -414,6 +464,11 @@ test "the cluster agrees with a plain version, whatever is done to it" (seed: u3
         expect cluster.add_node(capacity) == model.states.size
         model.capacities.push(capacity)
         model.states.push(:up)
+      }
+      9 | 10 => {
+        new_size = rng.below(model.files[name].bytes.size + 3)
+        cluster.shorten(name, new_size)
+        model.shorten(name, new_size)
       }
       else => {
         bytes = List.filled_by(size, _ => u8(1 + rng.below(255)))
