@@ -69,6 +69,12 @@ fn large_file() {
 
   time("restripe 1 GiB from three nodes to two", 1, () => cluster.restripe("large", away_from: 0))
   check(cluster.read("large", 0, large_size) == bytes)
+
+  time("shorten it by 1 KiB", million, () => {
+    for done in 1..=million { cluster.shorten("large", large_size - done * kib) }
+  })
+
+  check(cluster.read("large", 0, large_size) == bytes[..large_size - million * kib])
 }
 
 fn scattered_file() {
