@@ -10,7 +10,7 @@ import ./placement {
 }
 import ./plan { Extent, ObjectId, Plan, Reply, Request, WrongReplies, size_before, total_size }
 import ./sparse { Span }
-import ./striping { Offset }
+import ./striping { Offset, ranges_agree }
 
 pub type Cluster {
   pub readonly nodes: List<Node>,
@@ -27,8 +27,15 @@ pub type Cluster {
   // The serial numbers never start again, or a stale request could be answered from another file.
   claim every pub method { @placements_made >= old @placements_made }
 
-  // Any change to a file but an append gives it a new version, which is how a stale reply is known.
+  // Nothing is stored under a serial number that's still to come.
+  claim every place: Place {
+    place.object.serial < @placements_made or byte_in(place, @nodes) is none
+  }
+
+  // Any change to a file but an append gives it a new version or a new shortening, which is how a
+  // stale reply is known.
   claim every pub method { @follows(old self) }
+  claim every _, file in @files { file.are_shortenings_in_order(@version) }
 
   // A node that's down stays down until it's told otherwise.
   claim every pub method except [set_state] { have_same_states(@nodes, old @nodes) }
@@ -36,25 +43,22 @@ pub type Cluster {
   // Nothing is kept past a file's end, so a write beyond it leaves a hole.
   claim every _, file in @files { ends_at_size(file, @nodes) }
 
-  // A file's last byte has a place, so an append never gives nodes to a hole inside it.
-  claim every _, file in @files { file.ends_in_a_placed_stretch() }
-
   // An append meets at most one stretch that has nodes, and a cut never leaves an empty part.
   claim every _, file in @files { file.has_no_nodes_past_end() }
 
-  // Only a write or a removal changes what any file holds, or where its holes are.
-  claim every pub method except [write, remove] {
+  // Only a write, a shortening or a removal changes what any file holds, or where its holes are.
+  claim every pub method except [write, shorten, remove] {
     every name: Text {
       every at: Offset { @byte_at(name, at) == (old self).byte_at(name, at) }
     }
   }
 
-  // A byte that has a place keeps one until its file is removed, and a layout changes only by cuts.
-  claim every pub method except [remove] {
+  // A file shrinks only if it's shortened, and its layout changes only by cuts.
+  claim every pub method except [shorten, remove] {
     every name, file in old @files { @files.get(name) is some(now) and now.has_grown_from(file) }
   }
 
-  claim every pub method except [write, remove, restripe, relieve] {
+  claim every pub method except [write, shorten, remove, restripe, relieve] {
     every name, file in old @files { @files.get(name) == file }
   }
 
@@ -255,16 +259,28 @@ pub fn Cluster.fetch(self, request: Request) -> Reply fails Problem {
 // since one that's all holes has nothing to fetch.
 pub fn Cluster.assemble(self, plan: Plan, replies: [Reply]) -> List<u8>
     fails Problem | WrongReplies {
+  // It refuses a plan that asks for bytes past the file's end.
+  claim if @files.get(plan.file_name) is some(file)
+      and plan.span.end > max(file.size, plan.span.start) {
+    fails Problem.stale_request
+  }
+
   file = @files.get(plan.file_name) else fail Problem.stale_request
   current = file.plan_read(plan.span.start, plan.span.size())
   if current.span != plan.span or current.extents != plan.extents { fail Problem.stale_request }
-  if replies.any(reply => is_stale(reply, file)) { fail Problem.stale_request }
+  for reply in replies {
+    if is_stale(reply, file) { fail Problem.stale_request }
+  }
 
   plan.join(replies)
 }
 
 // An append can change any byte that has been past the file's end since the reply was fetched.
 fn is_stale(reply: Reply, file: File) -> Bool {
+  proved require file.are_shortenings_in_order(Int.max_value())
+
+  claim result or is_good_for(reply, reply.file_name, file)
+
   reply.version < file.version
     or not reply.ends_by(reply.file_size)
     or (file.shortest_since(reply.version) is some(size) and not reply.ends_by(size))
@@ -340,7 +356,8 @@ pub fn Cluster.write(edit self, name: Str, offset: Offset, bytes: [u8]) fails Pr
     }
   }
 
-  // Each byte that's written has a place, and is inside the file.
+  // No offset loses its place. Each byte that's written has one, and is inside the file.
+  claim if succeeds { @files[name].has_nodes_wherever((old @files)[name]) }
   claim if succeeds and not bytes.is_empty() {
     @files[name].size == max((old @files)[name].size, offset + bytes.size)
       and every at in offset..offset + bytes.size { @files[name].locate(at) is not none }
@@ -371,7 +388,10 @@ pub fn Cluster.write(edit self, name: Str, offset: Offset, bytes: [u8]) fails Pr
 
   store(edit @nodes, edit @files[name], plan, moves, bytes)
   proof others_keep_their_bytes(old self, @files, @nodes, name)
-  prove if is_append { @files[name].is_extension_of((old @files)[name]) }
+  prove if is_append {
+    @files[name].follows((old @files)[name], old @version, old @placements_made)
+  }
+
   prove every at: Offset {
     at >= offset or @byte_at(name, at) == (old self).byte_at(name, at)
   }
@@ -449,7 +469,7 @@ fn Cluster.place_write(self, file: File, plan: Plan) -> List<Move> fails Problem
 
   proved require file.is_planned_by(plan) and file.are_by_stretch(plan.holes)
   proved require total_size(plan.extents) + size_of(plan.holes) <= span.size()
-  proved require file.ends_in_a_placed_stretch() and file.has_no_nodes_past_end()
+  proved require file.has_no_nodes_past_end()
 
   claim if is_append {
     succeeds or (fails :no_room and @eligible_rooms([]).sum() < span.size())
@@ -472,13 +492,16 @@ fn Cluster.place_write(self, file: File, plan: Plan) -> List<Move> fails Problem
     }
   }
 
-  // No other byte that has nodes gets new ones, and nor does a hole before an append.
+  // No other byte that has nodes gets new ones, and an append makes no cut inside the file.
   claim if succeeds {
     every move in result {
       start = move.stretch.start
       start < span.end
         and if is_append {
-          start >= file.size and (file.placement_at(start) is none or start >= @first_refused(plan))
+          (start >= file.size
+              or (start == file.layout.stretch_of(span.start).start
+                and file.placement_at(start) is none))
+            and (file.placement_at(start) is none or start >= @first_refused(plan))
         } else {
           file.placement_at(start) is none and not file.is_cut_by(move)
         }
@@ -627,7 +650,9 @@ fn Cluster.place_holes(self, file: File, plan: Plan, may_cut: Bool) -> List<Move
 // Whether a move is of some of a stretch that a span reaches, and that has no nodes.
 spec fn is_for_a_hole(move: Move, file: File, span: Span) -> Bool {
   file.placement_at(move.stretch.start) is none
-    and file.layout.stretch_of(span.start).start <= move.stretch.start < span.end
+    and (move.stretch.start == file.layout.stretch_of(span.start).start
+      or move.stretch.start >= span.start)
+    and move.stretch.start < span.end
 }
 
 // Whether there's one move for each hole, which has all of it.
@@ -646,8 +671,7 @@ fn store(edit nodes: [Node], edit file: File, take plan: Plan, moves: [Move], by
     and ends_at_size(file, nodes)
   proved require file.can_make(moves)
   proved require every move in moves {
-    move.stretch.start >= file.size
-      or (plan.span.start < file.size and file.placement_at(move.stretch.start) is none)
+    move.stretch.start >= file.size or file.placement_at(move.stretch.start) is none
   }
 
   claim file.has_made(moves, old file) and file.size == max((old file).size, span.end)
@@ -655,7 +679,7 @@ fn store(edit nodes: [Node], edit file: File, take plan: Plan, moves: [Move], by
   claim file.placements.size == (old file).placements.size + count_cuts(moves, (old file).layout)
   claim if count_cuts(moves, (old file).layout) == 0 { file.layout == (old file).layout }
   claim only_own_bytes_differ(file, nodes, old nodes) and ends_at_size(file, nodes)
-  claim if span.start >= (old file).size { file.is_extension_of(old file) }
+  claim file.has_nodes_wherever(old file) and file.has_same_history_as(old file)
   claim every at: Offset {
     byte_of(file, at, nodes)
       == if span.start <= at < span.end {
@@ -680,7 +704,8 @@ fn make_moves(edit nodes: [Node], edit file: File, moves: [Move]) {
 
   claim are_same_bytes(nodes, old nodes)
   claim file.has_made(moves, old file) and file.size == (old file).size
-  claim file.has_grown_from(old file)
+  claim file.has_grown_from(old file) and file.has_nodes_wherever(old file)
+  claim file.has_same_history_as(old file)
   claim file.placements.size == (old file).placements.size + count_cuts(moves, (old file).layout)
   claim if count_cuts(moves, (old file).layout) == 0 { file.layout == (old file).layout }
   claim every at: Offset {
@@ -696,6 +721,7 @@ fn make_moves(edit nodes: [Node], edit file: File, moves: [Move]) {
     invariant file.placements.size
       == (old file).placements.size + count_cuts(moves[..done], (old file).layout)
     invariant file.has_made(moves[..done], old file) and file.has_grown_from(old file)
+    invariant file.has_nodes_wherever(old file)
     invariant if count_cuts(moves[..done], (old file).layout) == 0 {
       file.layout == (old file).layout
     }

@@ -69,7 +69,28 @@ internal fn File.grow_to(edit self, size: Offset) { @size = max(@size, size) }
 
 // Gives the file a smaller size, and takes the nodes from each stretch that starts at or past it.
 internal fn File.shorten(edit self, size: Offset, version: Int) {
+  proved require @are_shortenings_in_order(version - 1)
+
+  claim @is_shortened_from(old self, size) and @version == old @version
+  claim @are_shortenings_in_order(version)
+  claim every since: Int {
+    every at: Offset {
+      if since < version {
+        @has_kept(at, since) == (at < size and (old self).has_kept(at, since))
+      }
+    }
+  }
+
   for index in @layout.stretch_at(size)..@placements.size {
+    invariant every other, placed in @placements {
+      placed
+        == if other < index and @layout.stretches[other].start >= size {
+          none
+        } else {
+          (old @placements)[other]
+        }
+    }
+
     if @layout.stretches[index].start >= size { @clear_placement(index) }
   }
 
@@ -81,6 +102,12 @@ internal fn File.shorten(edit self, size: Offset, version: Int) {
 // Returns the least size that the file has been shortened to since its cluster had a version. The
 // bytes from there on were dropped, even if the file has grown back.
 internal fn File.shortest_since(self, version: Int) -> Offset? {
+  claim if @are_shortenings_in_order(Int.max_value()) {
+    every at: Offset {
+      @has_kept(at, version) == not (result is some(size) and size <= at)
+    }
+  }
+
   @shortenings.get(@shortenings.partition_point(earlier => earlier.version <= version))?.size
 }
 
@@ -121,10 +148,18 @@ pub fn File.locate(self, offset: Offset) -> Place? {
 internal fn File.has_nodes_in(self, span: Span) -> Bool {
   claim result == any at in span.start..span.end { @placement_at(at) is not none }
 
-  span.size() > 0
-    and @placements[@layout.stretch_at(span.start)..@layout.stretch_at(span.end - 1) + 1].any(
-      placed => placed is not none
-    )
+  for index in @layout.stretch_at(span.start)..@placements.size {
+    invariant every at in span.start..span.end {
+      @layout.stretch_at(at) >= index or @placement_at(at) is none
+    }
+
+    start = max(span.start, @layout.stretches[index].start)
+    if start >= span.end { break }
+    prove @placements[index] == @placement_at(start)
+    if @placements[index] is not none { return true }
+  }
+
+  false
 }
 
 internal fn File.object(self, index: Size, placement: Placement) -> ObjectId {
@@ -341,17 +376,22 @@ internal spec fn File.is_hole(self, hole: Span, span: Span) -> Bool {
     and hole.start < hole.end
 }
 
-// Whether the file has only grown or been cut, and each offset that had nodes has some still.
+// Whether the file is no shorter, and its layout differs only by cuts.
 internal spec fn File.has_grown_from(self, before: File) -> Bool {
-  @layout.is_cut_from(before.layout) and @size >= before.size and every at: Offset {
+  @layout.is_cut_from(before.layout) and @size >= before.size
+}
+
+// Whether each offset that had nodes has some still.
+internal spec fn File.has_nodes_wherever(self, before: File) -> Bool {
+  every at: Offset {
     before.placement_at(at) is none or @placement_at(at) is not none
   }
 }
 
-// Whether each byte that was inside the file, and had nodes, has the same ones still.
+// Whether each byte that has stayed inside the file, and had nodes, has the same ones still.
 internal spec fn File.has_not_moved_from(self, before: File) -> Bool {
   every at: Offset {
-    at >= before.size or before.placement_at(at) is none or @is_same_at(at, before)
+    at >= min(before.size, @size) or before.placement_at(at) is none or @is_same_at(at, before)
   }
 }
 
@@ -375,10 +415,6 @@ internal spec fn File.is_same_at(self, at: Offset, before: File) -> Bool {
     and @locate(at) == before.locate(at)
 }
 
-internal spec fn File.ends_in_a_placed_stretch(self) -> Bool {
-  @size == 0 or @placements[@layout.stretch_at(@size - 1)] is not none
-}
-
 // Whether no stretch that starts at or past the file's end has nodes.
 internal spec fn File.has_no_nodes_past_end(self) -> Bool {
   every at: Offset {
@@ -386,11 +422,58 @@ internal spec fn File.has_no_nodes_past_end(self) -> Bool {
   }
 }
 
-// Whether it's the same version, and each byte that it had is in the same place, or still has none.
-internal spec fn File.is_extension_of(self, before: File) -> Bool {
-  @version == before.version
-    and @size >= before.size
-    and every at: Offset { at >= before.size or @locate(at) == before.locate(at) }
+// Whether it has only been appended to or shortened since its cluster had this version and had made
+// so many placements. Each byte that it has kept is in the same place, or had none and has a new
+// one.
+internal spec fn File.follows(self, before: File, version: Int, placements_made: Int) -> Bool {
+  @version == before.version and @remembers(before, version) and every at: Offset {
+    if at < before.size and @has_kept(at, version) {
+      at < @size
+        and (@locate(at) == before.locate(at)
+          or (before.locate(at) is none
+            and @locate(at) is some(place)
+            and place.object.serial >= placements_made))
+    }
+  }
+}
+
+// Whether no shortening since a version has reached an offset.
+internal spec fn File.has_kept(self, at: Int, since: Int) -> Bool {
+  every shortening in @shortenings { shortening.version <= since or at < shortening.size }
+}
+
+// Whether each offset that counted as dropped, since any version up to this one, still does.
+internal spec fn File.remembers(self, before: File, version: Int) -> Bool {
+  every since: Int {
+    every at: Offset {
+      if since <= version and @has_kept(at, since) { before.has_kept(at, since) }
+    }
+  }
+}
+
+internal spec fn File.has_same_history_as(self, before: File) -> Bool {
+  @version == before.version and @shortenings == before.shortenings
+}
+
+// Whether its shortenings rise in both version and size, and none is newer than this version.
+internal spec fn File.are_shortenings_in_order(self, latest: Int) -> Bool {
+  every i, later in @shortenings {
+    later.version <= latest and every j in 0..i {
+      @shortenings[j].version < later.version and @shortenings[j].size < later.size
+    }
+  }
+}
+
+// Whether it has this size, and the same stretches. Those that start before its end are on the same
+// nodes, and the others have none.
+internal spec fn File.is_shortened_from(self, before: File, size: Offset) -> Bool {
+  @size == size and @layout == before.layout and every at: Offset {
+    if before.layout.stretch_of(at).start < size {
+      @is_same_at(at, before)
+    } else {
+      @placement_at(at) is none
+    }
+  }
 }
 
 // Whether the moves are in order, and each is of one of the stretches, or of the rest of one.
@@ -455,8 +538,8 @@ internal proof fn one_more_cut(moves: [Move], file: File, parted: File, cut: Off
 pub proof fn places_are_kept(before: File, after: File, offset: Offset) {
   require before.locate(offset) is not none
 
-  claim if after.has_grown_from(before) { after.locate(offset) is not none }
-  claim if after.has_not_moved_from(before) and offset < before.size {
+  claim if after.has_nodes_wherever(before) { after.locate(offset) is not none }
+  claim if after.has_not_moved_from(before) and offset < min(before.size, after.size) {
     after.locate(offset) == before.locate(offset)
   }
 }

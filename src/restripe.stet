@@ -33,6 +33,17 @@ pub fn Cluster.restripe(edit self, name: Str, away_from: NodeId? = none) fails P
   // It's refused for room only if the eligible nodes together have too little.
   claim if fails :no_room { (old self).is_short_of_room((old @files)[name], away_from) }
 
+  // A stretch loses its nodes only if it stores no bytes, and there's no room left for it.
+  claim if succeeds {
+    was = (old @files)[name]
+    every at: Offset {
+      if has_to_move(was.placement_at(at), away_from) {
+        (@files[name].placement_at(at) is none)
+          == (old self).is_left_out(was, was.layout.stretch_at(at), away_from)
+      }
+    }
+  }
+
   // It makes fewer cuts than there are nodes.
   claim if succeeds {
     @files[name].placements.size - (old @files)[name].placements.size < max(@nodes.size, 1)
@@ -40,7 +51,8 @@ pub fn Cluster.restripe(edit self, name: Str, away_from: NodeId? = none) fails P
 
   // The stretches that move get the nodes that `plan_moves` chooses.
   claim if succeeds {
-    @files[name].has_made((old self).plan_moves((old @files)[name], away_from), (old @files)[name])
+    was = (old @files)[name]
+    @files[name].has_made((old self).plan_moves(was, away_from), without_moving(was, away_from))
   }
 
   // However much room it frees there, it puts no stretch on a node that's down or draining.
@@ -82,7 +94,7 @@ pub fn Cluster.restripe(edit self, name: Str, away_from: NodeId? = none) fails P
   make_moves(edit @nodes, edit after, moves)
   prove every at: Offset {
     if has_to_move(before.placement_at(at), away_from) {
-      after.placement_at(at) is some(placement) and placement.serial >= old @placements_made
+      if after.placement_at(at) is some(placement) { placement.serial >= old @placements_made }
     }
   }
 
@@ -96,7 +108,7 @@ pub fn Cluster.restripe(edit self, name: Str, away_from: NodeId? = none) fails P
     placed == after.placement_at(after.layout.stretches[index].start)
   }
 
-  prove if after.placements == before.placements { after.is_extension_of(before) }
+  prove if after.placements == before.placements { moves.is_empty() and after == before }
   copy_moves(edit @nodes, after, moves, edit in_transit, before)
 
   if after.placements != before.placements {
@@ -214,14 +226,15 @@ spec fn Cluster.moving_bytes(self, id: Int, file: File, index: Int, away_from: N
   if has_to_move(placed, away_from) { @stretch_bytes(id, file, index) } else { 0 }
 }
 
-// Whether the eligible nodes together can't hold the bytes that have to move. That's given that
-// each moving stretch stores some, which it does from its first write on, though that's only
-// tested.
+// Whether the eligible nodes together can't hold the bytes that have to move.
 spec fn Cluster.is_short_of_room(self, file: File, away_from: NodeId?) -> Bool {
   @restripe_rooms(file, away_from).sum() < @count_moving(file.placements.size, file, away_from)
-    or any index, placed in file.placements {
-      has_to_move(placed, away_from) and @count_if_moving(file, index, away_from) == 0
-    }
+}
+
+// Whether a stretch has no bytes to move, and the earlier ones take all of the eligible room.
+spec fn Cluster.is_left_out(self, file: File, index: Int, away_from: NodeId?) -> Bool {
+  @count_if_moving(file, index, away_from) == 0
+    and @count_moving(index, file, away_from) == @restripe_rooms(file, away_from).sum()
 }
 
 // How many bytes are stored in those of a file's first so many stretches that have to move.
@@ -316,7 +329,8 @@ fn Cluster.plan_moves(self, file: File, away_from: NodeId?) -> List<Move> fails 
   claim if succeeds {
     every at: Offset {
       is_moving = has_to_move(file.placement_at(at), away_from)
-      is_moved(at, result, file.layout) == is_moving
+      is_moved(at, result, file.layout)
+          == (is_moving and not @is_left_out(file, file.layout.stretch_at(at), away_from))
         and is_carried(at, result) == (is_moving and byte_of(file, at, @nodes) is not none)
         and (not is_moving or @is_stretch_readable(file, file.layout.stretch_at(at)))
     }
@@ -336,7 +350,8 @@ fn Cluster.plan_moves(self, file: File, away_from: NodeId?) -> List<Move> fails 
     invariant every at: Offset {
       is_moving =
         file.layout.stretch_at(at) < index and has_to_move(file.placement_at(at), away_from)
-      is_moved(at, placer.moves, file.layout) == is_moving
+      is_moved(at, placer.moves, file.layout)
+          == (is_moving and not @is_left_out(file, file.layout.stretch_at(at), away_from))
         and is_carried(at, placer.moves) == (is_moving and byte_of(file, at, @nodes) is not none)
         and (not is_moving or @is_stretch_readable(file, file.layout.stretch_at(at)))
     }
@@ -355,9 +370,11 @@ fn Cluster.plan_moves(self, file: File, away_from: NodeId?) -> List<Move> fails 
     prove @count_moving(index + 1, file, away_from)
       <= @count_moving(file.placements.size, file, away_from)
     prove size_of(spans) == @count_if_moving(file, index, away_from)
+    prove spans.all(span => span.size() == 0) == (size_of(spans) == 0)
+    prove placer.offers.all(offer => offer == 0) == (placer.offers.sum() == 0)
 
     // Shortening can leave a stretch with no bytes, and that's never refused for want of room.
-    if spans.is_empty() and placer.offers.all(offer => offer == 0) { continue }
+    if spans.all(span => span.size() == 0) and placer.offers.all(offer => offer == 0) { continue }
 
     spec before = placer.moves
     if not placer.add(stretch, spans, may_cut: true) { fail :no_room }
@@ -373,8 +390,24 @@ fn stays(placement: Placement, away_from: NodeId?) -> Bool {
 
 // Returns a copy of a file in which the stretches that have to move have no nodes.
 fn without_moving(file: File, away_from: NodeId?) -> File {
+  claim result.layout == file.layout
+    and result.size == file.size
+    and result.has_same_history_as(file)
+  claim every at: Offset {
+    if has_to_move(file.placement_at(at), away_from) {
+      result.placement_at(at) is none
+    } else {
+      result.is_same_at(at, file)
+    }
+  }
+
   var staying = copy file
   for index, placed in file.placements {
+    invariant staying.layout == file.layout and every other, was in file.placements {
+      staying.placements[other]
+        == if other < index and has_to_move(was, away_from) { none } else { was }
+    }
+
     if placed is some(placement) and not stays(placement, away_from) {
       staying.clear_placement(index)
     }

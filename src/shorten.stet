@@ -6,17 +6,63 @@ part of cluster
 //
 // A stretch that starts at or past the new end loses its nodes, and the others keep all of theirs.
 pub fn Cluster.shorten(edit self, name: Str, size: Offset) fails Problem {
+  claim succeeds == (old @files).has(name) and (succeeds or fails :no_such_file)
+  claim if fails or size >= (old @files)[name].size { identical(self, old self) }
+  claim @has_same_files_as(old self, but: name)
+  claim if (old @files).get(name) is some(was) and size < was.size {
+    @files[name].is_shortened_from(was, size)
+  }
+
+  // No byte or hole changes before the new end, or in any other file.
+  claim every other: Text {
+    every at: Offset {
+      @byte_at(other, at)
+        == if other == name and at >= size { none } else { (old self).byte_at(other, at) }
+    }
+  }
+
+  // Each byte that stays has the same place, and the nodes keep none of the others.
+  claim if (old @files).get(name) is some(was) {
+    every at: Offset {
+      if at < size {
+        @files[name].locate(at) == was.locate(at)
+      } else {
+        byte_of(was, at, @nodes) is none
+      }
+    }
+  }
+
+  // It leaves the version alone, and no byte before the new end comes to count as dropped.
+  claim if (old @files).get(name) is some(was) {
+    @files[name].version == was.version and every since: Int {
+      every at in 0..size { @files[name].has_kept(at, since) == was.has_kept(at, since) }
+    }
+  }
+
   file = @file(name)
   if size >= file.size { return }
 
   drop_bytes(edit @nodes, file, size)
   @version += 1
   @files[name].shorten(size, @version)
+  proof others_keep_their_bytes(old self, @files, @nodes, name)
+  proof one_change_follows(old self, self, name)
 }
 
 // Takes a file's bytes from an offset on off their nodes.
 fn drop_bytes(edit nodes: [Node], file: File, end: Offset) {
+  claim only_own_bytes_differ(file, nodes, old nodes)
+  claim every at: Offset {
+    byte_of(file, at, nodes) == if at < end { byte_of(file, at, old nodes) } else { none }
+  }
+
   for index in file.layout.stretch_at(end)..file.placements.size {
+    invariant only_own_bytes_differ(file, nodes, old nodes)
+    invariant every at: Offset {
+      is_dropped = at >= end and file.layout.stretch_at(at) < index
+      byte_of(file, at, nodes) == if is_dropped { none } else { byte_of(file, at, old nodes) }
+    }
+
     placement = file.placements[index] else continue
     object = file.object(index, placement)
     if object.stretch_start >= end {
@@ -35,10 +81,35 @@ fn truncate_objects(
   placement: Placement,
   end: Offset,
 ) {
+  proved require index == file.layout.stretch_at(end) and file.placements[index] == some(placement)
+
+  claim only_own_bytes_differ(file, nodes, old nodes)
+  claim every at: Offset {
+    is_dropped = at >= end and file.layout.stretch_at(at) == index
+    byte_of(file, at, nodes) == if is_dropped { none } else { byte_of(file, at, old nodes) }
+  }
+
   object = file.object(index, placement)
   striping = file.striping(index, placement)
   limit = striping.cell(end - object.stretch_start)
   for column, node in placement.nodes {
+    invariant every place: Place {
+      is_dropped = place.object == object and any done in 0..column {
+        placement.nodes[done] == place.node and place.offset >= striping.bytes_before(limit, done)
+      }
+
+      byte_in(place, nodes) == if is_dropped { none } else { byte_in(place, old nodes) }
+    }
+
     nodes[node].truncate_object(object, striping.bytes_before(limit, column))
+  }
+
+  prove every at: Offset {
+    if file.layout.stretch_at(at) == index {
+      cell = striping.cell(at - object.stretch_start)
+      (striping.offset(cell) >= striping.bytes_before(limit, cell.column)) == (at >= end)
+    }
+  } by {
+    ranges_agree(striping, 0, end - object.stretch_start, at - object.stretch_start)
   }
 }

@@ -131,18 +131,35 @@ pub fn Sparse.truncate(edit self, end: Offset) {
   }
 
   while @run_at_or_before(Int.max_value()) is some(last) and last.end > end {
-    if last.start >= end {
-      _ = @runs.remove(last.start)
-      @size -= last.size()
-    } else {
-      @trim_run(last, end)
+    invariant every offset: Int {
+      offset >= end or @byte_at(offset) == (old self).byte_at(offset)
     }
+
+    if last.start >= end { @remove_run(last) } else { @trim_run(last, end) }
   }
+}
+
+// Whether it has no bytes in a range, and is otherwise as it was.
+spec fn Sparse.has_dropped(self, start: Int, end: Int, before: Sparse) -> Bool {
+  every offset: Int {
+    @byte_at(offset) == if start <= offset < end { none } else { before.byte_at(offset) }
+  }
+}
+
+fn Sparse.remove_run(edit self, span: Span) {
+  proved require @has_run(span)
+
+  claim @has_dropped(span.start, span.end, old self)
+
+  _ = @runs.remove(span.start)
+  @size -= span.size()
 }
 
 // Cuts a run short at an offset inside it.
 fn Sparse.trim_run(edit self, span: Span, end: Offset) {
   proved require @has_run(span) and span.start < end < span.end
+
+  claim @has_dropped(end, span.end, old self)
 
   @run(span.start).truncate(end - span.start)
   @size -= span.end - end

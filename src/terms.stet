@@ -97,6 +97,32 @@ pub proof fn replies_assemble_as_the_file(cluster: Cluster, plan: Plan, replies:
     } by {
       reply_stays_true(cluster, plan.file_name, plan.span, reply)
     }
+
+    prove if cluster.assemble(plan, replies) returns _ {
+      (every extent in plan.extents { file.is_exact(extent, plan.span) })
+        and (every at in plan.span.start..plan.span.end { file.is_asked_for(at, plan.extents) })
+        and every reply in replies {
+          is_good_for(reply, plan.file_name, file)
+            and every extent in reply.extents { file.is_exact(extent, plan.span) }
+        }
+    }
+
+    prove if cluster.assemble(plan, replies) returns _ {
+      every reply in replies {
+        every at: Offset {
+          every byte: u8 {
+            if reply.gives(byte, at) { byte == (byte_of(file, at, cluster.nodes) else 0) }
+          }
+        }
+      }
+    }
+
+    prove if cluster.assemble(plan, replies) returns bytes {
+      every i, byte in bytes {
+        at = plan.span.start + i
+        (byte == 0 and file.locate(at) is none) or any reply in replies { reply.gives(byte, at) }
+      }
+    }
   }
 }
 
@@ -116,9 +142,10 @@ proof fn reply_stays_true(cluster: Cluster, name: Text, span: Span, reply: Reply
 
 // Whether a reply passes the checks on its file and its age.
 spec fn is_good_for(reply: Reply, name: Str, file: File) -> Bool {
-  reply.file_name == name
-    and reply.version >= file.version
-    and every extent in reply.extents { extent.is_before(reply.file_size) }
+  reply.file_name == name and reply.version >= file.version and every extent in reply.extents {
+    extent.is_before(reply.file_size)
+      and every at: Offset { extent.find(at) is none or file.has_kept(at, reply.version) }
+  }
 }
 
 // Whether a reply gives only a file's bytes, if it answers a plan for this span of that file.
@@ -130,13 +157,24 @@ spec fn is_true_to(reply: Reply, file: File, span: Span, nodes: [Node]) -> Bool 
   }
 }
 
-// Whether each file has only been appended to since an earlier state, unless its version is newer.
+// Whether each file has only been appended to or shortened since an earlier state, unless its
+// version is newer.
 pub spec fn Cluster.follows(self, earlier: Cluster) -> Bool {
-  @version >= earlier.version and every name, file in @files {
-    file.version > earlier.version
-      or (earlier.files.get(name) is some(was) and file.is_extension_of(was) and every at: Offset {
-        at >= was.size or @byte_at(name, at) == earlier.byte_at(name, at)
-      })
+  @version >= earlier.version
+    and @placements_made >= earlier.placements_made
+    and every name, file in @files {
+      file.version > earlier.version or @file_follows(name, earlier)
+    }
+}
+
+// Whether a file has the bytes that it had in an earlier state, but for those it knows it dropped.
+spec fn Cluster.file_follows(self, name: Str, earlier: Cluster) -> Bool {
+  file = @files.get(name) else return false
+  was = earlier.files.get(name) else return false
+  file.follows(was, earlier.version, earlier.placements_made) and every at: Offset {
+    if at < was.size and file.has_kept(at, earlier.version) {
+      @byte_at(name, at) == earlier.byte_at(name, at)
+    }
   }
 }
 
@@ -146,15 +184,12 @@ pub proof fn replies_stay_given(before: Cluster, after: Cluster, reply: Reply) {
   claim if before.has_given(reply) and after.follows(before) { after.has_given(reply) }
 }
 
-// A change to one file is followed, if that file gets a new version or is only appended to.
+// A change to one file is followed, if it's an append or a shortening, or gives a new version.
 proof fn one_change_follows(before: Cluster, after: Cluster, name: Str) {
   require after.has_same_files_as(before, but: name) and after.version >= before.version
   require before.files.has(name) and after.files.has(name)
-  require after.files[name].version > before.version
-    or (after.files[name].is_extension_of(before.files[name]) and every at: Offset {
-      at >= before.files[name].size or after.byte_at(name, at) == before.byte_at(name, at)
-    })
-
+  require after.placements_made >= before.placements_made
+  require after.files[name].version > before.version or after.file_follows(name, before)
   require every other: Text {
     every at: Offset {
       other == name or after.byte_at(other, at) == before.byte_at(other, at)
