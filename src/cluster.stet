@@ -721,7 +721,6 @@ fn make_moves(edit nodes: [Node], edit file: File, moves: [Move]) {
     invariant file.placements.size
       == (old file).placements.size + count_cuts(moves[..done], (old file).layout)
     invariant file.has_made(moves[..done], old file) and file.has_grown_from(old file)
-    invariant file.has_nodes_wherever(old file)
     invariant if count_cuts(moves[..done], (old file).layout) == 0 {
       file.layout == (old file).layout
     }

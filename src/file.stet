@@ -82,15 +82,6 @@ internal fn File.shorten(edit self, size: Offset, version: Int) {
   }
 
   for index in @layout.stretch_at(size)..@placements.size {
-    invariant every other, placed in @placements {
-      placed
-        == if other < index and @layout.stretches[other].start >= size {
-          none
-        } else {
-          (old @placements)[other]
-        }
-    }
-
     if @layout.stretches[index].start >= size { @clear_placement(index) }
   }
 

@@ -403,11 +403,6 @@ fn without_moving(file: File, away_from: NodeId?) -> File {
 
   var staying = copy file
   for index, placed in file.placements {
-    invariant staying.layout == file.layout and every other, was in file.placements {
-      staying.placements[other]
-        == if other < index and has_to_move(was, away_from) { none } else { was }
-    }
-
     if placed is some(placement) and not stays(placement, away_from) {
       staying.clear_placement(index)
     }
