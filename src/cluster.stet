@@ -413,6 +413,15 @@ fn Cluster.is_hole(self, name: Str, span: Span) -> Bool {
 // Whether a cut has taken some of an extent's bytes out of its stretch. An append can make one
 // there once those bytes have been dropped, and then stores the new ones elsewhere.
 fn Cluster.is_cut_off(self, name: Str, extent: Extent) -> Bool {
+  claim if extent.column < extent.striping.width and extent.span.size() > 0 {
+    if @files.get(name) is some(now) {
+      end = now.layout.end_of(now.layout.stretch_at(extent.stretch_start))
+      if result { extent.reaches(end) } else { extent.is_before(end) }
+    } else {
+      not result
+    }
+  }
+
   file = @files.get(name) else return false
   not extent.ends_by(file.layout.end_of(file.layout.stretch_at(extent.stretch_start)))
 }

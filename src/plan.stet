@@ -40,6 +40,7 @@ internal fn Extent.first_beyond(self, room: Offset) -> Offset? {
 // Whether all of the extent's bytes come before an offset of the file.
 internal fn Extent.ends_by(self, limit: Offset) -> Bool {
   claim if result and @column < @striping.width { @is_before(limit) }
+  claim if not result and @column < @striping.width and @span.size() > 0 { @reaches(limit) }
 
   if limit < @stretch_start { return false }
   @span.end <= @striping.bytes_before(@striping.cell(limit - @stretch_start), @column)
@@ -47,6 +48,12 @@ internal fn Extent.ends_by(self, limit: Offset) -> Bool {
 
 internal spec fn Extent.is_before(self, limit: Int) -> Bool {
   every offset: Offset { offset < limit or @find(offset) is none }
+}
+
+// Whether the extent has a byte at or past an offset of the file. Its last is the one to try.
+internal spec fn Extent.reaches(self, limit: Int) -> Bool {
+  last = @stretch_start + @striping.exact_position(@column, @span.end - 1)
+  last >= limit and @find(last) is not none
 }
 
 // The offset in its object at which the extent has a byte of the file, if it has that byte.
