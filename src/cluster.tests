@@ -915,6 +915,25 @@ test "a request doesn't give zeros for dropped bytes that have come back on anot
   expect disks.fetch(plan.requests()[1]) fails :stale_request
 }
 
+test "a fetch doesn't give zeros for dropped bytes" {
+  var disks = Cluster([10, 10, 10])
+  disks.put("a", width: 1, stripe_size: 2, size: 6)
+  plan = disks.plan_read("a", 0, 6)
+  disks.shorten("a", each(2, 5))
+  expect disks.fetch(plan.requests()[0]) fails :stale_request
+}
+
+test "only the requests that reach past the end are stale, and only until the file grows back" {
+  var disks = Cluster([10, 10, 10])
+  disks.put("a", width: 3, stripe_size: 2, size: 6)
+  plan = disks.plan_read("a", 0, 6)
+  disks.shorten("a", 3)
+  expect disks.fetch(plan.requests()[0]).bytes == "ab".bytes
+  expect disks.fetch(plan.requests()[each(1, 2)]) fails :stale_request
+  disks.write("a", 3, "XYZ")
+  expect disks.carry_out(plan) == "abcXYZ".bytes
+}
+
 test "a request for a node that the cluster doesn't have is refused" {
   var disks = cluster_of([10, 100])
   disks.write("a", 0, "abc")
