@@ -230,6 +230,18 @@ pub fn Cluster.fetch(self, request: Request) -> Reply fails Problem {
     result.extents == request.extents and result.holes == request.holes and @is_current(result)
   }
 
+  // Each byte of the reply is inside the file, and is what the file holds there.
+  claim if succeeds {
+    every at: Offset {
+      every byte: u8 {
+        if result.gives(byte, at) {
+          at < (@files.get(request.file_name)?.size else 0)
+            and byte == (@byte_at(request.file_name, at) else 0)
+        }
+      }
+    }
+  }
+
   @check_exists(request.node)
   node = @nodes[request.node]
   if node.state is :down { fail :unavailable(request.node) }

@@ -269,12 +269,24 @@ fn Model.refusal(self, kept: KeptPlan, node: Int) -> Problem? {
   for offset in kept.plan.span.start..kept.plan.span.end {
     has_moved = file.moves_at(offset) != kept.file.moves_at(offset)
     has_nodes = not file.nodes[file.stretch_of(offset)].is_empty()
-    if (homes[offset] is none and has_nodes) or (homes[offset] == node and has_moved) {
+    is_gone = has_moved or offset >= file.bytes.size
+    if (homes[offset] is none and has_nodes) or (homes[offset] == node and is_gone) {
       return :stale_request
     }
   }
 
   none
+}
+
+// Returns what the file holds now at the offsets that a kept plan asks one node for.
+fn Model.reply_bytes(self, kept: KeptPlan, node: Int) -> List<u8> {
+  var bytes = List<u8>()
+  homes = kept.file.homes()
+  for offset in kept.plan.span.start..kept.plan.span.end {
+    if homes[offset] == node { bytes.push(@files[kept.name].bytes[offset] else 0) }
+  }
+
+  bytes
 }
 
 // Whether the file still has each byte of a kept plan, in the same place or as a hole.
@@ -390,6 +402,8 @@ fn expect_same_fetches(cluster: Cluster, model: Model, kept: KeptPlan) {
   requests = kept.plan.requests()
   for request in requests {
     expect problem_of(() => _ = cluster.fetch(request)) == model.refusal(kept, request.node)
+    reply = cluster.fetch(request) catch _ { continue }
+    expect reply.bytes == model.reply_bytes(kept, request.node)
   }
 
   replies = requests.map(request => cluster.fetch(request)) catch _ { return }
