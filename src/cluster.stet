@@ -211,20 +211,13 @@ pub fn Cluster.read_into(self, name: Str, offset: Offset, edit out: [u8]) -> Off
 }
 
 // Has a node answer one request of a plan. It only reads the cluster, so a plan's requests can be
-// fetched at the same time. A request is stale once its stretch has been restriped, has lost its
-// nodes or is cut before one of its bytes, or once one of its plan's holes has been given nodes.
-// It's only for the cluster that planned it.
+// fetched at the same time. A request is stale unless the file still has each of its bytes in the
+// same place, and has given no nodes to its plan's holes. It's only for the cluster that planned
+// it.
 pub fn Cluster.fetch(self, request: Request) -> Reply fails Problem {
   claim if @is_down(request.node) { fails :unavailable(request.node) }
   claim succeeds
-    == (request.node < @nodes.size
-      and not @is_down(request.node)
-      and (every extent in request.extents { @nodes[request.node].has_object(extent.object) })
-      and (every extent in request.extents { not @is_cut_off(request.file_name, extent) })
-      and every hole in request.holes {
-        @files.get(request.file_name) is some(file)
-          and every at in hole.start..hole.end { file.locate(at) is none }
-      })
+    == (request.node < @nodes.size and not @is_down(request.node) and @is_fresh(request))
 
   claim if succeeds {
     result.extents == request.extents and result.holes == request.holes and @is_current(result)
@@ -245,9 +238,7 @@ pub fn Cluster.fetch(self, request: Request) -> Reply fails Problem {
   @check_exists(request.node)
   node = @nodes[request.node]
   if node.state is :down { fail :unavailable(request.node) }
-  if not request.extents.all(extent => node.has_object(extent.object)) { fail :stale_request }
-  if request.extents.any(extent => @is_cut_off(request.file_name, extent)) { fail :stale_request }
-  if not request.holes.all(hole => @is_hole(request.file_name, hole)) { fail :stale_request }
+  if not @is_fresh(request) { fail :stale_request }
 
   var bytes = List.filled(request.size(), u8(0)), done = 0
   for turn, extent in request.extents {
@@ -262,7 +253,20 @@ pub fn Cluster.fetch(self, request: Request) -> Reply fails Problem {
     done += size
   }
 
-  Reply(request, @version, @files.get(request.file_name)?.size else 0, bytes)
+  Reply(request, @version, bytes)
+}
+
+fn Cluster.is_fresh(self, request: Request) -> Bool {
+  claim result
+    == (@files.get(request.file_name) is some(now)
+      and (every extent in request.extents { now.has_extent(extent) })
+      and every hole in request.holes {
+        every at in hole.start..hole.end { now.locate(at) is none }
+      })
+
+  file = @files.get(request.file_name) else return false
+  request.extents.all(extent => file.has_extent(extent))
+    and not request.holes.any(hole => file.has_nodes_in(hole))
 }
 
 // Puts the replies to a plan's requests, in any order, together as the bytes that its file has now.
@@ -294,7 +298,6 @@ fn is_stale(reply: Reply, file: File) -> Bool {
   claim result or is_good_for(reply, reply.file_name, file)
 
   reply.version < file.version
-    or not reply.ends_by(reply.file_size)
     or (file.shortest_since(reply.version) is some(size) and not reply.ends_by(size))
 }
 
@@ -414,28 +417,6 @@ pub fn Cluster.write(edit self, name: Str, offset: Offset, bytes: [u8]) fails Pr
 
 fn Cluster.file(self, name: Str) -> read File fails Problem {
   @files.get(name) else fail :no_such_file
-}
-
-// Whether none of a file's span has nodes. It was all in one stretch when it was planned, but that
-// may have been cut since, and have lost its nodes again.
-fn Cluster.is_hole(self, name: Str, span: Span) -> Bool {
-  @files.get(name) is some(file) and not file.has_nodes_in(span)
-}
-
-// Whether a cut has taken some of an extent's bytes out of its stretch. An append can make one
-// there once those bytes have been dropped, and then stores the new ones elsewhere.
-fn Cluster.is_cut_off(self, name: Str, extent: Extent) -> Bool {
-  claim if extent.column < extent.striping.width and extent.span.size() > 0 {
-    if @files.get(name) is some(now) {
-      end = now.layout.end_of(now.layout.stretch_at(extent.stretch_start))
-      if result { extent.reaches(end) } else { extent.is_before(end) }
-    } else {
-      not result
-    }
-  }
-
-  file = @files.get(name) else return false
-  not extent.ends_by(file.layout.end_of(file.layout.stretch_at(extent.stretch_start)))
 }
 
 fn Cluster.check_exists(self, node: NodeId) fails Problem {

@@ -678,7 +678,7 @@ test "a request is stale once any one of its extents has moved" {
   request = plan.requests()[1]
   expect request.extents.map(extent => extent.object.stretch_start) == [0, 12]
   disks.restripe("a", away_from: 0)
-  expect disks.nodes[1].has_object(request.extents[0].object)
+  expect disks.files["a"].has_extent(request.extents[0])
   expect disks.fetch(request) fails :stale_request
 }
 
@@ -797,15 +797,13 @@ test "a reply outlasts an append that places a stretch, and a write that stores 
   expect disks.carry_out(plan) == [0, 0, 0, 0, 'e', 'f']
 }
 
-test "a reply that reached past the end doesn't give zeros for what's then appended" {
+test "a request that reaches past the end doesn't give zeros for what's then appended" {
   var disks = recording(), ahead = recording()
   ahead.write("a", 4, "e")
   plan = ahead.plan_read("a", 0, 100)
-  replies = plan.requests().map(request => disks.fetch(request))
+  expect disks.fetch(plan.requests()[0]) fails :stale_request
   disks.write("a", 4, "e")
   expect disks.carry_out(plan) == "abcde".bytes
-  disks.set_state(0, each(NodeState.all))
-  expect disks.assemble(plan, replies) fails :stale_request
 }
 
 test "a reply that was inside one file isn't assembled for another" {
@@ -813,7 +811,9 @@ test "a reply that was inside one file isn't assembled for another" {
   disks.put("a", width: 1, stripe_size: 1, size: 2)
   disks.put("b", width: 1, stripe_size: 1, size: 4)
   other.put("b", width: 1, stripe_size: 1, size: 4)  // This has the object that "a" has in disks.
-  reply = disks.fetch(other.plan_read("b", 0, 4).requests()[0])
+  plan = other.plan_read("b", 0, 4)
+  expect disks.fetch(plan.requests()[0]) fails :stale_request
+  reply = other.fetch(plan.requests()[0])
   disks.write("a", 2, "cd")
   expect disks.assemble(disks.plan_read("a", 0, 4), [reply]) fails WrongReplies {}
 }
@@ -845,11 +845,10 @@ test "a reply whose bytes were dropped stays stale when the file grows back" {
   plan = disks.plan_read("a", 0, 4)
   before = plan.requests().map(request => disks.fetch(request))
   disks.shorten("a", 3)
-  while_short = plan.requests().map(request => disks.fetch(request))
+  expect disks.fetch(plan.requests()[1]) fails :stale_request
   disks.write("a", 3, "XYZ")
   disks.shorten("a", each(4, 5, 6))
   expect disks.assemble(plan, before) fails :stale_request
-  expect disks.assemble(plan, while_short) fails :stale_request
   expect disks.carry_out(plan) == "abcX".bytes
 }
 

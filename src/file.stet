@@ -136,6 +136,36 @@ pub fn File.locate(self, offset: Offset) -> Place? {
   }
 }
 
+// Whether all of an extent's bytes are inside the file, and in the places that the extent says.
+internal fn File.has_extent(self, extent: Extent) -> Bool {
+  spec end = min(@size, @layout.end_of(@layout.stretch_at(extent.stretch_start)))
+
+  claim if result {
+    extent.is_before(@size) and every at: Offset {
+      if extent.find(at) is some(offset) {
+        @locate(at) is some(place) and place.is_in(extent) and place.offset == offset
+      }
+    }
+  }
+
+  // If its stretch is placed as it was, only the file's end or a cut can have taken a byte.
+  claim if not result and @has_column_of(extent) and extent.span.size() > 0 { extent.reaches(end) }
+
+  @has_column_of(extent)
+    and extent.ends_by(min(@size, @layout.end_of(@layout.stretch_at(extent.stretch_start))))
+}
+
+// Whether an extent's stretch still has the placement that the extent was planned on.
+fn File.has_column_of(self, extent: Extent) -> Bool {
+  index = @layout.stretch_at(extent.stretch_start)
+  placement = @placements[index] else return false
+  extent.stretch_start == @layout.stretches[index].start
+    and extent.object == @object(index, placement)
+    and extent.striping == @striping(index, placement)
+    and placement.nodes.get(extent.column) == extent.node
+}
+
+// A plan's hole was all in one stretch, but that may have been cut since.
 internal fn File.has_nodes_in(self, span: Span) -> Bool {
   claim result == any at in span.start..span.end { @placement_at(at) is not none }
 

@@ -93,8 +93,6 @@ internal fn Node.hand_over(edit self, id: ObjectId, edit receiver: Node) {
   if receiver.objects.put(id, object) is not none { panic("an object is only handed over once") }
 }
 
-internal fn Node.has_object(self, id: ObjectId) -> Bool { @objects.has(id) }
-
 internal fn Node.object(self, id: ObjectId) -> read Sparse { @objects[id] }
 
 // How many bytes it stores for an object.

@@ -315,7 +315,6 @@ pub type Reply {
   internal readonly holes: List<Span>,
   internal readonly version: Int,  // The cluster's, when it was given.
   internal readonly file_name: Text,
-  internal readonly file_size: Offset,  // When it was given, or 0 if there was no such file.
   pub readonly bytes: List<u8>,
 }
 
@@ -341,18 +340,12 @@ spec fn has_byte(extents: [Extent], offset: Int) -> Bool {
   any extent in extents { extent.find(offset) is not none }
 }
 
-internal fn Reply.new(
-  request: Request,
-  version: Int,
-  file_size: Offset,
-  take bytes: List<u8>,
-) -> Reply {
+internal fn Reply.new(request: Request, version: Int, take bytes: List<u8>) -> Reply {
   Reply {
     extents: copy request.extents,
     holes: copy request.holes,
     version,
     file_name: request.file_name,
-    file_size,
     bytes,
   }
 }

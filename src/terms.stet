@@ -143,8 +143,7 @@ proof fn reply_stays_true(cluster: Cluster, name: Text, span: Span, reply: Reply
 // Whether a reply passes the checks on its file and its age.
 spec fn is_good_for(reply: Reply, name: Str, file: File) -> Bool {
   reply.file_name == name and reply.version >= file.version and every extent in reply.extents {
-    extent.is_before(reply.file_size)
-      and every at: Offset { extent.find(at) is none or file.has_kept(at, reply.version) }
+    every at: Offset { extent.find(at) is none or file.has_kept(at, reply.version) }
   }
 }
 
@@ -199,10 +198,12 @@ proof fn one_change_follows(before: Cluster, after: Cluster, name: Str) {
   claim after.follows(before)
 }
 
-// Whether a reply has this version, its file's size, and what its extents hold now.
+// Whether a reply has this version, is inside its file, and has what its extents hold now.
 pub spec fn Cluster.is_current(self, reply: Reply) -> Bool {
   reply.version == @version
-    and reply.file_size == (@files.get(reply.file_name)?.size else 0)
+    and (every extent in reply.extents {
+      extent.is_before(@files.get(reply.file_name)?.size else 0)
+    })
     and every turn, extent in reply.extents {
       @has_packed(extent, size_before(turn, reply.extents), reply.bytes)
     }

@@ -313,8 +313,7 @@ fn Model.is_reply_good(self, kept: KeptPlan, node: Int) -> Bool {
   then.id == file.id
     and then.changes == file.changes
     and every offset in kept.plan.span.start..kept.plan.span.end {
-      homes[offset] != node
-        or (offset < then.bytes.size and then.drops[offset] == file.drops[offset])
+      homes[offset] != node or then.drops[offset] == file.drops[offset]
     }
 }
 
