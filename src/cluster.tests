@@ -960,6 +960,27 @@ test "a request fails if its node has gone down, or its file has moved or been r
   expect disks.fetch(request) fails :stale_request
 }
 
+test "a reader is told to plan again once its file has left a node that's down" {
+  var disks = Cluster([10, 10, 10])
+  disks.put("a", width: 1, stripe_size: 2, size: 6)
+  first = disks.plan_read("a", 0, 6)
+  disks.set_state(0, :down)
+  expect disks.carry_out(first) fails :unavailable(0)
+
+  disks.set_state(0, :up)
+  disks.restripe("a", away_from: 0)
+  disks.set_state(0, :down)
+  expect disks.fetch(first.requests()[0]) fails :stale_request
+  second = disks.plan_read("a", 0, 6)
+  expect disks.carry_out(second) == "abcdef".bytes
+
+  disks.set_state(1, :down)
+  expect disks.fetch(second.requests()[0]) fails :unavailable(1)
+  disks.shorten("a", 2)
+  expect disks.fetch(second.requests()[0]) fails :stale_request
+  expect disks.fetch(disks.plan_read("a", 0, 6).requests()[0]) fails :unavailable(1)
+}
+
 test "a problem's message names its node" {
   expect "{Problem.unavailable(2)}" == "node 2 is unavailable"
   expect "{Problem.node_full(1)}" == "node 1 has no room for its share"
