@@ -215,12 +215,22 @@ pub fn Cluster.read_into(self, name: Str, offset: Offset, edit out: [u8]) -> Off
 // same place, and has given no nodes to its plan's holes. It's only for the cluster that planned
 // it.
 pub fn Cluster.fetch(self, request: Request) -> Reply fails Problem {
-  claim if @is_down(request.node) { fails :unavailable(request.node) }
+  claim if request.node < @nodes.size and not @is_fresh(request) { fails :stale_request }
+  claim if @is_down(request.node) and @is_fresh(request) { fails :unavailable(request.node) }
   claim succeeds
     == (request.node < @nodes.size and not @is_down(request.node) and @is_fresh(request))
 
   claim if succeeds {
     result.extents == request.extents and result.holes == request.holes and @is_current(result)
+  }
+
+  // It blames a node only if that's down, and the file still has each of these bytes there.
+  claim if fails :unavailable(node) {
+    @is_down(node) and @files.get(request.file_name) is some(file) and every extent in request.extents {
+      every at: Offset {
+        if extent.find(at) is not none { at < file.size and file.locate(at)?.node == node }
+      }
+    }
   }
 
   // Each byte of the reply is inside the file, and is what the file holds there.

@@ -262,7 +262,6 @@ data KeptReply { reply: Reply, file: ModelFile }
 
 // Returns why a node can't answer its part of a kept plan, if it can't.
 fn Model.refusal(self, kept: KeptPlan, node: Int) -> Problem? {
-  if @states[node] is :down { return :unavailable(node) }
   file = @files[kept.name]
   if file.id != kept.file.id { return :stale_request }
   homes = kept.file.homes()
@@ -275,7 +274,7 @@ fn Model.refusal(self, kept: KeptPlan, node: Int) -> Problem? {
     }
   }
 
-  none
+  if @states[node] is :down { :unavailable(node) } else { none }
 }
 
 // Returns what the file holds now at the offsets that a kept plan asks one node for.
