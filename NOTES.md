@@ -19,6 +19,7 @@
 13. Shortening changes no byte, hole or place before the new end, and no other file.
 14. Shortening gives each node back exactly the room of the dropped bytes that it stored.
 15. Each byte of a reply is what the file held there when it was fetched.
+16. A fetch fails as unavailable only if the file still needs that node for those bytes.
 
 ## Other rules
 - A node is eligible if it's up, isn't draining and has any room. There's no least room, so a node with one byte free can join a wide stretch.
@@ -42,6 +43,7 @@
 - `relieve` passes over files that can't move. If it then misses its limit it fails, and the files that moved stay moved.
 - A plan has the size that its file had when it was made. A request fails with `:stale_request` once one of its own stretches is restriped, is removed or loses its nodes, or any part of its plan's holes gets nodes, even by an append. `assemble` fails so too, unless the file still has each of the plan's bytes in the same place, or with no place. So it refuses a plan that reaches past the file's end.
 - A request is also stale while a byte that it asks its node for is at or past the file's end, or its stretch is cut at or before one of them, as an append may do once they've been dropped. The plan's other requests can still be fetched.
+- A request that's stale, for any reason, fails as stale whatever state its node is in.
 - A plan is judged by the file as it is now. If a shortened file grows back with the same places and holes, the plan is good again, even if one of its holes had nodes in between. Its dropped bytes have to be fetched again.
 - `assemble` also fails with `:stale_request` if, since one of the replies was fetched, any part of the file has been restriped, or has had bytes stored by a write that isn't an append. A later append doesn't make that reply good again. It still takes a reply from a node that has gone down since, whose bytes are still the file's.
 - An append is a write that starts at or past the file's size at that moment, whether or not it leaves a hole, places a new stretch or cuts one. No number of appends makes a plan or a reply stale, unless one gives nodes to a hole of that plan, as it can if the file was shortened to end in one.

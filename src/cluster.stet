@@ -212,8 +212,8 @@ pub fn Cluster.read_into(self, name: Str, offset: Offset, edit out: [u8]) -> Off
 
 // Has a node answer one request of a plan. It only reads the cluster, so a plan's requests can be
 // fetched at the same time. A request is stale unless the file still has each of its bytes in the
-// same place, and has given no nodes to its plan's holes. It's only for the cluster that planned
-// it.
+// same place, and has given no nodes to its plan's holes. That comes before its node's state, since
+// a new plan may not need the node. It's only for the cluster that planned it.
 pub fn Cluster.fetch(self, request: Request) -> Reply fails Problem {
   claim if request.node < @nodes.size and not @is_fresh(request) { fails :stale_request }
   claim if @is_down(request.node) and @is_fresh(request) { fails :unavailable(request.node) }
@@ -225,12 +225,14 @@ pub fn Cluster.fetch(self, request: Request) -> Reply fails Problem {
   }
 
   // It blames a node only if that's down, and the file still has each of these bytes there.
-  claim if fails :unavailable(node) {
-    @is_down(node) and @files.get(request.file_name) is some(file) and every extent in request.extents {
-      every at: Offset {
-        if extent.find(at) is not none { at < file.size and file.locate(at)?.node == node }
+  claim if fails :unavailable(blamed) {
+    @is_down(blamed)
+      and @files.get(request.file_name) is some(file)
+      and every extent in request.extents {
+        every at: Offset {
+          if extent.find(at) is not none { at < file.size and file.locate(at)?.node == blamed }
+        }
       }
-    }
   }
 
   // Each byte of the reply is inside the file, and is what the file holds there.
@@ -246,9 +248,9 @@ pub fn Cluster.fetch(self, request: Request) -> Reply fails Problem {
   }
 
   @check_exists(request.node)
+  if not @is_fresh(request) { fail :stale_request }
   node = @nodes[request.node]
   if node.state is :down { fail :unavailable(request.node) }
-  if not @is_fresh(request) { fail :stale_request }
 
   var bytes = List.filled(request.size(), u8(0)), done = 0
   for turn, extent in request.extents {
