@@ -561,6 +561,50 @@ test "shortening frees room for any file, and keeps the cuts" {
   expect disks.used() == [0, 4, 0] and disks.text_of("b") == "abcd"
 }
 
+test "shortening drops a cut at the new end, and keeps one before it" {
+  var disks = Cluster([10, 10, 3])
+  disks.put("a", width: 3, stripe_size: 2, size: 6)
+  disks.write("a", 6, "ghijklmnop")
+  disks.shorten("a", 12)
+  expect disks.starts("a") == [0, 11]
+
+  plan = disks.plan_read("a", 0, 11)
+  replies = plan.requests().map(request => disks.fetch(request))
+  disks.shorten("a", 11)
+  expect disks.starts("a") == [0] and disks.spread("a") == [[0, 1, 2]]
+  expect disks.assemble(plan, replies) == "abcdefghijk".bytes
+
+  disks.write("a", 11, "L")
+  expect disks.starts("a") == [0, 11] and disks.spread("a") == [[0, 1, 2], [0, 1]]
+  expect disks.used() == [5, 4, 3]
+  disks.shorten("a", 0)
+  expect disks.starts("a") == [0] and disks.spread("a") == [[]]
+}
+
+test "the part before a dropped cut runs on to the next stretch that the file was created with" {
+  var disks = Cluster([10, 10])
+  disks.create("a", Layout([0, 6].map(start => Stretch { start, width: 1, stripe_size: 1 })))
+  disks.write("a", 0, "ab")
+  disks.set_state(0, :down)
+  disks.write("a", 2, "cdefgh")
+  expect disks.starts("a") == [0, 2, 6]
+
+  disks.set_state(0, :up)
+  disks.shorten("a", 1)
+  expect disks.starts("a") == [0, 6] and disks.spread("a") == [[0], []]
+  disks.write("a", 1, "BCDE")
+  expect disks.used() == [5, 0] and disks.text_of("a") == "aBCDE"
+}
+
+test "shortening drops a cut that a restripe made" {
+  var disks = Cluster([10, 10, 3])
+  disks.put("a", width: 3, stripe_size: 2, size: 12)
+  disks.restripe("a", away_from: 0)
+  expect disks.starts("a") == [0, 7]
+  disks.shorten("a", 3)
+  expect disks.starts("a") == [0] and disks.spread("a") == [[1, 2]] and disks.used() == [0, 2, 1]
+}
+
 test "a file can be shortened while one of its nodes is down" {
   var disks = Cluster([10, 10, 10])
   disks.put("a", width: 3, stripe_size: 2, size: 12)
