@@ -46,6 +46,12 @@ pub type Cluster {
   // An append meets at most one stretch that has nodes, and a cut never leaves an empty part.
   claim every _, file in @files { file.has_no_nodes_past_end() }
 
+  // A file keeps the stretches that it was created with, and has no cut at or past its end.
+  claim every _, file in @files { file.is_cut_only_inside() }
+  claim every pub method except [remove] {
+    every name, file in old @files { @files.get(name)?.uncut == file.uncut }
+  }
+
   // Only a write, a shortening or a removal changes what any file holds, or where its holes are.
   claim every pub method except [write, shorten, remove] {
     every name: Text {
@@ -116,6 +122,10 @@ pub fn Cluster.set_state(edit self, node: NodeId, state: NodeState) fails Proble
 
 // Makes an empty file, which has no nodes until it's written.
 pub fn Cluster.create(edit self, name: Str, take layout: Layout) fails Problem {
+  claim if succeeds {
+    @files[name].layout == old layout and @files[name].uncut == old layout
+  }
+
   if @files.has(name) { fail :file_exists }
   @version += 1
   @files[name] = File(layout, @version)

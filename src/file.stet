@@ -9,6 +9,7 @@ import ./striping {
 
 pub type File {
   pub readonly layout: Layout,
+  internal readonly uncut: Layout,            // The layout that it was created with.
   pub readonly placements: List<Placement?>,  // A stretch has none until it's first written.
   pub readonly size: Offset,
   pub readonly version: Int,  // Its cluster's at its last change, but for appends and shortenings.
@@ -27,6 +28,7 @@ pub data Place { node: NodeId, object: ObjectId, offset: Offset }
 internal fn File.new(take layout: Layout, version: Int) -> File {
   File {
     placements: List<Placement?>.filled(layout.stretches.size, none),
+    uncut: layout,
     layout,
     size: 0,
     version,
@@ -443,6 +445,13 @@ internal spec fn File.has_no_nodes_past_end(self) -> Bool {
   }
 }
 
+// Whether it has each stretch that it was created with, and all of its cuts are before its end.
+internal spec fn File.is_cut_only_inside(self) -> Bool {
+  @layout.is_cut_from(@uncut) and every at: Offset {
+    @layout.stretch_of(at).start < @size or @layout.stretch_of(at) == @uncut.stretch_of(at)
+  }
+}
+
 // Whether it has only been appended to or shortened since its cluster had this version and had made
 // so many placements. Each byte that it has kept is in the same place, or had none and has a new
 // one.
@@ -473,7 +482,7 @@ internal spec fn File.remembers(self, before: File, version: Int) -> Bool {
 }
 
 internal spec fn File.has_same_history_as(self, before: File) -> Bool {
-  @version == before.version and @shortenings == before.shortenings
+  @uncut == before.uncut and @version == before.version and @shortenings == before.shortenings
 }
 
 // Whether its shortenings rise in both version and size, and none is newer than this version.

@@ -132,6 +132,8 @@ test "a file on small disks is refused only when they're out of room, and has fe
 
     cuts = cluster.files["a"].placements.size - before.files["a"].placements.size
     expect 0 <= cuts < cluster.nodes.size
+    expect cluster.files["a"].layout.stretches.filter(each => each.start >= cluster.size("a"))
+      == layout.stretches.filter(each => each.start >= cluster.size("a"))
     expect cluster.nodes.sum(node => node.used) == written.size
     for at, byte in written {
       place = cluster.locate("a", at) else panic("it was written")

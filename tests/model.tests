@@ -8,11 +8,13 @@ const names: List<Text> = ["a", "b", "c"]
 
 data ModelFile {
   stretches: List<Stretch>,
+  cuts: List<Int> = [],    // The starts of those that it wasn't created with.
   nodes: List<List<Int>>,  // For each stretch. It's empty until the stretch is written.
   bytes: List<u8?> = [],   // An unwritten byte is none.
-  moves: List<Int>,        // How often each stretch has been given nodes, or lost them.
-  changes: Int = 0,        // How often it has been restriped, or written other than by an append.
-  id: Int,                 // This tells it from an earlier file of the same name.
+  moves: List<Int>,        // For each stretch, the last move that gave it nodes or took them.
+  moves_made: Int = 0,
+  changes: Int = 0,  // How often it has been restriped, or written other than by an append.
+  id: Int,           // This tells it from an earlier file of the same name.
 
   drops: List<Int> = List.filled(longest_file, 0),  // How often each byte has been dropped.
   emptied: List<Int> = [],  // The starts of the stretches that a shortening left with no bytes.
@@ -67,11 +69,25 @@ fn ModelFile.cut(edit self, offset: Int) {
   @stretches.insert(index + 1, Stretch { ..@stretches[index], start: offset })
   @nodes.insert(index + 1, [])
   @moves.insert(index + 1, @moves[index])
+  @cuts.push(offset)
+}
+
+fn ModelFile.drop_cut(edit self, offset: Int) {
+  index = @stretch_of(offset)
+  _ = @stretches.remove(index)
+  _ = @nodes.remove(index)
+  _ = @moves.remove(index)
+  @cuts.retain(cut => cut != offset)
+}
+
+fn ModelFile.count_move(edit self, index: Int) {
+  @moves_made += 1
+  @moves[index] = @moves_made
 }
 
 fn ModelFile.lose_nodes(edit self, index: Int) {
   @nodes[index] = []
-  @moves[index] += 1
+  @count_move(index)
 }
 
 // Gives a stretch the most of the roomiest allowed nodes that it fits on. If it fits on none and
@@ -84,7 +100,7 @@ fn ModelFile.place(edit self, start: Int, allowed: [Int], edit rooms: List<Int>,
     chosen.push(left.min_by(node => (-rooms[node], node)) else break)
   }
 
-  @moves[index] += 1
+  @count_move(index)
   for width in reverse 1..=chosen.size {
     @nodes[index] = copy chosen[..width]
     var after = copy rooms
@@ -190,6 +206,7 @@ fn Model.shorten(edit self, name: Str, size: Int) {
     file.drops[file.bytes.size] += 1
   }
 
+  for cut in file.cuts.filter(cut => cut >= size) { file.drop_cut(cut) }
   for index, stretch in copy file.stretches {
     if stretch.start >= size { file.lose_nodes(index) }
     if not file.nodes[index].is_empty() and not file.stores_in(index) {
