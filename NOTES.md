@@ -20,6 +20,7 @@
 14. Shortening gives each node back exactly the room of the dropped bytes that it stored.
 15. Each byte of a reply is what the file held there when it was fetched.
 16. A fetch fails as unavailable only if the file still needs that node for those bytes.
+17. A file never has a cut at or past its end.
 
 ## Other rules
 - A node is eligible if it's up, isn't draining and has any room. There's no least room, so a node with one byte free can join a wide stretch.
@@ -38,10 +39,11 @@
 - A stretch may come back to the same nodes. It still counts as restriped, so a kept plan for it is stale.
 - A restripe has to read the stretches that it moves, so it can't rescue data from a node that's down.
 - A file can be removed or shortened whatever state its nodes are in, and the room is freed at once.
-- Shortening takes the nodes from each stretch that starts at or past the new end. Every other stretch keeps all of its nodes, even if it's left with no bytes, and the layout keeps its cuts.
+- Shortening drops each cut at or past the new end, whether an append or a restripe made it. The part before runs on, with the nodes that it has, to the next stretch that the file was created with. Those stretches always stay, and so do cuts before the new end.
+- Shortening takes the nodes from each stretch that starts at or past the new end. Every other stretch keeps all of its nodes, even if it's left with no bytes.
 - `relieve` leaves alone a file that stores no bytes on the node. `files_on` lists such a file and `restripe` moves it, so to retire a node, restripe all of `files_on(node)`.
 - `relieve` passes over files that can't move. If it then misses its limit it fails, and the files that moved stay moved.
-- A plan has the size that its file had when it was made. A request fails with `:stale_request` once one of its own stretches is restriped, is removed or loses its nodes, or any part of its plan's holes gets nodes, even by an append. `assemble` fails so too, unless the file still has each of the plan's bytes in the same place, or with no place. So it refuses a plan that reaches past the file's end.
+- A plan has the size that its file had when it was made. A request fails with `:stale_request` once one of its own stretches is restriped, is removed or loses its nodes, or any part of its plan's holes gets nodes, even by an append, or because a cut is dropped and the part before runs on. `assemble` fails so too, unless the file still has each of the plan's bytes in the same place, or with no place. So it refuses a plan that reaches past the file's end.
 - A request is also stale while a byte that it asks its node for is at or past the file's end, or its stretch is cut at or before one of them, as an append may do once they've been dropped. The plan's other requests can still be fetched.
 - A request that's stale, for any reason, fails as stale whatever state its node is in.
 - A plan is judged by the file as it is now. If a shortened file grows back with the same places and holes, the plan is good again, even if one of its holes had nodes in between. Its dropped bytes have to be fetched again.

@@ -693,9 +693,10 @@ fn store(edit nodes: [Node], edit file: File, take plan: Plan, moves: [Move], by
   proved require file.is_planned_by(plan)
     and bytes.size == plan.span.size()
     and ends_at_size(file, nodes)
-  proved require file.can_make(moves)
+  proved require file.can_make(moves) and file.is_cut_only_inside()
   proved require every move in moves {
-    move.stretch.start >= file.size or file.placement_at(move.stretch.start) is none
+    move.stretch.start < plan.span.end
+      and (move.stretch.start >= file.size or file.placement_at(move.stretch.start) is none)
   }
 
   claim file.has_made(moves, old file) and file.size == max((old file).size, span.end)
@@ -704,6 +705,7 @@ fn store(edit nodes: [Node], edit file: File, take plan: Plan, moves: [Move], by
   claim if count_cuts(moves, (old file).layout) == 0 { file.layout == (old file).layout }
   claim only_own_bytes_differ(file, nodes, old nodes) and ends_at_size(file, nodes)
   claim file.has_nodes_wherever(old file) and file.has_same_history_as(old file)
+  claim file.is_cut_only_inside()
   claim every at: Offset {
     byte_of(file, at, nodes)
       == if span.start <= at < span.end {

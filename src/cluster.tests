@@ -544,7 +544,7 @@ test "a stretch loses its nodes only if it starts at or past the new end" {
   expect disks.spread("a") == [[0], [3, 1]] and disks.text_of("a") == "abcdWXYZ"
 }
 
-test "shortening frees room for any file, and keeps the cuts" {
+test "shortening frees room for any file" {
   var disks = Cluster([10, 10, 3])
   disks.put("a", width: 3, stripe_size: 2, size: 6)
   disks.write("a", 6, alphabet[6..23])
@@ -557,7 +557,7 @@ test "shortening frees room for any file, and keeps the cuts" {
   expect disks.spread("b") == [[1]]
 
   disks.shorten("a", 0)
-  expect disks.size("a") == 0 and disks.starts("a") == [0, 11] and disks.spread("a") == [[], []]
+  expect disks.size("a") == 0 and disks.starts("a") == [0] and disks.spread("a") == [[]]
   expect disks.used() == [0, 4, 0] and disks.text_of("b") == "abcd"
 }
 
@@ -931,19 +931,36 @@ test "an append that gives nodes to a hole spoils only the plans that have that 
 }
 
 test "a request is stale if its hole has been cut, and only the later part has nodes" {
-  var disks = Cluster([3, 1])
+  var disks = Cluster([3, 2])
   disks.create("a", Layout([0, 2, 8].map(start => Stretch { start, width: 1, stripe_size: 1 })))
   disks.write("a", 0, "ab")
   disks.write("a", 8, "z")
   plan = disks.plan_read("a", 0, 4)
   shorter = disks.plan_read("a", 0, 3)
   disks.shorten("a", 2)
-  disks.write("a", 2, "cd")
-  disks.shorten("a", 2)
+  disks.write("a", 3, "d")
+  disks.shorten("a", 3)  // The stretch from 2 is on node 1, and stores nothing.
+  disks.set_state(1, :down)
   disks.write("a", 3, "D")
+  disks.set_state(1, :up)
+  disks.restripe("a", away_from: 1)
   expect disks.starts("a") == [0, 2, 3, 8] and disks.spread("a") == [[0], [], [0], []]
   expect disks.fetch(plan.requests()[0]) fails :stale_request
   expect disks.carry_out(shorter) == ['a', 'b', 0]
+}
+
+test "a request that a cut made stale is good again once the cut is dropped" {
+  var disks = recording()
+  plan = disks.plan_read("a", 0, 4)
+  disks.shorten("a", 3)
+  disks.set_state(1, :down)
+  disks.write("a", 3, "X")
+  disks.set_state(1, :up)
+  with_cut = disks.plan_read("a", 0, 4)
+  disks.shorten("a", 3)
+  disks.write("a", 3, "Y")
+  expect disks.carry_out(plan) == "abcY".bytes
+  expect disks.carry_out(with_cut) fails :stale_request
 }
 
 test "a request doesn't give zeros for dropped bytes that have come back on another node" {

@@ -69,7 +69,8 @@ internal fn File.with_cut(self, offset: Offset) -> File {
 
 internal fn File.grow_to(edit self, size: Offset) { @size = max(@size, size) }
 
-// Gives the file a smaller size, and takes the nodes from each stretch that starts at or past it.
+// Gives the file a smaller size. From there on it has no cuts, and no stretch that starts has
+// nodes.
 internal fn File.shorten(edit self, size: Offset, version: Int) {
   proved require @are_shortenings_in_order(version - 1)
 
@@ -83,10 +84,9 @@ internal fn File.shorten(edit self, size: Offset, version: Int) {
     }
   }
 
-  for index in @layout.stretch_at(size)..@placements.size {
-    if @layout.stretches[index].start >= size { @clear_placement(index) }
-  }
-
+  @placements.truncate(@layout.count_before(size))
+  @layout.drop_cuts(size, @uncut)
+  @placements.grow_to(@layout.stretches.size, none)
   @size = size
   @shortenings.truncate(@shortenings.partition_point(earlier => earlier.size < size))
   @shortenings.push(Shortening { version, size })
@@ -494,14 +494,17 @@ internal spec fn File.are_shortenings_in_order(self, latest: Int) -> Bool {
   }
 }
 
-// Whether it has this size, and the same stretches. Those that start before its end are on the same
-// nodes, and the others have none.
+// Whether it has this size, and is as it was before that. Its last stretch runs on, with the same
+// nodes, to the next that it was created with. Those have no nodes, and no cuts.
 internal spec fn File.is_shortened_from(self, before: File, size: Offset) -> Bool {
-  @size == size and @layout == before.layout and every at: Offset {
-    if before.layout.stretch_of(at).start < size {
+  @size == size and @uncut == before.uncut and every at: Offset {
+    if at < size {
       @is_same_at(at, before)
+    } else if @uncut.stretch_of(at).start < size {
+      @layout.stretch_of(at) == before.layout.stretch_of(size - 1)
+        and @placement_at(at) == before.placement_at(size - 1)
     } else {
-      @placement_at(at) is none
+      @layout.stretch_of(at) == @uncut.stretch_of(at) and @placement_at(at) is none
     }
   }
 }
@@ -546,10 +549,12 @@ internal spec fn File.owns(self, object: ObjectId) -> Bool {
   @placement_at(object.stretch_start)?.serial == object.serial
 }
 
-// Whether two files have no object in common.
+// Whether two files have no serial number in common.
 internal spec fn File.is_apart_from(self, other: File) -> Bool {
   every at: Offset {
-    @placement_at(at) is none or @placement_at(at)?.serial != other.placement_at(at)?.serial
+    every other_at: Offset {
+      @placement_at(at) is none or @placement_at(at)?.serial != other.placement_at(other_at)?.serial
+    }
   }
 }
 

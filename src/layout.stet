@@ -89,6 +89,35 @@ internal fn Layout.cut(edit self, offset: Offset) {
   @stretches.edit_value(stretches => stretches.insert(index + 1, rest))
 }
 
+// Drops the cuts from an offset on, by going back to the uncut layout's stretches from there.
+internal fn Layout.drop_cuts(edit self, offset: Offset, uncut: Layout) {
+  claim every at: Offset {
+    if uncut.stretch_of(at).start >= offset {
+      @stretch_of(at) == uncut.stretch_of(at) and @stretch_at(at) >= (old self).count_before(offset)
+    } else {
+      last = min(at, offset - 1)
+      @stretch_of(at) == (old self).stretch_of(last)
+        and @stretch_at(at) == (old self).stretch_at(last)
+    }
+  }
+
+  kept = @count_before(offset)
+  rest = uncut.stretches[uncut.count_before(offset)..]
+  if @stretches[kept..] == rest { return }  // An edit would stop it from being shared.
+  @stretches.edit_value(stretches => {
+    stretches.truncate(kept)
+    stretches.extend(rest)
+  })
+}
+
+// Counts the stretches that start before an offset.
+internal fn Layout.count_before(self, offset: Offset) -> Size {
+  claim result <= @stretches.size
+  claim every index, stretch in @stretches.value { (stretch.start < offset) == (index < result) }
+
+  @stretches.partition_point(stretch => stretch.start < offset)
+}
+
 // The stretch that an offset is in.
 internal spec fn Layout.stretch_of(self, offset: Offset) -> Stretch {
   @stretches[@stretch_at(offset)]

@@ -4,7 +4,8 @@ part of cluster
 // Drops a file's bytes from a size on, and frees their room. A file that's no longer than that is
 // left alone. Like removing a file, it works whatever state the nodes are in.
 //
-// A stretch that starts at or past the new end loses its nodes, and the others keep all of theirs.
+// Each cut at or past the new end is dropped, and the part before it runs on. Any other stretch
+// that starts there loses its nodes, and the rest keep all of theirs.
 pub fn Cluster.shorten(edit self, name: Str, size: Offset) fails Problem {
   claim succeeds == (old @files).has(name) and (succeeds or fails :no_such_file)
   claim if fails or size >= (old @files)[name].size { identical(self, old self) }
@@ -42,53 +43,58 @@ pub fn Cluster.shorten(edit self, name: Str, size: Offset) fails Problem {
   file = @file(name)
   if size >= file.size { return }
 
-  drop_bytes(edit @nodes, file, size)
+  remove_stretches(edit @nodes, file, size)
   @version += 1
   @files[name].shorten(size, @version)
+  truncate_objects(edit @nodes, @files[name])
+  prove every at: Offset {
+    was = (old @files)[name]
+    if was.layout.stretch_of(at).start < size { @files[name].is_same_at(at, was) }
+  }
+
   proof others_keep_their_bytes(old self, @files, @nodes, name)
   proof one_change_follows(old self, self, name)
 }
 
-// Takes a file's bytes from an offset on off their nodes.
-fn drop_bytes(edit nodes: [Node], file: File, end: Offset) {
+// Takes each stretch that starts at or past an offset off its nodes.
+fn remove_stretches(edit nodes: [Node], file: File, start: Offset) {
   claim only_own_bytes_differ(file, nodes, old nodes)
-  claim every at: Offset {
-    byte_of(file, at, nodes) == if at < end { byte_of(file, at, old nodes) } else { none }
+  claim every place: Place {
+    place.object.stretch_start >= start or byte_in(place, nodes) == byte_in(place, old nodes)
   }
 
-  for index in file.layout.stretch_at(end)..file.placements.size {
+  claim every at: Offset {
+    file.layout.stretch_of(at).start < start or byte_of(file, at, nodes) is none
+  }
+
+  for index in file.layout.count_before(start)..file.placements.size {
     invariant only_own_bytes_differ(file, nodes, old nodes)
     invariant every at: Offset {
-      is_dropped = at >= end and file.layout.stretch_at(at) < index
-      byte_of(file, at, nodes) == if is_dropped { none } else { byte_of(file, at, old nodes) }
+      file.layout.stretch_of(at).start < start
+        or file.layout.stretch_at(at) >= index
+        or byte_of(file, at, nodes) is none
     }
 
     placement = file.placements[index] else continue
-    object = file.object(index, placement)
-    if object.stretch_start >= end {
-      remove_objects(edit nodes, object, placement)
-    } else {
-      truncate_objects(edit nodes, file, index, placement, end)
-    }
+    remove_objects(edit nodes, file.object(index, placement), placement)
   }
 }
 
-// Has each of a stretch's nodes drop its bytes from an offset of the file on.
-fn truncate_objects(
-  edit nodes: [Node],
-  file: File,
-  index: Size,
-  placement: Placement,
-  end: Offset,
-) {
-  proved require index == file.layout.stretch_at(end) and file.placements[index] == some(placement)
-
+// Has the nodes of the stretch that a file ends in drop its bytes from that end on.
+fn truncate_objects(edit nodes: [Node], file: File) {
   claim only_own_bytes_differ(file, nodes, old nodes)
+  claim every place: Place {
+    byte_in(place, nodes) is none or byte_in(place, old nodes) is not none
+  }
+
   claim every at: Offset {
-    is_dropped = at >= end and file.layout.stretch_at(at) == index
+    is_dropped = at >= file.size and file.layout.stretch_at(at) == file.layout.stretch_at(file.size)
     byte_of(file, at, nodes) == if is_dropped { none } else { byte_of(file, at, old nodes) }
   }
 
+  end = file.size
+  index = file.layout.stretch_at(end)
+  placement = file.placements[index] else return
   object = file.object(index, placement)
   striping = file.striping(index, placement)
   limit = striping.cell(end - object.stretch_start)
