@@ -1,7 +1,7 @@
 // Files, and the nodes that keep them. A call makes all of its checks before it changes anything.
 part restripe, shorten, terms
 
-import ./file { File, Place, one_more_cut, places_differ }
+import ./file { File, Place, places_differ }
 import ./layout { Layout, kib }
 import ./node { Node, NodeState }
 import ./placement {
@@ -510,7 +510,10 @@ fn Cluster.place_write(self, file: File, plan: Plan) -> List<Move> fails Problem
     if is_append and @first_refused(plan) < span.end {
       cut = @first_refused(plan)
       (any move in result { move.stretch.start == cut })
-        and are_best(result, @eligible_rooms(file.with_cut(cut).plan(span).extents))
+        and are_best(
+          result,
+          @eligible_rooms(file.plan(Span { start: span.start, end: cut }).extents),
+        )
     } else {
       result.is_empty() or are_best(result, @eligible_rooms(plan.extents))
     }
@@ -562,12 +565,7 @@ fn Cluster.place_write(self, file: File, plan: Plan) -> List<Move> fails Problem
 
   // The rest of the stretch is then placed like any other that has no nodes.
   prove file.locate(cut) is not none
-  parted = file.with_cut(cut)
-  prove parted.has_new_rest(cut, none, file)
-  prove parted.locate(cut) is none and parted.layout.stretch_of(cut).start == cut
-  moves = @place_holes(parted, parted.plan(plan.span), may_cut: true)
-  proof one_more_cut(moves, file, parted, cut)
-  moves
+  @place_holes(file, file.plan_with_cut(plan.span, cut), may_cut: true)
 }
 
 // Returns the first offset of an append whose node is down or has no room left, or else its end.
@@ -588,17 +586,20 @@ fn Cluster.first_refused(self, plan: Plan) -> Offset {
   first
 }
 
-// Chooses nodes for the stretches that a write is the first to reach. The room that the rest of the
-// write is going to take isn't on offer.
+// Chooses nodes for a write's holes: the stretches that it's the first to reach, and the rest of
+// one that it cuts. The room that its extents are going to take isn't on offer.
 fn Cluster.place_holes(self, file: File, plan: Plan, may_cut: Bool) -> List<Move> fails Problem {
   spec rooms = @eligible_rooms(plan.extents)
   spec layout = file.layout
+  spec is_cut = plan.holes.first() is some(first) and file.placement_at(first.start) is not none
 
-  proved require file.are_by_stretch(plan.holes)
-    and every hole in plan.holes { file.is_hole(hole, plan.span) }
+  proved require file.are_to_place(plan.holes, plan.span)
 
   claim succeeds or fails :no_room
-  claim if succeeds { count_cuts(result, file.layout) < max(@nodes.size, 1) }
+  claim if succeeds {
+    count_cuts(result, file.layout) < max(@nodes.size, 1) + if is_cut { 1 } else { 0 }
+  }
+
   claim if fails and may_cut {
     @eligible_rooms([]).sum() < total_size(plan.extents) + size_of(plan.holes)
   }
@@ -608,12 +609,12 @@ fn Cluster.place_holes(self, file: File, plan: Plan, may_cut: Bool) -> List<Move
   }
 
   claim if succeeds {
-    every move in result { is_for_a_hole(move, file, plan.span) }
+    every move in result { is_for_a_hole(move, file, plan.holes) }
   }
 
   claim if succeeds {
     every hole in plan.holes {
-      any move in result { move.stretch == layout.stretch_of(hole.start) }
+      any move in result { move.stretch == file.part_for(hole.start) }
     }
   }
 
@@ -622,11 +623,11 @@ fn Cluster.place_holes(self, file: File, plan: Plan, may_cut: Bool) -> List<Move
   }
 
   claim if succeeds and (not may_cut or result.size <= plan.holes.size) {
-    are_uncut(result, plan.holes, layout)
+    are_uncut(result, plan.holes, file)
   }
 
   claim if plan.holes is [hole] and (fails or result.size > 1) {
-    is_best([], layout.stretch_of(hole.start), [hole], rooms)
+    is_best([], file.part_for(hole.start), [hole], rooms)
   }
 
   if plan.holes.is_empty() { return [] }
@@ -639,50 +640,49 @@ fn Cluster.place_holes(self, file: File, plan: Plan, may_cut: Bool) -> List<Move
     }
 
     invariant count_cuts(placer.moves, file.layout) + max(count_eligible(placer.offers), 1)
-      <= max(@nodes.size, 1)
+      <= max(@nodes.size, 1) + if is_cut and done > 0 { 1 } else { 0 }
     invariant file.can_make(placer.moves) and every move in placer.moves {
-      is_for_a_hole(move, file, plan.span)
+      is_for_a_hole(move, file, plan.holes)
         and done > 0
         and layout.stretch_at(move.stretch.start) <= layout.stretch_at(plan.holes[done - 1].start)
     }
 
     invariant every earlier in plan.holes[..done] {
-      any move in placer.moves { move.stretch == layout.stretch_of(earlier.start) }
+      any move in placer.moves { move.stretch == file.part_for(earlier.start) }
     }
 
     invariant if not may_cut or placer.moves.size <= done {
-      are_uncut(placer.moves, plan.holes[..done], layout)
+      are_uncut(placer.moves, plan.holes[..done], file)
     }
 
     invariant if done == 1 and placer.moves.size > 1 {
-      is_best([], layout.stretch_of(plan.holes[0].start), [plan.holes[0]], rooms)
+      is_best([], file.part_for(plan.holes[0].start), [plan.holes[0]], rooms)
     }
 
     invariant if done == 0 { placer.moves.is_empty() and placer.offers == rooms }
     invariant placer.offers.sum() + total_size(plan.extents) + size_of(plan.holes[..done])
       >= @eligible_rooms([]).sum()
 
-    stretch = file.layout.stretches[file.layout.stretch_at(hole.start)]
     spec before = placer.moves
-    if not placer.add(stretch, [hole], may_cut) { fail :no_room }
+    if not placer.add(file.part_for(hole.start), [hole], may_cut) { fail :no_room }
     proof first_part_is_no_cut(before, placer.moves, layout)
   }
 
   placer.into_moves()
 }
 
-// Whether a move is of some of a stretch that a span reaches, and that has no nodes.
-spec fn is_for_a_hole(move: Move, file: File, span: Span) -> Bool {
-  file.placement_at(move.stretch.start) is none
-    and (move.stretch.start == file.layout.stretch_of(span.start).start
-      or move.stretch.start >= span.start)
-    and move.stretch.start < span.end
+// Whether a move is of what has to be placed for one of the holes, or starts inside that hole.
+spec fn is_for_a_hole(move: Move, file: File, holes: [Span]) -> Bool {
+  any hole in holes {
+    move.stretch.start == file.part_for(hole.start).start
+      or hole.start <= move.stretch.start < hole.end
+  }
 }
 
 // Whether there's one move for each hole, which has all of it.
-spec fn are_uncut(moves: [Move], holes: [Span], layout: Layout) -> Bool {
+spec fn are_uncut(moves: [Move], holes: [Span], file: File) -> Bool {
   moves.size == holes.size and every turn, hole in holes {
-    moves[turn].stretch == layout.stretch_of(hole.start) and moves[turn].spans == [hole]
+    moves[turn].stretch == file.part_for(hole.start) and moves[turn].spans == [hole]
   }
 }
 

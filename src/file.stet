@@ -1,6 +1,6 @@
 // Where a file's bytes are. That takes one list of nodes for each stretch, however large it grows.
 import ./layout { Layout, Stretch }
-import ./placement { Move, NodeId, Placement, are_in_order, count_cuts, is_moved, size_of }
+import ./placement { Move, NodeId, Placement, are_in_order, has_offset, is_moved, size_of }
 import ./plan { Extent, ObjectId, Plan, total_size }
 import ./sparse { Span }
 import ./striping {
@@ -61,10 +61,12 @@ internal fn File.place_from(edit self, start: Offset, take placement: Placement)
 
 internal fn File.clear_placement(edit self, index: Size) { @placements[index] = none }
 
-internal fn File.with_cut(self, offset: Offset) -> File {
-  var parted = copy self
-  parted.cut(offset)
-  parted
+// Returns what has to be placed for an offset to get new nodes. That's its stretch if it has none,
+// and otherwise the rest of that, which a cut has to part from it.
+internal fn File.part_for(self, offset: Offset) -> Stretch {
+  index = @layout.stretch_at(offset)
+  stretch = @layout.stretches[index]
+  if @placements[index] is none { stretch } else { Stretch { ..stretch, start: offset } }
 }
 
 internal fn File.grow_to(edit self, size: Offset) { @size = max(@size, size) }
@@ -239,6 +241,23 @@ internal fn File.plan(self, span: Span) -> Plan {
   Plan(span, holes, extents)
 }
 
+// Plans an append as if its first stretch were cut at an offset, so that the rest of that is a
+// hole. Cutting a copy of the file would take longer with each cut that it has.
+internal fn File.plan_with_cut(self, span: Span, cut: Offset) -> Plan {
+  proved require @has_no_nodes_past_end() and @size <= span.start <= cut < span.end
+  proved require @placement_at(cut) is not none
+
+  claim result.span == span and @are_to_place(result.holes, span)
+  claim result.extents == @plan(Span { start: span.start, end: cut }).extents
+  claim total_size(result.extents) + size_of(result.holes) <= span.size()
+  claim result.holes.first()?.start == cut
+  claim every at in cut..span.end { has_offset(result.holes, at) }
+
+  rest = Span { start: cut, end: min(span.end, @layout.end_of(@layout.stretch_at(cut))) }
+  later = @plan(Span { start: rest.end, end: span.end })
+  Plan(span, [rest] + later.holes, @plan(Span { start: span.start, end: cut }).extents)
+}
+
 // Adds an extent for each column that has some of a span, which is all in one stretch.
 internal fn File.add_extents(
   self,
@@ -325,6 +344,18 @@ internal spec fn File.are_by_stretch(self, spans: [Span]) -> Bool {
     every j in 0..i {
       @layout.stretch_at(spans[j].start) < @layout.stretch_at(spans[i].start)
     }
+  }
+}
+
+// Whether the holes are in order, and each is all that a span has of a stretch with no nodes. The
+// first may instead start inside a stretch that has nodes, and then it's the rest after a cut.
+internal spec fn File.are_to_place(self, holes: [Span], span: Span) -> Bool {
+  @are_by_stretch(holes) and every turn, hole in holes {
+    @is_hole(hole, span)
+      or (turn == 0
+        and @placement_at(hole.start) is not none
+        and span.start <= hole.start < hole.end
+        and hole.end == min(span.end, @layout.end_of(@layout.stretch_at(hole.start))))
   }
 }
 
@@ -556,17 +587,6 @@ internal spec fn File.is_apart_from(self, other: File) -> Bool {
       @placement_at(at) is none or @placement_at(at)?.serial != other.placement_at(other_at)?.serial
     }
   }
-}
-
-// Moves that are planned for a file with a cut make at most one more in the file without it.
-internal proof fn one_more_cut(moves: [Move], file: File, parted: File, cut: Offset) {
-  require are_in_order(moves) and parted.has_new_rest(cut, none, file)
-  decreases moves.size
-
-  claim count_cuts(moves, file.layout) - count_cuts(moves, parted.layout)
-    <= if moves.last() is some(move) and move.stretch.start >= cut { 1 } else { 0 }
-
-  if moves.size > 0 { one_more_cut(moves[..moves.size - 1], file, parted, cut) }
 }
 
 // A byte that has a place keeps one as its file grows, and keeps the same one unless that moves.

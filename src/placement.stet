@@ -549,10 +549,12 @@ proof fn fewer_are_eligible(before: [Int], after: [Int], node: Int) {
   }
 }
 
-// The first of a stretch's parts makes no cut.
+// The first of a stretch's parts makes no cut, unless it's itself the rest of a stretch.
 internal proof fn first_part_is_no_cut(before: [Move], after: [Move], layout: Layout) {
   require before.is_prefix_of(after) and before.size < after.size
-  require after[before.size].stretch == layout.stretch_of(after[before.size].stretch.start)
 
-  claim count_cuts(after, layout) - count_cuts(before, layout) < after.size - before.size
+  spec first = after[before.size].stretch
+
+  claim count_cuts(after, layout) - count_cuts(before, layout)
+    < after.size - before.size + if first == layout.stretch_of(first.start) { 0 } else { 1 }
 }

@@ -40,10 +40,10 @@ pub fn Cluster.shorten(edit self, name: Str, size: Offset) fails Problem {
     }
   }
 
-  file = @file(name)
-  if size >= file.size { return }
+  if size >= @size(name) { return }
 
-  remove_stretches(edit @nodes, file, size)
+  // A name for the file would make a copy of it here, with all of its cuts, as the nodes change.
+  remove_stretches(edit @nodes, @files[name], size)
   @version += 1
   @files[name].shorten(size, @version)
   truncate_objects(edit @nodes, @files[name])
