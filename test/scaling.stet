@@ -19,12 +19,20 @@ type Job =
   | read_bytes
   | fetch_bytes
   | restripe_file
+  | idle_relief
+  | relief_of_one_file
+  | refused_relief
 
 fn layout() -> Layout { Layout([Stretch { start: 0, width: 1, stripe_size: 1 }]) }
 
 fn put(edit cluster: Cluster, name: Str) {
   cluster.create(name, layout())
   cluster.write(name, 0, "x")
+}
+
+fn relieve_in_vain(edit cluster: Cluster, node: Size) {
+  _ = cluster.relieve(node, 0) catch Problem.no_room { return }
+  panic("the other nodes should be full")
 }
 
 // Makes three full nodes, with so many files of one byte, and a log with as many cuts.
@@ -40,11 +48,15 @@ fn full_cluster(count: Size) -> Cluster {
   }
 
   if cluster.files["log"].placements.size < count / 2 { panic("the log should have many cuts") }
+
+  // Whatever relieving a node costs the later calls should be timed too.
+  for node in 0..cluster.nodes.size { relieve_in_vain(edit cluster, node) }
   cluster
 }
 
 fn run(job: Job, edit cluster: Cluster, turn: Size) {
   name = "{2 * turn}"
+  node = turn % cluster.nodes.size
   size = cluster.size("log")
   match job {
     :replace_file => {
@@ -68,6 +80,19 @@ fn run(job: Job, edit cluster: Cluster, turn: Size) {
       _ = cluster.assemble(plan, plan.requests().map(request => cluster.fetch(request)))
     }
     :restripe_file => cluster.restripe(name)
+    :idle_relief => _ = cluster.relieve(node, cluster.nodes[node].used)
+    :relief_of_one_file => {
+      cluster.shorten("log", 0)  // The first time, this makes room on every node.
+      _ = cluster.relieve(node, cluster.nodes[node].used - 1)
+    }
+    :refused_relief => {
+      for i in 0..size {  // The first time, small files take the log's place.
+        cluster.shorten("log", size - i - 1)
+        put(edit cluster, "{2 * i + 1}")
+      }
+
+      relieve_in_vain(edit cluster, node)
+    }
   }
 }
 
