@@ -9,6 +9,7 @@ import ./placement {
   count_eligible, first_part_is_no_cut, has_offset, is_best, is_carried, is_moved, size_of,
 }
 import ./plan { Extent, ObjectId, Plan, Reply, Request, WrongReplies, size_before, total_size }
+import ./ranking { Ranking, Share }
 import ./sparse { Span }
 import ./striping { Offset, ranges_agree }
 
@@ -17,6 +18,9 @@ pub type Cluster {
   pub readonly files: Map<Text, File> = Map(),
   placements_made: Int = 0,
   version: Int = 0,  // The latest that any file or shortening has been given.
+
+  // A node has one from the first time that it has to be relieved, so no other pays for it.
+  rankings: Map<NodeId, Ranking> = Map(),
 }
   // Every placement is on nodes that exist, and has a serial number that no other file's has.
   claim every _, file in @files { file.is_within(@nodes.size, @placements_made) }
@@ -36,6 +40,11 @@ pub type Cluster {
   // stale reply is known.
   claim every pub method { @follows(old self) }
   claim every _, file in @files { file.are_shortenings_in_order(@version) }
+
+  // A call that changes what a node stores has to update its ranking.
+  claim every node, ranking in @rankings {
+    node < @nodes.size and ranking.used == @nodes[node].used
+  }
 
   // A node that's down stays down until it's told otherwise.
   claim every pub method except [set_state] { have_same_states(@nodes, old @nodes) }
@@ -160,6 +169,8 @@ pub fn Cluster.remove(edit self, name: Str) fails Problem {
       remove_objects(edit @nodes, file.object(index, placement), placement)
     }
   }
+
+  update_rankings(edit @rankings, @nodes, name)
 }
 
 pub fn Cluster.size(self, name: Str) -> Offset fails Problem { @file(name).size }
@@ -424,6 +435,7 @@ pub fn Cluster.write(edit self, name: Str, offset: Offset, bytes: [u8]) fails Pr
   }
 
   store(edit @nodes, edit @files[name], plan, moves, bytes)
+  update_rankings(edit @rankings, @nodes, name)
   proof others_keep_their_bytes(old self, @files, @nodes, name)
   prove if is_append {
     @files[name].follows((old @files)[name], old @version, old @placements_made)

@@ -346,6 +346,26 @@ test "files are ranked by the bytes of all their stretches on a node" {
   expect disks.relieve(0, 20) == ["a"]
 }
 
+test "a node that has been relieved goes by what its files have there now" {
+  var disks = crowded(100)
+  expect disks.relieve(0, 38) == ["large"]
+  disks.write("small", 3, "d")
+  disks.shorten("middle", 2)
+  disks.remove("tie")
+  disks.set_state(1, :draining)
+  disks.put("tie", width: 1, stripe_size: 1, size: 3)
+  disks.shorten("large", 5)
+  disks.restripe("large")
+  disks.set_state(1, :up)
+  expect disks.relieve(0, 0) == ["large", "small", "tie", "middle"]
+}
+
+test "a file that just fills the other nodes moves, even after one that couldn't" {
+  var disks = crowded(5)
+  _ = disks.add_node(3)
+  expect disks.relieve(0, 31) == ["middle"] and disks.used() == [31, 5, 3]
+}
+
 test "a file that can't move is passed over" {
   var disks = crowded(12)
   expect disks.relieve(0, 30) == ["middle", "small"]

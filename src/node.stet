@@ -98,6 +98,16 @@ internal fn Node.object(self, id: ObjectId) -> read Sparse { @objects[id] }
 // How many bytes it stores for an object.
 internal spec fn Node.size_of(self, id: ObjectId) -> Int { @objects.get(id)?.size else 0 }
 
+// An offset at which an object has a byte, if it has any.
+internal spec fn Node.some_offset(self, id: ObjectId) -> Offset {
+  claim @size_of(id) == 0 or @byte_at(id, result) is not none
+  claim if @size_of(id) == 0 {
+    every at: Offset { @byte_at(id, at) is none }
+  }
+
+  @objects.get(id)?.some_offset() else 0
+}
+
 // The byte that was last written at an offset of an object, if any was.
 internal spec fn Node.byte_at(self, id: ObjectId, offset: Int) -> u8? {
   object = try @objects.get(id)

@@ -84,6 +84,11 @@ pub fn Cluster.restripe(edit self, name: Str, away_from: NodeId? = none) fails P
     }
   }
 
+  // Each other file's objects hold what they did.
+  claim every other_name, other in old @files {
+    other_name == name or has_same_objects(other, @nodes, old @nodes)
+  }
+
   before = copy @file(name)
   moves = @plan_moves(before, away_from)
   @placements_made += moves.size
@@ -117,6 +122,7 @@ pub fn Cluster.restripe(edit self, name: Str, away_from: NodeId? = none) fails P
   }
 
   @files[name] = after
+  update_rankings(edit @rankings, @nodes, name)
   proof others_keep_their_bytes(old self, @files, @nodes, name)
   prove every at: Offset {
     byte_of(@files[name], at, @nodes) == byte_of(before, at, old @nodes)
@@ -137,44 +143,78 @@ pub fn Cluster.relieve(edit self, node: NodeId, limit: Offset) -> List<Text> fai
     if (old self).stored_on(node, file) == 0 { @files.get(name) == file }
   }
 
-  var moved = List<Text>(), first_problem: Problem? = none
-  for (bytes, name) in take @shares_on(node) {
+  @check_exists(node)
+  if @nodes[node].used <= limit { return [] }
+  if not @rankings.has(node) {
+    @rankings[node] = Ranking(@shares_on(node), @nodes[node].used)
+  }
+
+  var moved = List<Text>(), first_problem: Problem? = none, last: Share? = none
+  while @nodes[node].used > limit {
     invariant every other, file in old @files {
-      @files.get(other) is some(now) and now.has_grown_from(file)
+      @files.get(other) is some(now) and now.has_grown_from(file) and now.uncut == file.uncut
     }
 
-    if @nodes[node].used <= limit or bytes == 0 { break }
-    @restripe(name, away_from: node) catch problem {
+    invariant @follows(old self)
+    invariant every other, file in old @files {
+      if (old self).stored_on(node, file) == 0 {
+        @files.get(other) == file and has_same_objects(file, @nodes, old @nodes)
+      }
+    }
+
+    // A file with more here than the others have room for can't move. It's only worth trying for
+    // its problem.
+    at_most = if first_problem is none { @nodes[node].used } else { @room_beside(node) }
+    share = @rankings[node].next(last, at_most) else {
+      fail first_problem else panic("a node is empty once all of its files have moved")
+    }
+
+    if @bytes_on(node, @files[share.name]) != share.bytes { panic("a ranking is up to date") }
+    proof still_stores_nothing(old self, self, node, @files[share.name])
+    prove if (old @files).get(share.name) is some(was) { (old self).stored_on(node, was) != 0 }
+    last = share
+    @restripe(share.name, away_from: node) catch problem {
       first_problem = first_problem else problem
       continue
     }
 
-    moved.push(name)
-  }
-
-  if @nodes[node].used > limit {
-    fail first_problem else panic("a node is empty once all of its files have moved")
+    moved.push(share.name)
   }
 
   moved
 }
 
+// Returns the room that the other nodes have for new stretches, or the largest Int if that's less.
+fn Cluster.room_beside(self, node: NodeId) -> Offset {
+  var room: Offset = 0
+  for id, other in @nodes {
+    if id != node { room = room.saturating_add(other.offer()) }
+  }
+
+  room
+}
+
+// Puts down to one file all that the nodes have gained or lost since the last update.
+fn update_rankings(edit rankings: Map<NodeId, Ranking>, nodes: [Node], name: Str) {
+  claim every node, ranking in rankings { node < nodes.size and ranking.used == nodes[node].used }
+
+  for node, edit ranking in rankings { ranking.update(name, nodes[node].used) }
+}
+
 // Lists the files that have a stretch on a node, by most bytes there and then by name.
 pub fn Cluster.files_on(self, node: NodeId) -> List<Text> fails Problem {
-  @shares_on(node).map(((_, name)) => name)
+  @check_exists(node)
+  @shares_on(node).map(share => share.name)
 }
 
 // Lists those files in the same order, each with how many bytes it stores on the node.
-fn Cluster.shares_on(self, node: NodeId) -> List<(Int, Text)> fails Problem {
-  claim if succeeds {
-    every share in result {
-      @files.get(share.1) is some(file) and share.0 == @stored_on(node, file)
-    }
+fn Cluster.shares_on(self, node: NodeId) -> List<Share> {
+  claim every share in result {
+    @files.get(share.name) is some(file) and share.bytes == @stored_on(node, file)
   }
 
-  @check_exists(node)
-  var found = @files.filter_map((name, file) => (try @bytes_on(node, file), copy name))
-  found.sort_by(((bytes, name)) => (-bytes, name[..]))
+  var found = @files.filter_map((name, file) => Share { bytes: try @bytes_on(node, file), name })
+  found.sort_by(share => (-share.bytes, share.name[..]))
   found
 }
 
@@ -286,6 +326,32 @@ proof fn count_next_part(
 // How many bytes of a file a node holds.
 spec fn Cluster.stored_on(self, id: Int, file: File) -> Int {
   range_list(0, file.placements.size).sum(index => @stretch_bytes(id, file, index))
+}
+
+// A file that stored nothing on a node still doesn't, if its objects are as they were.
+proof fn still_stores_nothing(before: Cluster, after: Cluster, id: NodeId, file: File) {
+  claim if before.stored_on(id, file) == 0 and has_same_objects(file, after.nodes, before.nodes) {
+    after.stored_on(id, file) == 0
+  }
+
+  prove every index in 0..file.placements.size {
+    before.stretch_bytes(id, file, index) <= before.stored_on(id, file)
+  }
+
+  prove every index in 0..file.placements.size {
+    if before.stretch_bytes(id, file, index) == 0
+        and has_same_objects(file, after.nodes, before.nodes) {
+      after.stretch_bytes(id, file, index) == 0
+    }
+  } by {
+    if file.placements[index] is some(placement) and id < after.nodes.size {
+      spec object = file.object(index, placement)
+      spec offset = after.nodes[id].some_offset(object)
+      prove file.owns(object)
+      prove byte_in(Place { node: id, object, offset }, after.nodes)
+        == byte_in(Place { node: id, object, offset }, before.nodes)
+    }
+  }
 }
 
 // How many bytes of one stretch a node holds.

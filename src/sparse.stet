@@ -39,6 +39,16 @@ pub spec fn Sparse.byte_at(self, offset: Int) -> u8? {
   run.value[offset - run.key]
 }
 
+// An offset at which it has a byte, if it has any.
+pub spec fn Sparse.some_offset(self) -> Offset {
+  claim @size == 0 or @byte_at(result) is not none
+  claim if @size == 0 {
+    every at: Offset { @byte_at(at) is none }
+  }
+
+  @runs.entries().first()?.key else 0
+}
+
 spec fn covers(run: Entry<Int, List<u8>>, offset: Int) -> Bool {
   run.key <= offset < run.key + run.value.size
 }

@@ -34,6 +34,13 @@ spec fn only_own_bytes_differ(file: File, nodes: [Node], before: [Node]) -> Bool
   }
 }
 
+// Whether nothing has changed inside a file's objects.
+spec fn has_same_objects(file: File, nodes: [Node], before: [Node]) -> Bool {
+  every place: Place {
+    if file.owns(place.object) { byte_in(place, nodes) == byte_in(place, before) }
+  }
+}
+
 // A change to one file's objects leaves every other file's bytes as they were.
 proof fn others_keep_their_bytes(
   before: Cluster,
