@@ -1,7 +1,7 @@
 # Notes
 
 ## Open questions about the spec
-- Shortening can leave a stretch that has nodes and stores no bytes. Where should a restripe put it if no eligible node has any room left? Refusing would break rule 10, so it loses its nodes, reads as zeros, and is placed afresh when it's next written.
+None.
 
 ## Rules that must always hold
 1. Each byte of a file has exactly one place, on one node, and shares it with no other byte, however the file is cut.
@@ -12,7 +12,7 @@
 6. A write or a restripe that's refused changes nothing and leaves no cut, and no node holds more than its capacity.
 7. A file that's been restriped away from a node no longer needs that node.
 8. A restripe that succeeds changes no file's bytes or holes, and leaves the total that the nodes store as it was.
-9. Whatever `assemble` gives is what the file holds at that moment.
+9. Whatever `assemble` gives is what the file holds at that moment. The replies have to come from this cluster's own past, so after going back to an earlier copy, I must plan and fetch again.
 10. An append or a restripe is refused for room only if its eligible nodes together have less room than the bytes that it has to store. For a restripe, the moving bytes count as room.
 11. A byte inside a file moves only by a restripe.
 12. One append or restripe makes fewer cuts than there are nodes.
@@ -36,6 +36,7 @@
 - A hole in a placed stretch is an error if its node is down, since only that node knows which of its bytes were written. A stretch that was never written has no nodes, and reads as zeros.
 - Before a restripe chooses any nodes, the bytes of all of its moving stretches count as room again, each on the node that holds it. So a node that's full only of those is eligible, unless it's down, draining or to be avoided. Stretches that stay, and other files, keep their room. Bytes on their way count against no node.
 - A restripe then places its stretches in file order, each as if it were new, so one may come out wider or narrower than it was. It tries no other order or choice of nodes to avoid a cut, and never joins parts.
+- Shortening can leave a stretch that has nodes and stores no bytes. A restripe leaves it with no nodes if no eligible node has room left. It then reads as zeros, and is placed afresh when it's next written.
 - A stretch may come back to the same nodes. It still counts as restriped, so a kept plan for it is stale.
 - A restripe has to read the stretches that it moves, so it can't rescue data from a node that's down.
 - A file can be removed or shortened whatever state its nodes are in, and the room is freed at once.
@@ -46,7 +47,7 @@
 - A plan has the size that its file had when it was made. A request fails with `:stale_request` once one of its own stretches is restriped, is removed or loses its nodes, or any part of its plan's holes gets nodes, even by an append, or because a cut is dropped and the part before runs on. `assemble` fails so too, unless the file still has each of the plan's bytes in the same place, or with no place. So it refuses a plan that reaches past the file's end.
 - A request is also stale while a byte that it asks its node for is at or past the file's end, or its stretch is cut at or before one of them, as an append may do once they've been dropped. The plan's other requests can still be fetched.
 - A request that's stale, for any reason, fails as stale whatever state its node is in.
-- A plan is judged by the file as it is now. If a shortened file grows back with the same places and holes, the plan is good again, even if one of its holes had nodes in between. Its dropped bytes have to be fetched again.
+- A plan is judged by the file as it is now, so a stale one can be good again with new replies. That happens if a shortened file grows back with the same places and holes, even if it had other cuts, or one of those holes had nodes, in between.
 - `assemble` also fails with `:stale_request` if, since one of the replies was fetched, any part of the file has been restriped, or has had bytes stored by a write that isn't an append. A later append doesn't make that reply good again. It still takes a reply from a node that has gone down since, whose bytes are still the file's.
 - An append is a write that starts at or past the file's size at that moment, whether or not it leaves a hole, places a new stretch or cuts one. No number of appends makes a plan or a reply stale, unless one gives nodes to a hole of that plan, as it can if the file was shortened to end in one.
 - Shortening makes a reply stale only if it drops one of that reply's bytes, and growing the file back doesn't make it good again. A plan that asks for nothing at or past the new end stays good, and so do its replies.
