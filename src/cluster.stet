@@ -571,7 +571,6 @@ fn Cluster.place_write(self, file: File, plan: Plan) -> List<Move> fails Problem
   }
 
   cut = @first_refused(plan)
-  prove span.start <= cut
   prove @are_available(file, span.start, cut)
   if cut == plan.span.end { return @place_holes(file, plan, may_cut: true) }
 

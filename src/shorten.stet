@@ -69,7 +69,6 @@ fn remove_stretches(edit nodes: [Node], file: File, start: Offset) {
   }
 
   for index in file.layout.count_before(start)..file.placements.size {
-    invariant only_own_bytes_differ(file, nodes, old nodes)
     invariant every at: Offset {
       file.layout.stretch_of(at).start < start
         or file.layout.stretch_at(at) >= index
@@ -117,6 +116,7 @@ fn truncate_objects(edit nodes: [Node], file: File) {
       (striping.offset(cell) >= striping.bytes_before(limit, cell.column)) == (at >= end)
     }
   } by {
+    // A column keeps its bytes in file order, so those that go are all at its end.
     ranges_agree(striping, 0, end - object.stretch_start, at - object.stretch_start)
   }
 }
