@@ -71,8 +71,8 @@ internal fn File.part_for(self, offset: Offset) -> Stretch {
 
 internal fn File.grow_to(edit self, size: Offset) { @size = max(@size, size) }
 
-// Gives the file a smaller size. From there on it has no cuts, and no stretch that starts has
-// nodes.
+// Gives the file a smaller size. It drops each cut at or past that, and takes the nodes from the
+// other stretches that start there.
 internal fn File.shorten(edit self, size: Offset, version: Int) {
   proved require @are_shortenings_in_order(version - 1)
 
@@ -319,6 +319,10 @@ internal fn File.add_extents(
       extents.push(extent)
     }
   }
+
+  // This makes the proof about the total size much quicker.
+  prove range_list(0, high).sum(done => striping.count(done, from, to))
+    <= range_list(0, striping.width).sum(done => striping.count(done, from, to))
 }
 
 // The nodes of the stretch that an offset is in.
