@@ -1,8 +1,5 @@
 # Notes
 
-## Open questions about the spec
-None.
-
 ## Rules that must always hold
 1. Each byte of a file has exactly one place, on one node, and shares it with no other byte, however the file is cut.
 2. A new stretch goes to the eligible nodes with the most room.
@@ -23,33 +20,32 @@ None.
 17. A file never has a cut at or past its end.
 
 ## Other rules
-- A node is eligible if it's up, isn't draining and has any room. There's no least room, so a node with one byte free can join a wide stretch.
-- A stretch that's wider than the eligible nodes is narrowed.
-- Nodes with the same room are chosen by lowest id, and the roomiest gets the stretch's first stripe.
-- A new stretch is also narrowed if a node couldn't hold its share of the write. If it fits at no width, an append or a restripe cuts it, and any other write fails with `:no_room`.
-- A stretch keeps its nodes until it's restriped. No room is reserved for it, so a later write that isn't an append can fail with `:node_full` while other nodes have room. That includes one that starts before the file's end and runs past it.
-- An append cuts a stretch that has nodes at the first appended byte whose node is down or has no room left, even in the middle of a stripe. A draining node takes its bytes until it's full. A hole that the append leaves before the cut stays with the first part.
-- A stretch that's cut because it fits at no width takes the roomiest eligible nodes, as many as its width allows, up to the first byte to be stored whose node has no room left. Holes never cause a cut.
-- The rest of a cut stretch is placed as a new one, and may be cut again. If no node is eligible, the call fails with `:no_room`, even if that's because they're all down.
-- A file's `layout` includes its cuts. The layout that it was created with, and the other files that share that, don't change.
+
+### Choosing nodes
+- Nodes with the same room are chosen by lowest id, and the roomiest gets the stretch's first stripe. There's no least room, so a node with one byte free can join a wide stretch.
 - A write that reaches several new stretches places them in file order, after setting aside the room that the rest of the write needs.
-- A hole in a placed stretch is an error if its node is down, since only that node knows which of its bytes were written. A stretch that was never written has no nodes, and reads as zeros.
-- Before a restripe chooses any nodes, the bytes of all of its moving stretches count as room again, each on the node that holds it. So a node that's full only of those is eligible, unless it's down, draining or to be avoided. Stretches that stay, and other files, keep their room. Bytes on their way count against no node.
-- A restripe then places its stretches in file order, each as if it were new, so one may come out wider or narrower than it was. It tries no other order or choice of nodes to avoid a cut, and never joins parts.
-- Shortening can leave a stretch that has nodes and stores no bytes. A restripe leaves it with no nodes if no eligible node has room left. It then reads as zeros, and is placed afresh when it's next written.
-- A stretch may come back to the same nodes. It still counts as restriped, so a kept plan for it is stale.
-- A restripe has to read the stretches that it moves, so it can't rescue data from a node that's down.
-- A file can be removed or shortened whatever state its nodes are in, and the room is freed at once.
-- Shortening drops each cut at or past the new end, whether an append or a restripe made it. The part before runs on, with the nodes that it has, to the next stretch that the file was created with. Those stretches always stay, and so do cuts before the new end.
-- Shortening takes the nodes from each stretch that starts at or past the new end. Every other stretch keeps all of its nodes, even if it's left with no bytes.
-- `relieve` leaves alone a file that stores no bytes on the node. `files_on` lists such a file and `restripe` moves it, so to retire a node, restripe all of `files_on(node)`.
-- `relieve` passes over files that can't move. If it then misses its limit it fails, and the files that moved stay moved.
-- A plan has the size that its file had when it was made. A request fails with `:stale_request` once one of its own stretches is restriped, is removed or loses its nodes, or any part of its plan's holes gets nodes, even by an append, or because a cut is dropped and the part before runs on. `assemble` fails so too, unless the file still has each of the plan's bytes in the same place, or with no place. So it refuses a plan that reaches past the file's end.
-- A request is also stale while a byte that it asks its node for is at or past the file's end, or its stretch is cut at or before one of them, as an append may do once they've been dropped. The plan's other requests can still be fetched.
-- A request that's stale, for any reason, fails as stale whatever state its node is in.
-- A plan is judged by the file as it is now, so a stale one can be good again with new replies. That happens if a shortened file grows back with the same places and holes, even if it had other cuts, or one of those holes had nodes, in between.
-- `assemble` also fails with `:stale_request` if, since one of the replies was fetched, any part of the file has been restriped, or has had bytes stored by a write that isn't an append. A later append doesn't make that reply good again. It still takes a reply from a node that has gone down since, whose bytes are still the file's.
-- An append is a write that starts at or past the file's size at that moment, whether or not it leaves a hole, places a new stretch or cuts one. No number of appends makes a plan or a reply stale, unless one gives nodes to a hole of that plan, as it can if the file was shortened to end in one.
-- Shortening makes a reply stale only if it drops one of that reply's bytes, and growing the file back doesn't make it good again. A plan that asks for nothing at or past the new end stays good, and so do its replies.
-- Reads have no size limit, and a cluster is a plain value that can be copied.
-- An empty write doesn't make a file longer, and nor does shortening it to a larger size. Files can grow to the largest Int.
+
+### Cuts
+- An append cuts a stretch that has nodes at the first appended byte whose node is down or has no room left, even in the middle of a stripe. A draining node takes its bytes until it's full.
+- A new stretch that fits at no width takes the roomiest eligible nodes, as many as its width allows, and is cut at the first byte to be stored whose node has no room left.
+- A hole never causes a cut, and one that comes before a cut stays with the first part.
+- The rest of a cut stretch has the width and stripe size that the layout asked for, counts its stripes from the cut, and may be cut again. If no node is eligible for it, the call fails with `:no_room`, even if that's because they're all down.
+- A file's `layout` includes its cuts. The layout that it was created with, and the other files that share that, don't change. A cut renumbers the later stretches, and making or dropping one may give a new place to an offset past the file's end.
+
+### Sizes and shortening
+- An empty write doesn't make a file longer, and shortening it to its own size or more changes nothing.
+- When shortening drops a cut, the part before it runs on, with the nodes that it has, to the next stretch that the file was created with. Those stretches always stay, but each one that starts at or past the new end loses its nodes.
+- Any other stretch keeps all of its nodes, even if it's left with no bytes. A restripe places such an empty stretch like any other, or leaves it with no nodes if no eligible node has room left.
+- A stretch with no nodes reads as zeros, and is placed afresh when it's next written.
+
+### Restriping
+- Before a restripe chooses any nodes, the bytes of all of its moving stretches count as room again, each on the node that holds it. So a node that's full only of those is eligible, unless it's down, draining or to be avoided. Stretches that stay, and other files, keep their room.
+- It then places its stretches in file order, each as if it were new, so one may come out wider, narrower or on the same nodes, which still counts as restriped. It tries no other order or choice of nodes to avoid a cut.
+- `files_on` and `relieve` take files with the same bytes on the node in order of name. If `relieve` misses its limit, it fails as the first file that couldn't move did.
+
+### Stale reads
+- A plan has the size that its file had when it was made, and is judged by the file as it is now. So a stale plan or request is good again if a shortened file grows back with the same places and holes, whatever happened in between.
+- A **plan** is stale unless the file still has each of its bytes, in the same place or still with no place.
+- A **request** is stale, whatever state its node is in, if one of its bytes has left its place or is past the file's end, or any part of its plan's holes has nodes. A byte leaves its place when its stretch is restriped, is removed, loses its nodes or is cut at or before it. The plan's other requests are judged by themselves.
+- A **reply** is stale for good once one of its bytes is dropped, or any part of its file is restriped or has bytes stored by a write that isn't an append. Its node going down doesn't make it stale.
+- So shortening spoils only a read that reaches past the new end. An append spoils none, unless it gives nodes to one of the plan's holes, as it can if the file was shortened to end in one. A hole also gets nodes when a cut is dropped and the part before it runs on.
