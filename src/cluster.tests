@@ -2,14 +2,9 @@ import parallel
 import ./layout { Stretch, every_node }
 import ./plan { WrongReplies }
 
-// Makes a cluster with a file "a", whose first 4 bytes go on one node, the next 8 on two, and the
-// rest on all of them.
-fn cluster_of(capacities: [Offset]) -> Cluster {
-  var made = Cluster(capacities)
-  made.create("a", widening())
-  made
-}
+const alphabet = "abcdefghijklmnopqrstuvwxyz"
 
+// Its first 4 bytes go on one node, the next 8 on two, and the rest on all of them.
 fn widening() -> Layout {
   Layout([
     Stretch { start: 0, width: 1, stripe_size: 4 },
@@ -18,7 +13,42 @@ fn widening() -> Layout {
   ])
 }
 
-const alphabet = "abcdefghijklmnopqrstuvwxyz"
+// Its first 4 bytes go on one node, and the rest on two.
+fn one_then_two() -> Layout {
+  Layout([
+    Stretch { start: 0, width: 1, stripe_size: 1 },
+    Stretch { start: 4, width: 2, stripe_size: 1 },
+  ])
+}
+
+// Each of its stretches goes on one node.
+fn narrow(starts: [Offset], stripe_size: Int = 1) -> Layout {
+  Layout(starts.map(start => Stretch { start, width: 1, stripe_size }))
+}
+
+// Makes a cluster with an empty file "a" of the widening layout.
+fn cluster_of(capacities: [Offset]) -> Cluster {
+  var made = Cluster(capacities)
+  made.create("a", widening())
+  made
+}
+
+// Makes a file "a" with stretches from 0, 4 and 8, which has "ab" and then ends at 6, in a stretch
+// with no nodes.
+fn ending_in_a_hole() -> Cluster {
+  var disks = Cluster([10, 10])
+  disks.create("a", narrow([0, 4, 8]))
+  disks.write("a", 0, "ab")
+  disks.write("a", 1 << 62, "yz")
+  disks.shorten("a", 6)
+  disks
+}
+
+// Makes a file of one stretch, which holds the first so many letters.
+fn Cluster.put(edit self, name: Str, width: Int, stripe_size: Int, size: Int) {
+  @create(name, Layout([Stretch { start: 0, width, stripe_size }]))
+  @write(name, 0, alphabet[..size])
+}
 
 fn Cluster.used(self) -> List<Int> { @nodes.map(each => Int(each.used)) }
 
@@ -32,6 +62,12 @@ fn Cluster.spread(self, name: Str) -> List<List<NodeId>> {
 fn Cluster.starts(self, name: Str) -> List<Int> {
   @files[name].layout.stretches.map(each => Int(each.start))
 }
+
+fn Cluster.fetch_all(self, plan: Plan) -> List<Reply> {
+  plan.requests().map(request => @fetch(request))
+}
+
+fn Cluster.carry_out(self, plan: Plan) -> List<u8> { @assemble(plan, @fetch_all(plan)) }
 
 test "a file starts on one node, and spreads as it grows" {
   var disks = cluster_of([100, 103, 102])
@@ -235,12 +271,6 @@ test "a restripe copies a stretch that's larger than its buffer" {
   expect disks.read("a", 3, bytes.size) == bytes and disks.used().sum() == bytes.size
 }
 
-// Makes a file of one stretch, which holds the first so many letters.
-fn Cluster.put(edit self, name: Str, width: Int, stripe_size: Int, size: Int) {
-  @create(name, Layout([Stretch { start: 0, width, stripe_size }]))
-  @write(name, 0, alphabet[..size])
-}
-
 test "a file can leave a node if the others can hold it in place of their shares" {
   var disks = Cluster([10, 10, 10])
   disks.put("a", width: 3, stripe_size: 1, size: 18)
@@ -274,14 +304,6 @@ test "a node that's full only of moving bytes is eligible, unless it's draining"
   expect disks.spread("a") == [[0, 2, 3]] and disks.text_of("a") == alphabet[..24]
 }
 
-// Its first 4 bytes go on one node, and the rest on two.
-fn one_then_two() -> Layout {
-  Layout([
-    Stretch { start: 0, width: 1, stripe_size: 1 },
-    Stretch { start: 4, width: 2, stripe_size: 1 },
-  ])
-}
-
 test "a stretch that stays keeps its room" {
   var disks = Cluster([12, 11, 10])
   disks.create("a", one_then_two())
@@ -307,7 +329,7 @@ test "a stretch that comes back to the same nodes has still been restriped" {
   var disks = Cluster([2, 2])
   disks.put("a", width: 2, stripe_size: 2, size: 4)
   plan = disks.plan_read("a", 0, 4)
-  replies = plan.requests().map(request => disks.fetch(request))
+  replies = disks.fetch_all(plan)
   disks.restripe("a")
   expect disks.spread("a") == [[0, 1]] and disks.text_of("a") == "abcd"
   expect disks.fetch(plan.requests()[each(0, 1)]) fails :stale_request
@@ -427,7 +449,7 @@ test "an append carries on while a node is down, and spoils no reply" {
   var disks = Cluster([20, 20, 20])
   disks.put("a", width: 3, stripe_size: 2, size: 6)
   plan = disks.plan_read("a", 0, 6)
-  replies = plan.requests().map(request => disks.fetch(request))
+  replies = disks.fetch_all(plan)
   disks.set_state(1, :down)
   disks.write("a", 6, "ghijkl")
   expect disks.starts("a") == [0, 8] and disks.spread("a") == [[0, 1, 2], [2, 0]]
@@ -513,7 +535,7 @@ test "a restripe cuts a stretch that fits at no width" {
 
 test "a restripe that cuts one stretch leaves a plan for a later one good" {
   var disks = Cluster([10, 6, 5])
-  disks.create("a", Layout([0, 8].map(start => Stretch { start, width: 1, stripe_size: 1 })))
+  disks.create("a", narrow([0, 8]))
   disks.write("a", 0, "abcdefghij")
   expect disks.spread("a") == [[0], [1]]
   plan = disks.plan_read("a", 8, 2)
@@ -589,7 +611,7 @@ test "shortening drops a cut at the new end, and keeps one before it" {
   expect disks.starts("a") == [0, 11]
 
   plan = disks.plan_read("a", 0, 11)
-  replies = plan.requests().map(request => disks.fetch(request))
+  replies = disks.fetch_all(plan)
   disks.shorten("a", 11)
   expect disks.starts("a") == [0] and disks.spread("a") == [[0, 1, 2]]
   expect disks.assemble(plan, replies) == "abcdefghijk".bytes
@@ -603,7 +625,7 @@ test "shortening drops a cut at the new end, and keeps one before it" {
 
 test "the part before a dropped cut runs on to the next stretch that the file was created with" {
   var disks = Cluster([10, 10])
-  disks.create("a", Layout([0, 6].map(start => Stretch { start, width: 1, stripe_size: 1 })))
+  disks.create("a", narrow([0, 6]))
   disks.write("a", 0, "ab")
   disks.set_state(0, :down)
   disks.write("a", 2, "cdefgh")
@@ -634,17 +656,6 @@ test "a file can be shortened while one of its nodes is down" {
   expect disks.read("a", 0, 12) fails :unavailable(2)
   disks.shorten("a", 4)
   expect disks.read("a", 0, 12) == "abcd".bytes
-}
-
-// Makes a file "a" with stretches from 0, 4 and 8, which has "ab" and then ends at 6, in a stretch
-// with no nodes.
-fn ending_in_a_hole() -> Cluster {
-  var disks = Cluster([10, 10])
-  disks.create("a", Layout([0, 4, 8].map(start => Stretch { start, width: 1, stripe_size: 1 })))
-  disks.write("a", 0, "ab")
-  disks.write("a", 1 << 62, "yz")
-  disks.shorten("a", 6)
-  disks
 }
 
 test "shortening skips a hole, however large, and the file may then end in one" {
@@ -719,7 +730,7 @@ test "a reply that's missing, repeated or for another read isn't assembled" {
   var disks = cluster_of([100, 103, 102])
   disks.write("a", 0, alphabet)
   plan = disks.plan_read("a", 0, 100)
-  replies = plan.requests().map(request => disks.fetch(request))
+  replies = disks.fetch_all(plan)
   expect disks.assemble(plan, replies[1..]) fails WrongReplies {}
   expect disks.assemble(plan, [replies[0], replies[1], replies[1]]) fails WrongReplies {}
   expect disks.assemble(disks.plan_read("a", 1, 100), replies) fails WrongReplies {}
@@ -731,7 +742,7 @@ test "the replies for another file of the same shape aren't assembled" {
   disks.write("a", 0, "abc")
   disks.write("b", 0, "xyz")
   other = disks.plan_read("b", 0, 3)
-  replies = other.requests().map(request => disks.fetch(request))
+  replies = disks.fetch_all(other)
   expect disks.assemble(disks.plan_read("a", 0, 3), replies) fails WrongReplies {}
 }
 
@@ -749,7 +760,7 @@ test "a request is stale once any one of its extents has moved" {
 // Makes a file "a" with a hole for its first 4 bytes, and 2 more bytes on node 0.
 fn with_a_hole() -> Cluster {
   var disks = Cluster([100, 100])
-  disks.create("a", Layout([0, 4].map(start => Stretch { start, width: 1, stripe_size: 4 })))
+  disks.create("a", narrow([0, 4], stripe_size: 4))
   disks.write("a", 4, "ef")
   disks
 }
@@ -765,10 +776,6 @@ test "a kept plan doesn't give zeros for a hole that has since been written" {
   expect disks.spread("a") == [[1], [0]]
   disks.set_state(1, each(NodeState.all))
   expect disks.fetch(plan.requests()[0]) fails :stale_request
-}
-
-fn Cluster.carry_out(self, plan: Plan) -> List<u8> {
-  @assemble(plan, plan.requests().map(request => @fetch(request)))
 }
 
 test "a kept plan that's all holes doesn't give zeros once they've been written" {
@@ -841,7 +848,7 @@ test "appends don't make a reply stale, but any other write does" {
 test "a write across the end isn't an append, and a later append doesn't make up for it" {
   var disks = recording()
   plan = disks.plan_read("a", 0, 100)
-  replies = plan.requests().map(request => disks.fetch(request))
+  replies = disks.fetch_all(plan)
   disks.write("a", 3, "XY")
   disks.write("a", 5, "z")
   expect disks.assemble(plan, replies) fails :stale_request
@@ -852,7 +859,7 @@ test "a reply outlasts an append that places a stretch, and a write that stores 
   var disks = cluster_of([10, 10])
   disks.write("a", 4, "ef")
   plan = disks.plan_read("a", 0, 100)
-  replies = plan.requests().map(request => disks.fetch(request))
+  replies = disks.fetch_all(plan)
   disks.write("a", each(6, 12, 50), alphabet[..8])
   disks.write("a", 0, "")
   expect disks.write("a", 4, alphabet) fails :node_full(_)
@@ -894,7 +901,7 @@ test "shortening spoils a plan and its replies only if it drops some of their by
   var disks = Cluster([10, 10, 10])
   disks.put("a", width: 3, stripe_size: 2, size: 12)
   plan = disks.plan_read("a", 0, 5)
-  replies = plan.requests().map(request => disks.fetch(request))
+  replies = disks.fetch_all(plan)
   disks.shorten("a", 8)
   disks.shorten("a", 5)
   expect disks.assemble(plan, replies) == "abcde".bytes and disks.carry_out(plan) == "abcde".bytes
@@ -907,7 +914,7 @@ test "shortening spoils a plan and its replies only if it drops some of their by
 test "a reply whose bytes were dropped stays stale when the file grows back" {
   var disks = recording()
   plan = disks.plan_read("a", 0, 4)
-  before = plan.requests().map(request => disks.fetch(request))
+  before = disks.fetch_all(plan)
   disks.shorten("a", 3)
   expect disks.fetch(plan.requests()[1]) fails :stale_request
   disks.write("a", 3, "XYZ")
@@ -921,7 +928,7 @@ test "a reply outlasts trims and appends past its end, however short the file wa
   disks.shorten("a", 1)
   disks.write("a", 1, "BCDE")
   plan = disks.plan_read("a", 0, 4)
-  replies = plan.requests().map(request => disks.fetch(request))
+  replies = disks.fetch_all(plan)
   for size in [4, 6, 8, 5, 4] {
     disks.shorten("a", size)
     disks.write("a", size, "xyz")
@@ -932,7 +939,7 @@ test "a reply outlasts trims and appends past its end, however short the file wa
 test "shortening doesn't make up for an earlier write" {
   var disks = recording()
   plan = disks.plan_read("a", 0, 2)
-  replies = plan.requests().map(request => disks.fetch(request))
+  replies = disks.fetch_all(plan)
   disks.write("a", 0, "X")
   disks.shorten("a", 3)
   expect disks.assemble(plan, replies) fails :stale_request
@@ -942,8 +949,8 @@ test "an append that gives nodes to a hole spoils only the plans that have that 
   var disks = ending_in_a_hole()
   with_hole = disks.plan_read("a", each(0, 4), 6)
   without = disks.plan_read("a", 0, 4)
-  spoiled = with_hole.requests().map(request => disks.fetch(request))
-  good = without.requests().map(request => disks.fetch(request))
+  spoiled = disks.fetch_all(with_hole)
+  good = disks.fetch_all(without)
   disks.write("a", 6, "g")
   for request in with_hole.requests() { expect disks.fetch(request) fails :stale_request }
   expect disks.assemble(with_hole, spoiled) fails :stale_request
@@ -952,7 +959,7 @@ test "an append that gives nodes to a hole spoils only the plans that have that 
 
 test "a request is stale if its hole has been cut, and only the later part has nodes" {
   var disks = Cluster([3, 2])
-  disks.create("a", Layout([0, 2, 8].map(start => Stretch { start, width: 1, stripe_size: 1 })))
+  disks.create("a", narrow([0, 2, 8]))
   disks.write("a", 0, "ab")
   disks.write("a", 8, "z")
   plan = disks.plan_read("a", 0, 4)
