@@ -1,5 +1,5 @@
 import parallel
-import ./layout { Stretch, every_node }
+import ./layout { Stretch, every_node, mib }
 import ./plan { WrongReplies }
 
 const alphabet = "abcdefghijklmnopqrstuvwxyz"
@@ -81,6 +81,19 @@ test "a file starts on one node, and spreads as it grows" {
   expect disks.text_of("a") == alphabet and disks.used() == [7, 10, 9]
 }
 
+test "a file of the standard layout spreads over three nodes" {
+  var disks = Cluster([100 * mib, 100 * mib, 100 * mib])
+  disks.create("a", Layout.standard())
+  disks.write("a", 0, List.filled(20 * mib, u8('x')))
+  expect disks.spread("a") == [[0], [1, 2], [0, 1, 2]]
+  expect disks.used() == [3 * mib, 8 * mib + 512 * kib, 8 * mib + 512 * kib]
+
+  offsets = [mib + 256 * kib - 1, mib + 256 * kib, 17 * mib, 19 * mib]
+  places = offsets.filter_map(offset => disks.locate("a", offset))
+  expect places.map(each => each.node) == [1, 2, 1, 0]
+  expect places.map(each => each.offset) == [256 * kib - 1, 0, 0, mib]
+}
+
 test "a write over several new stretches counts the room that the earlier ones take" {
   var disks = cluster_of([100, 103, 102])
   disks.write("a", 0, alphabet)
@@ -140,6 +153,14 @@ test "names are checked" {
   expect disks.create("a", widening()) fails :file_exists
   expect disks.write("b", 0, "") fails :no_such_file
   expect disks.read("b", 0, 0) fails :no_such_file
+}
+
+test "nodes are checked, but a missing file is reported first" {
+  var disks = Cluster([10])
+  disks.create("a", narrow([0]))
+  disks.remove("a")
+  expect disks.restripe("a", away_from: 1) fails :no_such_file
+  expect disks.files_on(1) fails :no_such_node(1)
 }
 
 test "bytes on a node that's down give an error, and the rest can still be read" {
@@ -430,6 +451,52 @@ test "a file with no bytes on a node isn't moved to relieve it, but can be restr
   expect disks.spread("small") == [[1, 2, 0]] and disks.files_on(0) == ["small"]
 }
 
+// Makes a file of each name and size, in order, and each on one node.
+fn Cluster.put_narrow(edit self, files: [(Text, Int)]) {
+  for (name, size) in files { @put(name, width: 1, stripe_size: 1, size: size) }
+}
+
+test "a file that one relief moves to a node counts in that node's next" {
+  var disks = Cluster([10, 10])
+  disks.put_narrow([("a", 4), ("b", 3), ("c", 2)])
+  expect disks.relieve(1, 2) == ["b"]
+  expect disks.relieve(0, 3) == ["a"]
+  expect disks.relieve(1, 0) == ["a", "c"] and disks.used() == [9, 0]
+}
+
+test "a copy of a cluster is relieved by its own files' sizes" {
+  var disks = Cluster([20])
+  disks.put_narrow([("a", 5), ("b", 4), ("c", 3)])
+  _ = disks.add_node(20)
+  expect disks.relieve(0, 7) == ["a"]
+
+  var other = copy disks
+  other.write("c", 3, "de")
+  expect other.relieve(0, 0) == ["c", "b"]
+  expect disks.relieve(0, 0) == ["b", "c"]
+}
+
+test "a node that's down can't be relieved until it's back, unless it's within the limit" {
+  var disks = Cluster([10, 10])
+  disks.put_narrow([("a", 4)])
+  disks.set_state(0, :down)
+  expect disks.relieve(0, 4).is_empty()
+  expect disks.relieve(0, 3) fails :unavailable(0)
+  expect disks.files_on(0) == ["a"]
+
+  disks.set_state(0, :up)
+  expect disks.relieve(0, 3) == ["a"]
+}
+
+test "a file whose name is empty comes first in a tie, and moves like any other" {
+  var disks = Cluster([10])
+  disks.put_narrow([("a", 2), ("", 2)])
+  _ = disks.add_node(10)
+  expect disks.files_on(0) == ["", "a"]
+  expect disks.relieve(0, 2) == [""]
+  expect disks.carry_out(disks.plan_read("", 0, 2)) == "ab".bytes
+}
+
 test "an append cuts a stretch where a node fills, and can use all of the room" {
   var disks = Cluster([10, 10, 3])
   disks.put("a", width: 3, stripe_size: 2, size: 6)
@@ -519,6 +586,19 @@ test "a cut ends where its stretch did, and isn't shared with other files of the
   disks.write("a", 1, alphabet[1..8])
   expect disks.starts("a") == [0, 3, 4] and disks.spread("a") == [[0], [1], [2, 1]]
   expect disks.starts("b") == [0, 4] and layout == one_then_two()
+}
+
+test "one append can cut a stretch twice, and go on into a new one" {
+  var disks = Cluster([2])
+  disks.create("a", narrow([0, 8]))
+  disks.write("a", 0, "a")
+  for capacity in [4, 3, 3] { _ = disks.add_node(capacity) }
+  expect disks.write("a", 1, "bcdefghijklm") fails :no_room
+  expect disks.starts("a") == [0, 8]
+
+  disks.write("a", 1, "bcdefghij")
+  expect disks.starts("a") == [0, 2, 6, 8] and disks.spread("a") == [[0], [1], [2], [3]]
+  expect disks.used() == [2, 4, 2, 2] and disks.text_of("a") == "abcdefghij"
 }
 
 test "a restripe cuts a stretch that fits at no width" {
@@ -744,6 +824,15 @@ test "the replies for another file of the same shape aren't assembled" {
   other = disks.plan_read("b", 0, 3)
   replies = disks.fetch_all(other)
   expect disks.assemble(disks.plan_read("a", 0, 3), replies) fails WrongReplies {}
+}
+
+test "an empty plan needs no replies, but does need its file" {
+  var disks = Cluster([10])
+  disks.create("a", narrow([0]))
+  plan = disks.plan_read("a", 0, 5)
+  expect disks.assemble(plan, []).is_empty()
+  disks.remove("a")
+  expect disks.assemble(plan, []) fails :stale_request
 }
 
 test "a request is stale once any one of its extents has moved" {
