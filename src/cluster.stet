@@ -1,5 +1,5 @@
 // Files, and the nodes that keep them. A call makes all of its checks before it changes anything.
-part restripe, shorten, terms
+part relieve, restripe, shorten, terms
 
 import ./file { File, Place, places_differ }
 import ./layout { Layout, kib }

@@ -15,6 +15,22 @@ spec fn byte_in(place: Place, nodes: [Node]) -> u8? {
   node.byte_at(place.object, place.offset)
 }
 
+spec fn uses_node(placed: Placement?, node: NodeId) -> Bool {
+  placed is some(placement) and placement.nodes.has(node)
+}
+
+// How many bytes of one stretch a node holds.
+spec fn Cluster.stretch_bytes(self, id: Int, file: File, index: Int) -> Int {
+  node = @nodes.get(id) else return 0
+  placed = file.placements.get(index) else return 0
+  placement = placed else return 0
+  if not uses_node(placed, id) { return 0 }
+  node.size_of(ObjectId {
+    stretch_start: file.layout.stretches[index].start,
+    serial: placement.serial,
+  })
+}
+
 spec fn ends_at_size(file: File, nodes: [Node]) -> Bool {
   every at: Offset { at < file.size or byte_of(file, at, nodes) is none }
 }
