@@ -1,5 +1,5 @@
 // Files, and the nodes that keep them. A call makes all of its checks before it changes anything.
-part relieve, restripe, shorten, terms
+part copying, objects, relieve, restripe, shorten, terms
 
 import ./file { File, Place, places_differ }
 import ./layout { Layout, kib }
@@ -733,127 +733,4 @@ fn store(edit nodes: [Node], edit file: File, take plan: Plan, moves: [Move], by
 
   scatter(edit nodes, plan, bytes, proof_only(file))
   file.grow_to(plan.span.end)
-}
-
-// Gives the moves' stretches their new nodes, which hold none of their bytes yet.
-fn make_moves(edit nodes: [Node], edit file: File, moves: [Move]) {
-  proved require file.can_make(moves)
-
-  claim are_same_bytes(nodes, old nodes)
-  claim file.has_made(moves, old file) and file.size == (old file).size
-  claim file.has_grown_from(old file) and file.has_nodes_wherever(old file)
-  claim file.has_same_history_as(old file)
-  claim file.placements.size == (old file).placements.size + count_cuts(moves, (old file).layout)
-  claim if count_cuts(moves, (old file).layout) == 0 { file.layout == (old file).layout }
-  claim every at: Offset {
-    byte_of(file, at, nodes)
-      == if is_moved(at, moves, (old file).layout) {
-        none
-      } else {
-        byte_of(old file, at, old nodes)
-      }
-  }
-
-  for done, move in moves {
-    invariant file.placements.size
-      == (old file).placements.size + count_cuts(moves[..done], (old file).layout)
-    invariant file.has_made(moves[..done], old file) and file.has_grown_from(old file)
-    invariant if count_cuts(moves[..done], (old file).layout) == 0 {
-      file.layout == (old file).layout
-    }
-
-    invariant every at: Offset {
-      if is_moved(at, moves[..done], (old file).layout) { byte_of(file, at, nodes) is none }
-    }
-
-    object = ObjectId { stretch_start: move.stretch.start, serial: move.placement.serial }
-    add_objects(edit nodes, object, move.placement)
-    file.place_from(move.stretch.start, move.placement)
-  }
-}
-
-fn add_objects(edit nodes: [Node], id: ObjectId, placement: Placement) {
-  claim are_same_bytes(nodes, old nodes)
-  claim every place: Place {
-    if place.object == id and placement.nodes.has(place.node) { byte_in(place, nodes) is none }
-  }
-
-  for node in placement.nodes {
-    invariant are_same_bytes(nodes, old nodes)
-
-    nodes[node].add_object(id)
-  }
-}
-
-fn remove_objects(edit nodes: [Node], id: ObjectId, placement: Placement) {
-  claim every place: Place {
-    place.object == id or byte_in(place, nodes) == byte_in(place, old nodes)
-  }
-
-  claim every place: Place {
-    if place.object == id and placement.nodes.has(place.node) { byte_in(place, nodes) is none }
-  }
-
-  for node in placement.nodes { nodes[node].remove_object(id) }
-}
-
-// Has each node copy its extents straight to their places in out, and zeroes the holes.
-fn gather(nodes: [Node], plan: Plan, edit out: [u8], file: ProofOnly<File>) {
-  spec start = plan.span.start
-
-  proved require file.is_planned_by(plan) and out.size == plan.span.size()
-
-  claim every i in 0..out.size { out[i] == (byte_of(file, start + i, nodes) else 0) }
-
-  for done, hole in plan.holes {
-    invariant every earlier in plan.holes[..done] {
-      every i in earlier.start - start..earlier.end - start { out[i] == 0 }
-    }
-
-    out[hole.start - plan.span.start..][..hole.size()].fill(0)
-  }
-
-  for done, extent in plan.extents {
-    invariant every i in 0..out.size {
-      if file.is_asked_for(start + i, plan.extents[..done]) {
-        out[i] == (byte_of(file, start + i, nodes) else 0)
-      }
-    }
-
-    extent.read_into(nodes[extent.node].object(extent.object), plan.span.start, edit out)
-  }
-}
-
-// Writes each of a plan's bytes to its place.
-fn scatter(edit nodes: [Node], plan: Plan, bytes: [u8], file: ProofOnly<File>) {
-  spec span = plan.span
-
-  require plan.holes.is_empty()
-  proved require file.is_planned_by(plan) and bytes.size == span.size()
-
-  claim every at: Offset {
-    byte_of(file, at, nodes)
-      == if span.start <= at < span.end {
-        some(bytes[at - span.start])
-      } else {
-        byte_of(file, at, old nodes)
-      }
-  }
-
-  claim only_own_bytes_differ(file, nodes, old nodes)
-
-  for done, extent in plan.extents {
-    invariant only_own_bytes_differ(file, nodes, old nodes)
-    invariant every at: Offset {
-      span.start <= at < span.end or byte_of(file, at, nodes) == byte_of(file, at, old nodes)
-    }
-
-    invariant every at in span.start..span.end {
-      if file.is_asked_for(at, plan.extents[..done]) {
-        byte_of(file, at, nodes) == bytes[at - span.start]
-      }
-    }
-
-    nodes[extent.node].write(extent, plan.span.start, bytes)
-  }
 }

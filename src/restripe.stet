@@ -1,9 +1,6 @@
 // Moves a file's stretches to other nodes.
 part of cluster
 
-// How much of a file is in memory at once while it's copied.
-const copy_size = 256 * kib
-
 // Places a file's stretches again, each as if it were new. Given a node, it moves just the
 // stretches that use that node, and keeps them off it. Holes stay holes.
 //
@@ -441,30 +438,6 @@ fn lift_stretches(edit nodes: [Node], file: File, away_from: NodeId?) -> List<No
   in_transit
 }
 
-fn lift_objects(edit nodes: [Node], id: ObjectId, placement: Placement, edit in_transit: [Node]) {
-  claim every place: Place {
-    if place.object == id and placement.nodes.has(place.node) {
-      byte_in(place, in_transit) == byte_in(place, old nodes) and byte_in(place, nodes) is none
-    } else {
-      byte_in(place, in_transit) == byte_in(place, old in_transit)
-        and byte_in(place, nodes) == byte_in(place, old nodes)
-    }
-  }
-
-  for done, node in placement.nodes {
-    invariant every place: Place {
-      if place.object == id and placement.nodes[..done].has(place.node) {
-        byte_in(place, in_transit) == byte_in(place, old nodes) and byte_in(place, nodes) is none
-      } else {
-        byte_in(place, in_transit) == byte_in(place, old in_transit)
-          and byte_in(place, nodes) == byte_in(place, old nodes)
-      }
-    }
-
-    nodes[node].hand_over(id, edit in_transit[node])
-  }
-}
-
 // Copies the moves' bytes to their new nodes from where the source has them in transit. It frees
 // the memory that each of the source's stretches took once its last part has arrived.
 fn copy_moves(
@@ -517,44 +490,5 @@ fn copy_moves(
 
     former = source.placements[index] else panic("a stretch that moves has nodes")
     remove_objects(edit in_transit, source.object(index, former), former)
-  }
-}
-
-fn copy_spans(edit nodes: [Node], target: File, spans: [Span], in_transit: [Node], source: File) {
-  proved require every at: Offset {
-    if has_offset(spans, at) { byte_of(source, at, in_transit) is not none }
-  }
-
-  claim only_own_bytes_differ(target, nodes, old nodes)
-  claim every at: Offset {
-    byte_of(target, at, nodes)
-      == if has_offset(spans, at) {
-        byte_of(source, at, in_transit)
-      } else {
-        byte_of(target, at, old nodes)
-      }
-  }
-
-  var buffer = List<u8>()
-  for done, span in spans {
-    var start = span.start
-    while start < span.end {
-      invariant span.start <= start <= span.end and only_own_bytes_differ(target, nodes, old nodes)
-      invariant every at: Offset {
-        is_copied = has_offset(spans[..done], at) or span.start <= at < start
-        byte_of(target, at, nodes)
-          == if is_copied {
-            byte_of(source, at, in_transit)
-          } else {
-            byte_of(target, at, old nodes)
-          }
-      }
-
-      chunk = Span { start, end: start + min(copy_size, span.end - start) }
-      buffer.grow_to(chunk.size(), 0)
-      gather(in_transit, source.plan(chunk), edit buffer[..chunk.size()], proof_only(source))
-      scatter(edit nodes, target.plan(chunk), buffer[..chunk.size()], proof_only(target))
-      start = chunk.end
-    }
   }
 }

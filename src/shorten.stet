@@ -56,67 +56,3 @@ pub fn Cluster.shorten(edit self, name: Str, size: Offset) fails Problem {
   proof others_keep_their_bytes(old self, @files, @nodes, name)
   proof one_change_follows(old self, self, name)
 }
-
-// Takes each stretch that starts at or past an offset off its nodes.
-fn remove_stretches(edit nodes: [Node], file: File, start: Offset) {
-  claim only_own_bytes_differ(file, nodes, old nodes)
-  claim every place: Place {
-    place.object.stretch_start >= start or byte_in(place, nodes) == byte_in(place, old nodes)
-  }
-
-  claim every at: Offset {
-    file.layout.stretch_of(at).start < start or byte_of(file, at, nodes) is none
-  }
-
-  for index in file.layout.count_before(start)..file.placements.size {
-    invariant every at: Offset {
-      file.layout.stretch_of(at).start < start
-        or file.layout.stretch_at(at) >= index
-        or byte_of(file, at, nodes) is none
-    }
-
-    placement = file.placements[index] else continue
-    remove_objects(edit nodes, file.object(index, placement), placement)
-  }
-}
-
-// Has the nodes of the stretch that a file ends in drop its bytes from that end on.
-fn truncate_objects(edit nodes: [Node], file: File) {
-  claim only_own_bytes_differ(file, nodes, old nodes)
-  claim every place: Place {
-    byte_in(place, nodes) is none or byte_in(place, old nodes) is not none
-  }
-
-  claim every at: Offset {
-    is_dropped = at >= file.size and file.layout.stretch_at(at) == file.layout.stretch_at(file.size)
-    byte_of(file, at, nodes) == if is_dropped { none } else { byte_of(file, at, old nodes) }
-  }
-
-  end = file.size
-  index = file.layout.stretch_at(end)
-  placement = file.placements[index] else return
-  object = file.object(index, placement)
-  striping = file.striping(index, placement)
-  limit = striping.cell(end - object.stretch_start)
-  for column, node in placement.nodes {
-    invariant every place: Place {
-      is_dropped = place.object == object and any done in 0..column {
-        placement.nodes[done] == place.node and place.offset >= striping.bytes_before(limit, done)
-      }
-
-      byte_in(place, nodes) == if is_dropped { none } else { byte_in(place, old nodes) }
-    }
-
-    nodes[node].truncate_object(object, striping.bytes_before(limit, column))
-  }
-
-  prove every at: Offset {
-    if file.layout.stretch_at(at) == index {
-      cell = striping.cell(at - object.stretch_start)
-      (striping.offset(cell) >= striping.bytes_before(limit, cell.column)) == (at >= end)
-    }
-  } by {
-    // A column keeps its bytes in file order, so those that go are all at its end.
-    ranges_agree(striping, 0, end - object.stretch_start, at - object.stretch_start)
-  }
-}
