@@ -255,34 +255,6 @@ spec fn Cluster.is_down(self, node: NodeId) -> Bool {
   node < @nodes.size and @nodes[node].state is :down
 }
 
-// Whether an extent has the byte at a file offset, and its node is down or would be full by then.
-spec fn Cluster.refuses(self, extent: Extent, offset: Int) -> Bool {
-  node = @nodes.get(extent.node) else return false
-  at = extent.find(offset) else return false
-  node.state is :down or node.used + at - extent.span.start >= node.capacity
-}
-
-spec fn Cluster.is_eligible(self, node: Int) -> Bool {
-  0 <= node < @nodes.size
-    and @nodes[node].state is :up
-    and @nodes[node].used < @nodes[node].capacity
-}
-
-// Each node's room once these extents have been written, or 0 if it's not up.
-spec fn Cluster.eligible_rooms(self, extents: [Extent]) -> [Int] {
-  range_list(0, @nodes.size).map(node => @eligible_room(node, extents))
-}
-
-spec fn Cluster.eligible_room(self, id: Int, extents: [Extent]) -> Int {
-  node = @nodes.get(id) else return 0
-  if node.state is not :up { return 0 }
-  growth = extents.sum(extent => if extent.node == id { @known_growth(extent) else 0 } else { 0 })
-  node.capacity - node.used - growth
-}
-
-// A claim's sum can only use code that might panic through an optional.
-fn Cluster.known_growth(self, extent: Extent) -> Offset? { @growth(extent) }
-
 // Whether these moves have the next serial numbers, and only nodes that are up.
 spec fn Cluster.are_new(self, moves: [Move]) -> Bool {
   every turn, move in moves {
