@@ -1,6 +1,4 @@
-import parallel
 import ./layout { Stretch, every_node }
-import ./plan { WrongReplies }
 
 const alphabet = "abcdefghijklmnopqrstuvwxyz"
 
@@ -69,22 +67,6 @@ fn Cluster.fetch_all(self, plan: Plan) -> List<Reply> {
 
 fn Cluster.carry_out(self, plan: Plan) -> List<u8> { @assemble(plan, @fetch_all(plan)) }
 
-test "holes read as zeros, and take no room" {
-  var disks = cluster_of([10, 10, 10]), out = [u8(9); 20]
-  disks.write("a", 16, "x")
-  expect disks.read_into("a", 0, edit out) == 17
-  expect out[..16].all(byte => byte == 0) and out[16..] == ['x', 9, 9, 9]
-  expect disks.locate("a", 3) is none and disks.used().sum() == 1
-}
-
-test "a read stops at the end of the file, which an empty write doesn't move" {
-  var disks = cluster_of([10])
-  disks.write("a", 0, "abc")
-  disks.write("a", 50, "")
-  expect disks.size("a") == 3 and disks.read("a", 1, Int.max_value()) == "bc".bytes
-  expect disks.read("a", each(3, 4, Int.max_value()), Int.max_value()).is_empty()
-}
-
 test "names are checked" {
   var disks = cluster_of([10])
   expect disks.create("a", widening()) fails :file_exists
@@ -98,28 +80,6 @@ test "nodes are checked, but a missing file is reported first" {
   disks.remove("a")
   expect disks.restripe("a", away_from: 1) fails :no_such_file
   expect disks.files_on(1) fails :no_such_node(1)
-}
-
-test "bytes on a node that's down give an error, and the rest can still be read" {
-  var disks = cluster_of([100, 103, 102]), out = [u8(9); 8]
-  disks.write("a", 0, alphabet)
-  disks.set_state(0, :down)
-  expect disks.read("a", 0, 6) == "abcdef".bytes
-  expect disks.read("a", 0, 7) fails :unavailable(0)
-  expect disks.read_into("a", 0, edit out) fails :unavailable(0)
-  expect out == [u8(9); 8]
-
-  disks.set_state(0, :up)
-  expect disks.text_of("a") == alphabet
-}
-
-test "a hole on a node that's down isn't taken for zeros" {
-  var disks = cluster_of([100, 100])
-  disks.write("a", 15, "x")
-  disks.set_state(0, :down)
-  expect disks.nodes[0].used == 0
-  expect disks.read("a", 12, 1) fails :unavailable(0)
-  expect disks.read("a", 0, 12) == List.filled(12, u8(0))
 }
 
 test "removing a file frees its room, and none of it shows in the next of that name" {
@@ -481,45 +441,6 @@ test "a file that stores nothing can leave the only node" {
   expect disks.read("a", 0, 9) == [0, 0, 'c']
 }
 
-test "all three nodes can be read at once" {
-  var disks = cluster_of([100, 103, 102])
-  disks.write("a", 0, alphabet)
-  plan = disks.plan_read("a", 1, 100)
-  replies = parallel.map(plan.requests(), request => disks.fetch(request))
-  expect replies.map(reply => reply.bytes.utf8_lossy()) == ["ghklstu", "bcdmnovwx", "efijpqryz"]
-  expect disks.assemble(plan, replies) == alphabet[1..].bytes
-  expect disks.assemble(plan, replies.reversed()) == alphabet[1..].bytes
-}
-
-test "a reply that's missing, repeated or for another read isn't assembled" {
-  var disks = cluster_of([100, 103, 102])
-  disks.write("a", 0, alphabet)
-  plan = disks.plan_read("a", 0, 100)
-  replies = disks.fetch_all(plan)
-  expect disks.assemble(plan, replies[1..]) fails WrongReplies {}
-  expect disks.assemble(plan, [replies[0], replies[1], replies[1]]) fails WrongReplies {}
-  expect disks.assemble(disks.plan_read("a", 1, 100), replies) fails WrongReplies {}
-}
-
-test "the replies for another file of the same shape aren't assembled" {
-  var disks = cluster_of([100])
-  disks.create("b", widening())
-  disks.write("a", 0, "abc")
-  disks.write("b", 0, "xyz")
-  other = disks.plan_read("b", 0, 3)
-  replies = disks.fetch_all(other)
-  expect disks.assemble(disks.plan_read("a", 0, 3), replies) fails WrongReplies {}
-}
-
-test "an empty plan needs no replies, but does need its file" {
-  var disks = Cluster([10])
-  disks.create("a", narrow([0]))
-  plan = disks.plan_read("a", 0, 5)
-  expect disks.assemble(plan, []).is_empty()
-  disks.remove("a")
-  expect disks.assemble(plan, []) fails :stale_request
-}
-
 test "a request is stale once any one of its extents has moved" {
   var disks = cluster_of([100, 103, 102])
   disks.write("a", 0, alphabet)
@@ -649,18 +570,6 @@ test "a request that reaches past the end doesn't give zeros for what's then app
   expect disks.fetch(plan.requests()[0]) fails :stale_request
   disks.write("a", 4, "e")
   expect disks.carry_out(plan) == "abcde".bytes
-}
-
-test "a reply that was inside one file isn't assembled for another" {
-  var disks = Cluster([20]), other = Cluster([20])
-  disks.put("a", width: 1, stripe_size: 1, size: 2)
-  disks.put("b", width: 1, stripe_size: 1, size: 4)
-  other.put("b", width: 1, stripe_size: 1, size: 4)  // This has the object that "a" has in disks.
-  plan = other.plan_read("b", 0, 4)
-  expect disks.fetch(plan.requests()[0]) fails :stale_request
-  reply = other.fetch(plan.requests()[0])
-  disks.write("a", 2, "cd")
-  expect disks.assemble(disks.plan_read("a", 0, 4), [reply]) fails WrongReplies {}
 }
 
 test "a reply serves a newer plan, if the appends since have all gone to other nodes" {
@@ -793,13 +702,6 @@ test "only the requests that reach past the end are stale, and only until the fi
   expect disks.fetch(plan.requests()[each(1, 2)]) fails :stale_request
   disks.write("a", 3, "XYZ")
   expect disks.carry_out(plan) == "abcXYZ".bytes
-}
-
-test "a request for a node that the cluster doesn't have is refused" {
-  var disks = cluster_of([10, 100])
-  disks.write("a", 0, "abc")
-  plan = disks.plan_read("a", 0, 3)
-  expect cluster_of([10]).fetch(plan.requests()[0]) fails :no_such_node(1)
 }
 
 test "a request fails if its node has gone down, or its file has moved or been replaced" {

@@ -240,10 +240,6 @@ spec fn Cluster.has_packed(self, extent: Extent, start: Int, bytes: [u8]) -> Boo
   }
 }
 
-spec fn Cluster.is_readable(self, file: File, start: Offset, size: Int) -> Bool {
-  @are_available(file, start, min(start + size, file.size))
-}
-
 // Whether none of the file's bytes in a range has its place on a node that's down.
 spec fn Cluster.are_available(self, file: File, start: Offset, end: Int) -> Bool {
   every offset in start..min(end, Int.max_value()) {
