@@ -1,5 +1,5 @@
 // Files, and the nodes that keep them. A call makes all of its checks before it changes anything.
-part copying, fetch, objects, place_write, read, relieve, restripe, shorten, terms, write
+part copying, fetch, objects, place_write, read, relieve, restripe, shorten, stale, terms, write
 
 import ./file { File, Place, places_differ }
 import ./layout { Layout, kib }
@@ -179,29 +179,6 @@ pub fn Cluster.size(self, name: Str) -> Offset fails Problem { @file(name).size 
 // yet.
 pub fn Cluster.locate(self, name: Str, offset: Offset) -> Place? fails Problem {
   @file(name).locate(offset)
-}
-
-fn Cluster.is_fresh(self, request: Request) -> Bool {
-  claim result
-    == (@files.get(request.file_name) is some(now)
-      and (every extent in request.extents { now.has_extent(extent) })
-      and every hole in request.holes {
-        every at in hole.start..hole.end { now.locate(at) is none }
-      })
-
-  file = @files.get(request.file_name) else return false
-  request.extents.all(extent => file.has_extent(extent))
-    and not request.holes.any(hole => file.has_nodes_in(hole))
-}
-
-// An append can change any byte that has been past the file's end since the reply was fetched.
-fn is_stale(reply: Reply, file: File) -> Bool {
-  proved require file.are_shortenings_in_order(Int.max_value())
-
-  claim result or is_good_for(reply, reply.file_name, file)
-
-  reply.version < file.version
-    or (file.shortest_since(reply.version) is some(size) and not reply.ends_by(size))
 }
 
 fn Cluster.file(self, name: Str) -> read File fails Problem {

@@ -17,9 +17,8 @@ pub fn Cluster.plan_read(self, name: Str, offset: Offset, size: Offset) -> Plan 
 }
 
 // Has a node answer one request of a plan. It only reads the cluster, so a plan's requests can be
-// fetched at the same time. A request is stale unless the file still has each of its bytes in the
-// same place, and has given no nodes to its plan's holes. That comes before its node's state, since
-// a new plan may not need the node. It's only for the cluster that planned it.
+// fetched at the same time. A stale request fails as that even if its node is down, since a new
+// plan may not need the node. A request is only for the cluster that planned it.
 pub fn Cluster.fetch(self, request: Request) -> Reply fails Problem {
   claim if request.node < @nodes.size and not @is_fresh(request) { fails :stale_request }
   claim if @is_down(request.node) and @is_fresh(request) { fails :unavailable(request.node) }
@@ -75,9 +74,8 @@ pub fn Cluster.fetch(self, request: Request) -> Reply fails Problem {
 }
 
 // Puts the replies to a plan's requests, in any order, together as the bytes that its file has now.
-// It fails if the file has changed since one of them was fetched, other than by appends or by
-// dropping bytes that the reply doesn't have. The plan has to be checked here as well as in fetch,
-// since one that's all holes has nothing to fetch.
+// It fails if the plan or one of the replies is stale. The plan has to be checked here as well as
+// in fetch, since one that's all holes has nothing to fetch.
 pub fn Cluster.assemble(self, plan: Plan, replies: [Reply]) -> List<u8>
     fails Problem | WrongReplies {
   // It refuses a plan that asks for bytes past the file's end.
@@ -87,8 +85,7 @@ pub fn Cluster.assemble(self, plan: Plan, replies: [Reply]) -> List<u8>
   }
 
   file = @files.get(plan.file_name) else fail Problem.stale_request
-  current = file.plan_read(plan.span.start, plan.span.size())
-  if current.span != plan.span or current.extents != plan.extents { fail Problem.stale_request }
+  if is_plan_stale(plan, file) { fail Problem.stale_request }
   for reply in replies {
     if is_stale(reply, file) { fail Problem.stale_request }
   }

@@ -140,53 +140,6 @@ pub fn File.locate(self, offset: Offset) -> Place? {
   }
 }
 
-// Whether all of an extent's bytes are inside the file, and in the places that the extent says.
-internal fn File.has_extent(self, extent: Extent) -> Bool {
-  spec end = min(@size, @layout.end_of(@layout.stretch_at(extent.stretch_start)))
-
-  claim if result {
-    extent.is_before(@size) and every at: Offset {
-      if extent.find(at) is some(offset) {
-        @locate(at) is some(place) and place.is_in(extent) and place.offset == offset
-      }
-    }
-  }
-
-  // If its stretch is placed as it was, only the file's end or a cut can have taken a byte.
-  claim if not result and @has_column_of(extent) and extent.span.size() > 0 { extent.reaches(end) }
-
-  @has_column_of(extent)
-    and extent.ends_by(min(@size, @layout.end_of(@layout.stretch_at(extent.stretch_start))))
-}
-
-// Whether an extent's stretch still has the placement that the extent was planned on.
-fn File.has_column_of(self, extent: Extent) -> Bool {
-  index = @layout.stretch_at(extent.stretch_start)
-  placement = @placements[index] else return false
-  extent.stretch_start == @layout.stretches[index].start
-    and extent.object == @object(index, placement)
-    and extent.striping == @striping(index, placement)
-    and placement.nodes.get(extent.column) == extent.node
-}
-
-// A plan's hole was all in one stretch, but that may have been cut since.
-internal fn File.has_nodes_in(self, span: Span) -> Bool {
-  claim result == any at in span.start..span.end { @placement_at(at) is not none }
-
-  for index in @layout.stretch_at(span.start)..@placements.size {
-    invariant every at in span.start..span.end {
-      @layout.stretch_at(at) >= index or @placement_at(at) is none
-    }
-
-    start = max(span.start, @layout.stretches[index].start)
-    if start >= span.end { break }
-    prove @placements[index] == @placement_at(start)
-    if @placements[index] is not none { return true }
-  }
-
-  false
-}
-
 internal fn File.object(self, index: Size, placement: Placement) -> ObjectId {
   ObjectId { stretch_start: @layout.stretches[index].start, serial: placement.serial }
 }
@@ -487,33 +440,9 @@ internal spec fn File.is_cut_only_inside(self) -> Bool {
   }
 }
 
-// Whether it has only been appended to or shortened since its cluster had this version and had made
-// so many placements. Each byte that it has kept is in the same place, or had none and has a new
-// one.
-internal spec fn File.follows(self, before: File, version: Int, placements_made: Int) -> Bool {
-  @version == before.version and @remembers(before, version) and every at: Offset {
-    if at < before.size and @has_kept(at, version) {
-      at < @size
-        and (@locate(at) == before.locate(at)
-          or (before.locate(at) is none
-            and @locate(at) is some(place)
-            and place.object.serial >= placements_made))
-    }
-  }
-}
-
 // Whether no shortening since a version has reached an offset.
 internal spec fn File.has_kept(self, at: Int, since: Int) -> Bool {
   every shortening in @shortenings { shortening.version <= since or at < shortening.size }
-}
-
-// Whether each offset that counted as dropped, since any version up to this one, still does.
-internal spec fn File.remembers(self, before: File, version: Int) -> Bool {
-  every since: Int {
-    every at: Offset {
-      if since <= version and @has_kept(at, since) { before.has_kept(at, since) }
-    }
-  }
 }
 
 internal spec fn File.has_same_history_as(self, before: File) -> Bool {

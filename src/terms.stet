@@ -1,4 +1,4 @@
-// The terms in which a cluster's claims are stated, and what follows from those claims.
+// The terms that the claims of several of a cluster's parts share, and what follows from them.
 part of cluster
 
 // The byte that a file has at an offset, or none if that's a hole or there's no such file.
@@ -99,145 +99,6 @@ pub proof fn no_place_is_shared(
   }
 
   if name == other and at != other_at { places_differ(cluster.files[name], at, other_at) }
-}
-
-// However old a plan and its replies are, they assemble as the bytes that the file has now, or not
-// at all.
-pub proof fn replies_assemble_as_the_file(cluster: Cluster, plan: Plan, replies: [Reply]) {
-  require every reply in replies { cluster.has_given(reply) }
-
-  claim if cluster.assemble(plan, replies) returns bytes {
-    bytes.size == plan.span.size() and every i, byte in bytes {
-      byte == (cluster.byte_at(plan.file_name, plan.span.start + i) else 0)
-    }
-  }
-
-  if cluster.files.get(plan.file_name) is some(file) {
-    prove every reply in replies {
-      if is_good_for(reply, plan.file_name, file) {
-        is_true_to(reply, file, plan.span, cluster.nodes)
-      }
-    } by {
-      reply_stays_true(cluster, plan.file_name, plan.span, reply)
-    }
-
-    prove if cluster.assemble(plan, replies) returns _ {
-      (every extent in plan.extents { file.is_exact(extent, plan.span) })
-        and (every at in plan.span.start..plan.span.end { file.is_asked_for(at, plan.extents) })
-        and every reply in replies {
-          is_good_for(reply, plan.file_name, file)
-            and every extent in reply.extents { file.is_exact(extent, plan.span) }
-        }
-    }
-
-    prove if cluster.assemble(plan, replies) returns _ {
-      every reply in replies {
-        every at: Offset {
-          every byte: u8 {
-            if reply.gives(byte, at) { byte == (byte_of(file, at, cluster.nodes) else 0) }
-          }
-        }
-      }
-    }
-
-    prove if cluster.assemble(plan, replies) returns bytes {
-      every i, byte in bytes {
-        at = plan.span.start + i
-        (byte == 0 and file.locate(at) is none) or any reply in replies { reply.gives(byte, at) }
-      }
-    }
-  }
-}
-
-// Whether a reply was fetched from the cluster, as it is or in an earlier state.
-pub spec fn Cluster.has_given(self, reply: Reply) -> Bool {
-  opaque
-  any earlier: Cluster { earlier.is_current(reply) and @follows(earlier) }
-}
-
-proof fn reply_stays_true(cluster: Cluster, name: Text, span: Span, reply: Reply) {
-  require cluster.has_given(reply) and cluster.files.has(name)
-
-  claim if is_good_for(reply, name, cluster.files[name]) {
-    is_true_to(reply, cluster.files[name], span, cluster.nodes)
-  }
-}
-
-// Whether a reply passes the checks on its file and its age.
-spec fn is_good_for(reply: Reply, name: Str, file: File) -> Bool {
-  reply.file_name == name and reply.version >= file.version and every extent in reply.extents {
-    every at: Offset { extent.find(at) is none or file.has_kept(at, reply.version) }
-  }
-}
-
-// Whether a reply gives only a file's bytes, if it answers a plan for this span of that file.
-spec fn is_true_to(reply: Reply, file: File, span: Span, nodes: [Node]) -> Bool {
-  (any extent in reply.extents { not file.is_exact(extent, span) }) or every at: Offset {
-    every byte: u8 {
-      if reply.gives(byte, at) { byte == (byte_of(file, at, nodes) else 0) }
-    }
-  }
-}
-
-// Whether each file has only been appended to or shortened since an earlier state, unless its
-// version is newer.
-pub spec fn Cluster.follows(self, earlier: Cluster) -> Bool {
-  @version >= earlier.version
-    and @placements_made >= earlier.placements_made
-    and every name, file in @files {
-      file.version > earlier.version or @file_follows(name, earlier)
-    }
-}
-
-// Whether a file has the bytes that it had in an earlier state, but for those it knows it dropped.
-spec fn Cluster.file_follows(self, name: Str, earlier: Cluster) -> Bool {
-  file = @files.get(name) else return false
-  was = earlier.files.get(name) else return false
-  file.follows(was, earlier.version, earlier.placements_made) and every at: Offset {
-    if at < was.size and file.has_kept(at, earlier.version) {
-      @byte_at(name, at) == earlier.byte_at(name, at)
-    }
-  }
-}
-
-// A reply that has been fetched counts as given from then on, whatever calls come after.
-pub proof fn replies_stay_given(before: Cluster, after: Cluster, reply: Reply) {
-  claim if before.is_current(reply) { before.has_given(reply) }
-  claim if before.has_given(reply) and after.follows(before) { after.has_given(reply) }
-}
-
-// A change to one file is followed, if it's an append or a shortening, or gives a new version.
-proof fn one_change_follows(before: Cluster, after: Cluster, name: Str) {
-  require after.has_same_files_as(before, but: name) and after.version >= before.version
-  require before.files.has(name) and after.files.has(name)
-  require after.placements_made >= before.placements_made
-  require after.files[name].version > before.version or after.file_follows(name, before)
-  require every other: Text {
-    every at: Offset {
-      other == name or after.byte_at(other, at) == before.byte_at(other, at)
-    }
-  }
-
-  claim after.follows(before)
-}
-
-// Whether a reply has this version, is inside its file, and has what its extents hold now.
-pub spec fn Cluster.is_current(self, reply: Reply) -> Bool {
-  reply.version == @version
-    and (every extent in reply.extents {
-      extent.is_before(@files.get(reply.file_name)?.size else 0)
-    })
-    and every turn, extent in reply.extents {
-      @has_packed(extent, size_before(turn, reply.extents), reply.bytes)
-    }
-}
-
-// Whether the bytes from start on are those that an extent holds.
-spec fn Cluster.has_packed(self, extent: Extent, start: Int, bytes: [u8]) -> Bool {
-  every offset in extent.span.start..extent.span.end {
-    place = Place { node: extent.node, object: extent.object, offset }
-    bytes.get(start + offset - extent.span.start) == some(byte_in(place, @nodes) else 0)
-  }
 }
 
 // Whether none of the file's bytes in a range has its place on a node that's down.

@@ -105,7 +105,7 @@ pub fn Cluster.write(edit self, name: Str, offset: Offset, bytes: [u8]) fails Pr
   update_rankings(edit @rankings, @nodes, name)
   proof others_keep_their_bytes(old self, @files, @nodes, name)
   prove if is_append {
-    @files[name].follows((old @files)[name], old @version, old @placements_made)
+    keeps_its_places(@files[name], (old @files)[name], old @version, old @placements_made)
   }
 
   prove every at: Offset {
