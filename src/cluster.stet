@@ -9,9 +9,9 @@ import ./placement {
   count_eligible, first_part_is_no_cut, has_offset, is_best, is_carried, is_moved, size_of,
 }
 import ./plan { Extent, ObjectId, Plan, Reply, Request, WrongReplies, size_before, total_size }
-import ./ranking { Ranking, Share }
 import ./sparse { Span }
 import ./striping { Offset, ranges_agree }
+import ./tally { Holding, Tally }
 
 pub type Cluster {
   pub readonly nodes: List<Node>,
@@ -20,7 +20,7 @@ pub type Cluster {
   version: Int = 0,  // The latest that any file or shortening has been given.
 
   // A node has one from the first time that it has to be relieved, so no other pays for it.
-  rankings: Map<NodeId, Ranking> = Map(),
+  tallies: Map<NodeId, Tally> = Map(),
 }
   // Every placement is on nodes that exist, and has a serial number that no other file's has.
   claim every _, file in @files { file.is_within(@nodes.size, @placements_made) }
@@ -41,10 +41,8 @@ pub type Cluster {
   claim every pub method { @follows(old self) }
   claim every _, file in @files { file.are_shortenings_in_order(@version) }
 
-  // A call that changes what a node stores has to update its ranking.
-  claim every node, ranking in @rankings {
-    node < @nodes.size and ranking.used == @nodes[node].used
-  }
+  // A call that changes what a node stores has to update its tally.
+  claim every node, tally in @tallies { node < @nodes.size and tally.used == @nodes[node].used }
 
   // A node that's down stays down until it's told otherwise.
   claim every pub method except [set_state] { have_same_states(@nodes, old @nodes) }
@@ -170,7 +168,7 @@ pub fn Cluster.remove(edit self, name: Str) fails Problem {
     }
   }
 
-  update_rankings(edit @rankings, @nodes, name)
+  update_tallies(edit @tallies, @nodes, name)
 }
 
 pub fn Cluster.size(self, name: Str) -> Offset fails Problem { @file(name).size }

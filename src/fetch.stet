@@ -20,13 +20,18 @@ pub fn Cluster.plan_read(self, name: Str, offset: Offset, size: Offset) -> Plan 
 // fetched at the same time. A stale request fails as that even if its node is down, since a new
 // plan may not need the node. A request is only for the cluster that planned it.
 pub fn Cluster.fetch(self, request: Request) -> Reply fails Problem {
-  claim if request.node < @nodes.size and not @is_fresh(request) { fails :stale_request }
-  claim if @is_down(request.node) and @is_fresh(request) { fails :unavailable(request.node) }
+  claim if request.node < @nodes.size and @is_request_stale(request) { fails :stale_request }
+  claim if @is_down(request.node) and not @is_request_stale(request) {
+    fails :unavailable(request.node)
+  }
+
   claim succeeds
-    == (request.node < @nodes.size and not @is_down(request.node) and @is_fresh(request))
+    == (request.node < @nodes.size
+      and not @is_down(request.node)
+      and not @is_request_stale(request))
 
   claim if succeeds {
-    result.extents == request.extents and result.holes == request.holes and @is_current(result)
+    result.extents == request.extents and result.holes == request.holes and @has_just_given(result)
   }
 
   // It blames a node only if that's down, and the file still has each of these bytes there.
@@ -53,7 +58,7 @@ pub fn Cluster.fetch(self, request: Request) -> Reply fails Problem {
   }
 
   @check_exists(request.node)
-  if not @is_fresh(request) { fail :stale_request }
+  if @is_request_stale(request) { fail :stale_request }
   node = @nodes[request.node]
   if node.state is :down { fail :unavailable(request.node) }
 
@@ -87,7 +92,7 @@ pub fn Cluster.assemble(self, plan: Plan, replies: [Reply]) -> List<u8>
   file = @files.get(plan.file_name) else fail Problem.stale_request
   if is_plan_stale(plan, file) { fail Problem.stale_request }
   for reply in replies {
-    if is_stale(reply, file) { fail Problem.stale_request }
+    if is_reply_stale(reply, file) { fail Problem.stale_request }
   }
 
   plan.join(replies)

@@ -68,9 +68,9 @@ internal fn Node.truncate_object(edit self, id: ObjectId, end: Offset) {
   }
 
   edit object = @objects[id]
-  size_before = object.size
+  old_size = object.size
   object.truncate(end)
-  @used -= size_before - object.size
+  @used -= old_size - object.size
 }
 
 // Moves an object to another node, without copying its bytes.
@@ -96,12 +96,12 @@ internal fn Node.hand_over(edit self, id: ObjectId, edit receiver: Node) {
 internal fn Node.object(self, id: ObjectId) -> read Sparse { @objects[id] }
 
 // How many bytes it stores for an object.
-internal spec fn Node.size_of(self, id: ObjectId) -> Int { @objects.get(id)?.size else 0 }
+internal spec fn Node.object_size(self, id: ObjectId) -> Int { @objects.get(id)?.size else 0 }
 
 // An offset at which an object has a byte, if it has any.
 internal spec fn Node.some_offset(self, id: ObjectId) -> Offset {
-  claim @size_of(id) == 0 or @byte_at(id, result) is not none
-  claim if @size_of(id) == 0 {
+  claim @object_size(id) == 0 or @byte_at(id, result) is not none
+  claim if @object_size(id) == 0 {
     every at: Offset { @byte_at(id, at) is none }
   }
 
@@ -131,7 +131,7 @@ internal fn Node.write(edit self, extent: Extent, start: Offset, bytes: [u8]) {
   }
 
   edit object = @objects[extent.object]
-  size_before = object.size
+  old_size = object.size
   extent.write_to(edit object, start, bytes)
-  @used += object.size - size_before
+  @used += object.size - old_size
 }

@@ -4,7 +4,7 @@ part of cluster
 // Lists the files that have a stretch on a node, by most bytes there and then by name.
 pub fn Cluster.files_on(self, node: NodeId) -> List<Text> fails Problem {
   @check_exists(node)
-  @shares_on(node).map(share => share.name)
+  @holdings_on(node).map(holding => holding.name)
 }
 
 // Restripes files away from a crowded node until it holds at most limit bytes, and returns their
@@ -21,11 +21,11 @@ pub fn Cluster.relieve(edit self, node: NodeId, limit: Offset) -> List<Text> fai
 
   @check_exists(node)
   if @nodes[node].used <= limit { return [] }
-  if not @rankings.has(node) {
-    @rankings[node] = Ranking(@shares_on(node), @nodes[node].used)
+  if not @tallies.has(node) {
+    @tallies[node] = Tally(@holdings_on(node), @nodes[node].used)
   }
 
-  var moved = List<Text>(), first_problem: Problem? = none, last: Share? = none
+  var moved = List<Text>(), first_problem: Problem? = none, last: Holding? = none
   while @nodes[node].used > limit {
     invariant every other, file in old @files {
       @files.get(other) is some(now) and now.has_grown_from(file) and now.uncut == file.uncut
@@ -41,20 +41,20 @@ pub fn Cluster.relieve(edit self, node: NodeId, limit: Offset) -> List<Text> fai
     // A file with more here than the others have room for can't move. It's only worth trying for
     // its problem.
     at_most = if first_problem is none { @nodes[node].used } else { @room_beside(node) }
-    share = @rankings[node].next(last, at_most) else {
+    holding = @tallies[node].next(last, at_most) else {
       fail first_problem else panic("a node is empty once all of its files have moved")
     }
 
-    if @bytes_on(node, @files[share.name]) != share.bytes { panic("a ranking is up to date") }
-    proof still_stores_nothing(old self, self, node, @files[share.name])
-    prove if (old @files).get(share.name) is some(was) { (old self).stored_on(node, was) != 0 }
-    last = share
-    @restripe(share.name, away_from: node) catch problem {
+    if @bytes_on(node, @files[holding.name]) != holding.bytes { panic("a tally is up to date") }
+    proof still_stores_nothing(old self, self, node, @files[holding.name])
+    prove if (old @files).get(holding.name) is some(was) { (old self).stored_on(node, was) != 0 }
+    last = holding
+    @restripe(holding.name, away_from: node) catch problem {
       first_problem = first_problem else problem
       continue
     }
 
-    moved.push(share.name)
+    moved.push(holding.name)
   }
 
   moved
@@ -71,20 +71,20 @@ fn Cluster.room_beside(self, node: NodeId) -> Offset {
 }
 
 // Puts down to one file all that the nodes have gained or lost since the last update.
-fn update_rankings(edit rankings: Map<NodeId, Ranking>, nodes: [Node], name: Str) {
-  claim every node, ranking in rankings { node < nodes.size and ranking.used == nodes[node].used }
+fn update_tallies(edit tallies: Map<NodeId, Tally>, nodes: [Node], name: Str) {
+  claim every node, tally in tallies { node < nodes.size and tally.used == nodes[node].used }
 
-  for node, edit ranking in rankings { ranking.update(name, nodes[node].used) }
+  for node, edit tally in tallies { tally.update(name, nodes[node].used) }
 }
 
 // Lists those files in the same order, each with how many bytes it stores on the node.
-fn Cluster.shares_on(self, node: NodeId) -> List<Share> {
-  claim every share in result {
-    @files.get(share.name) is some(file) and share.bytes == @stored_on(node, file)
+fn Cluster.holdings_on(self, node: NodeId) -> List<Holding> {
+  claim every holding in result {
+    @files.get(holding.name) is some(file) and holding.bytes == @stored_on(node, file)
   }
 
-  var found = @files.filter_map((name, file) => Share { bytes: try @bytes_on(node, file), name })
-  found.sort_by(share => (-share.bytes, share.name[..]))
+  var found = @files.filter_map((name, file) => Holding { bytes: try @bytes_on(node, file), name })
+  found.sort_by(holding => (-holding.bytes, holding.name[..]))
   found
 }
 

@@ -119,7 +119,7 @@ pub fn Cluster.restripe(edit self, name: Str, away_from: NodeId? = none) fails P
   }
 
   @files[name] = after
-  update_rankings(edit @rankings, @nodes, name)
+  update_tallies(edit @tallies, @nodes, name)
   proof others_keep_their_bytes(old self, @files, @nodes, name)
   prove every at: Offset {
     byte_of(@files[name], at, @nodes) == byte_of(before, at, old @nodes)

@@ -47,7 +47,7 @@ pub fn Cluster.shorten(edit self, name: Str, size: Offset) fails Problem {
   @version += 1
   @files[name].shorten(size, @version)
   truncate_objects(edit @nodes, @files[name])
-  update_rankings(edit @rankings, @nodes, name)
+  update_tallies(edit @tallies, @nodes, name)
   prove every at: Offset {
     was = (old @files)[name]
     if was.layout.stretch_of(at).start < size { @files[name].is_same_at(at, was) }

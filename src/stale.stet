@@ -10,23 +10,23 @@ fn is_plan_stale(plan: Plan, file: File) -> Bool {
 
 // A request is stale if one of its own bytes has left its place or is past the file's end, or one
 // of its plan's holes has nodes.
-fn Cluster.is_fresh(self, request: Request) -> Bool {
+fn Cluster.is_request_stale(self, request: Request) -> Bool {
   claim result
-    == (@files.get(request.file_name) is some(now)
+    == not (@files.get(request.file_name) is some(now)
       and (every extent in request.extents { has_extent(now, extent) })
       and every hole in request.holes {
         every at in hole.start..hole.end { now.locate(at) is none }
       })
 
-  file = @files.get(request.file_name) else return false
-  request.extents.all(extent => has_extent(file, extent))
-    and not request.holes.any(hole => has_nodes_in(file, hole))
+  file = @files.get(request.file_name) else return true
+  request.extents.any(extent => not has_extent(file, extent))
+    or request.holes.any(hole => has_nodes_in(file, hole))
 }
 
 // A reply is stale if its file has a newer version, which a restripe gives it, and so does a write
 // that isn't an append. It's also stale if one of its bytes has been dropped since it was fetched,
 // because an append may then have changed that byte.
-fn is_stale(reply: Reply, file: File) -> Bool {
+fn is_reply_stale(reply: Reply, file: File) -> Bool {
   proved require file.are_shortenings_in_order(Int.max_value())
 
   claim result or is_good_for(reply, reply.file_name, file)
@@ -86,8 +86,9 @@ fn has_nodes_in(file: File, span: Span) -> Bool {
   false
 }
 
-// Whether a reply has this version, is inside its file, and has what its extents hold now.
-pub spec fn Cluster.is_current(self, reply: Reply) -> Bool {
+// Whether a reply is as `fetch` gives it: it has this version, is inside its file, and has what its
+// extents hold now.
+pub spec fn Cluster.has_just_given(self, reply: Reply) -> Bool {
   reply.version == @version
     and (every extent in reply.extents {
       extent.is_before(@files.get(reply.file_name)?.size else 0)
@@ -96,6 +97,9 @@ pub spec fn Cluster.is_current(self, reply: Reply) -> Bool {
       @has_packed(extent, size_before(turn, reply.extents), reply.bytes)
     }
 }
+
+// The former name of `has_just_given`, which an importing program's claims may use.
+pub spec fn Cluster.is_current(self, reply: Reply) -> Bool { @has_just_given(reply) }
 
 // Whether the bytes from start on are those that an extent holds.
 spec fn Cluster.has_packed(self, extent: Extent, start: Int, bytes: [u8]) -> Bool {
@@ -108,7 +112,7 @@ spec fn Cluster.has_packed(self, extent: Extent, start: Int, bytes: [u8]) -> Boo
 // Whether a reply was fetched from the cluster, as it is or in an earlier state.
 pub spec fn Cluster.has_given(self, reply: Reply) -> Bool {
   opaque
-  any earlier: Cluster { earlier.is_current(reply) and @follows(earlier) }
+  any earlier: Cluster { earlier.has_just_given(reply) and @follows(earlier) }
 }
 
 // Whether each file has only been appended to or shortened since an earlier state, unless its
@@ -174,7 +178,7 @@ spec fn is_true_to(reply: Reply, file: File, span: Span, nodes: [Node]) -> Bool 
 
 // A reply that has been fetched counts as given from then on, whatever calls come after.
 pub proof fn replies_stay_given(before: Cluster, after: Cluster, reply: Reply) {
-  claim if before.is_current(reply) { before.has_given(reply) }
+  claim if before.has_just_given(reply) { before.has_given(reply) }
   claim if before.has_given(reply) and after.follows(before) { after.has_given(reply) }
 }
 

@@ -25,7 +25,7 @@ spec fn Cluster.stretch_bytes(self, id: Int, file: File, index: Int) -> Int {
   placed = file.placements.get(index) else return 0
   placement = placed else return 0
   if not uses_node(placed, id) { return 0 }
-  node.size_of(ObjectId {
+  node.object_size(ObjectId {
     stretch_start: file.layout.stretches[index].start,
     serial: placement.serial,
   })
