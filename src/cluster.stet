@@ -156,18 +156,7 @@ pub fn Cluster.remove(edit self, name: Str) fails Problem {
   }
 
   file = @files.swap_remove(name) else fail :no_such_file
-  for index, placed in file.placements {
-    invariant every at: Offset {
-      file.layout.stretch_at(at) >= index or byte_of(file, at, @nodes) is none
-    }
-
-    invariant only_own_bytes_differ(file, @nodes, old @nodes)
-
-    if placed is some(placement) {
-      remove_objects(edit @nodes, file.object(index, placement), placement)
-    }
-  }
-
+  remove_stretches(edit @nodes, file, start: 0)
   update_tallies(edit @tallies, @nodes, name)
 }
 

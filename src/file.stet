@@ -480,10 +480,6 @@ internal spec fn File.can_make(self, moves: [Move]) -> Bool {
   }
 }
 
-internal spec fn File.is_cut_by(self, move: Move) -> Bool {
-  @layout.stretch_of(move.stretch.start).start < move.stretch.start
-}
-
 // Whether the stretches of these moves have their new nodes, and the rest is as it was.
 internal spec fn File.has_made(self, moves: [Move], before: File) -> Bool {
   (every move in moves { @is_placed_by(move, move.stretch.start) }) and every at: Offset {

@@ -133,6 +133,11 @@ internal spec fn Layout.is_cut_from(self, before: Layout) -> Bool {
   every at: Offset { @stretch_of(at).is_part_of(before.stretch_of(at)) }
 }
 
+// Whether a stretch starts inside one of the layout's, so that placing it makes a cut.
+internal spec fn Layout.is_cut_by(self, stretch: Stretch) -> Bool {
+  @stretch_of(stretch.start).start < stretch.start
+}
+
 // Whether an offset is between a start and the end of that start's stretch.
 internal spec fn Layout.is_in_rest(self, offset: Offset, start: Offset) -> Bool {
   @stretch_of(offset).start <= start <= offset

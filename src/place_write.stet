@@ -45,7 +45,7 @@ fn Cluster.place_write(self, file: File, plan: Plan) -> List<Move> fails Problem
                 and file.placement_at(start) is none))
             and (file.placement_at(start) is none or start >= @first_refused(plan))
         } else {
-          file.placement_at(start) is none and not file.is_cut_by(move)
+          file.placement_at(start) is none and not file.layout.is_cut_by(move.stretch)
         }
     }
   }

@@ -131,9 +131,8 @@ internal spec fn size_of(spans: [Span]) -> Int { spans.sum(span => span.end - sp
 
 internal spec fn count_eligible(offers: [Int]) -> Int { offers.count(offer => offer > 0) }
 
-// How many of the moves start inside one of a layout's stretches, and so cut it.
 internal spec fn count_cuts(moves: [Move], layout: Layout) -> Int {
-  moves.count(move => layout.stretch_of(move.stretch.start).start < move.stretch.start)
+  moves.count(move => layout.is_cut_by(move.stretch))
 }
 
 // The column that gets the byte at an offset, if its stretch has this width.
@@ -307,7 +306,12 @@ internal fn Placer.add(
 // Places a stretch that has to hold these spans of its file, and takes their room from the offers.
 // It's as wide as it asks to be if that many nodes can hold their shares, and otherwise as wide as
 // can be. Returns none if it doesn't fit at any width.
-pub fn place(stretch: Stretch, spans: [Span], edit offers: [Offset], serial: Int) -> Placement? {
+internal fn place(
+  stretch: Stretch,
+  spans: [Span],
+  edit offers: [Offset],
+  serial: Int,
+) -> Placement? {
   require every span in spans { span.start >= stretch.start }
 
   spec chosen = result?.nodes else []

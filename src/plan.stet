@@ -325,7 +325,7 @@ internal fn Reply.ends_by(self, limit: Offset) -> Bool {
 
 // Where an extent's bytes start in a reply.
 internal spec fn size_before(turn: Int, extents: [Extent]) -> Int {
-  extents[..min(max(turn, 0), extents.size)].sum(extent => extent.span.end - extent.span.start)
+  total_size(extents[..min(max(turn, 0), extents.size)])
 }
 
 // Whether one of the reply's extents has this byte for an offset of the file.

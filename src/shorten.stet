@@ -42,7 +42,8 @@ pub fn Cluster.shorten(edit self, name: Str, size: Offset) fails Problem {
 
   if size >= @size(name) { return }
 
-  // A name for the file would make a copy of it here, with all of its cuts, as the nodes change.
+  // Don't bind `file = @files[name]` and pass that. Since @nodes is edited while it's in use, an
+  // unoptimized build would copy the file, and each call would take time for all of its cuts.
   remove_stretches(edit @nodes, @files[name], size)
   @version += 1
   @files[name].shorten(size, @version)

@@ -10,10 +10,10 @@ pub fn Span.size(self) -> Offset { @end - @start }
 
 // Runs of bytes, by where they start. They're never empty and never overlap, but they may touch,
 // since joining a run to the next would copy it again for each write of a file written backward.
-pub type Sparse {
+internal type Sparse {
   runs: SortedMap<Int, List<u8>> = SortedMap.new(),
-  pub readonly size: Size = 0,  // How many bytes it stores.
-  trimmed: Int = 0,             // How many it has cut from runs since it last gave back memory.
+  internal readonly size: Size = 0,  // How many bytes it stores.
+  trimmed: Int = 0,  // How many it has cut from runs since it last gave back memory.
 }
   claim @runs.is_valid()
   claim @size == @runs.entries().sum(run => run.value.size)
@@ -25,7 +25,7 @@ pub type Sparse {
   }
 
 // The byte that was last written at an offset, if any was.
-pub spec fn Sparse.byte_at(self, offset: Int) -> u8? {
+internal spec fn Sparse.byte_at(self, offset: Int) -> u8? {
   opaque
 
   claim result is none or any run in @runs.entries() { covers(run, offset) }
@@ -40,7 +40,7 @@ pub spec fn Sparse.byte_at(self, offset: Int) -> u8? {
 }
 
 // An offset at which it has a byte, if it has any.
-pub spec fn Sparse.some_offset(self) -> Offset {
+internal spec fn Sparse.some_offset(self) -> Offset {
   claim @size == 0 or @byte_at(result) is not none
   claim if @size == 0 {
     every at: Offset { @byte_at(at) is none }
@@ -53,14 +53,14 @@ spec fn covers(run: Entry<Int, List<u8>>, offset: Int) -> Bool {
   run.key <= offset < run.key + run.value.size
 }
 
-pub fn Sparse.new() -> Sparse {
+internal fn Sparse.new() -> Sparse {
   claim every offset: Int { result.byte_at(offset) is none }
 
   Sparse {}
 }
 
 // Overwrites all of out with the bytes from start on.
-pub fn Sparse.read_into(self, start: Offset, edit out: [u8]) {
+internal fn Sparse.read_into(self, start: Offset, edit out: [u8]) {
   claim every i in 0..out.size { out[i] == (@byte_at(start + i) else 0) }
 
   // Going backward takes one search, since runs are found by their starts.
@@ -86,7 +86,7 @@ pub fn Sparse.read_into(self, start: Offset, edit out: [u8]) {
   out[..left].fill(0)
 }
 
-pub fn Sparse.write(edit self, start: Offset, bytes: [u8]) {
+internal fn Sparse.write(edit self, start: Offset, bytes: [u8]) {
   claim @has_written(start, bytes, old self)
 
   var done = 0
@@ -94,7 +94,7 @@ pub fn Sparse.write(edit self, start: Offset, bytes: [u8]) {
 }
 
 // Whether it has these bytes from start on, and is otherwise as it was.
-pub spec fn Sparse.has_written(self, start: Int, bytes: [u8], before: Sparse) -> Bool {
+internal spec fn Sparse.has_written(self, start: Int, bytes: [u8], before: Sparse) -> Bool {
   every offset: Int {
     @byte_at(offset)
       == if start <= offset < start + bytes.size {
@@ -135,7 +135,7 @@ fn Sparse.write_some(edit self, start: Offset, bytes: [u8]) -> Size {
 }
 
 // Drops the bytes from an offset on. Its time depends on the runs that go, and not on their gaps.
-pub fn Sparse.truncate(edit self, end: Offset) {
+internal fn Sparse.truncate(edit self, end: Offset) {
   claim every offset: Int {
     @byte_at(offset) == if offset < end { (old self).byte_at(offset) } else { none }
   }
@@ -183,7 +183,7 @@ fn Sparse.trim_run(edit self, span: Span, end: Offset) {
 }
 
 // Returns how much more room it would take to write all of a span.
-pub fn Sparse.missing(self, span: Span) -> Offset {
+internal fn Sparse.missing(self, span: Span) -> Offset {
   claim result == @count_unwritten(span.start, span.end)
 
   var missing = span.size()
@@ -223,7 +223,7 @@ proof fn count_in_parts(sparse: Sparse, run: Int, gap: Int, rest: Int, end: Int)
 }
 
 // Returns the first run of stored bytes from an offset on.
-pub fn Sparse.next_stored(self, offset: Offset) -> Span? {
+internal fn Sparse.next_stored(self, offset: Offset) -> Span? {
   claim every at: Int {
     if at >= offset and @byte_at(at) is not none { result is some(span) and span.start <= at }
   }
