@@ -1,13 +1,10 @@
 // Grows a log into room that's freed a byte at a time, so that nearly every append cuts it.
 import stripes { Cluster, Layout, Stretch }
+import ./support/check { check }
 
 const capacity = 40_000
 const total = 3 * capacity
 const time_limit = 10s
-
-fn check(holds: Bool, what: Str) {
-  if not holds { panic("expected that {what}") }
-}
 
 fn layout() -> Layout { Layout([Stretch { start: 0, width: 3, stripe_size: 2 }]) }
 

@@ -1,12 +1,9 @@
 // Keeps a node under a limit, by relieving it after each of many small writes.
 import stripes { Cluster, Layout, Stretch }
+import ./support/check { check }
 
 const file_count = 100_000
 const time_limit = 10s
-
-fn check(holds: Bool, what: Str) {
-  if not holds { panic("expected that {what}") }
-}
 
 // Returns the files that moved, in order, and what each node stores at the end.
 fn write_and_relieve(limit: stripes.Offset) -> (List<Text>, List<Int>) {

@@ -2,6 +2,7 @@
 // This times each kind in both, where the large one has 100 times the files, and a log with 100
 // times the cuts and past shortenings. A call that visits or copies them all is far over the limit.
 import stripes { Cluster, Layout, Problem, Stretch }
+import ./support/check { check }
 
 const small_count = 400
 const large_count = 100 * small_count
@@ -47,11 +48,29 @@ fn full_cluster(count: Size) -> Cluster {
     put(edit cluster, "{2 * i}")
   }
 
-  if cluster.files["log"].placements.size < count / 2 { panic("the log should have many cuts") }
+  check(cluster.files["log"].placements.size >= count / 2, "the log has many cuts")
 
   // Whatever relieving a node costs the later calls should be timed too.
   for node in 0..cluster.nodes.size { relieve_in_vain(edit cluster, node) }
   cluster
+}
+
+// Makes a full cluster ready for a job. This isn't timed.
+fn set_up(job: Job, edit cluster: Cluster) {
+  match job {
+    :relief_of_one_file => cluster.shorten("log", 0)  // This makes room on every node.
+    :refused_relief => replace_log_with_small_files(edit cluster)
+    else => {}
+  }
+}
+
+// Otherwise `relieve` would try the log, and a restripe takes time for all of its file's cuts.
+fn replace_log_with_small_files(edit cluster: Cluster) {
+  size = cluster.size("log")
+  for i in 0..size {
+    cluster.shorten("log", size - i - 1)
+    put(edit cluster, "{2 * i + 1}")
+  }
 }
 
 fn run(job: Job, edit cluster: Cluster, turn: Size) {
@@ -81,23 +100,14 @@ fn run(job: Job, edit cluster: Cluster, turn: Size) {
     }
     :restripe_file => cluster.restripe(name)
     :idle_relief => _ = cluster.relieve(node, cluster.nodes[node].used)
-    :relief_of_one_file => {
-      cluster.shorten("log", 0)  // The first time, this makes room on every node.
-      _ = cluster.relieve(node, cluster.nodes[node].used - 1)
-    }
-    :refused_relief => {
-      for i in 0..size {  // The first time, small files take the log's place.
-        cluster.shorten("log", size - i - 1)
-        put(edit cluster, "{2 * i + 1}")
-      }
-
-      relieve_in_vain(edit cluster, node)
-    }
+    :relief_of_one_file => _ = cluster.relieve(node, cluster.nodes[node].used - 1)
+    :refused_relief => relieve_in_vain(edit cluster, node)
   }
 }
 
 // Returns the time of the fastest batch, since a busy machine can slow any one of them.
 fn time_of(job: Job, take cluster: Cluster) -> Duration {
+  set_up(job, edit cluster)
   var fastest = 1h
   for _ in 0..batches {
     start = Clock.monotonic()
