@@ -2,11 +2,11 @@
 part copying, fetch, objects, place_write, read, relieve, restripe, shorten, stale, terms, write
 
 import ./file { File, Place, places_differ }
-import ./layout { Layout, kib }
+import ./layout { Layout, Stretch, kib }
 import ./node { Node, NodeState }
 import ./placement {
   Move, NodeId, Placement, Placer, are_best, are_in_order, are_planned, are_rising, count_cuts,
-  count_eligible, first_part_is_no_cut, has_offset, is_best, is_carried, is_moved, size_of,
+  count_eligible, each_part_cuts_at_most_once, has_offset, is_best, is_carried, is_moved, size_of,
 }
 import ./plan { Extent, ObjectId, Plan, Reply, Request, WrongReplies, size_before, total_size }
 import ./sparse { Span }

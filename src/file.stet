@@ -61,14 +61,6 @@ internal fn File.place_from(edit self, start: Offset, take placement: Placement)
 
 internal fn File.clear_placement(edit self, index: Size) { @placements[index] = none }
 
-// Returns what has to be placed for an offset to get new nodes. That's its stretch if it has none,
-// and otherwise the rest of that, which a cut has to part from it.
-internal fn File.part_for(self, offset: Offset) -> Stretch {
-  index = @layout.stretch_at(offset)
-  stretch = @layout.stretches[index]
-  if @placements[index] is none { stretch } else { Stretch { ..stretch, start: offset } }
-}
-
 internal fn File.grow_to(edit self, size: Offset) { @size = max(@size, size) }
 
 // Gives the file a smaller size. It drops each cut at or past that, and takes the nodes from the
@@ -194,23 +186,6 @@ internal fn File.plan(self, span: Span) -> Plan {
   Plan(span, holes, extents)
 }
 
-// Plans an append as if its first stretch were cut at an offset, so that the rest of that is a
-// hole. Cutting a copy of the file would take longer with each cut that it has.
-internal fn File.plan_with_cut(self, span: Span, cut: Offset) -> Plan {
-  proved require @has_no_nodes_past_end() and @size <= span.start <= cut < span.end
-  proved require @placement_at(cut) is not none
-
-  claim result.span == span and @are_to_place(result.holes, span)
-  claim result.extents == @plan(Span { start: span.start, end: cut }).extents
-  claim total_size(result.extents) + size_of(result.holes) <= span.size()
-  claim result.holes.first()?.start == cut
-  claim every at in cut..span.end { has_offset(result.holes, at) }
-
-  rest = Span { start: cut, end: min(span.end, @layout.end_of(@layout.stretch_at(cut))) }
-  later = @plan(Span { start: rest.end, end: span.end })
-  Plan(span, [rest] + later.holes, @plan(Span { start: span.start, end: cut }).extents)
-}
-
 // Adds an extent for each column that has some of a span, which is all in one stretch.
 internal fn File.add_extents(
   self,
@@ -301,18 +276,6 @@ internal spec fn File.are_by_stretch(self, spans: [Span]) -> Bool {
     every j in 0..i {
       @layout.stretch_at(spans[j].start) < @layout.stretch_at(spans[i].start)
     }
-  }
-}
-
-// Whether the holes are in order, and each is all that a span has of a stretch with no nodes. The
-// first may instead start inside a stretch that has nodes, and then it's the rest after a cut.
-internal spec fn File.are_to_place(self, holes: [Span], span: Span) -> Bool {
-  @are_by_stretch(holes) and every turn, hole in holes {
-    @is_hole(hole, span)
-      or (turn == 0
-        and @placement_at(hole.start) is not none
-        and span.start <= hole.start < hole.end
-        and hole.end == min(span.end, @layout.end_of(@layout.stretch_at(hole.start))))
   }
 }
 

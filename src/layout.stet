@@ -64,6 +64,9 @@ pub fn Layout.stretch_at(self, offset: Offset) -> Size {
   @stretches.partition_point(stretch => stretch.start <= offset) - 1
 }
 
+// Returns the stretch that an offset is in.
+internal fn Layout.stretch_of(self, offset: Offset) -> Stretch { @stretches[@stretch_at(offset)] }
+
 // Returns the offset just past a stretch. The last one ends where offsets do.
 pub fn Layout.end_of(self, index: Size) -> Offset {
   @stretches.get(index + 1)?.start else Int.max_value()
@@ -116,11 +119,6 @@ internal fn Layout.count_before(self, offset: Offset) -> Size {
   claim every index, stretch in @stretches.value { (stretch.start < offset) == (index < result) }
 
   @stretches.partition_point(stretch => stretch.start < offset)
-}
-
-// The stretch that an offset is in.
-internal spec fn Layout.stretch_of(self, offset: Offset) -> Stretch {
-  @stretches[@stretch_at(offset)]
 }
 
 // Whether it's all of another stretch, or what's left of that after a cut.

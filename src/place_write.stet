@@ -1,6 +1,9 @@
 // Decides whether a write can be made, where it cuts, and which nodes its new stretches get.
 part of cluster
 
+// A stretch that a write has to find nodes for, and the span that the write stores in it.
+data NewStretch { stretch: Stretch, span: Span }
+
 // Checks that a write can be made, and chooses nodes for the stretches that need them.
 fn Cluster.place_write(self, file: File, plan: Plan) -> List<Move> fails Problem {
   spec span = plan.span
@@ -70,16 +73,54 @@ fn Cluster.place_write(self, file: File, plan: Plan) -> List<Move> fails Problem
   if plan.span.start < file.size {
     @check_available(plan)
     @check_room(plan)
-    return @place_holes(file, plan, may_cut: false)
+    return @place_stretches(file, unplaced_stretches(file, plan), plan.extents, may_cut: false)
   }
 
   cut = @first_refused(plan)
   prove @are_available(file, span.start, cut)
-  if cut == plan.span.end { return @place_holes(file, plan, may_cut: true) }
+  if cut == plan.span.end {
+    return @place_stretches(file, unplaced_stretches(file, plan), plan.extents, may_cut: true)
+  }
 
-  // The rest of the stretch is then placed like any other that has no nodes.
+  // The bytes before the cut go to the nodes that they have, and all of the others need new ones.
   prove file.locate(cut) is not none
-  @place_holes(file, file.plan_with_cut(plan.span, cut), may_cut: true)
+  before_cut = file.plan(Span { start: plan.span.start, end: cut })
+  after_cut = stretches_from(cut, plan.span.end, file.layout)
+  prove total_size(before_cut.extents) <= cut - span.start by {
+    prove size_of(before_cut.holes) >= 0
+  }
+
+  @place_stretches(file, after_cut, before_cut.extents, may_cut: true)
+}
+
+// Lists the stretches with no nodes that a write reaches.
+fn unplaced_stretches(file: File, plan: Plan) -> List<NewStretch> {
+  plan.holes.map(hole => NewStretch { stretch: file.layout.stretch_of(hole.start), span: hole })
+}
+
+// Lists the stretches from a cut to the end of a write. It doesn't make the cut, since the write
+// may still fail, and cutting a copy of the file would take longer with each cut that it has.
+fn stretches_from(cut: Offset, end: Offset, layout: Layout) -> List<NewStretch> {
+  proved require cut < end
+
+  claim are_spanning(result, cut, end) and are_laid_out(result, layout)
+  claim result.count(new => layout.is_cut_by(new.stretch)) <= 1
+
+  var found = List<NewStretch>(), start = cut
+  while start < end {
+    invariant cut <= start <= end
+      and are_spanning(found, cut, start)
+      and are_laid_out(found, layout)
+    invariant found.count(new => layout.is_cut_by(new.stretch)) <= 1
+    invariant found.is_empty() or start == end or layout.stretch_of(start).start == start
+
+    index = layout.stretch_at(start)
+    span = Span { start, end: min(layout.end_of(index), end) }
+    found.push(NewStretch { stretch: Stretch { ..layout.stretches[index], start }, span })
+    start = span.end
+  }
+
+  found
 }
 
 // Checks that there's room for a write on each node that already has a part of it.
@@ -110,22 +151,28 @@ fn Cluster.first_refused(self, plan: Plan) -> Offset {
   first
 }
 
-// Chooses nodes for a write's holes: the stretches that it's the first to reach, and the rest of
-// one that it cuts. The room that its extents are going to take isn't on offer.
-fn Cluster.place_holes(self, file: File, plan: Plan, may_cut: Bool) -> List<Move> fails Problem {
-  spec rooms = @eligible_rooms(plan.extents)
+// Chooses nodes for a write's new stretches. The room that it takes in the extents that already
+// have nodes isn't on offer.
+fn Cluster.place_stretches(
+  self,
+  file: File,
+  wanted: [NewStretch],
+  extents: [Extent],
+  may_cut: Bool,
+) -> List<Move> fails Problem {
+  spec rooms = @eligible_rooms(extents)
   spec layout = file.layout
-  spec is_cut = plan.holes.first() is some(first) and file.placement_at(first.start) is not none
 
-  proved require file.are_to_place(plan.holes, plan.span)
+  proved require are_laid_out(wanted, layout)
 
   claim succeeds or fails :no_room
   claim if succeeds {
-    count_cuts(result, file.layout) < max(@nodes.size, 1) + if is_cut { 1 } else { 0 }
+    count_cuts(result, layout)
+      < max(@nodes.size, 1) + wanted.count(new => layout.is_cut_by(new.stretch))
   }
 
   claim if fails and may_cut {
-    @eligible_rooms([]).sum() < total_size(plan.extents) + size_of(plan.holes)
+    @eligible_rooms([]).sum() < total_size(extents) + room_needed(wanted)
   }
 
   claim if succeeds {
@@ -133,63 +180,68 @@ fn Cluster.place_holes(self, file: File, plan: Plan, may_cut: Bool) -> List<Move
   }
 
   claim if succeeds {
-    every move in result { is_for_a_hole(move, file, plan.holes) }
+    every move in result { is_for_one_of(move, wanted) }
   }
 
   claim if succeeds {
-    every hole in plan.holes {
-      any move in result { move.stretch == file.part_for(hole.start) }
+    every new in wanted {
+      any move in result { move.stretch == new.stretch }
     }
   }
 
   claim if succeeds {
-    every at: Offset { is_carried(at, result) == has_offset(plan.holes, at) }
+    every at: Offset { is_carried(at, result) == is_written(at, wanted) }
   }
 
-  claim if succeeds and (not may_cut or result.size <= plan.holes.size) {
-    are_uncut(result, plan.holes, file)
+  claim if succeeds {
+    every at: Offset {
+      if is_written(at, wanted) { is_moved(at, result, layout) }
+    }
   }
 
-  claim if plan.holes is [hole] and (fails or result.size > 1) {
-    is_best([], file.part_for(hole.start), [hole], rooms)
+  claim if succeeds and (not may_cut or result.size <= wanted.size) { are_uncut(result, wanted) }
+
+  claim if wanted is [new] and (fails or result.size > 1) {
+    is_best([], new.stretch, [new.span], rooms)
   }
 
-  if plan.holes.is_empty() { return [] }
+  if wanted.is_empty() { return [] }
 
-  var placer = Placer(@offers(plan.extents), @placements_made)
-  for done, hole in plan.holes {
+  var placer = Placer(@offers(extents), @placements_made)
+  for done, new in wanted {
     invariant placer.first_offers == rooms and placer.first_serial == @placements_made
     invariant every at: Offset {
-      is_carried(at, placer.moves) == has_offset(plan.holes[..done], at)
+      is_carried(at, placer.moves) == is_written(at, wanted[..done])
     }
 
-    invariant count_cuts(placer.moves, file.layout) + max(count_eligible(placer.offers), 1)
-      <= max(@nodes.size, 1) + if is_cut and done > 0 { 1 } else { 0 }
+    invariant count_cuts(placer.moves, layout) + max(count_eligible(placer.offers), 1)
+      <= max(@nodes.size, 1) + wanted[..done].count(earlier => layout.is_cut_by(earlier.stretch))
     invariant file.can_make(placer.moves) and every move in placer.moves {
-      is_for_a_hole(move, file, plan.holes)
+      is_for_one_of(move, wanted)
         and done > 0
-        and layout.stretch_at(move.stretch.start) <= layout.stretch_at(plan.holes[done - 1].start)
+        and layout.stretch_at(move.stretch.start)
+          <= layout.stretch_at(wanted[done - 1].stretch.start)
     }
 
-    invariant every earlier in plan.holes[..done] {
-      any move in placer.moves { move.stretch == file.part_for(earlier.start) }
+    invariant every earlier in wanted[..done] {
+      any move in placer.moves { move.stretch == earlier.stretch }
     }
 
     invariant if not may_cut or placer.moves.size <= done {
-      are_uncut(placer.moves, plan.holes[..done], file)
+      are_uncut(placer.moves, wanted[..done])
     }
 
     invariant if done == 1 and placer.moves.size > 1 {
-      is_best([], file.part_for(plan.holes[0].start), [plan.holes[0]], rooms)
+      is_best([], wanted[0].stretch, [wanted[0].span], rooms)
     }
 
     invariant if done == 0 { placer.moves.is_empty() and placer.offers == rooms }
-    invariant placer.offers.sum() + total_size(plan.extents) + size_of(plan.holes[..done])
+    invariant placer.offers.sum() + total_size(extents) + room_needed(wanted[..done])
       >= @eligible_rooms([]).sum()
 
     spec before = placer.moves
-    if not placer.add(file.part_for(hole.start), [hole], may_cut) { fail :no_room }
-    proof first_part_is_no_cut(before, placer.moves, layout)
+    if not placer.add(new.stretch, [new.span], may_cut) { fail :no_room }
+    proof each_part_cuts_at_most_once(before, placer.moves, layout)
   }
 
   placer.into_moves()
@@ -217,18 +269,43 @@ fn Cluster.growth(self, extent: Extent) -> Offset {
   @nodes[extent.node].object(extent.object).missing(extent.span)
 }
 
-// Whether a move is of what has to be placed for one of the holes, or starts inside that hole.
-spec fn is_for_a_hole(move: Move, file: File, holes: [Span]) -> Bool {
-  any hole in holes {
-    move.stretch.start == file.part_for(hole.start).start
-      or hole.start <= move.stretch.start < hole.end
+// Whether each is part of its own stretch of the layout, in order, and has all of its span.
+spec fn are_laid_out(wanted: [NewStretch], layout: Layout) -> Bool {
+  every turn, new in wanted {
+    index = layout.stretch_at(new.stretch.start)
+    new.stretch.is_part_of(layout.stretches[index])
+      and new.stretch.start <= new.span.start < new.span.end <= layout.end_of(index)
+      and every earlier in 0..turn { layout.stretch_at(wanted[earlier].stretch.start) < index }
   }
 }
 
-// Whether there's one move for each hole, which has all of it.
-spec fn are_uncut(moves: [Move], holes: [Span], file: File) -> Bool {
-  moves.size == holes.size and every turn, hole in holes {
-    moves[turn].stretch == file.part_for(hole.start) and moves[turn].spans == [hole]
+// Whether they begin at start, and their spans have just the bytes from there to end.
+spec fn are_spanning(wanted: [NewStretch], start: Int, end: Int) -> Bool {
+  (wanted.first()?.stretch.start else end) == start
+    and room_needed(wanted) == end - start
+    and (every new in wanted { start <= new.stretch.start and new.span.end <= end })
+    and every at in start..end { is_written(at, wanted) }
+}
+
+spec fn room_needed(wanted: [NewStretch]) -> Int {
+  wanted.sum(new => new.span.end - new.span.start)
+}
+
+spec fn is_written(at: Int, wanted: [NewStretch]) -> Bool {
+  any new in wanted { new.span.start <= at < new.span.end }
+}
+
+// Whether a move starts where one of the new stretches does, or at a byte that's written there.
+spec fn is_for_one_of(move: Move, wanted: [NewStretch]) -> Bool {
+  any new in wanted {
+    move.stretch.start == new.stretch.start or new.span.start <= move.stretch.start < new.span.end
+  }
+}
+
+// Whether there's one move for each new stretch, which has all of it.
+spec fn are_uncut(moves: [Move], wanted: [NewStretch]) -> Bool {
+  moves.size == wanted.size and every turn, new in wanted {
+    moves[turn].stretch == new.stretch and moves[turn].spans == [new.span]
   }
 }
 

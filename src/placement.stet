@@ -553,12 +553,10 @@ proof fn fewer_are_eligible(before: [Int], after: [Int], node: Int) {
   }
 }
 
-// The first of a stretch's parts makes no cut, unless it's itself the rest of a stretch.
-internal proof fn first_part_is_no_cut(before: [Move], after: [Move], layout: Layout) {
+// Each of a stretch's later parts adds at most one cut to any that its first part makes.
+internal proof fn each_part_cuts_at_most_once(before: [Move], after: [Move], layout: Layout) {
   require before.is_prefix_of(after) and before.size < after.size
 
-  spec first = after[before.size].stretch
-
   claim count_cuts(after, layout) - count_cuts(before, layout)
-    < after.size - before.size + if first == layout.stretch_of(first.start) { 0 } else { 1 }
+    < after.size - before.size + count_cuts([after[before.size]], layout)
 }

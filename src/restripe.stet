@@ -290,7 +290,7 @@ fn Cluster.plan_moves(self, file: File, away_from: NodeId?) -> List<Move> fails 
 
     spec before = placer.moves
     if not placer.add(stretch, spans, may_cut: true) { fail :no_room }
-    proof first_part_is_no_cut(before, placer.moves, file.layout)
+    proof each_part_cuts_at_most_once(before, placer.moves, file.layout)
   }
 
   placer.into_moves()
