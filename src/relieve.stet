@@ -4,7 +4,13 @@ part of cluster
 // Lists the files that have a stretch on a node, by most bytes there and then by name.
 pub fn Cluster.files_on(self, node: NodeId) -> List<Text> fails Problem {
   @check_exists(node)
-  @holdings_on(node).map(holding => holding.name)
+  var holdings = @files.filter_map((name, file) => {
+    bytes = try @bytes_on(node, file)
+    Holding(name, bytes)
+  })
+
+  holdings.sort()
+  holdings.map(holding => holding.name)
 }
 
 // Restripes files away from a crowded node until it holds at most limit bytes, and returns their
@@ -21,9 +27,7 @@ pub fn Cluster.relieve(edit self, node: NodeId, limit: Offset) -> List<Text> fai
 
   @check_exists(node)
   if @nodes[node].used <= limit { return [] }
-  if not @tallies.has(node) {
-    @tallies[node] = Tally(@holdings_on(node), @nodes[node].used)
-  }
+  if not @tallies.has(node) { @tallies[node] = @first_tally(node) }
 
   var moved = List<Text>(), first_problem: Problem? = none, last: Holding? = none
   while @nodes[node].used > limit {
@@ -45,7 +49,7 @@ pub fn Cluster.relieve(edit self, node: NodeId, limit: Offset) -> List<Text> fai
       fail first_problem else panic("a node is empty once all of its files have moved")
     }
 
-    if @bytes_on(node, @files[holding.name]) != holding.bytes { panic("a tally is up to date") }
+    if @bytes_on(node, @files[holding.name]) != holding.bytes() { panic("a tally is up to date") }
     proof still_stores_nothing(old self, self, node, @files[holding.name])
     prove if (old @files).get(holding.name) is some(was) { (old self).stored_on(node, was) != 0 }
     last = holding
@@ -77,15 +81,18 @@ fn update_tallies(edit tallies: Map<NodeId, Tally>, nodes: [Node], name: Str) {
   for node, edit tally in tallies { tally.update(name, nodes[node].used) }
 }
 
-// Lists those files in the same order, each with how many bytes it stores on the node.
-fn Cluster.holdings_on(self, node: NodeId) -> List<Holding> {
-  claim every holding in result {
-    @files.get(holding.name) is some(file) and holding.bytes == @stored_on(node, file)
+// Counts what each file stores on a node. That visits every file, so it's done just once.
+fn Cluster.first_tally(self, node: NodeId) -> Tally {
+  claim every name: Text {
+    result.bytes_of(name) == if @files.get(name) is some(file) { @stored_on(node, file) } else { 0 }
   }
 
-  var found = @files.filter_map((name, file) => Holding { bytes: try @bytes_on(node, file), name })
-  found.sort_by(holding => (-holding.bytes, holding.name[..]))
-  found
+  var tally = Tally(@nodes[node].used)
+  for name, file in @files {
+    if @bytes_on(node, file) is some(bytes) { tally.add(name, bytes) }
+  }
+
+  tally
 }
 
 // Returns none if the file has no stretch on the node.

@@ -1,24 +1,35 @@
-// The files that store bytes on one node, by most bytes there and then by name.
+// The files that store bytes on one node, in the order that `relieve` tries them.
 import sorted { SortedMap }
 import ./striping { Offset }
 
-// How many bytes a file stores on the node.
-internal data Holding { bytes: Int, name: Text }
+// How many bytes a file stores on a node. Holdings are ordered by their fields, so the one with the
+// most bytes comes first, and a tie goes by name.
+internal type Holding { negated_bytes: Int, internal readonly name: Text }
+
+Holding is Ordered
+
+internal fn Holding.new(take name: Text, bytes: Int) -> Holding {
+  Holding { negated_bytes: -bytes, name }
+}
+
+internal fn Holding.bytes(self) -> Int { -@negated_bytes }
 
 internal type Tally {
   internal readonly used: Offset,  // What the node stored when this was last updated.
-  holdings: Map<Text, Int> = Map(),
-  order: SortedMap<(Int, Text), ()> = SortedMap.new(),  // Each holding is negated, to put it first.
+  bytes: Map<Text, Int> = Map(),
+  holdings: SortedMap<Holding, ()> = SortedMap.new(),
 }
-  claim @order.is_valid()
-  claim every name, bytes in @holdings { bytes > 0 and @order.has((-bytes, name)) }
-  claim every entry in @order.entries() { @holdings.get(entry.key.1) == -entry.key.0 }
+  claim @holdings.is_valid()
+  claim every name, count in @bytes {
+    count > 0 and @holdings.has(Holding { negated_bytes: -count, name })
+  }
 
-internal fn Tally.new(holdings: [Holding], used: Offset) -> Tally {
-  var tally = Tally { used }
-  for holding in holdings { tally.add(holding.name, holding.bytes) }
-  tally
-}
+  claim every entry in @holdings.entries() { @bytes.get(entry.key.name) == entry.key.bytes() }
+
+// Starts a tally with no files yet, for a node that stores so many bytes.
+internal fn Tally.new(used: Offset) -> Tally { Tally { used } }
+
+internal spec fn Tally.bytes_of(self, name: Str) -> Int { @bytes.get(name) else 0 }
 
 // Takes what the node stores now, given that only one file has changed since the last update.
 internal fn Tally.update(edit self, name: Str, used: Offset) {
@@ -26,27 +37,27 @@ internal fn Tally.update(edit self, name: Str, used: Offset) {
   @used = used
 }
 
-fn Tally.add(edit self, name: Str, change: Int) {
-  var bytes = change
-  if @holdings.swap_remove(name) is some(before) {
-    _ = @order.remove((-before, name))
-    bytes += before
+// Adds to a file's bytes, or takes from them. A file with none left is dropped.
+internal fn Tally.add(edit self, name: Str, change: Int) {
+  var count = change
+  if @bytes.swap_remove(name) is some(before) {
+    _ = @holdings.remove(Holding(name, before))
+    count += before
   }
 
-  if bytes > 0 {
-    @holdings[name] = bytes
-    _ = @order.put((-bytes, name), ())
+  if count > 0 {
+    @bytes[name] = count
+    _ = @holdings.put(Holding(name, count), ())
   }
 }
 
 // Returns the first holding of at most so many bytes that comes after another, which may have gone.
 internal fn Tally.next(self, after: Holding?, at_most: Offset) -> Holding? {
   claim if result is some(holding) {
-    holding.bytes > 0 and @holdings.get(holding.name) == holding.bytes
+    holding.bytes() > 0 and @bytes_of(holding.name) == holding.bytes()
   }
 
-  var rest = @order.iter().at_least((-at_most, ""))
-  if after is some(last) { rest = rest.greater_than((-last.bytes, last.name)) }
-  entry = try rest.next()
-  Holding { bytes: -entry.key.0, name: entry.key.1 }
+  var rest = @holdings.iter().at_least(Holding("", at_most))
+  if after is some(last) { rest = rest.greater_than(last) }
+  rest.next()?.key
 }
