@@ -1,5 +1,17 @@
 // Files, and the nodes that keep them. A call makes all of its checks before it changes anything.
-part copying, fetch, objects, place_write, read, relieve, restripe, shorten, stale, terms, write
+part copying
+part counting
+part counting_proof
+part fetch
+part objects
+part place_write
+part read
+part relieve
+part restripe
+part shorten
+part stale
+part terms
+part write
 
 import ./file { File, Place, places_differ }
 import ./layout { Layout, Stretch, kib }
@@ -41,7 +53,8 @@ pub type Cluster {
   claim every pub method { @follows(old self) }
   claim every _, file in @files { file.are_shortenings_in_order(@version) }
 
-  // A call that changes what a node stores has to update its tally.
+  // A tally is never out of date, so a call that changes what a node stores has to update it.
+  claim every node, tally in @tallies { is_tally_of(node, tally, @files, @nodes) }
   claim every node, tally in @tallies { node < @nodes.size and tally.used == @nodes[node].used }
 
   // A node that's down stays down until it's told otherwise.
@@ -158,6 +171,7 @@ pub fn Cluster.remove(edit self, name: Str) fails Problem {
   file = @files.swap_remove(name) else fail :no_such_file
   remove_stretches(edit @nodes, file, start: 0)
   update_tallies(edit @tallies, @nodes, name)
+  proof tallies_stay_right(old self, @tallies, @files, @nodes, name)
 }
 
 pub fn Cluster.size(self, name: Str) -> Offset fails Problem { @file(name).size }

@@ -119,7 +119,7 @@ pub fn File.locate(self, offset: Offset) -> Place? {
     }
   }
 
-  claim if result is some(place) { @owns(place.object) }
+  claim if result is some(place) { @owns(place.node, place.object) }
 
   index = @layout.stretch_at(offset)
   placement = try @placements[index]
@@ -293,7 +293,7 @@ spec fn File.is_needed(self, extent: Extent, span: Span) -> Bool {
 
 // Whether an extent has only bytes of the span, and has each where `locate` says that it is.
 internal spec fn File.is_exact(self, extent: Extent, span: Span) -> Bool {
-  @owns(extent.object)
+  @owns(extent.node, extent.object)
     and extent.column < extent.striping.width
     and every offset: Offset { @agrees_at(offset, extent, span) }
 }
@@ -468,8 +468,12 @@ internal spec fn File.is_within(self, node_count: Int, serial_count: Int) -> Boo
   }
 }
 
-internal spec fn File.owns(self, object: ObjectId) -> Bool {
-  @placement_at(object.stretch_start)?.serial == object.serial
+// Whether an object on a node is that of one of its stretches.
+internal spec fn File.owns(self, node: NodeId, object: ObjectId) -> Bool {
+  @layout.stretch_of(object.stretch_start).start == object.stretch_start
+    and @placement_at(object.stretch_start) is some(placement)
+    and placement.serial == object.serial
+    and placement.nodes.has(node)
 }
 
 // Whether two files have no serial number in common.

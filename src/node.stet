@@ -98,14 +98,17 @@ internal fn Node.object(self, id: ObjectId) -> read Sparse { @objects[id] }
 // How many bytes it stores for an object.
 internal spec fn Node.object_size(self, id: ObjectId) -> Int { @objects.get(id)?.size else 0 }
 
-// An offset at which an object has a byte, if it has any.
-internal spec fn Node.some_offset(self, id: ObjectId) -> Offset {
-  claim @object_size(id) == 0 or @byte_at(id, result) is not none
-  claim if @object_size(id) == 0 {
-    every at: Offset { @byte_at(id, at) is none }
-  }
+internal spec fn Node.object_ids(self) -> [ObjectId] {
+  claim result.all_distinct(id => id) and @used == result.sum(id => @object_size(id))
+  claim every id: ObjectId { result.has(id) or @object_size(id) == 0 }
 
-  @objects.get(id)?.some_offset() else 0
+  @objects.entry_list().map(entry => entry.key)
+}
+
+internal proof fn Node.size_counts_bytes(self, id: ObjectId) {
+  claim @object_size(id) == range_list(0, 1 << 63).count(offset => @byte_at(id, offset) is not none)
+
+  if @objects.get(id) is some(object) { object.size_counts_bytes() }
 }
 
 // The byte that was last written at an offset of an object, if any was.

@@ -53,9 +53,9 @@ fn add_objects(edit nodes: [Node], id: ObjectId, placement: Placement) {
 
 // Takes each stretch that starts at or past an offset off its nodes.
 fn remove_stretches(edit nodes: [Node], file: File, start: Offset) {
-  claim only_own_bytes_differ(file, nodes, old nodes)
   claim every place: Place {
-    place.object.stretch_start >= start or byte_in(place, nodes) == byte_in(place, old nodes)
+    is_removed = file.owns(place.node, place.object) and place.object.stretch_start >= start
+    byte_in(place, nodes) == if is_removed { none } else { byte_in(place, old nodes) }
   }
 
   claim every at: Offset {
@@ -63,10 +63,11 @@ fn remove_stretches(edit nodes: [Node], file: File, start: Offset) {
   }
 
   for index in file.layout.count_before(start)..file.placements.size {
-    invariant every at: Offset {
-      file.layout.stretch_of(at).start < start
-        or file.layout.stretch_at(at) >= index
-        or byte_of(file, at, nodes) is none
+    invariant every place: Place {
+      is_removed = file.owns(place.node, place.object)
+        and place.object.stretch_start >= start
+        and file.layout.stretch_at(place.object.stretch_start) < index
+      byte_in(place, nodes) == if is_removed { none } else { byte_in(place, old nodes) }
     }
 
     placement = file.placements[index] else continue
@@ -76,14 +77,18 @@ fn remove_stretches(edit nodes: [Node], file: File, start: Offset) {
 
 fn remove_objects(edit nodes: [Node], id: ObjectId, placement: Placement) {
   claim every place: Place {
-    place.object == id or byte_in(place, nodes) == byte_in(place, old nodes)
+    is_removed = place.object == id and placement.nodes.has(place.node)
+    byte_in(place, nodes) == if is_removed { none } else { byte_in(place, old nodes) }
   }
 
-  claim every place: Place {
-    if place.object == id and placement.nodes.has(place.node) { byte_in(place, nodes) is none }
-  }
+  for done, node in placement.nodes {
+    invariant every place: Place {
+      is_removed = place.object == id and placement.nodes[..done].has(place.node)
+      byte_in(place, nodes) == if is_removed { none } else { byte_in(place, old nodes) }
+    }
 
-  for node in placement.nodes { nodes[node].remove_object(id) }
+    nodes[node].remove_object(id)
+  }
 }
 
 // Has the nodes of the stretch that a file ends in drop its bytes from that end on.

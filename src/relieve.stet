@@ -22,43 +22,45 @@ pub fn Cluster.relieve(edit self, node: NodeId, limit: Offset) -> List<Text> fai
 
   // A file that stores no bytes on the node is left as it was.
   claim every name, file in old @files {
-    if (old self).stored_on(node, file) == 0 { @files.get(name) == file }
+    if stored_on(node, file, old @nodes) == 0 { @files.get(name) == file }
   }
 
   @check_exists(node)
   if @nodes[node].used <= limit { return [] }
   if not @tallies.has(node) { @tallies[node] = @first_tally(node) }
 
-  var moved = List<Text>(), first_problem: Problem? = none, last: Holding? = none
+  var moved = List<Text>()
   while @nodes[node].used > limit {
-    invariant every other, file in old @files {
-      @files.get(other) is some(now) and now.has_grown_from(file) and now.uncut == file.uncut
+    invariant @is_relieved_from(old self, node)
+
+    largest = @tallies[node].largest() else panic("each byte on a node is some file's")
+    prove stored_by(@files.get(largest.name), node, @nodes) > 0
+    @restripe(largest.name, away_from: node) catch problem {
+      moved += @move_files_after(largest, node, limit)
+      if @nodes[node].used <= limit { return moved }
+      fail problem
     }
 
-    invariant @follows(old self)
-    invariant every other, file in old @files {
-      if (old self).stored_on(node, file) == 0 {
-        @files.get(other) == file and has_same_objects(file, @nodes, old @nodes)
-      }
-    }
+    moved.push(largest.name)
+  }
 
-    // A file with more here than the others have room for can't move. It's only worth trying for
-    // its problem.
-    at_most = if first_problem is none { @nodes[node].used } else { @room_beside(node) }
-    holding = @tallies[node].next(last, at_most) else {
-      fail first_problem else panic("a node is empty once all of its files have moved")
-    }
+  moved
+}
 
-    if @bytes_on(node, @files[holding.name]) != holding.bytes() { panic("a tally is up to date") }
-    proof still_stores_nothing(old self, self, node, @files[holding.name])
-    prove if (old @files).get(holding.name) is some(was) { (old self).stored_on(node, was) != 0 }
-    last = holding
-    @restripe(holding.name, away_from: node) catch problem {
-      first_problem = first_problem else problem
-      continue
-    }
+// Goes on from a file that can't move, and returns the names of the later ones that did. It stops
+// when the node is within its limit, or no file is left to try.
+fn Cluster.move_files_after(edit self, stuck: Holding, node: NodeId, limit: Offset) -> List<Text> {
+  claim @is_relieved_from(old self, node)
 
-    moved.push(holding.name)
+  var moved = List<Text>(), tried = copy stuck
+  while @nodes[node].used > limit {
+    invariant @is_relieved_from(old self, node)
+
+    // A file with more here than the other nodes have room for can't move, so it isn't tried.
+    tried = @tallies[node].next(after: tried, at_most: @room_beside(node)) else break
+    prove stored_by(@files.get(tried.name), node, @nodes) > 0
+    @restripe(tried.name, away_from: node) catch _ { continue }
+    moved.push(tried.name)
   }
 
   moved
@@ -74,71 +76,21 @@ fn Cluster.room_beside(self, node: NodeId) -> Offset {
   room
 }
 
-// Puts down to one file all that the nodes have gained or lost since the last update.
-fn update_tallies(edit tallies: Map<NodeId, Tally>, nodes: [Node], name: Str) {
-  claim every node, tally in tallies { node < nodes.size and tally.used == nodes[node].used }
-
-  for node, edit tally in tallies { tally.update(name, nodes[node].used) }
-}
-
-// Counts what each file stores on a node. That visits every file, so it's done just once.
-fn Cluster.first_tally(self, node: NodeId) -> Tally {
-  claim every name: Text {
-    result.bytes_of(name) == if @files.get(name) is some(file) { @stored_on(node, file) } else { 0 }
-  }
-
-  var tally = Tally(@nodes[node].used)
-  for name, file in @files {
-    if @bytes_on(node, file) is some(bytes) { tally.add(name, bytes) }
-  }
-
-  tally
-}
-
-// Returns none if the file has no stretch on the node.
-fn Cluster.bytes_on(self, node: NodeId, file: File) -> Int? {
-  claim (result else 0) == @stored_on(node, file)
-
-  var bytes: Int? = none
-  for stretch, placed in file.placements {
-    invariant (bytes else 0)
-      == range_list(0, stretch).sum(index => @stretch_bytes(node, file, index))
-
-    if placed is some(placement) and placement.nodes.has(node) {
-      bytes = (bytes else 0) + @nodes[node].object(file.object(stretch, placement)).size
+// Whether files have only been restriped, and none that stored nothing on the node.
+spec fn Cluster.is_relieved_from(self, before: Cluster, node: NodeId) -> Bool {
+  @version >= before.version
+    and @placements_made >= before.placements_made
+    and have_same_states(@nodes, before.nodes)
+    and (every name: Text {
+      @files.has(name) == before.files.has(name)
+        and every at: Offset { @byte_at(name, at) == before.byte_at(name, at) }
+    })
+    and every name, file in before.files {
+      now = @files[name]
+      is_left_alone = now == file and stored_on(node, file, @nodes) == 0
+      now.has_grown_from(file)
+        and now.uncut == file.uncut
+        and (now == file or now.version > before.version)
+        and (is_left_alone or stored_on(node, file, before.nodes) != 0)
     }
-  }
-
-  bytes
-}
-
-// How many bytes of a file a node holds.
-spec fn Cluster.stored_on(self, id: Int, file: File) -> Int {
-  range_list(0, file.placements.size).sum(index => @stretch_bytes(id, file, index))
-}
-
-// A file that stored nothing on a node still doesn't, if its objects are as they were.
-proof fn still_stores_nothing(before: Cluster, after: Cluster, id: NodeId, file: File) {
-  claim if before.stored_on(id, file) == 0 and has_same_objects(file, after.nodes, before.nodes) {
-    after.stored_on(id, file) == 0
-  }
-
-  prove every index in 0..file.placements.size {
-    before.stretch_bytes(id, file, index) <= before.stored_on(id, file)
-  }
-
-  prove every index in 0..file.placements.size {
-    if before.stretch_bytes(id, file, index) == 0
-        and has_same_objects(file, after.nodes, before.nodes) {
-      after.stretch_bytes(id, file, index) == 0
-    }
-  } by {
-    if file.placements[index] is some(placement) and id < after.nodes.size {
-      spec object = file.object(index, placement)
-      spec offset = after.nodes[id].some_offset(object)
-      prove file.owns(object)
-      prove byte_in(Place { node: id, object, offset }, after.nodes)
-        == byte_in(Place { node: id, object, offset }, before.nodes)
-    }
-  }
 }

@@ -81,10 +81,23 @@ pub fn Cluster.restripe(edit self, name: Str, away_from: NodeId? = none) fails P
     }
   }
 
-  // Each other file's objects hold what they did.
+  // Each other file's objects hold what they did, and take the same room.
   claim every other_name, other in old @files {
     other_name == name or has_same_objects(other, @nodes, old @nodes)
   }
+
+  claim every other_name, other in old @files {
+    every node in 0..@nodes.size {
+      if other_name != name {
+        stored_on(node, other, @nodes) == stored_on(node, other, old @nodes)
+      }
+    }
+  } by {
+    stores_as_much(node, other, @nodes, old @nodes)
+  }
+
+  // If it changes the file at all, that's then newer than every reply so far.
+  claim @files.get(name) == (old @files).get(name) or @files[name].version > old @version
 
   before = copy @file(name)
   moves = @plan_moves(before, away_from)
@@ -102,7 +115,7 @@ pub fn Cluster.restripe(edit self, name: Str, away_from: NodeId? = none) fails P
 
   prove every at: Offset {
     if has_to_move(before.placement_at(at), away_from) and before.locate(at) is some(place) {
-      not after.owns(place.object)
+      not after.owns(place.node, place.object)
     }
   }
 
@@ -120,6 +133,7 @@ pub fn Cluster.restripe(edit self, name: Str, away_from: NodeId? = none) fails P
 
   @files[name] = after
   update_tallies(edit @tallies, @nodes, name)
+  proof tallies_stay_right(old self, @tallies, @files, @nodes, name)
   proof others_keep_their_bytes(old self, @files, @nodes, name)
   prove every at: Offset {
     byte_of(@files[name], at, @nodes) == byte_of(before, at, old @nodes)
@@ -152,7 +166,7 @@ spec fn Cluster.room_without(self, count: Int, id: Int, file: File, away_from: N
 // How many bytes of one stretch a node holds, if that stretch has to move.
 spec fn Cluster.moving_bytes(self, id: Int, file: File, index: Int, away_from: NodeId?) -> Int {
   placed = file.placements.get(index) else return 0
-  if has_to_move(placed, away_from) { @stretch_bytes(id, file, index) } else { 0 }
+  if has_to_move(placed, away_from) { stretch_bytes(id, file, index, @nodes) } else { 0 }
 }
 
 // Whether the eligible nodes together can't hold the bytes that have to move.
@@ -419,8 +433,17 @@ fn lift_stretches(edit nodes: [Node], file: File, away_from: NodeId?) -> List<No
     }
   }
 
+  // Their objects are left with nothing at all.
+  claim every place: Place {
+    if is_lifted(place, file.placements.size, file, away_from) { byte_in(place, nodes) is none }
+  }
+
   var in_transit = nodes.map(node => Node(node.capacity))
   for index, placed in file.placements {
+    invariant every place: Place {
+      if is_lifted(place, index, file, away_from) { byte_in(place, nodes) is none }
+    }
+
     invariant every at: Offset {
       if file.layout.stretch_at(at) < index and has_to_move(file.placement_at(at), away_from) {
         byte_of(file, at, in_transit) == byte_of(file, at, old nodes)
@@ -436,6 +459,14 @@ fn lift_stretches(edit nodes: [Node], file: File, away_from: NodeId?) -> List<No
   }
 
   in_transit
+}
+
+// Whether a place is in one of a file's first so many stretches, and that has to move.
+spec fn is_lifted(place: Place, count: Int, file: File, away_from: NodeId?) -> Bool {
+  start = place.object.stretch_start
+  file.owns(place.node, place.object)
+    and file.layout.stretch_at(start) < count
+    and has_to_move(file.placement_at(start), away_from)
 }
 
 // Copies the moves' bytes to their new nodes from where the source has them in transit. It frees

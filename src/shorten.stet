@@ -49,6 +49,7 @@ pub fn Cluster.shorten(edit self, name: Str, size: Offset) fails Problem {
   @files[name].shorten(size, @version)
   truncate_objects(edit @nodes, @files[name])
   update_tallies(edit @tallies, @nodes, name)
+  proof tallies_stay_right(old self, @tallies, @files, @nodes, name)
   prove every at: Offset {
     was = (old @files)[name]
     if was.layout.stretch_of(at).start < size { @files[name].is_same_at(at, was) }

@@ -17,7 +17,7 @@ internal type Sparse {
 }
   claim @runs.is_valid()
   claim @size == @runs.entries().sum(run => run.value.size)
-  claim every run in @runs.entries() { run.key >= 0 and run.value.size > 0 }
+  claim every run in @runs.entries() { 0 <= run.key < run.key + run.value.size <= Int.max_value() }
   claim every run in @runs.entries() {
     every later in @runs.entries() {
       later.key <= run.key or run.key + run.value.size <= later.key
@@ -37,16 +37,6 @@ internal spec fn Sparse.byte_at(self, offset: Int) -> u8? {
 
   run = try @runs.entries().first_where(each => covers(each, offset))
   run.value[offset - run.key]
-}
-
-// An offset at which it has a byte, if it has any.
-internal spec fn Sparse.some_offset(self) -> Offset {
-  claim @size == 0 or @byte_at(result) is not none
-  claim if @size == 0 {
-    every at: Offset { @byte_at(at) is none }
-  }
-
-  @runs.entries().first()?.key else 0
 }
 
 spec fn covers(run: Entry<Int, List<u8>>, offset: Int) -> Bool {
@@ -87,6 +77,8 @@ internal fn Sparse.read_into(self, start: Offset, edit out: [u8]) {
 }
 
 internal fn Sparse.write(edit self, start: Offset, bytes: [u8]) {
+  proved require start + bytes.size <= Int.max_value()
+
   claim @has_written(start, bytes, old self)
 
   var done = 0
@@ -107,7 +99,7 @@ internal spec fn Sparse.has_written(self, start: Int, bytes: [u8], before: Spars
 
 // Writes up to the next edge of a run, and returns how many bytes that was.
 fn Sparse.write_some(edit self, start: Offset, bytes: [u8]) -> Size {
-  proved require not bytes.is_empty()
+  proved require not bytes.is_empty() and start + bytes.size <= Int.max_value()
 
   claim 0 < result <= bytes.size and @has_written(start, bytes[..result], old self)
 
@@ -220,6 +212,37 @@ proof fn count_in_parts(sparse: Sparse, run: Int, gap: Int, rest: Int, end: Int)
   claim sparse.count_unwritten(run, end) == rest - gap + sparse.count_unwritten(rest, end)
 
   prove sparse.count_unwritten(gap, rest) == rest - gap
+}
+
+internal proof fn Sparse.size_counts_bytes(self) {
+  claim @size == range_list(0, 1 << 63).count(offset => @byte_at(offset) is not none)
+
+  @runs.is_ascending_when_valid()
+  count_from_run(self, 0, 0)
+}
+
+// From any start between a run and the one before it, just that run and the later ones are written.
+proof fn count_from_run(sparse: Sparse, first: Size, start: Int) {
+  spec runs = sparse.runs.entries()
+  spec end = 1 << 63
+
+  require first <= runs.size and start <= end
+  require every i, run in runs {
+    if i < first { run.key + run.value.size <= start } else { start <= run.key }
+  }
+
+  decreases runs.size - first
+
+  claim sparse.count_unwritten(start, end) == end - start - runs[first..].sum(run => run.value.size)
+
+  sparse.runs.is_ascending_when_valid()
+  if runs.get(first) is some(run) {
+    count_from_run(sparse, first + 1, run.key + run.value.size)
+    count_in_parts(sparse, start, start, run.key, end)
+    count_in_parts(sparse, run.key, run.key + run.value.size, run.key + run.value.size, end)
+  } else {
+    count_in_parts(sparse, start, start, end, end)
+  }
 }
 
 // Returns the first run of stored bytes from an offset on.

@@ -12,7 +12,7 @@ internal fn Holding.new(take name: Text, bytes: Int) -> Holding {
   Holding { negated_bytes: -bytes, name }
 }
 
-internal fn Holding.bytes(self) -> Int { -@negated_bytes }
+spec fn Holding.bytes(self) -> Int { -@negated_bytes }
 
 internal type Tally {
   internal readonly used: Offset,  // What the node stored when this was last updated.
@@ -29,16 +29,18 @@ internal type Tally {
 // Starts a tally with no files yet, for a node that stores so many bytes.
 internal fn Tally.new(used: Offset) -> Tally { Tally { used } }
 
-internal spec fn Tally.bytes_of(self, name: Str) -> Int { @bytes.get(name) else 0 }
-
 // Takes what the node stores now, given that only one file has changed since the last update.
 internal fn Tally.update(edit self, name: Str, used: Offset) {
+  claim @used == used and @has_added(name, used - old @used, old self)
+
   if used != @used { @add(name, used - @used) }
   @used = used
 }
 
 // Adds to a file's bytes, or takes from them. A file with none left is dropped.
 internal fn Tally.add(edit self, name: Str, change: Int) {
+  claim @has_added(name, change, old self)
+
   var count = change
   if @bytes.swap_remove(name) is some(before) {
     _ = @holdings.remove(Holding(name, before))
@@ -51,13 +53,27 @@ internal fn Tally.add(edit self, name: Str, change: Int) {
   }
 }
 
-// Returns the first holding of at most so many bytes that comes after another, which may have gone.
-internal fn Tally.next(self, after: Holding?, at_most: Offset) -> Holding? {
-  claim if result is some(holding) {
-    holding.bytes() > 0 and @bytes_of(holding.name) == holding.bytes()
-  }
+internal fn Tally.largest(self) -> Holding? {
+  claim if result is some(holding) { @has(holding) }
 
-  var rest = @holdings.iter().at_least(Holding("", at_most))
-  if after is some(last) { rest = rest.greater_than(last) }
-  rest.next()?.key
+  @holdings.first()?.key
+}
+
+// Returns the first holding of at most so many bytes that comes after another, which may have gone.
+internal fn Tally.next(self, after: Holding, at_most: Offset) -> Holding? {
+  claim if result is some(holding) { @has(holding) }
+
+  @holdings.iter().at_least(Holding("", at_most)).greater_than(after).first()?.key
+}
+
+internal spec fn Tally.bytes_of(self, name: Str) -> Int { @bytes.get(name) else 0 }
+
+internal spec fn Tally.has(self, holding: Holding) -> Bool {
+  holding.bytes() > 0 and @bytes_of(holding.name) == holding.bytes()
+}
+
+// Whether one file's bytes have changed by so many, and no other's have.
+internal spec fn Tally.has_added(self, name: Str, change: Int, before: Tally) -> Bool {
+  @bytes_of(name) == max(before.bytes_of(name) + change, 0)
+    and every other: Text { other == name or @bytes_of(other) == before.bytes_of(other) }
 }

@@ -20,8 +20,8 @@ spec fn uses_node(placed: Placement?, node: NodeId) -> Bool {
 }
 
 // How many bytes of one stretch a node holds.
-spec fn Cluster.stretch_bytes(self, id: Int, file: File, index: Int) -> Int {
-  node = @nodes.get(id) else return 0
+spec fn stretch_bytes(id: Int, file: File, index: Int, nodes: [Node]) -> Int {
+  node = nodes.get(id) else return 0
   placed = file.placements.get(index) else return 0
   placement = placed else return 0
   if not uses_node(placed, id) { return 0 }
@@ -29,6 +29,11 @@ spec fn Cluster.stretch_bytes(self, id: Int, file: File, index: Int) -> Int {
     stretch_start: file.layout.stretches[index].start,
     serial: placement.serial,
   })
+}
+
+// How many bytes of a file a node holds.
+spec fn stored_on(id: Int, file: File, nodes: [Node]) -> Int {
+  range_list(0, file.placements.size).sum(index => stretch_bytes(id, file, index, nodes))
 }
 
 spec fn ends_at_size(file: File, nodes: [Node]) -> Bool {
@@ -46,14 +51,14 @@ spec fn have_same_states(nodes: [Node], before: [Node]) -> Bool {
 // Whether nothing has changed outside a file's objects.
 spec fn only_own_bytes_differ(file: File, nodes: [Node], before: [Node]) -> Bool {
   every place: Place {
-    file.owns(place.object) or byte_in(place, nodes) == byte_in(place, before)
+    file.owns(place.node, place.object) or byte_in(place, nodes) == byte_in(place, before)
   }
 }
 
 // Whether nothing has changed inside a file's objects.
 spec fn has_same_objects(file: File, nodes: [Node], before: [Node]) -> Bool {
   every place: Place {
-    if file.owns(place.object) { byte_in(place, nodes) == byte_in(place, before) }
+    if file.owns(place.node, place.object) { byte_in(place, nodes) == byte_in(place, before) }
   }
 }
 
@@ -70,8 +75,8 @@ proof fn others_keep_their_bytes(
   }
 
   require every place: Place {
-    before.files[name].owns(place.object)
-      or files[name].owns(place.object)
+    before.files[name].owns(place.node, place.object)
+      or files[name].owns(place.node, place.object)
       or byte_in(place, nodes) == byte_in(place, before.nodes)
   }
 

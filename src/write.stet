@@ -103,6 +103,7 @@ pub fn Cluster.write(edit self, name: Str, offset: Offset, bytes: [u8]) fails Pr
 
   store(edit @nodes, edit @files[name], plan, moves, bytes)
   update_tallies(edit @tallies, @nodes, name)
+  proof tallies_stay_right(old self, @tallies, @files, @nodes, name)
   proof others_keep_their_bytes(old self, @files, @nodes, name)
   prove if is_append {
     keeps_its_places(@files[name], (old @files)[name], old @version, old @placements_made)
