@@ -18,21 +18,30 @@ fn Cluster.bytes_on(self, node: NodeId, file: File) -> Int? {
   bytes
 }
 
-// Counts what each file stores on a node. That visits every file, so it's done just once.
+// Lists, in order, a holding for each file that has a stretch on a node, even with no bytes there.
+fn Cluster.holdings_on(self, node: NodeId) -> List<Holding> {
+  claim every holding in result {
+    @files.get(holding.name) is some(file) and holding.bytes() == stored_on(node, file, @nodes)
+  }
+
+  claim every name, file in @files {
+    stored_on(node, file, @nodes) == 0 or any holding in result { holding.name == name }
+  }
+
+  var holdings = List<Holding>()
+  for name, file in @files {
+    if @bytes_on(node, file) is some(bytes) { holdings.push(Holding(name, bytes)) }
+  }
+
+  holdings.sort()
+  holdings
+}
+
+// This visits every file, so it's done just once for a node.
 fn Cluster.first_tally(self, node: NodeId) -> Tally {
   claim result.used == @nodes[node].used and is_tally_of(node, result, @files, @nodes)
 
-  var tally = Tally(@nodes[node].used)
-  for name, file in @files {
-    invariant every other: Text {
-      tally.bytes_of(other)
-        == if _rest.has(other) { 0 } else { stored_by(@files.get(other), node, @nodes) }
-    }
-
-    if @bytes_on(node, file) is some(bytes) { tally.add(name, bytes) }
-  }
-
-  tally
+  Tally(@holdings_on(node), @nodes[node].used)
 }
 
 // Puts down to one file all that the nodes have gained or lost since the last update. Counting that

@@ -4,13 +4,7 @@ part of cluster
 // Lists the files that have a stretch on a node, by most bytes there and then by name.
 pub fn Cluster.files_on(self, node: NodeId) -> List<Text> fails Problem {
   @check_exists(node)
-  var holdings = @files.filter_map((name, file) => {
-    bytes = try @bytes_on(node, file)
-    Holding(name, bytes)
-  })
-
-  holdings.sort()
-  holdings.map(holding => holding.name)
+  @holdings_on(node).map(holding => holding.name)
 }
 
 // Restripes files away from a crowded node until it holds at most limit bytes, and returns their

@@ -12,7 +12,7 @@ internal fn Holding.new(take name: Text, bytes: Int) -> Holding {
   Holding { negated_bytes: -bytes, name }
 }
 
-spec fn Holding.bytes(self) -> Int { -@negated_bytes }
+internal spec fn Holding.bytes(self) -> Int { -@negated_bytes }
 
 internal type Tally {
   internal readonly used: Offset,  // What the node stored when this was last updated.
@@ -26,26 +26,54 @@ internal type Tally {
 
   claim every entry in @holdings.entries() { @bytes.get(entry.key.name) == entry.key.bytes() }
 
-// Starts a tally with no files yet, for a node that stores so many bytes.
-internal fn Tally.new(used: Offset) -> Tally { Tally { used } }
+// It's quickest if the holdings are in order.
+internal fn Tally.new(holdings: [Holding], used: Offset) -> Tally {
+  proved require every one in holdings {
+    every other in holdings { one.name != other.name or one.bytes() == other.bytes() }
+  }
+
+  claim result.used == used
+  claim every holding in holdings { result.bytes_of(holding.name) == max(holding.bytes(), 0) }
+  claim every name: Text {
+    result.bytes_of(name) == 0 or any holding in holdings { holding.name == name }
+  }
+
+  var tally = Tally { used }
+  for done, holding in holdings {
+    invariant every earlier in holdings[..done] {
+      tally.bytes_of(earlier.name) == max(earlier.bytes(), 0)
+    }
+
+    invariant every name: Text {
+      tally.bytes_of(name) == 0 or any earlier in holdings[..done] { earlier.name == name }
+    }
+
+    tally.insert(holding.name, -holding.negated_bytes)
+  }
+
+  tally
+}
 
 // Takes what the node stores now, given that only one file has changed since the last update.
 internal fn Tally.update(edit self, name: Str, used: Offset) {
   claim @used == used and @has_added(name, used - old @used, old self)
 
-  if used != @used { @add(name, used - @used) }
+  if used == @used { return }
+  before = @remove(name)
+  @insert(name, before + (used - @used))
   @used = used
 }
 
-// Adds to a file's bytes, or takes from them. A file with none left is dropped.
-internal fn Tally.add(edit self, name: Str, change: Int) {
-  claim @has_added(name, change, old self)
+// Drops a file, and returns how many bytes it had.
+fn Tally.remove(edit self, name: Str) -> Int {
+  count = @bytes.swap_remove(name) else return 0
+  _ = @holdings.remove(Holding(name, count))
+  count
+}
 
-  var count = change
-  if @bytes.swap_remove(name) is some(before) {
-    _ = @holdings.remove(Holding(name, before))
-    count += before
-  }
+// Adds a file, unless it has no bytes.
+fn Tally.insert(edit self, name: Str, count: Int) {
+  proved require @bytes_of(name) == 0 or @bytes_of(name) == count
 
   if count > 0 {
     @bytes[name] = count
