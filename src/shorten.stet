@@ -42,8 +42,8 @@ pub fn Cluster.shorten(edit self, name: Str, size: Offset) fails Problem {
 
   if size >= @size(name) { return }
 
-  // Don't bind `file = @files[name]` and pass that. Since @nodes is edited while it's in use, an
-  // unoptimized build would copy the file, and each call would take time for all of its cuts.
+  // Don't pass `@file(name)` here, or a name for its result. That borrows the whole cluster, so to
+  // edit the nodes, an unoptimized build would first copy the file, with all of its cuts.
   remove_stretches(edit @nodes, @files[name], size)
   @version += 1
   @files[name].shorten(size, @version)
