@@ -334,7 +334,7 @@ internal fn place(
     offers.sum() == (old offers).sum() - size_of(spans)
   }
 
-  ranked = rank(offers)
+  var ranked = rank(offers)
   for width in reverse 1..=min(stretch.width, ranked.size) {
     invariant every wider in width + 1..=ranked.size {
       not fits(wider, ranked, stretch, spans, offers)
@@ -344,7 +344,8 @@ internal fn place(
     if any column in 0..width { shares[column] > offers[ranked[column]] } { continue }
     take_shares(shares, ranked[..width], edit offers)
     proof fewer_are_eligible(old offers, offers, ranked[0])
-    return Placement { serial, nodes: copy ranked[..width] }
+    ranked.truncate(width)
+    return Placement { serial, nodes: ranked }
   }
 
   none
