@@ -133,12 +133,11 @@ proof fn first_stretches_add_up(count: Size, file: File, id: NodeId, nodes: [Nod
     first_stretches_add_up(count - 1, file, id, nodes)
     if file.placements[count - 1] is some(placement)
         and node.object_ids().find(file.object(count - 1, placement)) is some(at) {
-      sum_differs_at(
-        node.object_ids(),
-        at,
-        object => size_in_first(count, file, id, node, object),
-        object => size_in_first(count - 1, file, id, node, object),
-      )
+      prove every i, object in node.object_ids() {
+        i == at
+          or size_in_first(count, file, id, node, object)
+            == size_in_first(count - 1, file, id, node, object)
+      }
     }
   }
 }

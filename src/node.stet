@@ -14,6 +14,7 @@ pub type Node {
   objects: Map<ObjectId, Sparse> = Map(),
 } where used <= capacity
   claim @used == @objects.values().sum(object => object.size)
+  claim every _, object in @objects { object.is_in_range() }
 
 internal fn Node.new(capacity: Offset) -> Node { Node { capacity } }
 

@@ -140,6 +140,8 @@ internal fn Extent.write_to(self, edit object: Sparse, start: Offset, bytes: [u8
     @span.start <= at < @span.end or object.byte_at(at) == (old object).byte_at(at)
   }
 
+  claim if (old object).is_in_range() { object.is_in_range() }
+
   spec var done: Int = @span.start
   @each_piece(piece => {
     invariant every offset: Offset {

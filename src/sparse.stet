@@ -17,7 +17,7 @@ internal type Sparse {
 }
   claim @runs.is_valid()
   claim @size == @runs.entries().sum(run => run.value.size)
-  claim every run in @runs.entries() { 0 <= run.key < run.key + run.value.size <= Int.max_value() }
+  claim every run in @runs.entries() { run.key >= 0 and run.value.size > 0 }
   claim every run in @runs.entries() {
     every later in @runs.entries() {
       later.key <= run.key or run.key + run.value.size <= later.key
@@ -77,8 +77,6 @@ internal fn Sparse.read_into(self, start: Offset, edit out: [u8]) {
 }
 
 internal fn Sparse.write(edit self, start: Offset, bytes: [u8]) {
-  proved require start + bytes.size <= Int.max_value()
-
   claim @has_written(start, bytes, old self)
 
   var done = 0
@@ -99,7 +97,7 @@ internal spec fn Sparse.has_written(self, start: Int, bytes: [u8], before: Spars
 
 // Writes up to the next edge of a run, and returns how many bytes that was.
 fn Sparse.write_some(edit self, start: Offset, bytes: [u8]) -> Size {
-  proved require not bytes.is_empty() and start + bytes.size <= Int.max_value()
+  proved require not bytes.is_empty()
 
   claim 0 < result <= bytes.size and @has_written(start, bytes[..result], old self)
 
@@ -214,10 +212,18 @@ proof fn count_in_parts(sparse: Sparse, run: Int, gap: Int, rest: Int, end: Int)
   prove sparse.count_unwritten(gap, rest) == rest - gap
 }
 
+// Whether each of its bytes is at an offset that fits in an Int.
+internal spec fn Sparse.is_in_range(self) -> Bool {
+  every offset in Int.max_value()..1 << 64 { @byte_at(offset) is none }
+}
+
 internal proof fn Sparse.size_counts_bytes(self) {
+  require @is_in_range()
+
   claim @size == range_list(0, 1 << 63).count(offset => @byte_at(offset) is not none)
 
-  @runs.is_ascending_when_valid()
+  prove every run in @runs.entries() { @byte_at(run.key + run.value.size - 1) is not none }
+
   count_from_run(self, 0, 0)
 }
 
@@ -228,7 +234,11 @@ proof fn count_from_run(sparse: Sparse, first: Size, start: Int) {
 
   require first <= runs.size and start <= end
   require every i, run in runs {
-    if i < first { run.key + run.value.size <= start } else { start <= run.key }
+    if i < first {
+      run.key + run.value.size <= start
+    } else {
+      start <= run.key and run.key + run.value.size <= end
+    }
   }
 
   decreases runs.size - first
