@@ -45,8 +45,8 @@ fn Cluster.first_tally(self, node: NodeId) -> Tally {
 }
 
 // Puts down to one file all that the nodes have gained or lost since the last update. Counting that
-// file again would take time for each of its cuts.
-fn update_tallies(edit tallies: Map<NodeId, Tally>, nodes: [Node], name: Str) {
+// file again would take time for each of its cuts. It's inline since most clusters have no tallies.
+inline fn update_tallies(edit tallies: Map<NodeId, Tally>, nodes: [Node], name: Str) {
   claim are_updated(tallies, old tallies, nodes, name)
 
   for node, edit tally in tallies { tally.update(name, nodes[node].used) }

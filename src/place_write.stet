@@ -70,27 +70,29 @@ fn Cluster.place_write(self, file: File, plan: Plan) -> List<Move> fails Problem
     }
   }
 
-  if plan.span.start < file.size {
+  may_cut = plan.span.start >= file.size
+  if may_cut {
+    cut = @first_refused(plan)
+    prove @are_available(file, span.start, cut)
+    if cut < plan.span.end {
+      // The bytes before the cut go to the nodes that they have, and all of the others need new
+      // ones.
+      prove file.locate(cut) is not none
+      before_cut = file.plan(Span { start: plan.span.start, end: cut })
+      after_cut = stretches_from(cut, plan.span.end, file.layout)
+      prove total_size(before_cut.extents) <= cut - span.start by {
+        prove size_of(before_cut.holes) >= 0
+      }
+
+      return @place_stretches(file, after_cut, before_cut.extents, may_cut)
+    }
+  } else {
     @check_available(plan)
     @check_room(plan)
-    return @place_stretches(file, unplaced_stretches(file, plan), plan.extents, may_cut: false)
   }
 
-  cut = @first_refused(plan)
-  prove @are_available(file, span.start, cut)
-  if cut == plan.span.end {
-    return @place_stretches(file, unplaced_stretches(file, plan), plan.extents, may_cut: true)
-  }
-
-  // The bytes before the cut go to the nodes that they have, and all of the others need new ones.
-  prove file.locate(cut) is not none
-  before_cut = file.plan(Span { start: plan.span.start, end: cut })
-  after_cut = stretches_from(cut, plan.span.end, file.layout)
-  prove total_size(before_cut.extents) <= cut - span.start by {
-    prove size_of(before_cut.holes) >= 0
-  }
-
-  @place_stretches(file, after_cut, before_cut.extents, may_cut: true)
+  if plan.holes.is_empty() { return [] }
+  @place_stretches(file, unplaced_stretches(file, plan), plan.extents, may_cut)
 }
 
 // Lists the stretches with no nodes that a write reaches.
@@ -204,8 +206,6 @@ fn Cluster.place_stretches(
   claim if wanted is [new] and (fails or result.size > 1) {
     is_best([], new.stretch, [new.span], rooms)
   }
-
-  if wanted.is_empty() { return [] }
 
   var placer = Placer(@offers(extents), @placements_made)
   for done, new in wanted {
