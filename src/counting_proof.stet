@@ -30,7 +30,6 @@ proof fn tallies_stay_right(
         stored_on(node, other, nodes) == stored_on(node, other, before.nodes)
       }
     } by {
-      prove has_same_objects(other, nodes, before.nodes)
       stores_as_much(node, other, nodes, before.nodes)
     }
   }
@@ -46,7 +45,6 @@ proof fn stores_as_much(id: NodeId, file: File, nodes: [Node], before: [Node]) {
     stretch_bytes(id, file, index, nodes) == stretch_bytes(id, file, index, before)
   } by {
     if file.placements[index] is some(placement) and placement.nodes.has(id) {
-      prove file.owns(id, file.object(index, placement))
       object_is_as_large(id, file.object(index, placement), nodes, before)
     }
   }
@@ -63,11 +61,9 @@ proof fn object_is_as_large(node: NodeId, object: ObjectId, nodes: [Node], befor
 
   prove every offset: Offset {
     nodes[node].byte_at(object, offset) == before[node].byte_at(object, offset)
-  } by {
-    prove byte_in(Place { node, object, offset }, nodes)
-      == byte_in(Place { node, object, offset }, before)
   }
 
+  // Both sizes then count the same bytes.
   nodes[node].size_counts_bytes(object)
   before[node].size_counts_bytes(object)
 }

@@ -1,6 +1,6 @@
 // Where a file's bytes are. That takes one list of nodes for each stretch, however large it grows.
 import ./layout { Layout, Stretch }
-import ./placement { Move, NodeId, Placement, are_in_order, has_offset, is_moved, size_of }
+import ./placement { Move, NodeId, Placement, are_in_order, is_moved, size_of }
 import ./plan { Extent, ObjectId, Plan, total_size }
 import ./sparse { Span }
 import ./striping {

@@ -75,8 +75,7 @@ fn Cluster.place_write(self, file: File, plan: Plan) -> List<Move> fails Problem
     cut = @first_refused(plan)
     prove @are_available(file, span.start, cut)
     if cut < plan.span.end {
-      // The bytes before the cut go to the nodes that they have, and all of the others need new
-      // ones.
+      // The bytes before the cut go to the nodes that they have, and the others need new ones.
       prove file.locate(cut) is not none
       before_cut = file.plan(Span { start: plan.span.start, end: cut })
       after_cut = stretches_from(cut, plan.span.end, file.layout)
@@ -110,6 +109,7 @@ fn stretches_from(cut: Offset, end: Offset, layout: Layout) -> List<NewStretch> 
 
   var found = List<NewStretch>(), start = cut
   while start < end {
+    // All from the cut to start is listed.
     invariant cut <= start <= end
       and are_spanning(found, cut, start)
       and are_laid_out(found, layout)

@@ -248,10 +248,7 @@ proof fn count_from_run(sparse: Sparse, first: Size, start: Int) {
   sparse.runs.is_ascending_when_valid()
   if runs.get(first) is some(run) {
     count_from_run(sparse, first + 1, run.key + run.value.size)
-    count_in_parts(sparse, start, start, run.key, end)
     count_in_parts(sparse, run.key, run.key + run.value.size, run.key + run.value.size, end)
-  } else {
-    count_in_parts(sparse, start, start, end, end)
   }
 }
 

@@ -39,18 +39,7 @@ internal fn Tally.new(holdings: [Holding], used: Offset) -> Tally {
   }
 
   var tally = Tally { used }
-  for done, holding in holdings {
-    invariant every earlier in holdings[..done] {
-      tally.bytes_of(earlier.name) == max(earlier.bytes(), 0)
-    }
-
-    invariant every name: Text {
-      tally.bytes_of(name) == 0 or any earlier in holdings[..done] { earlier.name == name }
-    }
-
-    tally.insert(holding.name, -holding.negated_bytes)
-  }
-
+  for holding in holdings { tally.insert(holding.name, -holding.negated_bytes) }
   tally
 }
 

@@ -114,6 +114,7 @@ pub fn Cluster.write(edit self, name: Str, offset: Offset, bytes: [u8]) fails Pr
   }
 
   prove is_append or @files[name].version > old @version
+  prove @files[name].are_shortenings_in_order(@version)  // This steadies the proof.
   proof one_change_follows(old self, self, name)  // The search takes far longer without this.
 }
 
